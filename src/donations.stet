@@ -1,14 +1,18 @@
 // Volunteers record the donations that they've sorted.
 import format { Flat }
 import json { Json }
-import server/db { Tx }
+import sql { Row }
+import server/db { Page, Tx }
 import server/http { Created }
+import server/owned
 import server/verbs { Verbs }
 import ./access { Volunteer }
-import ./clothing { Garment }
+import ./clothing { Garment, Kind, Warmth }
 
 pub fn add_routes(edit router: http.Router<Text>) {
   router.change("POST /donations", add_donations)
+  router.read("GET /donations", list_donations)
+  router.change("DELETE /donations/:id", remove_donation)
 }
 
 type Quantity = Int where 1 <= it <= 1_000
@@ -25,4 +29,18 @@ fn add_donations(volunteer: Volunteer, edit tx: Tx, pile: Pile) -> Created<Added
     returning id
     """)
   Created(Added { ids })
+}
+
+data Listed is Json, Row { id: Int, kind: Kind, size: Int, warmth: Warmth }
+data Filter is http.Query { kind: Kind? = none }
+
+fn list_donations(volunteer: Volunteer, filter: Filter, paging: owned.Wanted<500>) -> Page<Listed> {
+  var rows = volunteer.donations().read_only()
+  if filter.kind is some(kind) { rows = rows.where("kind = {kind}") }
+  db.page<Listed>(rows, "id", paging.page())
+}
+
+// This is for a garment that's damaged, lost or wrongly sorted.
+fn remove_donation(volunteer: Volunteer, edit tx: Tx, id: Int) {
+  tx.must_change("delete from {volunteer.donations()} where id = {id}")
 }

@@ -29,3 +29,24 @@ test "a donation that's off the scales is refused" {
     }
   })
 }
+
+test "donations are listed by kind, until they're removed" {
+  with_server(() => {
+    _ = admin().post("/donations", three_coats)
+    _ = admin().post("/donations", `{"kind":"boots","size":34,"warmth":4}`)
+    expect admin().get("/donations?kind=boots").json_at("items")
+      == `[{"id":4,"kind":"boots","size":34,"warmth":4}]`
+    expect admin().delete("/donations/2").status() == 204
+    expect admin().delete("/donations/2").status() == 404
+    expect admin().get("/donations").int_at("items.size") == 3
+  })
+}
+
+test "a retry doesn't record a pile twice, even if a reply is lost" {
+  with_server(() => {
+    client = admin().with_header("idempotency-key", "pile")
+    _ = simulate(only: [:lost_reply], () => client.post("/donations", three_coats))
+    expect client.post("/donations", three_coats).status() == 201
+    expect admin().get("/donations").int_at("items.size") == 3
+  })
+}
