@@ -6,7 +6,8 @@ import json { Json }
 import keys
 import sql { Row }
 import server/auth
-import server/http { MaybeStaff, SignedIn, Staff }
+import server/http { SignedIn, Staff }
+import server/row_ids
 import server/tables
 import server/verbs
 
@@ -27,6 +28,19 @@ pub Volunteer is verbs.Caller<Text> {
   fn admit(take by: SignedIn<Text>, _given: (), edit _tx: verbs.NoDatabase) -> Volunteer {
     require_role(by, :volunteer)
     Volunteer {}
+  }
+}
+
+pub check Caseworker { pub id: Int, is_coordinator: Bool }
+
+pub Caseworker is verbs.Caller<Text> {
+  checks = ["caseworker"]
+  fn admit(take by: SignedIn<Text>, _given: (), edit _tx: verbs.NoDatabase) -> Caseworker {
+    require_role(by, :caseworker)
+    Caseworker {
+      id: by.id.to_int() else panic("sign_in names each caller by their account's id"),
+      is_coordinator: by.role == Int(Role.coordinator),
+    }
   }
 }
 
@@ -77,3 +91,22 @@ Donations is tables.Shared {
 }
 
 pub fn Volunteer.donations(self) -> sql.Writable<Donations, sql.Everyone> { Donations.rows() }
+
+pub type Requests {}
+
+Requests is tables.Shared {
+  name = "request"
+  fixed = ["caseworker_id"]
+}
+
+// This allows an `Id<Requests>`. A change that replies with a person's name needs one, so that the
+// reply isn't repeated after the request has been withdrawn.
+pub Requests is row_ids.Table {
+  Key = Int
+  fn column() -> row_ids.Column { Requests.whole().ids_in("id") }
+}
+
+pub fn Caseworker.requests(self) -> sql.Writable<Requests, sql.Everyone> {
+  if @is_coordinator { return Requests.rows() }
+  Requests.rows().restrict_to("caseworker_id = {@id}")
+}

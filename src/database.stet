@@ -34,5 +34,16 @@ pub Migrations is db.Schema {
           warmth bigint not null)
         """,
     ),
+    db.step(
+      "create_request",
+      """
+        create table request (
+          id bigserial primary key,
+          caseworker_id bigint not null references account,
+          name text not null,
+          wearer jsonb not null);
+        create index request_by_caseworker on request (caseworker_id, id)
+        """,
+    ),
   ]
 }

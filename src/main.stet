@@ -13,10 +13,12 @@ import ./access { Role }
 import ./accounts
 import ./database
 import ./donations
+import ./requests
 
 fn add_routes(edit router: http.Router<Text>) {
   accounts.add_routes(edit router)
   donations.add_routes(edit router)
+  requests.add_routes(edit router)
   router.health("/healthz", () => true)
 }
 

@@ -41,7 +41,7 @@ pub data Wearer {
   owns: Wardrobe = [],
 }
 
-pub Wearer is Json
+pub Wearer is Json { is_saved = true }
 
 // What one part of one person's body needs. A garment's size has to be from `size` to `largest`.
 pub data Need { part: Part, size: Int, largest: Int, warmth: RequiredWarmth }

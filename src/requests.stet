@@ -1,0 +1,61 @@
+// Caseworkers ask for an outfit for each person whom they look after.
+import error
+import format { Flat }
+import json { AsText, Json }
+import sql { Row }
+import server/db { Page, Tx }
+import server/http { Created }
+import server/owned
+import server/row
+import server/row_ids { Id }
+import server/verbs { Verbs }
+import ./access { Caseworker, Requests }
+import ./wearer { Wearer }
+
+pub fn add_routes(edit router: http.Router<Text>) {
+  router.change("POST /requests", add_request)
+  router.read("GET /requests", list_requests)
+  router.query("GET /requests/:id", show_request)
+  router.change("PUT /requests/:id", correct_request)
+  router.change("DELETE /requests/:id", withdraw_request)
+}
+
+type Name = Text where 1 <= it.char_count() <= 100
+
+data Submitted is Json { name: Name, wearer: Flat<Wearer> }
+data Saved is Row { id: Id<Requests>, name: Text, wearer: AsText<Wearer> }
+data View is Json { id: Id<Requests>, name: Text, wearer: Flat<Wearer> }
+
+fn Saved.view(self) -> View {
+  View { id: @id, name: @name, wearer: Flat { value: @wearer.value } }
+}
+
+fn add_request(caseworker: Caseworker, edit tx: Tx, new: Submitted) -> Created<View> {
+  id = row.required(tx.execute_one<Int>("""
+    insert into {caseworker.requests()} (caseworker_id, name, wearer)
+    values ({caseworker.id}, {new.name}, {AsText(new.wearer.value)}) returning id
+    """))
+  Created(show_request(caseworker, edit tx, id))
+}
+
+fn list_requests(caseworker: Caseworker, paging: owned.Wanted<500>) -> Page<View> {
+  page = db.page<Saved>(caseworker.requests(), "id", paging.page())
+  Page { items: page.items.map(saved => saved.view()), next: page.next }
+}
+
+fn show_request(caseworker: Caseworker, edit tx: Tx, id: Int) -> View {
+  error.found(tx.find<Saved>(caseworker.requests(), id)).view()
+}
+
+// The request keeps its id, and so its place in the queue.
+fn correct_request(caseworker: Caseworker, edit tx: Tx, id: Int, new: Submitted) -> View {
+  tx.must_change("""
+    update {caseworker.requests()} set name = {new.name}, wearer = {AsText(new.wearer.value)}
+    where id = {id}
+    """)
+  show_request(caseworker, edit tx, id)
+}
+
+fn withdraw_request(caseworker: Caseworker, edit tx: Tx, id: Int) {
+  tx.must_change("delete from {caseworker.requests()} where id = {id}")
+}

@@ -1,0 +1,51 @@
+import keys
+import server/scenarios
+import ./scenes { admin, join, test_keys, with_server }
+
+with scenarios
+with Keys, keys.KeyChecks = test_keys()
+
+const bat: Str = `{"name":"Бат","sizes":{"head":54,"torso":140,"legs":134,"hands":5,"feet":34}}`
+
+fn bat_with(field: Str) -> Text { bat.replace(`"name"`, "{field},\"name\"") }
+
+test "a request shows the warmth and the room that apply to it" {
+  with_server(() => {
+    reply = join("oyun", :caseworker).post("/requests", bat_with(`"warmth":{"torso":7}`))
+    expect reply.status() == 201 and reply.text_at("name") == "Бат"
+    expect reply.json_at("warmth") == `{"head":3,"torso":7,"legs":3,"hands":3,"feet":4}`
+    expect reply.json_at("extra_room") == `{"feet":2}`
+  })
+}
+
+test "a request can't leave a part of the body out, or lift the limit on boots" {
+  with_server(() => {
+    for body in [
+      bat.replace(`,"feet":34`, ""),
+      bat.replace(`"torso":140`, `"torso":10`),
+      bat_with(`"warmth":{"hands":0}`),
+      bat_with(`"warmth":{"hands":11}`),
+      bat_with(`"extra_room":{"feet":null}`),
+      bat_with(`"extra_room":{"feet":5}`),
+      bat_with(`"extra_room":{"torso":-1}`),
+      bat_with(`"owns":[{"kind":"boots","size":140,"warmth":3}]`),
+    ] {
+      expect admin().post("/requests", body).status() == 400
+    }
+  })
+}
+
+test "only its caseworker and the coordinators reach a request" {
+  with_server(() => {
+    (oyun, dorj) = (join("oyun", :caseworker), join("dorj", :caseworker))
+    path = "/requests/{oyun.post("/requests", bat).int_at("id")}"
+    expect join("saraa", :volunteer).get(path).status() == 403
+    expect dorj.get("/requests").int_at("items.size") == 0
+    expect dorj.get(path).status() == 404
+    expect dorj.put(path, bat).status() == 404 and dorj.delete(path).status() == 404
+
+    expect admin().put(path, bat.replace(`"feet":34`, `"feet":35`)).status() == 200
+    expect oyun.get("/requests").int_at("items.0.sizes.feet") == 35
+    expect oyun.delete(path).status() == 204 and admin().get(path).status() == 404
+  })
+}
