@@ -1,0 +1,132 @@
+// The check that every outfit passes before it's saved. The planner only proposes outfits.
+import ./clothing { Garment, Kind, Part }
+import ./wearer { Wearer }
+
+pub data Request { id: Int, wearer: Wearer }
+
+// The donations that aren't in an outfit yet, by id.
+pub type Stock = Map<Int, Garment>
+
+// A piece with no donation is one that the person already owns.
+pub data Piece { garment: Garment, donation_id: Int? }
+
+// What's worn on one part of the body.
+pub data Layers { outer: Piece, under: Piece? }
+
+pub data Outfit { request: Request, layers: List<Layers> }
+
+pub fn Layers.pieces(self) -> List<Piece> {
+  if @under is some(under) { [@outer, under] } else { [@outer] }
+}
+
+pub fn Outfit.donation_ids(self) -> List<Int> {
+  @layers.flat_map(layers => layers.pieces()).filter_map(piece => piece.donation_id)
+}
+
+// ## The rules
+// These read the request's own fields, and don't call the rules in wearer.stet.
+
+pub type Plan { pub readonly outfits: List<Outfit> }
+  claim every outfit in @outfits { has_right_sizes(outfit) }
+  claim every outfit in @outfits { is_warm_all_over(outfit) }
+  // Each donation goes into at most one outfit, and nobody gets two outfits.
+  claim @outfits.flat_map(outfit => outfit.donation_ids()).all_distinct(id => id)
+  claim @outfits.all_distinct(outfit => outfit.request.id)
+
+// Nothing is too small, and boots don't exceed the extra room.
+spec fn is_right_size(garment: Garment, wearer: Wearer) -> Bool {
+  match garment.kind {
+    :hat | :balaclava => garment.size >= wearer.sizes.head
+    :coat | :sweater => garment.size >= wearer.sizes.torso
+    :trousers | :leggings => garment.size >= wearer.sizes.legs
+    :mittens | :liners => garment.size >= wearer.sizes.hands
+    :socks => garment.size >= wearer.sizes.feet
+    :boots => 0 <= garment.size - wearer.sizes.feet <= wearer.extra_room.feet
+  }
+}
+
+spec fn has_right_sizes(outfit: Outfit) -> Bool {
+  every layers in outfit.layers {
+    is_right_size(layers.outer.garment, outfit.request.wearer)
+      and if layers.under is some(under) {
+        is_right_size(under.garment, outfit.request.wearer)
+      } else {
+        true
+      }
+  }
+}
+
+spec fn goes_over(outer: Garment, under: Garment) -> Bool {
+  match (outer.kind, under.kind) {
+    (:hat, :balaclava) | (:coat, :sweater) | (:trousers, :leggings) => outer.size >= under.size
+    (:mittens, :liners) | (:boots, :socks) => outer.size >= under.size
+    (:hat, :hat) => outer.size >= under.size + 2
+    (:coat, :coat) | (:trousers, :trousers) => outer.size >= under.size + 6
+    (:mittens, :mittens) => outer.size >= under.size + 1
+    else => false
+  }
+}
+
+spec fn has_warm(outfit: Outfit, kind: Kind, required: Int) -> Bool {
+  any layers in outfit.layers {
+    outer = layers.outer.garment
+    outer.kind == kind and match layers.under {
+      none => outer.warmth >= required
+      some(under) =>
+        goes_over(outer, under.garment) and outer.warmth + under.garment.warmth >= required
+    }
+  }
+}
+
+spec fn is_warm_all_over(outfit: Outfit) -> Bool {
+  required = outfit.request.wearer.warmth
+  has_warm(outfit, :hat, required.head)
+    and has_warm(outfit, :coat, required.torso)
+    and has_warm(outfit, :trousers, required.legs)
+    and has_warm(outfit, :mittens, required.hands)
+    and has_warm(outfit, :boots, required.feet)
+}
+
+// ## The check
+
+// Returns none if the outfits break a rule, or have a piece that's neither in stock nor owned.
+pub fn Plan.checked(take outfits: List<Outfit>, stock: Stock) -> Plan? {
+  if not outfits.all(outfit => outfit.is_complete() and outfit.is_made_from(stock)) { return none }
+  if has_repeats(outfits.flat_map(outfit => outfit.donation_ids())) { return none }
+  if has_repeats(outfits.map(outfit => outfit.request.id)) { return none }
+  Plan { outfits }
+}
+
+fn Layers.part(self) -> Part { @outer.garment.kind.part }
+
+fn Layers.suit(self, wearer: Wearer) -> Bool {
+  wearer.need(@part()).is_met_by(@outer.garment, @under?.garment)
+}
+
+fn Outfit.is_complete(self) -> Bool {
+  claim if result { has_right_sizes(self) }
+  claim if result { is_warm_all_over(self) }
+
+  @layers.size == Part.all.size
+    and Part.all.all(part => @layers.any(layers => layers.part() == part))
+    and @layers.all(layers => layers.suit(@request.wearer))
+}
+
+// Two layers that fit are never alike, so this can't count one owned garment twice.
+fn Outfit.is_made_from(self, stock: Stock) -> Bool {
+  @layers.all(layers => layers.pieces().all(piece => match piece.donation_id {
+    some(id) => stock.get(id) == piece.garment
+    none => @request.wearer.owns.has(piece.garment)
+  }))
+}
+
+fn has_repeats(ids: [Int]) -> Bool {
+  claim result == not ids.all_distinct(id => id)
+
+  var seen = Set<Int>()
+  for id in ids {
+    if not seen.add(id) { return true }
+  }
+
+  false
+}

@@ -1,0 +1,59 @@
+import ./samples { child, full_set, garment, stock_of }
+
+// Wears each donation as a single layer.
+fn outfit_of(stock: Stock, request_id: Int = 1) -> Outfit {
+  Outfit {
+    request: Request { id: request_id, wearer: child() },
+    layers: stock.map((id, each) => Layers {
+      outer: Piece { garment: each, donation_id: id },
+      under: none,
+    }),
+  }
+}
+
+fn passes(garments: [Garment]) -> Bool {
+  stock = stock_of(garments)
+  Plan.checked([outfit_of(stock)], stock) is not none
+}
+
+expect passes(full_set())
+
+test "a second warm coat doesn't make up for anything that's missing" {
+  var garments = full_set()
+  garments[each(0, 2, 3, 4)] = garment(:coat, 152, 5)
+  expect not passes(garments)
+}
+
+test "one garment that's too small, too light or missing spoils an outfit" {
+  var garments = full_set()
+  at = each(0..5)
+  match each(0..3) {
+    0 => garments[at].size -= 1
+    1 => garments[at].warmth -= 1
+    else => _ = garments.remove(at)
+  }
+
+  expect not passes(garments)
+}
+
+test "boots with too much room are refused" {
+  var garments = full_set()
+  garments[4].size = 37
+  expect not passes(garments)
+}
+
+test "two outfits can't share donations" {
+  stock = stock_of(full_set())
+  expect Plan.checked([outfit_of(stock, 1), outfit_of(stock, 2)], stock) is none
+}
+
+test "a piece has to be in stock as it's described, or else owned" {
+  stock = stock_of(full_set())
+  var outfit = outfit_of(stock)
+  expect Plan.checked([outfit], stock_of(full_set().reversed())) is none
+
+  outfit.layers[0].outer.donation_id = none
+  expect Plan.checked([outfit], stock) is none
+  outfit.request.wearer.owns = [full_set()[0]]
+  expect Plan.checked([outfit], stock) is not none
+}
