@@ -1,0 +1,55 @@
+// Chooses the cheapest one or two garments that keep one part of the body warm.
+import ./clothing { Garment, max_warmth }
+import ./wearer { Need, smallest_size_over }
+
+// A garment that could be worn. One that has no lot is the person's own.
+pub data Offer { garment: Garment, lot: Size?, cost: Int }
+
+pub data Choice { outer: Offer, under: Offer? }
+
+pub fn Choice.cost(self) -> Int { @outer.cost + (@under?.cost else 0) }
+
+pub fn Choice.lots(self) -> List<Size> { [@outer.lot, @under?.lot].filter_map(lot => lot) }
+
+// Trying every pair would be too slow for a full storeroom. So this goes through the outerwear from
+// small to large, and remembers the cheapest garment of each warmth that fits underneath so far.
+pub fn cheapest(need: Need, offers: [Offer]) -> Choice? {
+  var outers = List<(Int, Size)>(), unders = List<(Int, Size)>()
+  for at, offer in offers {
+    if not need.fits(offer.garment) { continue }
+    if offer.garment.kind.is_outerwear { outers.push((offer.garment.size, at)) }
+    if smallest_size_over(offer.garment) is some(size) { unders.push((size, at)) }
+  }
+
+  outers.sort_by_int(((size, _)) => size)
+  unders.sort_by_int(((size, _)) => size)
+
+  var best: Choice? = none, passed = 0
+  var cheapest_under: [Offer?; max_warmth] = [none; max_warmth]
+  for (size, at) in outers {
+    while passed < unders.size and unders[passed].0 <= size {
+      under = offers[unders[passed].1]
+      edit kept = cheapest_under[under.garment.warmth - 1]
+      if not (kept is some(rival) and rival.cost <= under.cost) { kept = under }
+      passed += 1
+    }
+
+    outer = offers[at]
+    if outer.garment.warmth >= need.warmth {
+      keep_cheaper(edit best, Choice { outer, under: none })
+      continue
+    }
+
+    for under in cheapest_under {
+      if under is some(layer) and outer.garment.warmth + layer.garment.warmth >= need.warmth {
+        keep_cheaper(edit best, Choice { outer, under })
+      }
+    }
+  }
+
+  best
+}
+
+fn keep_cheaper(edit best: Choice?, choice: Choice) {
+  if not (best is some(rival) and rival.cost() <= choice.cost()) { best = choice }
+}
