@@ -1,6 +1,6 @@
 // People and clothes for the tests.
-import ./clothing { Garment, Kind, Warmth }
-import ./plan { Stock }
+import ./clothing { Garment, Kind, Part, Warmth }
+import ./plan { Request, Stock }
 import ./wearer { Sizes, Wearer }
 
 pub fn garment(kind: Kind, size: Int, warmth: Warmth) -> Garment { Garment { kind, size, warmth } }
@@ -25,4 +25,13 @@ pub fn stock_of(garments: [Garment]) -> Stock {
   var stock = Stock()
   for at, each in garments { stock[at + 1] = each }
   stock
+}
+
+pub fn requests_of(wearers: [Wearer]) -> List<Request> {
+  List.filled_by(wearers.size, at => Request { id: at + 1, wearer: wearers[at] })
+}
+
+// A child who owns all that they need, except for these parts.
+pub fn lacking(parts: [Part], also_owns: [Garment] = []) -> Wearer {
+  child(full_set().filter(each => not parts.has(each.kind.part)) + also_owns)
 }

@@ -1,0 +1,39 @@
+import ./clothing { Garment }
+import ./samples { child, full_set, garment, lacking, requests_of, stock_of }
+import ./wearer { Wearer }
+
+// Returns each outfit's request and donations, which both count from 1.
+fn given(wearers: [Wearer], garments: [Garment]) -> List<(Int, List<Int>)> {
+  assemble(requests_of(wearers), stock_of(garments)).outfits
+    .map(outfit => (outfit.request.id, outfit.donation_ids()))
+}
+
+expect given([], full_set()).is_empty()
+expect given([child()], []).is_empty()
+expect given([lacking([])], full_set()) == [(1, [])]
+
+test "the earlier of two requests gets the only outfit" {
+  expect given([child(), child()], full_set()) == [(1, [1, 2, 3, 4, 5])]
+}
+
+test "someone whose outfit can't be finished holds nothing back" {
+  expect given([child(), lacking([:torso])], full_set()[..4]) == [(2, [2])]
+}
+
+test "what a person owns is layered with a donation, over it or under it" {
+  expect given([lacking([:torso], [garment(:sweater, 140, 2)])], [garment(:coat, 140, 3)])
+    == [(1, [1])]
+  expect given([lacking([:torso], [garment(:coat, 140, 3)])], [garment(:sweater, 140, 2)])
+    == [(1, [1])]
+}
+
+test "boots that a person owns don't count if they're outgrown or too roomy" {
+  wearer = lacking([:feet], [garment(:boots, each(33, 37), 5)])
+  expect given([wearer], full_set()) == [(1, [5])]
+}
+
+test "the closest fit is chosen, and the lightest that will do" {
+  coats = [garment(:coat, 176, 5), garment(:coat, 146, 5), garment(:coat, 134, 5)]
+  expect given([lacking([:torso])], coats) == [(1, [2])]
+  expect given([lacking([:head])], [garment(:hat, 54, 5), garment(:hat, 54, 3)]) == [(1, [2])]
+}
