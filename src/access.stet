@@ -19,7 +19,14 @@ pub type Role = volunteer | caseworker | coordinator
 pub Role is Json
 pub Role is Row
 
-pub type Coordinator = Staff<Text>
+pub check Coordinator { staff: Staff<Text> }
+
+pub Coordinator is verbs.Caller<Text> {
+  checks = ["coordinator"]
+  fn admit(take by: Staff<Text>, _given: (), edit _tx: verbs.NoDatabase) -> Coordinator {
+    Coordinator { staff: by }
+  }
+}
 
 pub check Volunteer {}
 
@@ -79,8 +86,8 @@ Accounts is tables.OfMember {
   member_column = "id"
 }
 
-pub fn accounts(coordinator: Coordinator) -> sql.Writable<Accounts, sql.Everyone> {
-  Accounts.whole().for_staff(coordinator)
+pub fn Coordinator.accounts(self) -> sql.Writable<Accounts, sql.Everyone> {
+  Accounts.whole().for_staff(@staff)
 }
 
 pub type Donations {}
@@ -91,6 +98,7 @@ Donations is tables.Shared {
 }
 
 pub fn Volunteer.donations(self) -> sql.Writable<Donations, sql.Everyone> { Donations.rows() }
+pub fn Coordinator.donations(self) -> sql.Rows<Donations> { Donations.rows().read_only() }
 
 pub type Requests {}
 
@@ -109,4 +117,26 @@ pub Requests is row_ids.Table {
 pub fn Caseworker.requests(self) -> sql.Writable<Requests, sql.Everyone> {
   if @is_coordinator { return Requests.rows() }
   Requests.rows().restrict_to("caseworker_id = {@id}")
+}
+
+pub fn Coordinator.requests(self) -> sql.Rows<Requests> { Requests.rows().read_only() }
+
+pub type Outfits {}
+
+Outfits is tables.Shared {
+  name = "outfit"
+  fixed = ["request_id"]
+}
+
+pub fn Coordinator.outfits(self) -> sql.Writable<Outfits, sql.Everyone> { Outfits.rows() }
+
+pub type OutfitItems {}
+
+OutfitItems is tables.Shared {
+  name = "outfit_item"
+  fixed = ["donation_id", "outfit_id"]
+}
+
+pub fn Coordinator.outfit_items(self) -> sql.Writable<OutfitItems, sql.Everyone> {
+  OutfitItems.rows()
 }

@@ -22,7 +22,7 @@ data Added is Json, Row { id: Int }
 
 fn add_account(coordinator: Coordinator, edit tx: Tx, new: NewAccount) -> Created<Added> {
   Created(row.required(tx.execute_one<Added>("""
-    insert into {access.accounts(coordinator)} (name, role) values ({new.name}, {new.role})
+    insert into {coordinator.accounts()} (name, role) values ({new.name}, {new.role})
     returning *
     """)))
 }
@@ -30,8 +30,6 @@ fn add_account(coordinator: Coordinator, edit tx: Tx, new: NewAccount) -> Create
 // The account's last token stops working. `must_change` fails with 404 if no row matches.
 fn replace_token(coordinator: Coordinator, edit tx: Tx, id: Int) -> http.Response {
   token = auth.new_token()
-  tx.must_change(
-    "update {access.accounts(coordinator)} set token_hash = {token.hash} where id = {id}"
-  )
+  tx.must_change("update {coordinator.accounts()} set token_hash = {token.hash} where id = {id}")
   http.json_with_token(201, "token", token)
 }

@@ -45,5 +45,20 @@ pub Migrations is db.Schema {
         create index request_by_caseworker on request (caseworker_id, id)
         """,
     ),
+    // These keys keep a donation out of a second outfit, and give a request at most one.
+    db.step(
+      "create_outfit",
+      """
+        create table outfit (
+          id bigserial primary key,
+          request_id bigint not null unique references request,
+          is_packed boolean not null default false);
+        create table outfit_item (
+          donation_id bigint primary key references donation,
+          outfit_id bigint not null references outfit on delete cascade,
+          is_worn_under boolean not null);
+        create index outfit_item_by_outfit on outfit_item (outfit_id)
+        """,
+    ),
   ]
 }

@@ -14,11 +14,13 @@ import ./accounts
 import ./database
 import ./donations
 import ./requests
+import ./rounds
 
 fn add_routes(edit router: http.Router<Text>) {
   accounts.add_routes(edit router)
   donations.add_routes(edit router)
   requests.add_routes(edit router)
+  rounds.add_routes(edit router)
   router.health("/healthz", () => true)
 }
 

@@ -2,11 +2,13 @@
 import json
 import keys { FakeKeys }
 import server/db { Schema }
-import server/scenarios { TestClient, as_user }
+import server/scenarios { Reply, TestClient, as_user }
 import server/test_db
 import ./access { Role }
+import ./clothing { Garment }
 import ./database
 import ./main
+import ./wearer { Wearer }
 
 const admin_token: Str = "the admin's token for tests"
 
@@ -28,3 +30,20 @@ pub fn join(name: Str, role: Role) -> TestClient {
   id = admin().post("/accounts", body).int_at("id")
   with_token(name, admin().post("/accounts/{id}/token", "").text_at("token"))
 }
+
+pub fn donate(garments: [Garment]) {
+  for garment in garments {
+    expect admin().post("/donations", json.encode(garment)).status() == 201
+  }
+}
+
+pub fn request_body(wearer: Wearer, name: Str = "Bat") -> Text {
+  "\{\"name\":{json.quote(name)},{json.encode(wearer)[1..]}"
+}
+
+// Returns the request's id.
+pub fn submit(caseworker: TestClient, wearer: Wearer) -> Int {
+  caseworker.post("/requests", request_body(wearer)).int_at("id")
+}
+
+pub fn run_round() -> Reply { admin().post("/rounds", "") }

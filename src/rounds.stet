@@ -1,0 +1,96 @@
+// A round assembles outfits for the requests that are waiting, from the donations in stock.
+import error
+import json { AsText, Json }
+import sql { Row }
+import server/db { Tx }
+import server/http { Created }
+import server/verbs { Verbs }
+import ./access { Coordinator }
+import ./clothing { Garment }
+import ./plan { Plan, Request, Stock }
+import ./planner
+import ./wearer { Wearer }
+
+// Planning a large drive takes seconds, so it's done outside the transaction that saves the plan.
+pub fn add_routes(edit router: http.Router<Text>) {
+  router.with(http.Options { time_limit: 5m, cpu: 2s }, group => {
+    group.change_after("POST /rounds", prepare, save)
+  })
+}
+
+data Drive { waiting: List<Request>, stock: Stock }
+data WaitingRow is Row { id: Int, wearer: AsText<Wearer> }
+data StockRow is Row { id: Int, garment: Garment }
+
+fn load(coordinator: Coordinator, edit tx: Tx) -> Drive {
+  waiting = tx.all<WaitingRow>("""
+    select id, wearer from {coordinator.requests()}
+    where not exists (select 1 from {coordinator.outfits()} where outfit.request_id = request.id)
+    order by id
+    """)
+  stock = tx.all<StockRow>("""
+    select * from {coordinator.donations()}
+    where not exists (
+      select 1 from {coordinator.outfit_items()} where outfit_item.donation_id = donation.id)
+    order by id
+    """)
+  Drive {
+    waiting: waiting.map(row => Request { id: row.id, wearer: row.wearer.value }),
+    stock: Map.of(stock, row => (row.id, row.garment)),
+  }
+}
+
+// What has been added since can wait for the next round, but any other change makes a plan stale.
+fn Drive.still_has(self, earlier: Drive) -> Bool {
+  wearers = Map.of(@waiting, request => (request.id, request.wearer))
+  earlier.waiting.all(request => wearers.get(request.id) == request.wearer)
+    and earlier.stock.all((id, garment) => @stock.get(id) == garment)
+}
+
+data Round { drive: Drive, plan: Plan }
+
+fn prepare(coordinator: Coordinator, take _key: http.CallKey, request: http.Request) -> Round {
+  drive = db.snapshot(tx => load(coordinator, edit tx))
+  assembled = request.compute(() => planner.assemble(drive.waiting, drive.stock))
+  Round { drive, plan: assembled }
+}
+
+data Summary is Json { assembled: Int, still_waiting: Int }
+
+fn save(coordinator: Coordinator, edit tx: Tx, round: Round) -> Created<Summary> {
+  if not load(coordinator, edit tx).still_has(round.drive) {
+    fail error.conflict("The drive changed during the round. Start it again.", code: "stale_round")
+  }
+
+  save_outfits(coordinator, edit tx, round.plan)
+  assembled = round.plan.outfits.size
+  Created(Summary { assembled, still_waiting: round.drive.waiting.size - assembled })
+}
+
+data OutfitRow is Row { id: Int, request_id: Int }
+data ItemRow is Row { donation_id: Int, outfit_id: Int, is_worn_under: Bool }
+
+fn save_outfits(coordinator: Coordinator, edit tx: Tx, checked: Plan) {
+  request_ids = checked.outfits.map(outfit => outfit.request.id)
+  added = tx.execute_all<OutfitRow>("""
+    insert into {coordinator.outfits()} (request_id) select unnest({request_ids}::bigint[])
+    returning id, request_id
+    """)
+  outfit_ids = Map.of(added, row => (row.request_id, row.id))
+
+  var items = List<ItemRow>()
+  for outfit in checked.outfits {
+    outfit_id = outfit_ids[outfit.request.id]
+    for layers in outfit.layers {
+      if layers.outer.donation_id is some(donation_id) {
+        items.push(ItemRow { donation_id, outfit_id, is_worn_under: false })
+      }
+
+      if layers.under?.donation_id is some(donation_id) {
+        items.push(ItemRow { donation_id, outfit_id, is_worn_under: true })
+      }
+    }
+  }
+
+  _ = tx.insert_all(coordinator.outfit_items(), items)
+}

@@ -1,0 +1,44 @@
+import keys
+import tasks
+import server/scenarios
+import server/test_db
+import ./samples { child, full_set, lacking, requests_of, stock_of }
+import ./scenes { admin, donate, join, run_round, submit, test_keys, with_server }
+
+with Keys, keys.KeyChecks = test_keys()
+
+test "a round leaves earlier outfits alone" with scenarios {
+  with_server(() => {
+    donate(full_set())
+    for _ in 0..2 { _ = submit(admin(), child()) }
+    first = run_round()
+    expect first.int_at("assembled") == 1 and first.int_at("still_waiting") == 1
+    expect run_round().int_at("assembled") == 0
+
+    donate(full_set())
+    last = run_round()
+    expect last.int_at("assembled") == 1 and last.int_at("still_waiting") == 0
+    expect join("saraa", each(:volunteer, :caseworker)).post("/rounds", "").status() == 403
+  })
+}
+
+test "rounds that run at once give each donation away once" with scenarios {
+  with_server(() => {
+    donate(full_set())
+    for _ in 0..2 { _ = submit(admin(), child()) }
+    replies = tasks.map_index(3, _ => run_round())
+    saved = replies.filter(reply => reply.status() != 409)
+    expect saved.sum(reply => reply.int_at("assembled")) == 1
+    expect test_db.rows("select * from outfit_item").size == 5
+  })
+}
+
+test "a plan goes stale unless the drive has only been added to" {
+  earlier = Drive { waiting: requests_of([child()]), stock: stock_of(full_set()[..2]) }
+  expect Drive { waiting: requests_of([child(), child()]), stock: stock_of(full_set()) }.still_has(
+    earlier
+  )
+  expect not Drive { ..earlier, waiting: [] }.still_has(earlier)
+  expect not Drive { ..earlier, waiting: requests_of([lacking([:feet])]) }.still_has(earlier)
+  expect not Drive { ..earlier, stock: stock_of(full_set()[..1]) }.still_has(earlier)
+}
