@@ -129,6 +129,7 @@ Outfits is tables.Shared {
 }
 
 pub fn Coordinator.outfits(self) -> sql.Writable<Outfits, sql.Everyone> { Outfits.rows() }
+pub fn Volunteer.outfits(self) -> sql.Writable<Outfits, sql.Everyone> { Outfits.rows() }
 
 pub type OutfitItems {}
 
@@ -140,3 +141,5 @@ OutfitItems is tables.Shared {
 pub fn Coordinator.outfit_items(self) -> sql.Writable<OutfitItems, sql.Everyone> {
   OutfitItems.rows()
 }
+
+pub fn Volunteer.outfit_items(self) -> sql.Rows<OutfitItems> { OutfitItems.rows().read_only() }

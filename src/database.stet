@@ -52,6 +52,7 @@ pub Migrations is db.Schema {
         create table outfit (
           id bigserial primary key,
           request_id bigint not null unique references request,
+          worn_with jsonb not null,
           is_packed boolean not null default false);
         create table outfit_item (
           donation_id bigint primary key references donation,

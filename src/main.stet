@@ -13,6 +13,7 @@ import ./access { Role }
 import ./accounts
 import ./database
 import ./donations
+import ./packing
 import ./requests
 import ./rounds
 
@@ -21,6 +22,7 @@ fn add_routes(edit router: http.Router<Text>) {
   donations.add_routes(edit router)
   requests.add_routes(edit router)
   rounds.add_routes(edit router)
+  packing.add_routes(edit router)
   router.health("/healthz", () => true)
 }
 

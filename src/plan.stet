@@ -19,8 +19,12 @@ pub fn Layers.pieces(self) -> List<Piece> {
   if @under is some(under) { [@outer, under] } else { [@outer] }
 }
 
-pub fn Outfit.donation_ids(self) -> List<Int> {
-  @layers.flat_map(layers => layers.pieces()).filter_map(piece => piece.donation_id)
+fn Outfit.pieces(self) -> List<Piece> { @layers.flat_map(layers => layers.pieces()) }
+
+pub fn Outfit.donation_ids(self) -> List<Int> { @pieces().filter_map(piece => piece.donation_id) }
+
+pub fn Outfit.own_garments(self) -> List<Garment> {
+  @pieces().filter(piece => piece.donation_id is none).map(piece => piece.garment)
 }
 
 // ## The rules

@@ -67,15 +67,21 @@ fn save(coordinator: Coordinator, edit tx: Tx, round: Round) -> Created<Summary>
   Created(Summary { assembled, still_waiting: round.drive.waiting.size - assembled })
 }
 
+data NewOutfit is Row { request_id: Int, worn_with: AsText<List<Garment>> }
 data OutfitRow is Row { id: Int, request_id: Int }
 data ItemRow is Row { donation_id: Int, outfit_id: Int, is_worn_under: Bool }
 
 fn save_outfits(coordinator: Coordinator, edit tx: Tx, checked: Plan) {
+  _ = tx.insert_all(
+    coordinator.outfits(),
+    checked.outfits.map(outfit => {
+      NewOutfit { request_id: outfit.request.id, worn_with: AsText(outfit.own_garments()) }
+    }),
+  )
   request_ids = checked.outfits.map(outfit => outfit.request.id)
-  added = tx.execute_all<OutfitRow>("""
-    insert into {coordinator.outfits()} (request_id) select unnest({request_ids}::bigint[])
-    returning id, request_id
-    """)
+  added = tx.all<OutfitRow>(
+    "select id, request_id from {coordinator.outfits()} where request_id = any({request_ids})"
+  )
   outfit_ids = Map.of(added, row => (row.request_id, row.id))
 
   var items = List<ItemRow>()

@@ -1,0 +1,80 @@
+// Packing lists. They name a request by its id alone, so that volunteers don't learn whose it is.
+import error
+import json { AsText, Json }
+import sql { Row }
+import server/db { Page, Tx }
+import server/http
+import server/owned
+import server/verbs { Verbs }
+import ./access { Volunteer }
+import ./clothing { Garment, Kind, Warmth }
+
+pub fn add_routes(edit router: http.Router<Text>) {
+  router.query("GET /outfits", list_outfits)
+  router.query("GET /outfits/:id", show_outfit)
+  router.change("POST /outfits/:id/packed", mark_packed)
+}
+
+data Item is Json, Row {
+  donation_id: Int,
+  kind: Kind,
+  size: Int,
+  warmth: Warmth,
+  is_worn_under: Bool,
+}
+
+data PackingList is Json {
+  id: Int,
+  request_id: Int,
+  is_packed: Bool,
+  items: List<Item>,
+  worn_with: List<Garment>,  // The person's own garments that the outfit's warmth depends on.
+}
+
+data OutfitRow is Row {
+  id: Int,
+  request_id: Int,
+  is_packed: Bool,
+  worn_with: AsText<List<Garment>>,
+}
+
+data ItemRow is Row { outfit_id: Int, item: Item }
+
+fn packing_lists(volunteer: Volunteer, edit tx: Tx, outfits: [OutfitRow]) -> List<PackingList> {
+  ids = outfits.map(outfit => outfit.id)
+  rows = tx.all<ItemRow>("""
+    select outfit_id, donation_id, kind, size, warmth, is_worn_under
+    from {volunteer.outfit_items()} join {volunteer.donations()} on donation.id = donation_id
+    where outfit_id = any({ids}) order by donation_id
+    """)
+  outfits.map(outfit => PackingList {
+    id: outfit.id,
+    request_id: outfit.request_id,
+    is_packed: outfit.is_packed,
+    items: rows.filter(row => row.outfit_id == outfit.id).map(row => row.item),
+    worn_with: outfit.worn_with.value,
+  })
+}
+
+data Filter is http.Query { is_packed: Bool? = none }
+
+fn list_outfits(
+  volunteer: Volunteer,
+  edit tx: Tx,
+  filter: Filter,
+  paging: owned.Wanted<100>,
+) -> Page<PackingList> {
+  var rows = volunteer.outfits().read_only()
+  if filter.is_packed is some(is_packed) { rows = rows.where("is_packed = {is_packed}") }
+  page = tx.page<OutfitRow>(rows, "id", paging.page())
+  Page { items: packing_lists(volunteer, edit tx, page.items), next: page.next }
+}
+
+fn show_outfit(volunteer: Volunteer, edit tx: Tx, id: Int) -> PackingList {
+  outfit = error.found(tx.find<OutfitRow>(volunteer.outfits(), id))
+  packing_lists(volunteer, edit tx, [outfit])[0]
+}
+
+fn mark_packed(volunteer: Volunteer, edit tx: Tx, id: Int) {
+  tx.must_change("update {volunteer.outfits()} set is_packed = true where id = {id}")
+}
