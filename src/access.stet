@@ -131,6 +131,10 @@ Outfits is tables.Shared {
 pub fn Coordinator.outfits(self) -> sql.Writable<Outfits, sql.Everyone> { Outfits.rows() }
 pub fn Volunteer.outfits(self) -> sql.Writable<Outfits, sql.Everyone> { Outfits.rows() }
 
+pub fn Caseworker.outfits(self) -> sql.Writable<Outfits, sql.Everyone> {
+  Outfits.rows().where("request_id in (select request.id from {@requests()})")
+}
+
 pub type OutfitItems {}
 
 OutfitItems is tables.Shared {

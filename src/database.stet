@@ -1,5 +1,6 @@
 // The tables. `stet test` checks every statement in the program against them.
 import server/db
+import server/db_rules
 import server/idempotency_sql
 
 pub type Migrations {}
@@ -60,6 +61,23 @@ pub Migrations is db.Schema {
           is_worn_under boolean not null);
         create index outfit_item_by_outfit on outfit_item (outfit_id)
         """,
+    ),
+    // An outfit was checked as a whole, so it can't outlast an item or the person's measurements.
+    db_rules.on_delete(
+      "outfit_stays_whole",
+      "outfit_item",
+      "not exists (select 1 from outfit where outfit.id = old.outfit_id)",
+    ),
+    db_rules.on_update(
+      "outfit_keeps_its_wearer",
+      "request",
+      "new.wearer = old.wearer or not exists (select 1 from outfit where request_id = new.id)",
+    ),
+    db_rules.on_delete(
+      "packed_outfit_is_final",
+      "outfit",
+      "not old.is_packed",
+      message: "That outfit has already been packed.",
     ),
   ]
 }

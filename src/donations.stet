@@ -31,16 +31,25 @@ fn add_donations(volunteer: Volunteer, edit tx: Tx, pile: Pile) -> Created<Added
   Created(Added { ids })
 }
 
-data Listed is Json, Row { id: Int, kind: Kind, size: Int, warmth: Warmth }
-data Filter is http.Query { kind: Kind? = none }
+data Listed is Json, Row { id: Int, kind: Kind, size: Int, warmth: Warmth, outfit_id: Int? }
+data Filter is http.Query { kind: Kind? = none, in_stock: Bool? = none }
 
 fn list_donations(volunteer: Volunteer, filter: Filter, paging: owned.Wanted<500>) -> Page<Listed> {
-  var rows = volunteer.donations().read_only()
+  var rows: sql.Rows<Listed> = """
+    select id, kind, size, warmth, outfit_id
+    from {volunteer.donations()} left join {volunteer.outfit_items()} on donation_id = donation.id
+    """
+  if filter.in_stock is some(in_stock) { rows = rows.where("(outfit_id is null) = {in_stock}") }
   if filter.kind is some(kind) { rows = rows.where("kind = {kind}") }
   db.page<Listed>(rows, "id", paging.page())
 }
 
-// This is for a garment that's damaged, lost or wrongly sorted.
+// This is for a garment that's damaged, lost or wrongly sorted. If it's in an outfit, the rest of
+// that goes back into stock, and the request waits again.
 fn remove_donation(volunteer: Volunteer, edit tx: Tx, id: Int) {
+  tx.execute("""
+    delete from {volunteer.outfits()} where id in (
+      select outfit_item.outfit_id from {volunteer.outfit_items()} where donation_id = {id})
+    """)
   tx.must_change("delete from {volunteer.donations()} where id = {id}")
 }

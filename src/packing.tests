@@ -1,7 +1,9 @@
 import keys
+import tasks
 import server/scenarios { kill, start }
+import server/test_db
 import ./samples { child, full_set, garment, lacking }
-import ./scenes { admin, donate, join, run_round, submit, test_keys, with_server }
+import ./scenes { admin, donate, join, request_body, run_round, submit, test_keys, with_server }
 
 with scenarios
 with Keys, keys.KeyChecks = test_keys()
@@ -39,5 +41,106 @@ test "a packed outfit leaves the list of those to pack" {
     expect admin().post("/outfits/2/packed", "").status() == 404
     expect admin().get("/outfits?is_packed=false").int_at("items.size") == 0
     expect admin().get("/outfits").json_at("items.0.is_packed") == "true"
+  })
+}
+
+test "removing a donation takes its outfit apart, until there's a replacement" {
+  with_server(() => {
+    assemble_one_outfit()
+    expect admin().get("/requests/1").text_at("status") == "assembled"
+    expect admin().get("/donations?in_stock=true").int_at("items.size") == 0
+    expect admin().delete("/donations/5").status() == 204
+    expect admin().get("/requests/1").text_at("status") == "waiting"
+    expect admin().get("/donations?in_stock=true").int_at("items.size") == 4
+
+    // The new outfit has a new id, so a list that was printed earlier can't be marked packed.
+    donate(full_set()[4..])
+    _ = run_round()
+    expect admin().get("/requests/1").int_at("outfit_id") == 2
+    expect admin().post("/outfits/1/packed", "").status() == 404
+  })
+}
+
+test "new measurements or a withdrawal take an outfit apart, but a new name doesn't" {
+  with_server(() => {
+    assemble_one_outfit()
+    expect join("dorj", :caseworker).delete("/requests/1").status() == 404
+    expect admin().put("/requests/1", request_body(child(), "Bold")).text_at("status")
+      == "assembled"
+    if each(true, false) {
+      expect admin().put("/requests/1", request_body(lacking([:feet]))).text_at("status")
+        == "waiting"
+    } else {
+      expect admin().delete("/requests/1").status() == 204
+    }
+
+    expect admin().get("/donations?in_stock=true").int_at("items.size") == 5
+  })
+}
+
+test "a packed outfit is final" {
+  with_server(() => {
+    assemble_one_outfit()
+    _ = admin().post("/outfits/1/packed", "")
+    expect admin().delete("/donations/5").status() == 409
+    expect admin().delete("/requests/1").status() == 409
+    expect admin().put("/requests/1", request_body(lacking([:feet]))).status() == 409
+    expect admin().get("/requests/1").text_at("status") == "packed"
+    expect admin().get("/outfits/1").int_at("items.size") == 5
+  })
+}
+
+test "of packing an outfit and removing its boots at once, only one happens" {
+  with_server(() => {
+    assemble_one_outfit()
+    statuses = tasks.map_index(2, at => {
+      if at == 0 {
+        admin().post("/outfits/1/packed", "").status()
+      } else {
+        admin().delete("/donations/5").status()
+      }
+    })
+
+    expect statuses == [204, 409] or statuses == [404, 204]
+  })
+}
+
+test "no outfit outlasts a change that races with its round" {
+  with_server(() => {
+    donate(full_set())
+    _ = submit(admin(), child())
+    (delay, removes_boots) = (each(0ms, 1ms, 3ms, 10ms), each(true, false))
+    _ = tasks.map_index(2, at => {
+      if at == 0 {
+        _ = run_round()
+      } else {
+        scenarios.wait(delay)
+        if removes_boots {
+          expect admin().delete("/donations/5").status() == 204
+        } else {
+          expect admin().put("/requests/1", request_body(child()).replace(":34", ":40")).status()
+            == 200
+        }
+      }
+    })
+
+    expect admin().get("/outfits").int_at("items.size") == 0
+  })
+}
+
+test "the database refuses to take an item from an outfit, or to change who it's for" {
+  with_server(() => {
+    assemble_one_outfit()
+    with db.Pool = db.new_pool(), db.Db = test_db.of_scene() {
+      expect db.transaction(
+        tx => tx.execute("delete from outfit_item where donation_id = 5")
+      ) fails error.Error { status: 500, .. }
+      expect db.transaction(tx => tx.execute("update request set wearer = '1'")) fails error.Error {
+        status: 500,
+        ..,
+      }
+
+      db.transaction(tx => tx.execute("update request set name = 'Bold'"))
+    }
   })
 }

@@ -23,11 +23,46 @@ pub fn add_routes(edit router: http.Router<Text>) {
 type Name = Text where 1 <= it.char_count() <= 100
 
 data Submitted is Json { name: Name, wearer: Flat<Wearer> }
-data Saved is Row { id: Id<Requests>, name: Text, wearer: AsText<Wearer> }
-data View is Json { id: Id<Requests>, name: Text, wearer: Flat<Wearer> }
+
+type Status = waiting | assembled | packed
+
+data Saved is Row {
+  id: Id<Requests>,
+  name: Text,
+  wearer: AsText<Wearer>,
+  outfit_id: Int?,
+  is_packed: Bool?,
+}
+
+data View is Json {
+  id: Id<Requests>,
+  name: Text,
+  status: Status,
+  outfit_id: Int?,
+  wearer: Flat<Wearer>,
+}
+
+fn saved_requests(caseworker: Caseworker) -> sql.Rows<Saved> {
+  """
+    select request.id, name, wearer, outfit.id as outfit_id, is_packed
+    from {caseworker.requests()} left join {caseworker.outfits()} on request_id = request.id
+    """
+}
 
 fn Saved.view(self) -> View {
-  View { id: @id, name: @name, wearer: Flat { value: @wearer.value } }
+  status: Status = match @is_packed {
+    none => :waiting
+    some(false) => :assembled
+    some(true) => :packed
+  }
+
+  View {
+    id: @id,
+    name: @name,
+    status,
+    outfit_id: @outfit_id,
+    wearer: Flat { value: @wearer.value },
+  }
 }
 
 fn add_request(caseworker: Caseworker, edit tx: Tx, new: Submitted) -> Created<View> {
@@ -39,16 +74,21 @@ fn add_request(caseworker: Caseworker, edit tx: Tx, new: Submitted) -> Created<V
 }
 
 fn list_requests(caseworker: Caseworker, paging: owned.Wanted<500>) -> Page<View> {
-  page = db.page<Saved>(caseworker.requests(), "id", paging.page())
+  page = db.page<Saved>(saved_requests(caseworker), "id", paging.page())
   Page { items: page.items.map(saved => saved.view()), next: page.next }
 }
 
 fn show_request(caseworker: Caseworker, edit tx: Tx, id: Int) -> View {
-  error.found(tx.find<Saved>(caseworker.requests(), id)).view()
+  error.found(tx.find<Saved>(saved_requests(caseworker), id)).view()
 }
 
-// The request keeps its id, and so its place in the queue.
+// The request keeps its id, and so its place in the queue. Unless only the name has changed, its
+// outfit goes back into stock.
 fn correct_request(caseworker: Caseworker, edit tx: Tx, id: Int, new: Submitted) -> View {
+  if show_request(caseworker, edit tx, id).wearer.value != new.wearer.value {
+    take_outfit_apart(caseworker, edit tx, id)
+  }
+
   tx.must_change("""
     update {caseworker.requests()} set name = {new.name}, wearer = {AsText(new.wearer.value)}
     where id = {id}
@@ -57,5 +97,11 @@ fn correct_request(caseworker: Caseworker, edit tx: Tx, id: Int, new: Submitted)
 }
 
 fn withdraw_request(caseworker: Caseworker, edit tx: Tx, id: Int) {
+  take_outfit_apart(caseworker, edit tx, id)
   tx.must_change("delete from {caseworker.requests()} where id = {id}")
+}
+
+// If the outfit has been packed, a rule in database.stet fails the transaction with 409.
+fn take_outfit_apart(caseworker: Caseworker, edit tx: Tx, request_id: Int) {
+  tx.execute("delete from {caseworker.outfits()} where request_id = {request_id}")
 }
