@@ -19,6 +19,7 @@ pub fn assemble(requests: [Request], stock: Stock) -> Plan {
 
 // Someone who can't be dressed all over holds nothing, so that it can complete another outfit.
 fn dress(edit racks: [Rack], person: Size) {
+  if not racks.all(each => each.may_dress(person)) { return }
   for at in 0..racks.size {
     if not racks[at].dress(person) {
       for edit each in racks { each.release(person) }

@@ -37,3 +37,28 @@ test "the closest fit is chosen, and the lightest that will do" {
   expect given([lacking([:torso])], coats) == [(1, [2])]
   expect given([lacking([:head])], [garment(:hat, 54, 5), garment(:hat, 54, 3)]) == [(1, [2])]
 }
+
+fn needing_boots(size: Int) -> Wearer {
+  var wearer = lacking([:feet])
+  wearer.sizes.feet = size
+  wearer
+}
+
+test "people move up a size to free the only boots that fit someone else" {
+  boots = [garment(:boots, 34, 4), garment(:boots, 36, 4), garment(:boots, 38, 4)]
+  expect given([needing_boots(36), needing_boots(34), needing_boots(32)], boots)
+    == [(1, [3]), (2, [2]), (3, [1])]
+}
+
+test "someone changes to two layers to free the only coat that fits someone else" {
+  var tall = lacking([:torso])
+  tall.sizes.torso = 146
+  garments = [garment(:coat, 146, 5), garment(:coat, 140, 3), garment(:sweater, 140, 2)]
+  expect given([lacking([:torso]), tall], garments) == [(1, [2, 3]), (2, [1])]
+}
+
+// `assemble` panics if its plan fails the check.
+test "any drive gets a plan that passes the check" (seed: u64, people: u8, donations: u8) {
+  (requests, stock) = samples.random_drive(seed, people, 4 * Int(donations), ages: 4)
+  _ = assemble(requests, stock)
+}

@@ -6,7 +6,12 @@ import ./plan { Layers, Piece, Request, Stock }
 import ./wearer { Need }
 
 // Donations that are alike. Each holder gets the one at their own position.
-type Lot { garment: Garment, ids: List<Int>, holders: Set<Size> = Set() }
+type Lot {
+  garment: Garment,
+  ids: List<Int>,
+  holders: Set<Size> = Set(),
+  is_stuck: Bool = false,  // A search has found that none of its holders can wear something else.
+}
 
 fn Lot.spare(self) -> Int { @ids.size - @holders.size }
 
@@ -34,13 +39,28 @@ fn waste(need: Need, garment: Garment) -> Int {
   24 + 12 * (garment.size - need.size) / need.part.step + 6 * garment.warmth
 }
 
-fn Rack.best_choice(self, person: Size) -> Choice? {
+// One attempt to dress a person, which may move others to different garments.
+type Search {
+  tried_lots: Set<Size> = Set(),
+  tried_people: Set<Size> = Set(),
+  undo: List<(Size, Choice?)> = [],
+}
+
+// This is more than any two spare garments cost, so nobody is moved unless they have to be.
+const cost_of_moving = 1 << 40
+
+fn Rack.best_choice(self, person: Size, search: Search) -> Choice? {
   Demand { need, owned } = @demands[person]
   var offers = owned.map(garment => Offer { garment, lot: none, cost: 0 })
   for at, lot in @lots {
-    if lot.spare() > 0 and need.fits(lot.garment) {
-      offers.push(Offer { garment: lot.garment, lot: at, cost: waste(need, lot.garment) })
+    if not need.fits(lot.garment) { continue }
+    var cost = waste(need, lot.garment)
+    if lot.spare() <= 0 {
+      if lot.is_stuck or search.tried_lots.has(at) { continue }
+      cost += cost_of_moving
     }
+
+    offers.push(Offer { garment: lot.garment, lot: at, cost })
   }
 
   layering.cheapest(need, offers)
@@ -56,11 +76,56 @@ fn Rack.set_choice(edit self, person: Size, choice: Choice?) {
   }
 }
 
-// Returns false if there's nothing to keep the person warm.
-pub fn Rack.dress(edit self, person: Size) -> Bool {
-  choice = @best_choice(person) else return false
+fn Rack.try_choice(edit self, person: Size, choice: Choice?, edit search: Search) {
+  search.undo.push((person, @choices[person]))
   @set_choice(person, choice)
-  true
+}
+
+fn Rack.undo_to(edit self, mark: Size, edit search: Search) {
+  for (person, choice) in reverse search.undo.split_off(mark) { @set_choice(person, choice) }
+}
+
+// This is a matching's search for an augmenting path, except that a choice of two layers makes it
+// branch. Each lot is tried once, which keeps it quick but can miss a way.
+fn Rack.find_choice(edit self, person: Size, edit search: Search) -> Bool {
+  search.tried_people.add(person)
+  mark = search.undo.size
+  loop {
+    @try_choice(person, none, edit search)
+    choice = @best_choice(person, search) else break
+    @try_choice(person, choice, edit search)
+    if choice.lots().all(lot => @lots[lot].spare() >= 0 or @move_a_holder(lot, edit search)) {
+      return true
+    }
+
+    @undo_to(mark, edit search)
+  }
+
+  @undo_to(mark, edit search)
+  false
+}
+
+fn Rack.move_a_holder(edit self, lot: Size, edit search: Search) -> Bool {
+  search.tried_lots.add(lot)
+  var tried = Set<(Demand, List<Size>)>()
+  for holder in @lots[lot].holders.keys() {
+    if search.tried_people.has(holder) { continue }
+    held = (@choices[holder] else panic("a holder has a choice")).lots()
+    if tried.add((@demands[holder], held)) and @find_choice(holder, edit search) { return true }
+  }
+
+  false
+}
+
+// A quick test, which is false only if `dress` would be.
+pub fn Rack.may_dress(self, person: Size) -> Bool { @best_choice(person, Search {}) is not none }
+
+// Returns false if it finds nothing to keep the person warm. Everyone who was dressed still is.
+pub fn Rack.dress(edit self, person: Size) -> Bool {
+  var search = Search {}
+  if @find_choice(person, edit search) { return true }
+  for lot in search.tried_lots { @lots[lot].is_stuck = true }
+  false
 }
 
 pub fn Rack.release(edit self, person: Size) { @set_choice(person, none) }

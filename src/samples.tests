@@ -1,4 +1,5 @@
 // People and clothes for the tests.
+import random
 import ./clothing { Garment, Kind, Part, Warmth }
 import ./plan { Request, Stock }
 import ./wearer { Sizes, Wearer }
@@ -34,4 +35,44 @@ pub fn requests_of(wearers: [Wearer]) -> List<Request> {
 // A child who owns all that they need, except for these parts.
 pub fn lacking(parts: [Part], also_owns: [Garment] = []) -> Wearer {
   child(full_set().filter(each => not parts.has(each.kind.part)) + also_owns)
+}
+
+// Sizes go up together with age, so people of one age compete for every part at once.
+fn random_size(edit rng: random.Rng, part: Part, age: Int) -> Int {
+  part.smallest + (age + rng.below(2)) * part.step
+}
+
+fn random_garment(edit rng: random.Rng, age: Int) -> Garment {
+  is_outerwear = rng.chance(0.65)
+  kind = Kind.all.filter(kind => kind.is_outerwear == is_outerwear)[rng.below(5)]
+  garment(kind, random_size(edit rng, kind.part, age), [1, 1, 2, 2, 2, 3, 3, 4, 5][rng.below(9)])
+}
+
+// There may be up to 13 ages.
+pub fn random_drive(seed: u64, people: Size, donations: Size, ages: Int) -> (List<Request>, Stock) {
+  var rng = random.new(seed), wearers = List<Wearer>(), garments = List<Garment>()
+  for _ in 0..people {
+    age = rng.below(ages)
+    var wearer = Wearer {
+      sizes: Sizes {
+        head: random_size(edit rng, :head, age),
+        torso: random_size(edit rng, :torso, age),
+        legs: random_size(edit rng, :legs, age),
+        hands: random_size(edit rng, :hands, age),
+        feet: random_size(edit rng, :feet, age),
+      },
+    }
+
+    if rng.chance(0.2) { wearer.warmth.torso = 7 }
+    if rng.chance(0.2) { wearer.extra_room.torso = 12 }
+    for _ in 0..rng.below(8) { wearer.owns.push(random_garment(edit rng, age)) }
+    wearers.push(wearer)
+  }
+
+  for _ in 0..donations {
+    age = rng.below(ages + 1)
+    garments.push(random_garment(edit rng, age))
+  }
+
+  (requests_of(wearers), stock_of(garments))
 }
