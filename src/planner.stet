@@ -1,29 +1,31 @@
-// Proposes outfits. Nothing here is trusted, since plan.stet checks them all.
-import ./clothing { Part }
-import ./plan { Outfit, Plan, Request, Stock }
-import ./rack { Rack }
+// Searches for the plan with the most outfits. Finding the very best is too slow in general, so it
+// keeps the best that it sees in a fixed amount of work. Nothing here is trusted, since plan.stet
+// checks the answer.
+import ./auction { Auction }
+import ./draft { Draft }
+import ./plan { Plan, Request, Stock }
 
-// The requests have to be in the order that they came in.
-pub fn assemble(requests: [Request], stock: Stock) -> Plan {
-  var racks = Part.all.map(part => Rack(part, requests, stock))
-  for person in 0..requests.size { dress(edit racks, person) }
-
-  var outfits = List<Outfit>()
-  for person, request in requests {
-    layers = racks.filter_map(each => each.layers(person))
-    if not layers.is_empty() { outfits.push(Outfit { request, layers }) }
-  }
-
-  Plan.checked(outfits, stock) else panic("the planner proposed outfits that break a rule")
+pub data Assembled {
+  plan: Plan,
+  most_possible: Int,  // No plan has more outfits than this.
 }
 
-// Someone who can't be dressed all over holds nothing, so that it can complete another outfit.
-fn dress(edit racks: [Rack], person: Size) {
-  if not racks.all(each => each.may_dress(person)) { return }
-  for at in 0..racks.size {
-    if not racks[at].dress(person) {
-      for edit each in racks { each.release(person) }
-      return
-    }
+const attempts = 10
+const bids_per_attempt = 10
+
+// The requests have to be in the order that they came in.
+pub fn assemble(requests: [Request], stock: Stock) -> Assembled {
+  var sale = Auction(Draft(requests, stock))
+  var best = sale.draft(), most_possible = sale.most_possible()
+  for _ in 0..attempts {
+    if best.outfit_count() == most_possible { break }
+    for _ in 0..bids_per_attempt { sale.take_bids() }
+    most_possible = min(most_possible, sale.most_possible())
+    attempt = sale.draft()
+    if attempt.outfit_count() > best.outfit_count() { best = attempt }
   }
+
+  checked = Plan.checked(best.outfits(requests), stock)
+    else panic("the planner proposed outfits that break a rule")
+  Assembled { plan: checked, most_possible }
 }

@@ -1,10 +1,11 @@
-import ./clothing { Garment }
+import ./clothing { Garment, Part }
+import ./plan { Piece }
 import ./samples { child, full_set, garment, lacking, requests_of, stock_of }
 import ./wearer { Wearer }
 
 // Returns each outfit's request and donations, which both count from 1.
 fn given(wearers: [Wearer], garments: [Garment]) -> List<(Int, List<Int>)> {
-  assemble(requests_of(wearers), stock_of(garments)).outfits
+  assemble(requests_of(wearers), stock_of(garments)).plan.outfits
     .map(outfit => (outfit.request.id, outfit.donation_ids()))
 }
 
@@ -60,5 +61,64 @@ test "someone changes to two layers to free the only coat that fits someone else
 // `assemble` panics if its plan fails the check.
 test "any drive gets a plan that passes the check" (seed: u64, people: u8, donations: u8) {
   (requests, stock) = samples.random_drive(seed, people, 4 * Int(donations), ages: 4)
-  _ = assemble(requests, stock)
+  assembled = assemble(requests, stock)
+  expect assembled.plan.outfits.size <= assembled.most_possible
+}
+
+test "two people who each lack one garment come before one who lacks both" {
+  wearers = [lacking([:torso, :feet]), lacking([:torso]), lacking([:feet])]
+  expect given(wearers, full_set()) == [(2, [2]), (3, [5])]
+}
+
+// Returns the donations of every way to keep one part warm.
+fn ways_to_dress(wearer: Wearer, part: Part, stock: Stock) -> List<List<Int>> {
+  pieces = wearer.owns.map(own => Piece { garment: own, donation_id: none })
+    + stock.map((id, donated) => Piece { garment: donated, donation_id: id })
+  var ways = List<List<Int>>()
+  for outer in pieces {
+    if wearer.need(part).is_met_by(outer.garment) {
+      ways.push([outer.donation_id].filter_map(id => id))
+      continue
+    }
+
+    for under in pieces {
+      if wearer.need(part).is_met_by(outer.garment, under.garment) {
+        ways.push([outer.donation_id, under.donation_id].filter_map(id => id))
+      }
+    }
+  }
+
+  if ways.any(way => way.is_empty()) { [[]] } else { ways }
+}
+
+fn can_dress_all(ways_for_each: [List<List<Int>>], used: [Int]) -> Bool {
+  ways = ways_for_each.first() else return true
+  ways.any(way => not way.any(id => used.has(id)) and can_dress_all(ways_for_each[1..], way + used))
+}
+
+fn most_by_trying_everything(requests: [Request], stock: Stock) -> Int {
+  var groups: List<List<Wearer>> = [[]]
+  for request in requests {
+    groups += groups.map(group => group + [request.wearer]).filter(group => {
+      Part.all.all(part => can_dress_all(group.map(one => ways_to_dress(one, part, stock)), []))
+    })
+  }
+
+  groups.map(group => group.size).max() else panic("the empty group is always there")
+}
+
+test "a thousand small drives each get as many outfits as trying everything does" {
+  for seed in 0..1_000 {
+    (requests, stock) = samples.random_drive(u64(seed), 6, 20 + seed % 20, ages: 2)
+    assembled = assemble(requests, stock)
+    most = most_by_trying_everything(requests, stock)
+    expect (seed, assembled.plan.outfits.size) == (seed, most)
+    expect assembled.most_possible >= most
+  }
+}
+
+test "a drive of 300 gets within one outfit of the most that's possible" {
+  (requests, stock) = samples.random_drive(1, 300, each(600, 1_200, 2_000), ages: 13)
+  assembled = assemble(requests, stock)
+  expect assembled.most_possible - 1 <= assembled.plan.outfits.size <= assembled.most_possible
 }

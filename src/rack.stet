@@ -6,18 +6,21 @@ import ./plan { Layers, Piece, Request, Stock }
 import ./wearer { Need }
 
 // Donations that are alike. Each holder gets the one at their own position.
-type Lot {
-  garment: Garment,
-  ids: List<Int>,
+pub type Lot {
+  pub readonly garment: Garment,
+  pub readonly ids: List<Int>,
+  pub readonly price: Int = 0,
+  position: Size,
   holders: Set<Size> = Set(),
   is_stuck: Bool = false,  // A search has found that none of its holders can wear something else.
 }
 
-fn Lot.spare(self) -> Int { @ids.size - @holders.size }
+// It's negative while the lot is oversold.
+pub fn Lot.spare(self) -> Int { @ids.size - @holders.size }
 
 data Demand { need: Need, owned: List<Garment> }
 
-pub type Rack { lots: List<Lot>, demands: List<Demand>, choices: List<Choice?> }
+pub type Rack { pub readonly lots: List<Lot>, demands: List<Demand>, choices: List<Choice?> }
 
 pub fn Rack.new(part: Part, requests: [Request], stock: Stock) -> Rack {
   var alike = Map<Garment, List<Int>>()
@@ -25,7 +28,11 @@ pub fn Rack.new(part: Part, requests: [Request], stock: Stock) -> Rack {
     if garment.kind.part == part { alike.get_or_insert(garment, []).push(id) }
   }
 
-  lots = alike.map((garment, ids) => Lot { garment, ids }).sorted_by(lot => lot.garment.size)
+  by_size = alike.entry_list().sorted_by(entry => entry.key.size)
+  lots = List.filled_by(by_size.size, position => {
+    Lot { garment: by_size[position].key, ids: by_size[position].value, position }
+  })
+
   demands = requests.map(request => {
     need = request.wearer.need(part)
     Demand { need, owned: request.wearer.owns.filter(garment => need.fits(garment)) }
@@ -35,8 +42,21 @@ pub fn Rack.new(part: Part, requests: [Request], stock: Stock) -> Rack {
 }
 
 // What it costs to give a garment away. Fewer, closer and lighter garments leave more for others.
-fn waste(need: Need, garment: Garment) -> Int {
+pub fn waste(need: Need, garment: Garment) -> Int {
   24 + 12 * (garment.size - need.size) / need.part.step + 6 * garment.warmth
+}
+
+// Chooses from what the person owns and the lots that fit them, apart from those that have no cost.
+pub fn Rack.cheapest(self, person: Size, cost_of: fn(Need, Lot) -> Int?) -> Choice? {
+  Demand { need, owned } = @demands[person]
+  var offers = owned.map(garment => Offer { garment, lot: none, cost: 0 })
+  for lot in @lots {
+    if need.fits(lot.garment) and cost_of(need, lot) is some(cost) {
+      offers.push(Offer { garment: lot.garment, lot: lot.position, cost })
+    }
+  }
+
+  layering.cheapest(need, offers)
 }
 
 // One attempt to dress a person, which may move others to different garments.
@@ -50,23 +70,14 @@ type Search {
 const cost_of_moving = 1 << 40
 
 fn Rack.best_choice(self, person: Size, search: Search) -> Choice? {
-  Demand { need, owned } = @demands[person]
-  var offers = owned.map(garment => Offer { garment, lot: none, cost: 0 })
-  for at, lot in @lots {
-    if not need.fits(lot.garment) { continue }
-    var cost = waste(need, lot.garment)
-    if lot.spare() <= 0 {
-      if lot.is_stuck or search.tried_lots.has(at) { continue }
-      cost += cost_of_moving
-    }
-
-    offers.push(Offer { garment: lot.garment, lot: at, cost })
-  }
-
-  layering.cheapest(need, offers)
+  @cheapest(person, (need, lot) => {
+    if lot.spare() > 0 { return waste(need, lot.garment) }
+    if lot.is_stuck or search.tried_lots.has(lot.position) { return none }
+    cost_of_moving + waste(need, lot.garment)
+  })
 }
 
-fn Rack.set_choice(edit self, person: Size, choice: Choice?) {
+pub fn Rack.set_choice(edit self, person: Size, choice: Choice?) {
   if replace(edit @choices[person], choice) is some(last) {
     for lot in last.lots() { @lots[lot].holders.swap_remove(person) }
   }
@@ -128,7 +139,17 @@ pub fn Rack.dress(edit self, person: Size) -> Bool {
   false
 }
 
-pub fn Rack.release(edit self, person: Size) { @set_choice(person, none) }
+pub fn Rack.is_dressed(self, person: Size) -> Bool { @choices[person] is not none }
+
+pub fn Rack.dressed_count(self) -> Int { @choices.count(choice => choice is not none) }
+
+pub fn Rack.is_oversold(self, person: Size) -> Bool {
+  @choices[person] is some(choice) and choice.lots().any(lot => @lots[lot].spare() < 0)
+}
+
+pub fn Rack.set_prices(edit self, price_of: fn(Lot) -> Int) {
+  for edit lot in @lots { lot.price = price_of(lot) }
+}
 
 fn Rack.piece(self, person: Size, offer: Offer) -> Piece {
   donation_id = offer.lot.map(at => {

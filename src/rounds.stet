@@ -47,15 +47,15 @@ fn Drive.still_has(self, earlier: Drive) -> Bool {
     and earlier.stock.all((id, garment) => @stock.get(id) == garment)
 }
 
-data Round { drive: Drive, plan: Plan }
+data Round { drive: Drive, plan: Plan, most_possible: Int }
 
 fn prepare(coordinator: Coordinator, take _key: http.CallKey, request: http.Request) -> Round {
   drive = db.snapshot(tx => load(coordinator, edit tx))
   assembled = request.compute(() => planner.assemble(drive.waiting, drive.stock))
-  Round { drive, plan: assembled }
+  Round { drive, plan: assembled.plan, most_possible: assembled.most_possible }
 }
 
-data Summary is Json { assembled: Int, still_waiting: Int }
+data Summary is Json { assembled: Int, most_possible: Int, still_waiting: Int }
 
 fn save(coordinator: Coordinator, edit tx: Tx, round: Round) -> Created<Summary> {
   if not load(coordinator, edit tx).still_has(round.drive) {
@@ -64,7 +64,11 @@ fn save(coordinator: Coordinator, edit tx: Tx, round: Round) -> Created<Summary>
 
   save_outfits(coordinator, edit tx, round.plan)
   assembled = round.plan.outfits.size
-  Created(Summary { assembled, still_waiting: round.drive.waiting.size - assembled })
+  Created(Summary {
+    assembled,
+    most_possible: round.most_possible,
+    still_waiting: round.drive.waiting.size - assembled,
+  })
 }
 
 data NewOutfit is Row { request_id: Int, worn_with: AsText<List<Garment>> }

@@ -13,6 +13,7 @@ test "a round leaves earlier outfits alone" with scenarios {
     for _ in 0..2 { _ = submit(admin(), child()) }
     first = run_round()
     expect first.int_at("assembled") == 1 and first.int_at("still_waiting") == 1
+    expect first.int_at("most_possible") == 1
     expect run_round().int_at("assembled") == 0
 
     donate(full_set())

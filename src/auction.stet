@@ -1,0 +1,70 @@
+// Decides whom to dress when there isn't enough for everyone.
+//
+// Each lot has a price, and each person takes their cheapest outfit if that costs less than an
+// outfit is worth. A lot may be oversold, and its price then rises. So people who need several
+// scarce garments give way to a larger number who need one each. This is the augmented Lagrangian
+// method, and its prices also show how many outfits are possible at most.
+import ./draft { Draft }
+import ./layering { Choice }
+import ./rack { Lot, waste }
+
+// This is far more than a garment's `waste`, which then only breaks near ties.
+const outfit_worth = 1_000_000
+
+pub type Auction {
+  bids: Draft,
+  steepness: Int = outfit_worth,  // How much prices react to demand. It falls, so that they settle.
+}
+
+pub fn Auction.new(take bids: Draft) -> Auction { Auction { bids } }
+
+// Buyers are counted in halves, since one who joins pays the price halfway through joining. A large
+// lot's price moves less for each.
+fn price_with(lot: Lot, half_buyers: Int, steepness: Int) -> Int {
+  max(0, lot.price + steepness * (half_buyers - 2 * lot.spare()) / (2 * lot.ids.size + 4))
+}
+
+fn total_cost(choices: [Choice]) -> Int { choices.sum(choice => choice.cost()) }
+
+// Everyone chooses again, in turn, and then the prices move.
+pub fn Auction.take_bids(edit self) {
+  for person in 0..@bids.people {
+    @bids.release(person)
+    bid = @bids.choose(each => each.cheapest(person, (need, lot) => {
+      price_with(lot, half_buyers: 1, steepness: @steepness) + waste(need, lot.garment)
+    }))
+
+    if bid is some(choices) and total_cost(choices) < outfit_worth { @bids.give(person, choices) }
+  }
+
+  for edit each in @bids.racks {
+    each.set_prices(lot => price_with(lot, half_buyers: 0, steepness: @steepness))
+  }
+
+  @steepness = @steepness * 93 / 100
+}
+
+// Turns the bids into a draft that the stock can supply, by dropping the latest requests.
+pub fn Auction.draft(self) -> Draft {
+  var supplied = copy @bids
+  for person in reverse 0..supplied.people {
+    if supplied.racks.any(each => each.is_oversold(person)) { supplied.release(person) }
+  }
+
+  supplied.fill()
+  supplied
+}
+
+// Any plan's worth is what its garments cost, plus what its people have left over. The first is at
+// most the price of the whole stock, and the second is at most what they'd have left from their
+// cheapest outfits. That's so for any prices from 0 up, however poorly they've settled.
+pub fn Auction.most_possible(self) -> Int {
+  var worth = @bids.racks.sum(each => each.lots.sum(lot => lot.price * lot.ids.size))
+  for person in 0..@bids.people {
+    if @bids.choose(each => each.cheapest(person, (_, lot) => lot.price)) is some(choices) {
+      worth += max(0, outfit_worth - total_cost(choices))
+    }
+  }
+
+  worth / outfit_worth
+}

@@ -1,0 +1,57 @@
+// A plan in progress, with a rack for each part of the body. A person holds garments from every
+// rack or from none, so that nothing is tied up in an outfit that can't be finished.
+import ./clothing { Part }
+import ./layering { Choice }
+import ./plan { Outfit, Request, Stock }
+import ./rack { Rack }
+
+pub data Draft { racks: List<Rack>, people: Size }
+
+pub fn Draft.new(requests: [Request], stock: Stock) -> Draft {
+  Draft { racks: Part.all.map(part => Rack(part, requests, stock)), people: requests.size }
+}
+
+pub fn Draft.is_dressed(self, person: Size) -> Bool { @racks[0].is_dressed(person) }
+
+pub fn Draft.outfit_count(self) -> Int { @racks[0].dressed_count() }
+
+// Returns a choice from each rack, or none if one of them has nothing.
+pub fn Draft.choose(self, from_rack: fn(Rack) -> Choice?) -> List<Choice>? {
+  var choices = List<Choice>()
+  for each in @racks { choices.push(try from_rack(each)) }
+  choices
+}
+
+pub fn Draft.give(edit self, person: Size, choices: [Choice]) {
+  for at, edit each in @racks { each.set_choice(person, choices[at]) }
+}
+
+pub fn Draft.release(edit self, person: Size) {
+  for edit each in @racks { each.set_choice(person, none) }
+}
+
+fn Draft.dress(edit self, person: Size) {
+  if not @racks.all(each => each.may_dress(person)) { return }
+  for at in 0..@racks.size {
+    if not @racks[at].dress(person) { return @release(person) }
+  }
+}
+
+// Dresses whoever else it can, in order.
+pub fn Draft.fill(edit self) {
+  for person in 0..@people {
+    if not @is_dressed(person) { @dress(person) }
+  }
+}
+
+// No lot may be oversold.
+pub fn Draft.outfits(self, requests: [Request]) -> List<Outfit> {
+  var outfits = List<Outfit>()
+  for person, request in requests {
+    if @is_dressed(person) {
+      outfits.push(Outfit { request, layers: @racks.filter_map(each => each.layers(person)) })
+    }
+  }
+
+  outfits
+}
