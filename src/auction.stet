@@ -4,6 +4,7 @@
 // outfit is worth. A lot may be oversold, and its price then rises. So people who need several
 // scarce garments give way to a larger number who need one each. This is the augmented Lagrangian
 // method, and its prices also show how many outfits are possible at most.
+import random
 import ./draft { Draft }
 import ./layering { Choice }
 import ./rack { Lot, waste }
@@ -14,6 +15,7 @@ const outfit_worth = 1_000_000
 pub type Auction {
   bids: Draft,
   steepness: Int = outfit_worth,  // How much prices react to demand. It falls, so that they settle.
+  rng: random.Rng = random.new(0),  // It's seeded, so that a drive always gets the same plan.
 }
 
 pub fn Auction.new(take bids: Draft) -> Auction { Auction { bids } }
@@ -28,7 +30,9 @@ fn total_cost(choices: [Choice]) -> Int { choices.sum(choice => choice.cost()) }
 
 // Everyone chooses again, in turn, and then the prices move.
 pub fn Auction.take_bids(edit self) {
-  for person in 0..@bids.people {
+  var order = List.filled_by(@bids.people, person => person)
+  @rng.shuffle(edit order)
+  for person in order {
     @bids.release(person)
     bid = @bids.choose(each => each.cheapest(person, (need, lot) => {
       price_with(lot, half_buyers: 1, steepness: @steepness) + waste(need, lot.garment)
@@ -41,7 +45,8 @@ pub fn Auction.take_bids(edit self) {
     each.set_prices(lot => price_with(lot, half_buyers: 0, steepness: @steepness))
   }
 
-  @steepness = @steepness * 93 / 100
+  // Once prices have all but stopped moving, shake them up in case they've settled badly.
+  @steepness = if @steepness < outfit_worth / 1_500 { outfit_worth } else { @steepness * 93 / 100 }
 }
 
 // Turns the bids into a draft that the stock can supply, by dropping the latest requests.

@@ -10,14 +10,16 @@ pub data Assembled {
   most_possible: Int,  // No plan has more outfits than this.
 }
 
-const attempts = 10
 const bids_per_attempt = 10
+
+// Prices settle in ten attempts. A small drive has the time to unsettle them and try again.
+fn attempts_for(people: Size) -> Int { (30_000 / (people + 1)).clamp(10, 200) }
 
 // The requests have to be in the order that they came in.
 pub fn assemble(requests: [Request], stock: Stock) -> Assembled {
   var sale = Auction(Draft(requests, stock))
   var best = sale.draft(), most_possible = sale.most_possible()
-  for _ in 0..attempts {
+  for _ in 0..attempts_for(requests.size) {
     if best.outfit_count() == most_possible { break }
     for _ in 0..bids_per_attempt { sale.take_bids() }
     most_possible = min(most_possible, sale.most_possible())

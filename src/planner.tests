@@ -107,14 +107,21 @@ fn most_by_trying_everything(requests: [Request], stock: Stock) -> Int {
   groups.map(group => group.size).max() else panic("the empty group is always there")
 }
 
+fn expect_best_possible(seed: Int) {
+  (requests, stock) = samples.random_drive(u64(seed), 6, 20 + seed % 20, ages: 2)
+  assembled = assemble(requests, stock)
+  most = most_by_trying_everything(requests, stock)
+  expect (seed, assembled.plan.outfits.size) == (seed, most)
+  expect assembled.most_possible >= most
+}
+
 test "a thousand small drives each get as many outfits as trying everything does" {
-  for seed in 0..1_000 {
-    (requests, stock) = samples.random_drive(u64(seed), 6, 20 + seed % 20, ages: 2)
-    assembled = assemble(requests, stock)
-    most = most_by_trying_everything(requests, stock)
-    expect (seed, assembled.plan.outfits.size) == (seed, most)
-    expect assembled.most_possible >= most
-  }
+  set_time_limit(120s)
+  for seed in 0..1_000 { expect_best_possible(seed) }
+}
+
+test "small drives whose prices once settled badly get as many outfits as they can" {
+  expect_best_possible(each(2_095, 4_309, 5_352, 27_668, 33_417))
 }
 
 test "a drive of 300 gets within one outfit of the most that's possible" {
