@@ -11,7 +11,7 @@ pub fn Draft.new(requests: [Request], stock: Stock) -> Draft {
   Draft { racks: Part.all.map(part => Rack(part, requests, stock)), people: requests.size }
 }
 
-pub fn Draft.is_dressed(self, person: Size) -> Bool { @racks[0].is_dressed(person) }
+pub fn Draft.is_dressed(self, person: Size) -> Bool { @racks[0].choice(person) is not none }
 
 pub fn Draft.outfit_count(self) -> Int { @racks[0].dressed_count() }
 

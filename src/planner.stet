@@ -3,6 +3,7 @@
 // checks the answer.
 import ./auction { Auction }
 import ./draft { Draft }
+import ./fairness
 import ./plan { Plan, Request, Stock }
 
 pub data Assembled {
@@ -27,6 +28,7 @@ pub fn assemble(requests: [Request], stock: Stock) -> Assembled {
     if attempt.outfit_count() > best.outfit_count() { best = attempt }
   }
 
+  fairness.settle(edit best)
   checked = Plan.checked(best.outfits(requests), stock)
     else panic("the planner proposed outfits that break a rule")
   Assembled { plan: checked, most_possible }

@@ -129,3 +129,30 @@ test "a drive of 300 gets within one outfit of the most that's possible" {
   assembled = assemble(requests, stock)
   expect assembled.most_possible - 1 <= assembled.plan.outfits.size <= assembled.most_possible
 }
+
+test "of people with the same needs, the earliest are dressed, even after an auction" {
+  wearers = List.filled(3, lacking([:torso, :feet]))
+    + List.filled(10, lacking([:torso]))
+    + List.filled(10, lacking([:feet]))
+  garments = full_set() + full_set() + full_set()
+  expect given(wearers, garments).map(((id, _)) => id) == [4, 5, 6, 14, 15, 16]
+}
+
+test "nobody waits who could be dressed from what's left, with one later request's outfit" (
+  seed: u64,
+) {
+  set_time_limit(120s)
+  (requests, stock) = samples.random_drive(seed, 12, 45, ages: 2)
+  outfits = assemble(requests, stock).plan.outfits
+  for request in requests {
+    if outfits.any(outfit => outfit.request.id == request.id) { continue }
+    for giver in request.id..=requests.size {
+      var left = copy stock
+      left.retain((id, _) => {
+        outfits.all(outfit => outfit.request.id == giver or not outfit.donation_ids().has(id))
+      })
+
+      expect Part.all.any(part => ways_to_dress(request.wearer, part, left).is_empty())
+    }
+  }
+}

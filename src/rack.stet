@@ -10,7 +10,7 @@ pub type Lot {
   pub readonly garment: Garment,
   pub readonly ids: List<Int>,
   pub readonly price: Int = 0,
-  position: Size,
+  pub readonly position: Size,
   holders: Set<Size> = Set(),
   is_stuck: Bool = false,  // A search has found that none of its holders can wear something else.
 }
@@ -139,7 +139,9 @@ pub fn Rack.dress(edit self, person: Size) -> Bool {
   false
 }
 
-pub fn Rack.is_dressed(self, person: Size) -> Bool { @choices[person] is not none }
+pub fn Rack.need(self, person: Size) -> Need { @demands[person].need }
+
+pub fn Rack.choice(self, person: Size) -> Choice? { @choices[person] }
 
 pub fn Rack.dressed_count(self) -> Int { @choices.count(choice => choice is not none) }
 
