@@ -37,6 +37,14 @@ pub type Plan { pub readonly outfits: List<Outfit> }
   claim @outfits.flat_map(outfit => outfit.donation_ids()).all_distinct(id => id)
   claim @outfits.all_distinct(outfit => outfit.request.id)
 
+// Returns the requests that would still be waiting, and the donations that would still be in stock.
+pub fn Plan.leaves(self, requests: [Request], take stock: Stock) -> (List<Request>, Stock) {
+  served = Set.of(@outfits.map(outfit => outfit.request.id))
+  given = Set.of(@outfits.flat_map(outfit => outfit.donation_ids()))
+  stock.retain((id, _) => not given.has(id))
+  (requests.filter(request => not served.has(request.id)), stock)
+}
+
 // Nothing is too small, and boots don't exceed the extra room.
 spec fn is_right_size(garment: Garment, wearer: Wearer) -> Bool {
   match garment.kind {

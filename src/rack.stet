@@ -46,8 +46,8 @@ pub fn waste(need: Need, garment: Garment) -> Int {
   24 + 12 * (garment.size - need.size) / need.part.step + 6 * garment.warmth
 }
 
-// Chooses from what the person owns and the lots that fit them, apart from those that have no cost.
-pub fn Rack.cheapest(self, person: Size, cost_of: fn(Need, Lot) -> Int?) -> Choice? {
+// Returns what the person owns and the lots that fit them, apart from those that have no cost.
+pub fn Rack.offers(self, person: Size, cost_of: fn(Need, Lot) -> Int?) -> List<Offer> {
   Demand { need, owned } = @demands[person]
   var offers = owned.map(garment => Offer { garment, lot: none, cost: 0 })
   for lot in @lots {
@@ -56,7 +56,11 @@ pub fn Rack.cheapest(self, person: Size, cost_of: fn(Need, Lot) -> Int?) -> Choi
     }
   }
 
-  layering.cheapest(need, offers)
+  offers
+}
+
+pub fn Rack.cheapest(self, person: Size, cost_of: fn(Need, Lot) -> Int?) -> Choice? {
+  layering.cheapest(@need(person), @offers(person, cost_of))
 }
 
 // One attempt to dress a person, which may move others to different garments.

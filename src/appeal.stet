@@ -1,0 +1,134 @@
+// Works out which donations would finish the most outfits.
+//
+// What's left in stock is set aside for those who are waiting, starting with whoever then lacks the
+// fewest garments. So the appeal never counts on one garment for two outfits. That's only on paper,
+// and the next round is free to use the stock better.
+import json { Json }
+import ./clothing { Kind, Part, Warmth }
+import ./layering { Offer }
+import ./plan { Request, Stock }
+import ./rack { Rack, waste }
+import ./wearer { Need }
+import ./wish { Wish }
+
+pub data Line {
+  quantity: Int,
+  kind: Kind,
+  min_size: Int,
+  max_size: Int,
+  size_unit: Text,
+  min_warmth: Warmth,
+}
+
+// The outfits that each lack the same number of garments, and the garments that would finish them.
+pub data Group { outfits: Int, items_per_outfit: Int, items: List<Line> }
+pub Group is Json { is_saved = true }
+
+// How one part of a person would be dressed: from these lots, and with these new donations.
+data Gap { lots: List<Size> = [], wishes: List<Wish> = [] }
+
+// A rack, and how much of each lot hasn't been set aside.
+type Shelf { rack: Rack, left: List<Int> }
+
+fn Shelf.new(take rack: Rack) -> Shelf { Shelf { left: rack.lots.map(lot => lot.ids.size), rack } }
+
+fn Shelf.set_aside(edit self, gap: Gap) {
+  for lot in gap.lots { @left[lot] -= 1 }
+}
+
+fn Shelf.offers(self, person: Size) -> List<Offer> {
+  @rack.offers(person, (need, lot) => if @left[lot.position] > 0 {
+    waste(need, lot.garment)
+  } else {
+    none
+  })
+}
+
+// Returns the single donation that's easiest to find: the lightest, and then the one with the most
+// sizes.
+fn easiest_gap(need: Need, partners: [Offer]) -> Gap? {
+  var options = List<(Wish, Size?)>()
+  if wish.alone(need) is some(wanted) { options.push((wanted, none)) }
+  for partner in partners {
+    if wish.over(need, partner.garment) is some(wanted) { options.push((wanted, partner.lot)) }
+    if wish.under(need, partner.garment) is some(wanted) { options.push((wanted, partner.lot)) }
+  }
+
+  (easiest, lot) =
+    try options.min_by(((wanted, _)) => (wanted.min_warmth, wanted.min_size - wanted.max_size))
+  Gap { lots: if lot is some(at) { [at] } else { [] }, wishes: [easiest] }
+}
+
+// Asks for as few donations as it can, and only uses stock if that saves one.
+fn Shelf.smallest_gap(self, person: Size) -> Gap {
+  (need, offers) = (@rack.need(person), @offers(person))
+  if layering.cheapest(need, offers) is some(choice) { return Gap { lots: choice.lots() } }
+  if easiest_gap(need, offers.filter(offer => offer.lot is none)) is some(gap) { return gap }
+  if easiest_gap(need, offers) is some(gap) { return gap }
+  (outer, base) = wish.pair(need)
+  Gap { wishes: [outer, base] }
+}
+
+// A light garment that nobody has a use for can still make a wish easier to grant.
+fn Shelf.eased(edit self, person: Size, gap: Gap) -> List<Wish> {
+  if gap.wishes.size != 1 or not gap.lots.is_empty() { return gap.wishes }
+  easier = easiest_gap(@rack.need(person), @offers(person)) else panic("it needed no stock")
+  @set_aside(easier)
+  easier.wishes
+}
+
+data Unfinished { person: Size, gaps: List<Gap>, missing: Int }
+
+// Setting stock aside never makes anyone lack less, so one pass for each count finds them in order.
+fn nearest_first(edit shelves: [Shelf], people: Size) -> List<Unfinished> {
+  var found = List<Unfinished>(), lacks_at_least = List.filled(people, 0)
+  for count in 0..=2 * shelves.size {
+    for person in 0..people {
+      if lacks_at_least[person] != count { continue }
+      gaps = shelves.map(shelf => shelf.smallest_gap(person))
+      lacks_at_least[person] = gaps.sum(gap => gap.wishes.size)
+      if lacks_at_least[person] > count { continue }
+      for at, edit shelf in shelves { shelf.set_aside(gaps[at]) }
+      found.push(Unfinished { person, gaps, missing: count })
+    }
+  }
+
+  found
+}
+
+// Wishes that start less than a size apart share a line. The most wanted come first.
+fn lines(wishes: [Wish]) -> List<Line> {
+  var merged = List<(Wish, Int)>(), line_start = 0
+  for next in wishes.sorted_by(one => (Int(one.kind), one.min_warmth, one.min_size, one.max_size)) {
+    if merged.last() is some((last, quantity))
+        and next.min_warmth == last.min_warmth
+        and next.min_size < line_start + next.kind.part.step
+        and last.overlap(next) is some(both) {
+      merged[merged.size - 1] = (both, quantity + 1)
+    } else {
+      merged.push((next, 1))
+      line_start = next.min_size
+    }
+  }
+
+  merged.sorted_by(((_, quantity)) => -quantity).map(((wanted, quantity)) => {
+    Wish { kind, min_size, max_size, min_warmth } = wanted
+    Line { quantity, kind, min_size, max_size, size_unit: kind.part.unit, min_warmth }
+  })
+}
+
+// The groups come in order of how many outfits a donation finishes.
+pub fn wanted(waiting: [Request], stock: Stock) -> List<Group> {
+  var shelves = Part.all.map(part => Shelf(Rack(part, waiting, stock)))
+  var groups = List<Group>()
+  for missing, outfits in nearest_first(edit shelves, waiting.size).group_by(one => one.missing) {
+    var wishes = List<Wish>()
+    for outfit in outfits {
+      for at, edit shelf in shelves { wishes += shelf.eased(outfit.person, outfit.gaps[at]) }
+    }
+
+    groups.push(Group { outfits: outfits.size, items_per_outfit: missing, items: lines(wishes) })
+  }
+
+  groups
+}
