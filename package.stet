@@ -7,4 +7,7 @@ limits src/main.stet
 
   // One file says which rows a statement can reach. Plain SQL can reach any (stet doc POSTGRES).
   only src/access may use server/tables
+
+  // Only a round adds items to an outfit, and it takes them from a plan that has been checked.
+  only src/rounds may use src/access.Coordinator.outfit_items
   nobody may use db.unchecked

@@ -10,6 +10,7 @@ import server/http { SignedIn, Staff }
 import server/row_ids
 import server/tables
 import server/verbs
+import ./appeal as appeals
 
 // ## Callers
 // A handler's first parameter is one of these. A coordinator may do all that the others may.
@@ -147,3 +148,23 @@ pub fn Coordinator.outfit_items(self) -> sql.Writable<OutfitItems, sql.Everyone>
 }
 
 pub fn Volunteer.outfit_items(self) -> sql.Rows<OutfitItems> { OutfitItems.rows().read_only() }
+
+// This table has one row, which anyone may read.
+pub type Appeals {}
+
+pub data PublishedAppeal is Row {
+  round: Int,
+  as_of: Moment,
+  wanted: json.AsText<List<appeals.Group>>,
+}
+
+Appeals is tables.Unowned {
+  name = "appeal"
+  Public = PublishedAppeal
+}
+
+pub fn appeal() -> sql.Rows<PublishedAppeal> { Appeals.readable() }
+
+pub fn Coordinator.appeal(self) -> sql.Writable<Appeals, sql.Everyone> {
+  Appeals.whole().for_staff(@staff)
+}

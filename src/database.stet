@@ -79,5 +79,12 @@ pub Migrations is db.Schema {
       "not old.is_packed",
       message: "That outfit has already been packed.",
     ),
+    db.step(
+      "create_appeal",
+      """
+        create table appeal (round bigint primary key, as_of timestamptz not null, wanted jsonb not null);
+        insert into appeal values (0, now(), '[]')
+        """,
+    ),
   ]
 }

@@ -1,18 +1,23 @@
-// A round assembles outfits for the requests that are waiting, from the donations in stock.
+// A round assembles outfits for the requests that are waiting, from the donations in stock, and
+// publishes the appeal for those that are left.
 import error
 import json { AsText, Json }
 import sql { Row }
 import server/db { Tx }
-import server/http { Created }
+import server/http { Anyone, Created }
+import server/row
 import server/verbs { Verbs }
-import ./access { Coordinator }
+import ./access { Coordinator, PublishedAppeal }
+import ./appeal { Group }
 import ./clothing { Garment }
 import ./plan { Plan, Request, Stock }
-import ./planner
+import ./planner { Assembled }
 import ./wearer { Wearer }
 
-// Planning a large drive takes seconds, so it's done outside the transaction that saves the plan.
 pub fn add_routes(edit router: http.Router<Text>) {
+  router.read("GET /appeal", show_appeal)
+
+  // Planning a large drive takes seconds, so it's done outside the transaction that saves the plan.
   router.with(http.Options { time_limit: 5m, cpu: 2s }, group => {
     group.change_after("POST /rounds", prepare, save)
   })
@@ -35,8 +40,8 @@ fn load(coordinator: Coordinator, edit tx: Tx) -> Drive {
     order by id
     """)
   Drive {
-    waiting: waiting.map(row => Request { id: row.id, wearer: row.wearer.value }),
-    stock: Map.of(stock, row => (row.id, row.garment)),
+    waiting: waiting.map(found => Request { id: found.id, wearer: found.wearer.value }),
+    stock: Map.of(stock, found => (found.id, found.garment)),
   }
 }
 
@@ -47,28 +52,39 @@ fn Drive.still_has(self, earlier: Drive) -> Bool {
     and earlier.stock.all((id, garment) => @stock.get(id) == garment)
 }
 
-data Round { drive: Drive, plan: Plan, most_possible: Int }
+data Round { last_number: Int, drive: Drive, assembled: Assembled, wanted: List<Group> }
 
 fn prepare(coordinator: Coordinator, take _key: http.CallKey, request: http.Request) -> Round {
-  drive = db.snapshot(tx => load(coordinator, edit tx))
-  assembled = request.compute(() => planner.assemble(drive.waiting, drive.stock))
-  Round { drive, plan: assembled.plan, most_possible: assembled.most_possible }
+  (last_number, drive) = db.snapshot(tx => {
+    (row.required(tx.one<Int>("select round from {access.appeal()}")), load(coordinator, edit tx))
+  })
+
+  (assembled, wanted) = request.compute(() => drive.work_out())
+  Round { last_number, drive, assembled, wanted }
+}
+
+fn Drive.work_out(self) -> (Assembled, List<Group>) {
+  assembled = planner.assemble(@waiting, @stock)
+  (waiting, stock) = assembled.plan.leaves(@waiting, @stock)
+  (assembled, appeal.wanted(waiting, stock))
 }
 
 data Summary is Json { assembled: Int, most_possible: Int, still_waiting: Int }
 
 fn save(coordinator: Coordinator, edit tx: Tx, round: Round) -> Created<Summary> {
-  if not load(coordinator, edit tx).still_has(round.drive) {
+  is_latest = tx.execute_and_count("""
+    update {coordinator.appeal()} set round = round + 1, as_of = now(), wanted = {AsText(round.wanted)}
+    where round = {round.last_number}
+    """)
+    == 1
+  if not (is_latest and load(coordinator, edit tx).still_has(round.drive)) {
     fail error.conflict("The drive changed during the round. Start it again.", code: "stale_round")
   }
 
-  save_outfits(coordinator, edit tx, round.plan)
-  assembled = round.plan.outfits.size
-  Created(Summary {
-    assembled,
-    most_possible: round.most_possible,
-    still_waiting: round.drive.waiting.size - assembled,
-  })
+  Assembled { plan: checked, most_possible } = round.assembled
+  save_outfits(coordinator, edit tx, checked)
+  assembled = checked.outfits.size
+  Created(Summary { assembled, most_possible, still_waiting: round.drive.waiting.size - assembled })
 }
 
 data NewOutfit is Row { request_id: Int, worn_with: AsText<List<Garment>> }
@@ -86,7 +102,7 @@ fn save_outfits(coordinator: Coordinator, edit tx: Tx, checked: Plan) {
   added = tx.all<OutfitRow>(
     "select id, request_id from {coordinator.outfits()} where request_id = any({request_ids})"
   )
-  outfit_ids = Map.of(added, row => (row.request_id, row.id))
+  outfit_ids = Map.of(added, found => (found.request_id, found.id))
 
   var items = List<ItemRow>()
   for outfit in checked.outfits {
@@ -103,4 +119,12 @@ fn save_outfits(coordinator: Coordinator, edit tx: Tx, checked: Plan) {
   }
 
   _ = tx.insert_all(coordinator.outfit_items(), items)
+}
+
+data Appeal is Json { as_of: Moment, waiting: Int, wanted: List<Group> }
+
+fn show_appeal(_: Anyone) -> Appeal {
+  published = row.required(db.one<PublishedAppeal>("select * from {access.appeal()}"))
+  wanted = published.wanted.value
+  Appeal { as_of: published.as_of, waiting: wanted.sum(group => group.outfits), wanted }
 }

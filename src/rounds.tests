@@ -1,6 +1,6 @@
 import keys
 import tasks
-import server/scenarios
+import server/scenarios { anonymous }
 import server/test_db
 import ./samples { child, full_set, lacking, requests_of, stock_of }
 import ./scenes { admin, donate, join, run_round, submit, test_keys, with_server }
@@ -42,4 +42,38 @@ test "a plan goes stale unless the drive has only been added to" {
   expect not Drive { ..earlier, waiting: [] }.still_has(earlier)
   expect not Drive { ..earlier, waiting: requests_of([lacking([:feet])]) }.still_has(earlier)
   expect not Drive { ..earlier, stock: stock_of(full_set()[..1]) }.still_has(earlier)
+}
+
+test "the public appeal asks for what would finish an outfit, until it has come" with scenarios {
+  with_server(() => {
+    expect anonymous().get("/appeal").json_at("wanted") == "[]"
+    donate(full_set()[..4])
+    _ = submit(admin(), child())
+    expect run_round().int_at("assembled") == 0
+
+    asked = anonymous().get("/appeal")
+    expect asked.int_at("waiting") == 1 and not asked.contains("Bat")
+    expect asked.json_at("wanted.0.items")
+      == `[{"quantity":1,"kind":"boots","min_size":34,"max_size":36,`
+        + `"size_unit":"EU shoe size","min_warmth":4}]`
+
+    donate(full_set()[4..])
+    expect run_round().int_at("assembled") == 1
+    expect anonymous().get("/appeal").json_at("wanted") == "[]"
+  })
+}
+
+test "whatever fails, a round saves whole outfits with their appeal, or nothing" with scenarios {
+  set_time_limit(5m)
+  with_server(() => {
+    donate(full_set())
+    for _ in 0..2 { _ = submit(admin(), child()) }
+    _ = simulate(() => run_round())
+    saved = test_db.rows("""
+      select (select count(*) from outfit), (select count(*) from outfit_item), round from appeal
+      """)[0]
+      .filter_map(value => value)
+      .join(" ")
+    expect saved == "0 0 0" or saved == "1 5 1"
+  })
 }
