@@ -1,5 +1,7 @@
+import server/access_test { Customer }
 import server/scenarios { anonymous }
-import ./scenes { admin, join, test_keys, with_server }
+import ./samples { child, full_set }
+import ./scenes { admin, donate, join, request_body, run_round, test_keys, with_server }
 
 with scenarios
 with Keys, KeyChecks = test_keys()
@@ -15,4 +17,27 @@ test "only coordinators hand out tokens, and a new token ends the last one" {
     expect admin().post("/accounts/2/token", "").status() == 201
     expect saraa.post("/donations", coat).status() == 401
   })
+}
+
+fn set_up_caseworker(name: Str) -> Customer {
+  (caseworker, volunteer) = (join(name, :caseworker), join("{name} helper", :volunteer))
+  for _ in 0..2 {
+    _ = caseworker.post("/requests", request_body(child(), "{name} junior"))
+  }
+
+  _ = caseworker.get("/requests?after={caseworker.get("/requests?limit=1").text_at("next")}")
+  donate(full_set())
+  _ = run_round()
+  Customer {
+    people: [caseworker],
+    staff: [admin(), volunteer],
+    staff_only: ["/accounts/*", "/donations/*", "/outfits/*", "/rounds"],
+    refused: [(volunteer, "/requests/*"), (volunteer, "/rounds"), (volunteer, "/accounts/*")],
+  }
+}
+
+// This finds each route by itself, and fails if one caseworker can see or change another's data.
+test "each route keeps caseworkers apart, and keeps to its role" {
+  set_time_limit(5m)
+  access_test.run(with_server, set_up_caseworker, [:shared("/appeal")])
 }
