@@ -1,6 +1,7 @@
 import server/access_test { Customer }
 import server/scenarios { anonymous }
-import ./samples { child, full_set }
+import ./clothing { Kind }
+import ./samples { child, full_set, garment }
 import ./scenes { admin, donate, join, request_body, run_round, test_keys, with_server }
 
 with scenarios
@@ -21,12 +22,14 @@ test "only coordinators hand out tokens, and a new token ends the last one" {
 
 fn set_up_caseworker(name: Str) -> Customer {
   (caseworker, volunteer) = (join(name, :caseworker), join("{name} helper", :volunteer))
+  every_kind = Kind.all.map(kind => garment(kind, kind.part.smallest, 1))
+  body = request_body(child(every_kind), "{name} junior")
   for _ in 0..2 {
-    _ = caseworker.post("/requests", request_body(child(), "{name} junior"))
+    _ = caseworker.put("/requests/{caseworker.post("/requests", body).int_at("id")}", body)
   }
 
   _ = caseworker.get("/requests?after={caseworker.get("/requests?limit=1").text_at("next")}")
-  donate(full_set())
+  donate(full_set() + every_kind)
   _ = run_round()
   Customer {
     people: [caseworker],
@@ -39,5 +42,10 @@ fn set_up_caseworker(name: Str) -> Customer {
 // This finds each route by itself, and fails if one caseworker can see or change another's data.
 test "each route keeps caseworkers apart, and keeps to its role" {
   set_time_limit(5m)
-  access_test.run(with_server, set_up_caseworker, [:shared("/appeal")])
+  access_test.run(with_server, set_up_caseworker, [
+    :shared("/appeal"),
+    // A glove size is a small number, which the test would take for another caseworker's id.
+    :shared_input("POST /requests", "size"),
+    :shared_input("PUT /requests/:id", "size"),
+  ])
 }
