@@ -12,9 +12,16 @@ import ./rack { Lot, waste }
 // This is far more than a garment's `waste`, which then only breaks near ties.
 const outfit_worth = 1_000_000
 
+// In the first turns of a cycle, prices react less and less, until they settle. That leaves many
+// lots a little oversold. So in the other turns, overselling costs more and more, until the bids
+// fit the stock. These numbers, and those in `move_prices`, were tuned on generated drives.
+pub const turns_per_cycle = 130
+const settling_turns = 80
+
 pub type Auction {
   bids: Draft,
-  steepness: Int = outfit_worth,  // How much prices react to demand. It falls, so that they settle.
+  turn: Size = 0,
+  steepness: Int = outfit_worth,    // How much prices react to demand.
   rng: random.Rng = random.new(0),  // It's seeded, so that a drive always gets the same plan.
 }
 
@@ -41,12 +48,17 @@ pub fn Auction.take_bids(edit self) {
     if bid is some(choices) and total_cost(choices) < outfit_worth { @bids.give(person, choices) }
   }
 
-  for edit each in @bids.racks {
-    each.set_prices(lot => price_with(lot, half_buyers: 0, steepness: @steepness))
-  }
+  @move_prices()
+}
 
-  // Once prices have all but stopped moving, shake them up in case they've settled badly.
-  @steepness = if @steepness < outfit_worth / 1_500 { outfit_worth } else { @steepness * 93 / 100 }
+fn Auction.move_prices(edit self) {
+  is_settling = @turn < settling_turns
+  steepness = if is_settling { @steepness } else { @steepness / 4 }
+  for edit each in @bids.racks { each.set_prices(lot => price_with(lot, 0, steepness)) }
+
+  @turn = (@turn + 1) % turns_per_cycle
+  percent = if is_settling { 94 } else { 113 }
+  @steepness = if @turn == 0 { outfit_worth } else { @steepness * percent / 100 }
 }
 
 // Turns the bids into a draft that the stock can supply, by dropping the latest requests.

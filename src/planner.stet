@@ -11,10 +11,13 @@ pub data Assembled {
   most_possible: Int,  // No plan has more outfits than this.
 }
 
-const bids_per_attempt = 10
+const turns_per_attempt = 10
 
-// Prices settle in ten attempts. A small drive has the time to unsettle them and try again.
-fn attempts_for(people: Size) -> Int { (30_000 / (people + 1)).clamp(10, 200) }
+// Each cycle of the auction is another chance, and a small drive has the time for more of them.
+fn attempts_for(people: Size) -> Int {
+  cycles = (5_000 / (people + 1)).clamp(1, 15)
+  cycles * auction.turns_per_cycle / turns_per_attempt
+}
 
 // The requests have to be in the order that they came in.
 pub fn assemble(requests: [Request], stock: Stock) -> Assembled {
@@ -22,7 +25,7 @@ pub fn assemble(requests: [Request], stock: Stock) -> Assembled {
   var best = sale.draft(), most_possible = sale.most_possible()
   for _ in 0..attempts_for(requests.size) {
     if best.outfit_count() == most_possible { break }
-    for _ in 0..bids_per_attempt { sale.take_bids() }
+    for _ in 0..turns_per_attempt { sale.take_bids() }
     most_possible = min(most_possible, sale.most_possible())
     attempt = sale.draft()
     if attempt.outfit_count() > best.outfit_count() { best = attempt }

@@ -1,0 +1,163 @@
+#!/usr/bin/env python3
+"""Runs a whole drive through the built program, and checks its packing lists against the rules.
+
+The sizes are spread over the whole of each scale, which is the planner's slowest case. Set PEOPLE
+for a larger drive, which has about six donations for each.
+"""
+import http.client
+import json
+import os
+import random
+import secrets
+import subprocess
+import threading
+import time
+from concurrent.futures import ThreadPoolExecutor
+
+PEOPLE = int(os.environ.get("PEOPLE", 1000))
+TOKEN = secrets.token_hex(16)
+
+# Each part's outerwear, base layer, smallest size, largest size, and one size up.
+PARTS = {
+    "head": ("hat", "balaclava", 30, 70, 2),
+    "torso": ("coat", "sweater", 44, 230, 6),
+    "legs": ("trousers", "leggings", 44, 230, 6),
+    "hands": ("mittens", "liners", 0, 14, 1),
+    "feet": ("boots", "socks", 14, 54, 1),
+}
+
+rng = random.Random(1)
+local = threading.local()
+
+
+def call(method, path, body=None):
+    if not hasattr(local, "connection") or time.monotonic() - local.used_at > 1:
+        local.connection = http.client.HTTPConnection("127.0.0.1", int(os.environ["PORT"]), timeout=330)
+        local.used_at = 0
+    headers = {"authorization": f"Bearer {TOKEN}", "content-type": "application/json"}
+    local.connection.request(method, path, body and json.dumps(body), headers)
+    reply = local.connection.getresponse()
+    text = reply.read()
+    local.used_at = time.monotonic()
+    assert reply.status < 300, (method, path, reply.status, text)
+    return json.loads(text) if text.startswith(b"{") else None
+
+
+def post_all(path, bodies):
+    with ThreadPoolExecutor(4) as pool:
+        return list(pool.map(lambda body: call("POST", path, body), bodies))
+
+
+def list_all(path):
+    page = call("GET", path)
+    yield from page["items"]
+    while page.get("next"):
+        page = call("GET", f"{path}?after={page['next']}")
+        yield from page["items"]
+
+
+def random_size(part, age):
+    _, _, smallest, largest, _ = PARTS[part]
+    return smallest + round((largest - smallest) * (0.9 * age + 0.1 * rng.random()))
+
+
+def random_garment(age):
+    part = rng.choice(list(PARTS))
+    kind = PARTS[part][rng.random() < 0.35]
+    return {"kind": kind, "size": random_size(part, age), "warmth": rng.choice([1, 1, 2, 2, 3, 3, 4, 5])}
+
+
+def random_request(number):
+    age = rng.random()
+    owned = 50 if number % 100 == 0 else rng.randrange(6)
+    return {
+        "name": "Б" * 100,
+        "sizes": {part: random_size(part, age) for part in PARTS},
+        "warmth": {part: rng.randint(2, 6) for part in PARTS},
+        "extra_room": {"feet": rng.randint(0, 4)},
+        "owns": [random_garment(age) for _ in range(owned)],
+    }
+
+
+def check_outfit(request, outfit):
+    assert all(garment in request["owns"] for garment in outfit["worn_with"])
+    for part, (outerwear, base, _, _, step) in PARTS.items():
+        worn = [each for each in outfit["items"] + outfit["worn_with"] if each["kind"] in (outerwear, base)]
+        worn.sort(key=lambda each: (each["kind"] == outerwear, each["size"]))
+        assert 1 <= len(worn) <= 2 and worn[-1]["kind"] == outerwear
+        assert all(each["size"] >= request["sizes"][part] for each in worn)
+        assert sum(each["warmth"] for each in worn) >= request["warmth"][part]
+        if part == "feet":
+            assert worn[-1]["size"] <= request["sizes"]["feet"] + request["extra_room"]["feet"]
+        if len(worn) == 2:
+            under, outer = worn
+            assert under["kind"] != "boots"
+            assert outer["size"] >= under["size"] + (step if under["kind"] == outerwear else 0)
+
+
+def run_round_while_volunteers_work(donations):
+    baby_socks = {"kind": "socks", "size": 14, "warmth": 1}
+    started = time.monotonic()
+    with ThreadPoolExecutor(1) as pool:
+        running = pool.submit(call, "POST", "/rounds")
+        while not running.done():
+            donate([baby_socks], donations)
+            time.sleep(0.1)
+    print(f"{running.result()} in {time.monotonic() - started:.1f} s")
+    return running.result()
+
+
+def donate(piles, donations):
+    for pile, reply in zip(piles, post_all("/donations", piles)):
+        donations.update({id: (pile["kind"], pile["size"], pile["warmth"]) for id in reply["ids"]})
+
+
+def run_drive():
+    bodies = [random_request(number) for number in range(PEOPLE)]
+    requests = {reply["id"]: body for body, reply in zip(bodies, post_all("/requests", bodies))}
+    donations = {}
+    piles = [{**random_garment(rng.random()), "quantity": rng.randint(1, 3)} for _ in range(3 * PEOPLE)]
+    donate(piles + [{"kind": "liners", "size": 5, "warmth": 1, "quantity": 1000}], donations)
+
+    first = run_round_while_volunteers_work(donations)
+    assert 0.99 * first["most_possible"] <= first["assembled"] <= first["most_possible"]
+    appeal = call("GET", "/appeal")
+    assert appeal["waiting"] == first["still_waiting"] == PEOPLE - first["assembled"]
+
+    nearest = appeal["wanted"][0]
+    print(f"{nearest['outfits']} outfits are asked for first, in {len(nearest['items'])} lines")
+    gifts = [
+        {"kind": line["kind"], "size": line["min_size"], "warmth": line["min_warmth"], "quantity": line["quantity"]}
+        for line in nearest["items"]
+    ]
+    donate(gifts, donations)
+    second = run_round_while_volunteers_work(donations)
+    assert second["assembled"] >= nearest["outfits"]
+
+    outfits = list(list_all("/outfits"))
+    assert len(outfits) == first["assembled"] + second["assembled"]
+    for outfit in outfits:
+        check_outfit(requests.pop(outfit["request_id"]), outfit)
+        for item in outfit["items"]:  # A donation that's used twice is gone the second time.
+            assert donations.pop(item["donation_id"]) == (item["kind"], item["size"], item["warmth"])
+
+    assert {each["id"] for each in list_all("/requests") if each["status"] == "waiting"} == set(requests)
+    assert {each["id"] for each in list_all("/donations") if "outfit_id" not in each} == set(donations)
+
+
+def wait_until_ready():
+    for _ in range(300):
+        try:
+            return call("GET", "/healthz")
+        except ConnectionError:
+            time.sleep(0.1)
+    raise TimeoutError("the server didn't start")
+
+
+server = subprocess.Popen([os.environ["PROGRAM"]], env={**os.environ, "ADMIN_TOKEN": TOKEN})
+try:
+    wait_until_ready()
+    run_drive()
+finally:
+    server.terminate()
+    server.wait()
