@@ -59,6 +59,7 @@ A round can fall short of the best possible plan, so its reply has `most_possibl
 **Checked on every round.** The search for outfits isn't proved, but a plan is saved only if it passes a check (src/plan.stet). It's proved that in a plan which passes:
 - Nothing is smaller than its wearer's size, and boots don't exceed the extra room.
 - Everyone has a hat, a coat, trousers, mittens and boots, each warm enough alone or with one layer that fits under it.
+- Every garment is a donation from the stock, just as it was recorded, or else the person's own.
 - No donation is used twice, and no request gets two outfits.
 
 **Kept by the database.** Across rounds, a donation is in at most one outfit. An outfit can't lose an item or outlast its person's measurements, and a packed one can't be taken apart.

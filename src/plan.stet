@@ -99,10 +99,27 @@ spec fn is_warm_all_over(outfit: Outfit) -> Bool {
     and has_warm(outfit, :boots, required.feet)
 }
 
+spec fn exists(piece: Piece, wearer: Wearer, stock: Stock) -> Bool {
+  if piece.donation_id is some(id) {
+    stock.get(id) == piece.garment
+  } else {
+    wearer.owns.has(piece.garment)
+  }
+}
+
 // ## The check
 
 // Returns none if the outfits break a rule, or have a piece that's neither in stock nor owned.
 pub fn Plan.checked(take outfits: List<Outfit>, stock: Stock) -> Plan? {
+  claim if result is some(plan) {
+    every outfit in plan.outfits {
+      every layers in outfit.layers {
+        exists(layers.outer, outfit.request.wearer, stock)
+          and not (layers.under is some(under) and not exists(under, outfit.request.wearer, stock))
+      }
+    }
+  }
+
   if not outfits.all(outfit => outfit.is_complete() and outfit.is_made_from(stock)) { return none }
   if has_repeats(outfits.flat_map(outfit => outfit.donation_ids())) { return none }
   if has_repeats(outfits.map(outfit => outfit.request.id)) { return none }

@@ -109,6 +109,8 @@ fn Rack.find_choice(edit self, person: Size, edit search: Search) -> Bool {
     @try_choice(person, none, edit search)
     choice = @best_choice(person, search) else break
     @try_choice(person, choice, edit search)
+
+    // allow(may-not-terminate): each level takes a person who hasn't been tried yet.
     if choice.lots().all(lot => @lots[lot].spare() >= 0 or @move_a_holder(lot, edit search)) {
       return true
     }
