@@ -1,3 +1,4 @@
+import random
 import ./clothing { Garment }
 import ./planner
 import ./samples { garment, lacking, requests_of, stock_of }
@@ -74,4 +75,66 @@ test "donating what the first groups ask for finishes their outfits" (
   }
 
   expect promised == waiting.size
+}
+
+// Each person leaves out the room for a part, or gives up to four sizes of it. Returns what the
+// program reads from that request, and the sizes that should fit each part.
+fn random_person(edit rng: random.Rng) -> (Wearer, Map<Part, (Int, Int)>) {
+  var sizes = List<Text>(), warmths = List<Text>(), rooms = List<Text>()
+  var fitting = Map<Part, (Int, Int)>()
+  for at, part in Part.all {
+    size = part.smallest + rng.below(3 * part.step)
+    var room = [4, 18, 12, 2, 2][at]
+    if rng.chance(0.5) {
+      room = rng.below(4 * part.step + 1)
+      rooms.push("\"{part.name}\":{room}")
+    }
+
+    sizes.push("\"{part.name}\":{size}")
+    warmths.push("\"{part.name}\":{4 + rng.below(3)}")
+    fitting[part] = (size, size + room)
+  }
+
+  var wearer = json.decode<Wearer>("""
+    \{"sizes":\{{sizes.join(",")}},"warmth":\{{warmths.join(",")}},"extra_room":\{{rooms.join(",")}}}
+    """)
+  for _ in 0..rng.below(6) { wearer.owns.push(random_garment(edit rng)) }
+  (wearer, fitting)
+}
+
+fn random_garment(edit rng: random.Rng) -> Garment {
+  kind = Kind.all[rng.below(Kind.all.size)]
+  garment(kind, kind.part.smallest + rng.below(8 * kind.part.step), 1 + rng.below(5))
+}
+
+// Tries every way to give each garment to a different person, whom all of its sizes fit.
+fn can_share_out(asked: [Line], fitting: [(Int, Int)]) -> Bool {
+  line = asked.first() else return true
+  for at, (smallest, largest) in fitting {
+    if smallest <= line.min_size <= line.max_size <= largest
+        and can_share_out(asked[1..], fitting[..at] + fitting[at + 1..]) {
+      return true
+    }
+  }
+
+  false
+}
+
+test "each garment that's asked for has a person of its own, whom any size on its line fits" (
+  seed: u64,
+) {
+  var rng = random.new(seed), people = List<(Wearer, Map<Part, (Int, Int)>)>()
+  var garments = List<Garment>()
+  for _ in 0..=rng.below(7) { people.push(random_person(edit rng)) }
+  for _ in 0..rng.below(40) { garments.push(random_garment(edit rng)) }
+
+  asked = wanted(requests_of(people.map(((wearer, _)) => wearer)), stock_of(garments))
+    .flat_map(group => group.items)
+    .flat_map(line => List.filled(line.quantity, line))
+  for kind in Kind.all {
+    expect can_share_out(
+      asked.filter(line => line.kind == kind),
+      people.map(((_, fitting)) => fitting[kind.part]),
+    )
+  }
 }

@@ -28,7 +28,7 @@ pub fn Outfit.own_garments(self) -> List<Garment> {
 }
 
 // ## The rules
-// These read the request's own fields, and don't call the rules in wearer.stet.
+// The spec functions read the request's own fields, and don't call the rules in wearer.stet.
 
 pub type Plan { pub readonly outfits: List<Outfit> }
   claim every outfit in @outfits { has_right_sizes(outfit) }
@@ -45,15 +45,22 @@ pub fn Plan.leaves(self, requests: [Request], take stock: Stock) -> (List<Reques
   (requests.filter(request => not served.has(request.id)), stock)
 }
 
-// Nothing is too small, and boots don't exceed the extra room.
+// Nothing is too small, and nothing exceeds the extra room for its part.
 spec fn is_right_size(garment: Garment, wearer: Wearer) -> Bool {
+  (sizes, room) = (wearer.sizes, wearer.extra_room)
   match garment.kind {
-    :hat | :balaclava => garment.size >= wearer.sizes.head
-    :coat | :sweater => garment.size >= wearer.sizes.torso
-    :trousers | :leggings => garment.size >= wearer.sizes.legs
-    :mittens | :liners => garment.size >= wearer.sizes.hands
-    :socks => garment.size >= wearer.sizes.feet
-    :boots => 0 <= garment.size - wearer.sizes.feet <= wearer.extra_room.feet
+    :hat | :balaclava => 0 <= garment.size - sizes.head <= (room.head else 4)
+    :coat | :sweater => 0 <= garment.size - sizes.torso <= (room.torso else 18)
+    :trousers | :leggings => 0 <= garment.size - sizes.legs <= (room.legs else 12)
+    :mittens | :liners => 0 <= garment.size - sizes.hands <= (room.hands else 2)
+    :boots | :socks => 0 <= garment.size - sizes.feet <= room.feet
+  }
+}
+
+// The planner and the appeal only see a person's needs, which take just the right sizes.
+claim every wearer: Wearer {
+  every garment: Garment {
+    wearer.need(garment.kind.part).fits(garment) == is_right_size(garment, wearer)
   }
 }
 

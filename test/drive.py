@@ -25,6 +25,7 @@ PARTS = {
     "hands": ("mittens", "liners", 0, 14, 1),
     "feet": ("boots", "socks", 14, 54, 1),
 }
+DEFAULT_ROOM = {"head": 4, "torso": 18, "legs": 12, "hands": 2, "feet": 2}
 
 rng = random.Random(1)
 local = threading.local()
@@ -85,10 +86,9 @@ def check_outfit(request, outfit):
         worn = [each for each in outfit["items"] + outfit["worn_with"] if each["kind"] in (outerwear, base)]
         worn.sort(key=lambda each: (each["kind"] == outerwear, each["size"]))
         assert 1 <= len(worn) <= 2 and worn[-1]["kind"] == outerwear
-        assert all(each["size"] >= request["sizes"][part] for each in worn)
+        room = request["extra_room"].get(part, DEFAULT_ROOM[part])
+        assert all(0 <= each["size"] - request["sizes"][part] <= room for each in worn)
         assert sum(each["warmth"] for each in worn) >= request["warmth"][part]
-        if part == "feet":
-            assert worn[-1]["size"] <= request["sizes"]["feet"] + request["extra_room"]["feet"]
         if len(worn) == 2:
             under, outer = worn
             assert under["kind"] != "boots"
