@@ -18,14 +18,14 @@ expect asks([]).is_empty()
 test "garments that finish an outfit each come first, with the most wanted at the top" {
   expect asks([lacking([:head, :hands]), lacking([:torso]), lacking([:feet]), lacking([:feet])])
     == [
-      "3 from 2 boots 34-36 warmth 4, 1 coat 140-230 warmth 5",
-      "1 from 1 hat 54-70 warmth 3, 1 mittens 5-14 warmth 3",
+      "3 from 2 boots 34-36 warmth 4, 1 coat 140-158 warmth 5",
+      "1 from 1 hat 54-58 warmth 3, 1 mittens 5-7 warmth 3",
     ]
 }
 
 test "one coat in stock isn't counted for two people" {
   expect asks([lacking([:torso, :feet]), lacking([:torso, :feet])], [garment(:coat, 140, 5)])
-    == ["1 from 1 boots 34-36 warmth 4", "1 from 1 coat 140-230 warmth 5, 1 boots 34-36 warmth 4"]
+    == ["1 from 1 boots 34-36 warmth 4", "1 from 1 coat 140-158 warmth 5, 1 boots 34-36 warmth 4"]
 }
 
 test "stock is counted for whoever it brings nearest to an outfit" {
@@ -35,9 +35,9 @@ test "stock is counted for whoever it brings nearest to an outfit" {
 
 test "a sweater that's owned or in stock makes a lighter coat do" {
   sweater = garment(:sweater, 140, 3)
-  expect asks([lacking([:torso], [sweater])]) == ["1 from 1 coat 140-230 warmth 2"]
+  expect asks([lacking([:torso], [sweater])]) == ["1 from 1 coat 140-158 warmth 2"]
   expect asks([lacking([:torso]), lacking([:torso])], [sweater])
-    == ["2 from 1 coat 140-230 warmth 2, 1 coat 140-230 warmth 5"]
+    == ["2 from 1 coat 140-158 warmth 2, 1 coat 140-158 warmth 5"]
 }
 
 test "people of nearly the same height share a line, which fits them all" {
@@ -47,7 +47,7 @@ test "people of nearly the same height share a line, which fits them all" {
     wearer
   })
 
-  expect asks(wearers) == ["3 from 2 coat 140-230 warmth 5, 1 coat 143-230 warmth 5"]
+  expect asks(wearers) == ["3 from 2 coat 140-155 warmth 5, 1 coat 143-161 warmth 5"]
 }
 
 test "donating what the first groups ask for finishes their outfits" (

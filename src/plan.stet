@@ -49,10 +49,10 @@ pub fn Plan.leaves(self, requests: [Request], take stock: Stock) -> (List<Reques
 spec fn is_right_size(garment: Garment, wearer: Wearer) -> Bool {
   (sizes, room) = (wearer.sizes, wearer.extra_room)
   match garment.kind {
-    :hat | :balaclava => 0 <= garment.size - sizes.head <= (room.head else 4)
-    :coat | :sweater => 0 <= garment.size - sizes.torso <= (room.torso else 18)
-    :trousers | :leggings => 0 <= garment.size - sizes.legs <= (room.legs else 12)
-    :mittens | :liners => 0 <= garment.size - sizes.hands <= (room.hands else 2)
+    :hat | :balaclava => 0 <= garment.size - sizes.head <= room.head
+    :coat | :sweater => 0 <= garment.size - sizes.torso <= room.torso
+    :trousers | :leggings => 0 <= garment.size - sizes.legs <= room.legs
+    :mittens | :liners => 0 <= garment.size - sizes.hands <= room.hands
     :boots | :socks => 0 <= garment.size - sizes.feet <= room.feet
   }
 }

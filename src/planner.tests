@@ -34,7 +34,7 @@ test "boots that a person owns don't count if they're outgrown or too roomy" {
 }
 
 test "the closest fit is chosen, and the lightest that will do" {
-  coats = [garment(:coat, 176, 5), garment(:coat, 146, 5), garment(:coat, 134, 5)]
+  coats = [garment(:coat, 158, 5), garment(:coat, 146, 5), garment(:coat, 134, 5)]
   expect given([lacking([:torso])], coats) == [(1, [2])]
   expect given([lacking([:head])], [garment(:hat, 54, 5), garment(:hat, 54, 3)]) == [(1, [2])]
 }

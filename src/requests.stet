@@ -85,14 +85,16 @@ fn show_request(caseworker: Caseworker, edit tx: Tx, id: Int) -> View {
 // The request keeps its id, and so its place in the queue. Unless only the name has changed, its
 // outfit goes back into stock.
 fn correct_request(caseworker: Caseworker, edit tx: Tx, id: Int, new: Submitted) -> View {
+  // A saved wearer may leave out defaults. Writing it again would add them, and the database would
+  // refuse that as a change to an outfit's wearer.
   if show_request(caseworker, edit tx, id).wearer.value != new.wearer.value {
     take_outfit_apart(caseworker, edit tx, id)
+    tx.must_change(
+      "update {caseworker.requests()} set wearer = {AsText(new.wearer.value)} where id = {id}"
+    )
   }
 
-  tx.must_change("""
-    update {caseworker.requests()} set name = {new.name}, wearer = {AsText(new.wearer.value)}
-    where id = {id}
-    """)
+  tx.must_change("update {caseworker.requests()} set name = {new.name} where id = {id}")
   show_request(caseworker, edit tx, id)
 }
 

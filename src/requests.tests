@@ -14,7 +14,18 @@ test "a request shows the warmth and the room that apply to it" {
     reply = join("oyun", :caseworker).post("/requests", bat_with(`"warmth":{"torso":7}`))
     expect reply.status() == 201 and reply.text_at("name") == "Бат"
     expect reply.json_at("warmth") == `{"head":3,"torso":7,"legs":3,"hands":3,"feet":4}`
-    expect reply.json_at("extra_room") == `{"feet":2}`
+    expect reply.json_at("extra_room") == `{"head":4,"torso":18,"legs":12,"hands":2,"feet":2}`
+  })
+}
+
+test "a caseworker may give no room at all, or far more than the defaults" {
+  with_server(() => {
+    room = each(
+      `{"head":0,"torso":0,"legs":0,"hands":0,"feet":0}`,
+      `{"head":200,"torso":200,"legs":200,"hands":200,"feet":4}`,
+    )
+    expect admin().post("/requests", bat_with("\"extra_room\":{room}")).json_at("extra_room")
+      == room
   })
 }
 
@@ -28,6 +39,9 @@ test "a request can't leave a part of the body out, or lift the limit on boots" 
       bat_with(`"extra_room":{"feet":null}`),
       bat_with(`"extra_room":{"feet":5}`),
       bat_with(`"extra_room":{"torso":-1}`),
+      bat_with(`"extra_room":{"torso":201}`),
+      bat_with(`"extra_room":{"coat":12}`),
+      bat_with(`"extra_room":null`),
       bat_with(`"owns":[{"kind":"boots","size":140,"warmth":3}]`),
     ] {
       expect admin().post("/requests", body).status() == 400

@@ -23,13 +23,41 @@ pub data Warmths {
 pub type Room = Int where 0 <= it <= 200
 pub type BootRoom = Int where 0 <= it <= 4
 
-// How much larger than the person a garment may be. Only the feet have to have a limit.
+// How much larger than the person a garment may be.
 pub data ExtraRoom {
+  head: Room = 4,
+  torso: Room = 18,
+  legs: Room = 12,
+  hands: Room = 2,
+  feet: BootRoom = 2,
+}
+
+const default_room = ExtraRoom {}
+
+// The extra room as a request or a saved row gives it. A part that's left out has its default, and
+// so does a null for any but the feet.
+pub data GivenRoom {
   head: Room? = none,
   torso: Room? = none,
   legs: Room? = none,
   hands: Room? = none,
-  feet: BootRoom = 2,
+  feet: BootRoom = default_room.feet,
+}
+
+pub ExtraRoom is StandIn {
+  fn stand_in(self) -> GivenRoom {
+    GivenRoom { head: @head, torso: @torso, legs: @legs, hands: @hands, feet: @feet }
+  }
+
+  fn from_stand_in(take given: GivenRoom) -> ExtraRoom? {
+    ExtraRoom {
+      head: given.head else default_room.head,
+      torso: given.torso else default_room.torso,
+      legs: given.legs else default_room.legs,
+      hands: given.hands else default_room.hands,
+      feet: given.feet,
+    }
+  }
 }
 
 pub type Wardrobe = List<Garment> where it.size <= 50
@@ -46,9 +74,8 @@ pub Wearer is Json { is_saved = true }
 // What one part of one person's body needs. A garment's size has to be from `size` to `largest`.
 pub data Need { part: Part, size: Int, largest: Int, warmth: RequiredWarmth }
 
-fn Need.new(part: Part, size: Int, room: Room?, warmth: RequiredWarmth) -> Need {
-  largest = if room is some(extra) { min(size + extra, part.largest) } else { part.largest }
-  Need { part, size, largest, warmth }
+fn Need.new(part: Part, size: Int, room: Room, warmth: RequiredWarmth) -> Need {
+  Need { part, size, largest: min(size + room, part.largest), warmth }
 }
 
 pub fn Wearer.need(self, part: Part) -> Need {

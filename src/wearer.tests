@@ -1,8 +1,9 @@
 import ./samples { child, garment }
 
-test "a coat may be any amount too large, but never too small or too light" {
+test "a coat may be three sizes up, but never too small or too light" {
   torso = child().need(:torso)
-  expect torso.is_met_by(garment(:coat, each(140, 141, 230), 5))
+  expect torso.is_met_by(garment(:coat, each(140, 141, 158), 5))
+  expect not torso.is_met_by(garment(:coat, 159, 5))
   expect not torso.is_met_by(garment(:coat, 139, 5))
   expect not torso.is_met_by(garment(:coat, 140, 4))
   expect not torso.is_met_by(garment(:trousers, 140, 5))

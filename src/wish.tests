@@ -15,12 +15,12 @@ test "a wish for boots keeps to the extra room" {
 test "a light coat can be made up from under it or from over it" {
   torso = child().need(:torso)
   expect under(torso, garment(:coat, 146, 3)) == wish(:sweater, 140, 146, 2)
-  expect over(torso, garment(:coat, 146, 3)) == wish(:coat, 152, 230, 2)
+  expect over(torso, garment(:coat, 146, 3)) == wish(:coat, 152, 158, 2)
   expect under(torso, garment(:sweater, 146, 3)) is none
 }
 
 test "more warmth than one garment has takes two" {
   torso = Need { ..child().need(:torso), warmth: 7 }
   expect alone(torso) is none and under(torso, garment(:coat, 140, 1)) is none
-  expect pair(torso) == (wish(:coat, 146, 230, 4), wish(:sweater, 140, 146, 3))
+  expect pair(torso) == (wish(:coat, 146, 158, 4), wish(:sweater, 140, 146, 3))
 }
