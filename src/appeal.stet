@@ -96,10 +96,39 @@ fn nearest_first(edit shelves: [Shelf], people: Size) -> List<Unfinished> {
   found
 }
 
+fn line_for(entry: (Wish, Int)) -> Line {
+  (Wish { kind, min_size, max_size, min_warmth }, quantity) = entry
+  Line { quantity, kind, min_size, max_size, size_unit: kind.part.unit, min_warmth }
+}
+
+// Any garment that matches the line grants the wish.
+spec fn is_within(line: Line, one: Wish) -> Bool {
+  line.kind == one.kind
+    and one.min_size <= line.min_size <= line.max_size <= one.max_size
+    and line.min_warmth >= one.min_warmth
+}
+
 // Wishes that start less than a size apart share a line. The most wanted come first.
 fn lines(wishes: [Wish]) -> List<Line> {
+  // Each wish has a line that grants it, and a line grants as many wishes as it asks for garments.
+  claim every one in wishes {
+    any line in result { is_within(line, one) }
+  }
+
+  claim every line in result { wishes.count(one => is_within(line, one)) >= line.quantity }
+  claim result.sum(line => line.quantity) == wishes.size
+
   var merged = List<(Wish, Int)>(), line_start = 0
-  for next in wishes.sorted_by(one => (Int(one.kind), one.min_warmth, one.min_size, one.max_size)) {
+  sorted = wishes.sorted_by(one => (Int(one.kind), one.min_warmth, one.min_size, one.max_size))
+  for at, next in sorted {
+    invariant every one in sorted[..at] {
+      any entry in merged { is_within(line_for(entry), one) }
+    }
+
+    invariant every entry in merged {
+      sorted[..at].count(one => is_within(line_for(entry), one)) >= entry.1
+    }
+
     if merged.last() is some((last, quantity))
         and next.min_warmth == last.min_warmth
         and next.min_size < line_start + next.kind.part.step
@@ -111,10 +140,7 @@ fn lines(wishes: [Wish]) -> List<Line> {
     }
   }
 
-  merged.sorted_by(((_, quantity)) => -quantity).map(((wanted, quantity)) => {
-    Wish { kind, min_size, max_size, min_warmth } = wanted
-    Line { quantity, kind, min_size, max_size, size_unit: kind.part.unit, min_warmth }
-  })
+  merged.sorted_by(((_, quantity)) => -quantity).map(entry => line_for(entry))
 }
 
 // The groups come in order of how many outfits a donation finishes.
