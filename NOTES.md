@@ -1,24 +1,25 @@
 # Notes
 
 ## Open questions about the spec
-- **Which parts are "every part of the body"?** The spec names coats, boots, mittens and layers. An outfit here also covers the head and the legs, so it needs a hat and trousers, donated or owned.
-- **How much too large may anything but boots be?** The spec sets no limit, so there's none unless the caseworker gives one. A small child can get an adult's coat if nothing closer is free.
-- **Who sets the required warmth and the boots' extra room?** Each has a default, which a caseworker can change for one person. The defaults are guesses that the drive should confirm.
-- **Should the neediest come first?** The spec asks for the most outfits, which favors people who lack little. While stock is short, someone who owns nothing can wait through many rounds.
-- **Is height enough to size a coat or trousers?** Each part has one number, so a caseworker has to give a larger one for a broad adult.
+- **Should an upgrade take down the appeal that's already published?** It stays as of its round, as it does when a request is corrected. So it can ask for sizes that no longer fit, until a coordinator runs the next round.
 
 ## Rules that must always hold
 1. Nobody is assigned an item smaller than their size.
-2. Boots never exceed the allowed extra room.
+2. No round gives anyone, or counts as theirs, a garment of any kind that exceeds their extra room for that part.
 3. Each donation goes into at most one outfit.
 4. Every part of the body is warm enough by itself. Extra warmth in a coat never makes up for missing boots or mittens.
 5. Two layers count together only if one fits over the other.
 6. What the appeal asks for really would finish the outfits that it says.
 7. A person's name is seen only by their caseworker and the coordinators.
+8. Any garment that matches a line of a round's appeal fits the people whom that line is for.
 
 ## Other rules
+- An outfit includes a hat and trousers, donated or owned.
+- The required warmths and the extra room, including the boots', have the defaults in README.md. A caseworker may change them for one person.
+- A person has one size for each part.
+- A request that was saved without a limit for a part has the default, and keeps its place. An outfit that it already has stays as it is, even if that's over the limit and the request is renamed.
 - Nobody gets part of an outfit. Someone who can't be dressed all over waits, and holds nothing.
-- More outfits come before earlier requests, so someone who lacks everything can be passed over for two people who each lack one thing. But within a round, nobody waits who could be dressed from what's left, together with one later request's outfit.
+- The most outfits come first, before earlier or needier requests, so someone who lacks everything can be passed over for two people who each lack one thing. But within a round, nobody waits who could be dressed from what's left, together with one later request's outfit.
 - Among garments that would do, a person gets fewer, closer and lighter ones.
 - A garment that a person owns counts only if it fits by the same rules as a donation.
 - A person who already owns enough gets an outfit with nothing to pack.

@@ -26,17 +26,21 @@ Once it's listening:
 ## Outfits
 A garment's warmth is from 1 to 5. An outfit gives each part of the body its outerwear, and at most one layer underneath, whose warmths add up. Either may be the person's own.
 
-| Part | Outerwear | Base layer | Sizes | One size up | Warmth required |
-|-|-|-|-|-|-|
-| `head` | `hat` | `balaclava` | 30 to 70, cm around the head | 2 | 3 |
-| `torso` | `coat` | `sweater` | 44 to 230, cm of height | 6 | 5 |
-| `legs` | `trousers` | `leggings` | 44 to 230, cm of height | 6 | 3 |
-| `hands` | `mittens` | `liners` | 0 to 14, glove size | 1 | 3 |
-| `feet` | `boots` | `socks` | 14 to 54, EU shoe size | 1 | 4 |
+| Part | Outerwear | Base layer | Sizes | One size up | Warmth required | Extra room |
+|-|-|-|-|-|-|-|
+| `head` | `hat` | `balaclava` | 30 to 70, cm around the head | 2 | 3 | 4 |
+| `torso` | `coat` | `sweater` | 44 to 230, cm of height | 6 | 5 | 18 |
+| `legs` | `trousers` | `leggings` | 44 to 230, cm of height | 6 | 3 | 12 |
+| `hands` | `mittens` | `liners` | 0 to 14, glove size | 1 | 3 | 2 |
+| `feet` | `boots` | `socks` | 14 to 54, EU shoe size | 1 | 4 | 2 |
+
+A person has one size for each part, so give a larger one for a broad adult.
 
 Outerwear fits over a base layer of its own size or less, and over outerwear that's at least a size down. Boots never go inside boots.
 
-A request can change the warmth that's required, from 1 to 10, as in `"warmth": {"torso": 7}`. It can also say how much too large things may be, as in `"extra_room": {"feet": 1, "torso": 12}`. For the feet that's from 0 to 4, and 2 if it's left out. The other parts have no limit unless one is given.
+The extra room is how much larger than the person a garment may be, on that part's scale, so a child of 86 cm can have a coat of 86 to 104. It applies to both layers, to donated and owned garments, and to the appeal.
+
+A request can change the warmth that's required, from 1 to 10, as in `"warmth": {"torso": 7}`. It can also change the extra room, as in `"extra_room": {"feet": 1, "torso": 12}`, from 0 to 4 for the feet and from 0 to 200 for the rest. A part that's left out has the room in the table, and so does a null for any but the feet. A request always shows all five.
 
 ## Routes
 | Who | Route | What it does |
@@ -53,17 +57,17 @@ A request can change the warmth that's required, from 1 to 10, as in `"warmth": 
 
 A coordinator may use every route. A list comes in pages, so pass its `next` as `?after=`.
 
-A round can fall short of the best possible plan, so its reply has `most_possible`, which no plan could have beaten. On generated drives it came within 2% of that, and usually much closer. A round for 10,000 people and 60,000 donations takes up to about a minute and 100 MB. One that takes over five minutes is stopped, and saves nothing.
+A round can fall short of the best possible plan, so its reply has `most_possible`, which no plan could have beaten. On generated drives it came within 2% of that, and usually much closer. A round for 10,000 people and 60,000 donations takes about half a minute and under 100 MB, or three times as long if everyone is allowed the most extra room. One that takes over five minutes is stopped, and saves nothing.
 
 ## What's proved, and what's tested
 **Checked on every round.** The search for outfits isn't proved, but a plan is saved only if it passes a check (src/plan.stet). It's proved that in a plan which passes:
-- Nothing is smaller than its wearer's size, and boots don't exceed the extra room.
+- Nothing is smaller than its wearer's size or exceeds their extra room for that part, in either layer, whether it's donated or owned.
 - Everyone has a hat, a coat, trousers, mittens and boots, each warm enough alone or with one layer that fits under it.
 - Every garment is a donation from the stock, just as it was recorded, or else the person's own.
 - No donation is used twice, and no request gets two outfits.
 
 **Kept by the database.** Across rounds, a donation is in at most one outfit. An outfit can't lose an item or outlast its person's measurements, and a packed one can't be taken apart.
 
-**Proved.** Any garment that matches the description of a missing one would keep that part of the person warm, along with the layer that it's meant to go with (src/wish.stet). Adding those up into the appeal is only tested, by donating what it asks for and counting the outfits.
+**Proved.** Any garment that matches the description of a missing one would keep that part of the person warm, along with the layer that it's meant to go with (src/wish.stet). It would be neither too small for them nor over their extra room. When descriptions are merged into the appeal's lines, each has a line that asks only for garments that match it (src/appeal.stet). Choosing the descriptions and counting them into lines is only tested, by sharing the lines out among people whom they fit, and by donating what they ask for and counting the outfits.
 
-**Only tested.** How many outfits a round finds and its `most_possible`, which are compared with trying every combination on small drives. Also who comes first, loading and saving, packing lists, who may see what, races and crashes. test/drive.py runs a drive of 1,000 people through the built program, and checks each packing list again.
+**Only tested.** How many outfits a round finds and its `most_possible`, which are compared with trying every combination on small drives. Also who comes first, the defaults, loading and saving (including older rows), packing lists, who may see what, races and crashes. test/drive.py runs a drive of 1,000 people through the built program, and checks each packing list again.
