@@ -86,5 +86,28 @@ pub Migrations is db.Schema {
         insert into appeal values (0, now(), '[]')
         """,
     ),
+    // The only change that an outfit can have is to be packed, and there's no way back from that.
+    // Older builds keep these rules too, so it's safe to go back to one.
+    db_rules.on_update("packed_outfit_stays_packed", "outfit", "new.is_packed or not old.is_packed")
+      .ignorable(),
+    db_rules.on_update(
+      "outfit_stays_as_checked",
+      "outfit",
+      "new.request_id = old.request_id and new.worn_with = old.worn_with",
+    ).ignorable(),
+    db_rules.on_update("item_stays_as_checked", "outfit_item", "false").ignorable(),
+    db_rules.on_update(
+      "donation_stays_as_checked",
+      "donation",
+      """
+        (new.kind = old.kind and new.size = old.size and new.warmth = old.warmth)
+        or not exists (select 1 from outfit_item where donation_id = new.id)
+        """,
+    ).ignorable(),
+    db_rules.on_insert(
+      "packed_outfit_gets_no_more",
+      "outfit_item",
+      "not exists (select 1 from outfit where outfit.id = new.outfit_id and is_packed)",
+    ).ignorable(),
   ]
 }

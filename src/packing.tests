@@ -1,7 +1,6 @@
 import keys
 import tasks
 import server/scenarios { kill, start }
-import server/test_db
 import ./samples { child, full_set, garment, lacking }
 import ./scenes { admin, donate, join, request_body, run_round, submit, test_keys, with_server }
 
@@ -125,22 +124,5 @@ test "no outfit outlasts a change that races with its round" {
     })
 
     expect admin().get("/outfits").int_at("items.size") == 0
-  })
-}
-
-test "the database refuses to take an item from an outfit, or to change who it's for" {
-  with_server(() => {
-    assemble_one_outfit()
-    with db.Pool = db.new_pool(), db.Db = test_db.of_scene() {
-      expect db.transaction(
-        tx => tx.execute("delete from outfit_item where donation_id = 5")
-      ) fails error.Error { status: 500, .. }
-      expect db.transaction(tx => tx.execute("update request set wearer = '1'")) fails error.Error {
-        status: 500,
-        ..,
-      }
-
-      db.transaction(tx => tx.execute("update request set name = 'Bold'"))
-    }
   })
 }

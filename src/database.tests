@@ -1,0 +1,102 @@
+// The rules that the database keeps by itself. No route should be able to break one, so these tests
+// send plain statements.
+import keys
+import sql { Sql, Statement }
+import server/scenarios
+import server/test_db
+import ./main
+import ./samples { child, full_set }
+import ./scenes { admin, donate, run_round, submit, test_keys, with_server }
+
+with scenarios
+with Keys, keys.KeyChecks = test_keys()
+
+// Outfit 1 is packed, and has donations 1 to 5. Outfit 2 isn't, and has 6 to 10. Donation 11 is in
+// stock, and request 3 is waiting.
+fn with_two_outfits(scene: fn()) {
+  with_server(() => {
+    for _ in 0..2 {
+      donate(full_set())
+      _ = submit(admin(), child())
+      expect run_round().int_at("assembled") == 1
+    }
+
+    donate(full_set()[..1])
+    _ = submit(admin(), child())
+    expect admin().post("/outfits/1/packed", "").status() == 204
+    scene()
+  })
+}
+
+// Sends the statements in one transaction, and returns the status of its failure.
+fn refusal_of(statements: [Statement]) -> Int? {
+  with db.Pool = db.new_pool(), db.Db = test_db.of_scene() {
+    db.transaction(tx => for statement in statements { tx.execute(statement) }) catch e {
+      return e.status
+    }
+  }
+
+  none
+}
+
+test "the database refuses to take an item from an outfit, or to change who it's for" {
+  with_two_outfits(() => {
+    expect refusal_of(["delete from outfit_item where donation_id = 10"]) == 500
+    expect refusal_of(["update outfit_item set outfit_id = 1 where donation_id = 10"]) == 500
+    expect refusal_of(["update outfit_item set donation_id = 11 where donation_id = 10"]) == 500
+    expect refusal_of(["update request set wearer = '1' where id = 2"]) == 500
+    expect refusal_of(["update outfit set request_id = 3 where id = 2"]) == 500
+  })
+}
+
+test "the database refuses to change what an outfit was checked with" {
+  with_two_outfits(() => {
+    expect refusal_of(["update donation set size = size - 1 where id = 10"]) == 500
+    expect refusal_of(["update donation set warmth = 1 where id = 10"]) == 500
+    expect refusal_of(["update donation set kind = 'socks' where id = 10"]) == 500
+    expect refusal_of(["update outfit_item set is_worn_under = true where donation_id = 10"]) == 500
+    expect refusal_of(["update outfit set worn_with = '[1]' where id = 2"]) == 500
+  })
+}
+
+test "the database refuses to unpack an outfit, or to add to one that's packed" {
+  with_two_outfits(() => {
+    expect refusal_of(["update outfit set is_packed = false where id = 1"]) == 500
+    expect refusal_of(["delete from outfit where id = 1"]) == 409
+    expect refusal_of([
+      "update outfit set is_packed = false where id = 1",
+      "delete from outfit where id = 1",
+    ]) == 500
+    expect refusal_of(["insert into outfit_item values (11, 1, false)"]) == 500
+  })
+}
+
+test "the database refuses a second outfit for a donation or a request" {
+  with_two_outfits(() => {
+    expect refusal_of(["insert into outfit_item values (5, 2, false)"]) == 409
+    expect refusal_of(["insert into outfit (request_id, worn_with) values (2, '[]')"]) == 409
+  })
+}
+
+test "the database allows the changes that leave each outfit as it was checked" {
+  with_two_outfits(() => {
+    expect refusal_of(["update request set name = 'Bold'"]) is none
+    expect refusal_of(["update request set wearer = '1' where id = 3"]) is none
+    expect refusal_of(["update donation set size = 56 where id = 11"]) is none
+    expect refusal_of(["delete from outfit where id = 2"]) is none
+    expect admin().post("/outfits/1/packed", "").status() == 204
+  })
+}
+
+test "an outfit that was packed before these rules were added stays packed" {
+  saved: List<Sql> = [
+    "insert into request (caseworker_id, name, wearer) values (1, 'Bat', '1')",
+    "insert into outfit (request_id, worn_with, is_packed) values (1, '[]', true)",
+    "insert into donation (kind, size, warmth) values ('hat', 54, 3)",
+    "insert into outfit_item values (1, 1, false)",
+  ]
+  test_db.run(main.main, Migrations.steps[..10], inserts: saved, () => {
+    expect admin().get("/outfits/1").int_at("items.size") == 1
+    expect refusal_of(["update outfit set is_packed = false"]) == 500
+  })
+}
