@@ -21,7 +21,17 @@ pub fn Layers.pieces(self) -> List<Piece> {
 
 fn Outfit.pieces(self) -> List<Piece> { @layers.flat_map(layers => layers.pieces()) }
 
-pub fn Outfit.donation_ids(self) -> List<Int> { @pieces().filter_map(piece => piece.donation_id) }
+pub spec fn has_donation(outfit: Outfit, id: Int) -> Bool {
+  any layers in outfit.layers {
+    layers.outer.donation_id == id or layers.under?.donation_id == id
+  }
+}
+
+pub fn Outfit.donation_ids(self) -> List<Int> {
+  claim every id: Int { result.has(id) == has_donation(self, id) }
+
+  @pieces().filter_map(piece => piece.donation_id)
+}
 
 pub fn Outfit.own_garments(self) -> List<Garment> {
   @pieces().filter(piece => piece.donation_id is none).map(piece => piece.garment)
@@ -33,8 +43,10 @@ pub fn Outfit.own_garments(self) -> List<Garment> {
 pub type Plan { pub readonly outfits: List<Outfit> }
   claim every outfit in @outfits { has_right_sizes(outfit) }
   claim every outfit in @outfits { is_warm_all_over(outfit) }
+  claim every outfit in @outfits { outfit.layers.size == 5 }
   // Each donation goes into at most one outfit, and nobody gets two outfits.
   claim @outfits.flat_map(outfit => outfit.donation_ids()).all_distinct(id => id)
+  claim every id: Int { @outfits.count(outfit => has_donation(outfit, id)) <= 1 }
   claim @outfits.all_distinct(outfit => outfit.request.id)
 
 // Returns the requests that would still be waiting, and the donations that would still be in stock.
@@ -114,23 +126,50 @@ spec fn exists(piece: Piece, wearer: Wearer, stock: Stock) -> Bool {
   }
 }
 
+spec fn is_made_of_real_pieces(outfit: Outfit, stock: Stock) -> Bool {
+  every layers in outfit.layers {
+    exists(layers.outer, outfit.request.wearer, stock)
+      and not (layers.under is some(under) and not exists(under, outfit.request.wearer, stock))
+  }
+}
+
+// There are five parts to keep warm, so an outfit has nothing besides.
+spec fn is_whole(outfit: Outfit) -> Bool {
+  has_right_sizes(outfit) and is_warm_all_over(outfit) and outfit.layers.size == 5
+}
+
+pub spec fn is_valid(outfits: [Outfit], requests: [Request], stock: Stock) -> Bool {
+  every outfit in outfits {
+    requests.has(outfit.request) and is_whole(outfit) and is_made_of_real_pieces(outfit, stock)
+  }
+    and outfits.flat_map(outfit => outfit.donation_ids()).all_distinct(id => id)
+    and outfits.all_distinct(outfit => outfit.request.id)
+}
+
 // ## The check
 
-// Returns none if the outfits break a rule, or have a piece that's neither in stock nor owned.
-pub fn Plan.checked(take outfits: List<Outfit>, stock: Stock) -> Plan? {
-  claim if result is some(plan) {
-    every outfit in plan.outfits {
-      every layers in outfit.layers {
-        exists(layers.outer, outfit.request.wearer, stock)
-          and not (layers.under is some(under) and not exists(under, outfit.request.wearer, stock))
-      }
-    }
-  }
+pub fn Plan.checked(take outfits: List<Outfit>, requests: [Request], stock: Stock) -> Plan? {
+  // It accepts every valid plan and no other, and leaves the outfits as they are.
+  claim (result is not none) == is_valid(old outfits, requests, stock)
+  claim if result is some(plan) { plan.outfits == old outfits }
 
+  asked = Set.of(requests)
+  if not outfits.all(outfit => asked.has(outfit.request)) { return none }
   if not outfits.all(outfit => outfit.is_complete() and outfit.is_made_from(stock)) { return none }
   if has_repeats(outfits.flat_map(outfit => outfit.donation_ids())) { return none }
   if has_repeats(outfits.map(outfit => outfit.request.id)) { return none }
+  prove every id: Int { outfits.count(outfit => has_donation(outfit, id)) <= 1 } by {
+    counted_in_each(outfits, id)
+    prove outfits.flat_map(outfit => outfit.donation_ids()).count_of(id) <= 1
+  }
+
   Plan { outfits }
+}
+
+proof fn counted_in_each(outfits: [Outfit], id: Int) {
+  require every outfit in outfits { outfit.donation_ids() returns _ }
+  claim outfits.count(outfit => has_donation(outfit, id))
+    <= outfits.flat_map(outfit => outfit.donation_ids()).count_of(id)
 }
 
 fn Layers.part(self) -> Part { @outer.garment.kind.part }
@@ -140,8 +179,7 @@ fn Layers.suit(self, wearer: Wearer) -> Bool {
 }
 
 fn Outfit.is_complete(self) -> Bool {
-  claim if result { has_right_sizes(self) }
-  claim if result { is_warm_all_over(self) }
+  claim result == is_whole(self)
 
   @layers.size == Part.all.size
     and Part.all.all(part => @layers.any(layers => layers.part() == part))
@@ -150,6 +188,8 @@ fn Outfit.is_complete(self) -> Bool {
 
 // Two layers that fit are never alike, so this can't count one owned garment twice.
 fn Outfit.is_made_from(self, stock: Stock) -> Bool {
+  claim result == is_made_of_real_pieces(self, stock)
+
   @layers.all(layers => layers.pieces().all(piece => match piece.donation_id {
     some(id) => stock.get(id) == piece.garment
     none => @request.wearer.owns.has(piece.garment)

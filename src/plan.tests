@@ -1,4 +1,4 @@
-import ./samples { child, full_set, garment, stock_of }
+import ./samples { child, full_set, garment, requests_of, stock_of }
 
 // Wears each donation as a single layer.
 fn outfit_of(stock: Stock, request_id: Int = 1) -> Outfit {
@@ -11,9 +11,14 @@ fn outfit_of(stock: Stock, request_id: Int = 1) -> Outfit {
   }
 }
 
+// Checks the outfits against the requests that they say they're for.
+fn accepts(outfits: [Outfit], stock: Stock) -> Bool {
+  Plan.checked(outfits, outfits.map(outfit => outfit.request), stock) is not none
+}
+
 fn passes(garments: [Garment]) -> Bool {
   stock = stock_of(garments)
-  Plan.checked([outfit_of(stock)], stock) is not none
+  accepts([outfit_of(stock)], stock)
 }
 
 expect passes(full_set())
@@ -44,16 +49,24 @@ test "boots with too much room are refused" {
 
 test "two outfits can't share donations" {
   stock = stock_of(full_set())
-  expect Plan.checked([outfit_of(stock, 1), outfit_of(stock, 2)], stock) is none
+  expect not accepts([outfit_of(stock, 1), outfit_of(stock, 2)], stock)
 }
 
 test "a piece has to be in stock as it's described, or else owned" {
   stock = stock_of(full_set())
   var outfit = outfit_of(stock)
-  expect Plan.checked([outfit], stock_of(full_set().reversed())) is none
+  expect not accepts([outfit], stock_of(full_set().reversed()))
 
   outfit.layers[0].outer.donation_id = none
-  expect Plan.checked([outfit], stock) is none
+  expect not accepts([outfit], stock)
   outfit.request.wearer.owns = [full_set()[0]]
-  expect Plan.checked([outfit], stock) is not none
+  expect accepts([outfit], stock)
+}
+
+test "an outfit has to be for a waiting request, with that person's own measurements" {
+  stock = stock_of(full_set())
+  var taller = child()
+  taller.sizes.torso += 1
+  expect Plan.checked([outfit_of(stock, 2)], requests_of([taller, child()]), stock) is not none
+  expect Plan.checked([outfit_of(stock, each(1, 3))], requests_of([taller, child()]), stock) is none
 }

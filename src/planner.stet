@@ -21,6 +21,8 @@ fn attempts_for(people: Size) -> Int {
 
 // The requests have to be in the order that they came in.
 pub fn assemble(requests: [Request], stock: Stock) -> Assembled {
+  claim plan.is_valid(result.plan.outfits, requests, stock)
+
   var sale = Auction(Draft(requests, stock))
   var best = sale.draft(), most_possible = sale.most_possible()
   for _ in 0..attempts_for(requests.size) {
@@ -32,7 +34,7 @@ pub fn assemble(requests: [Request], stock: Stock) -> Assembled {
   }
 
   fairness.settle(edit best)
-  checked = Plan.checked(best.outfits(requests), stock)
+  checked = Plan.checked(best.outfits(requests), requests, stock)
     else panic("the planner proposed outfits that break a rule")
   Assembled { plan: checked, most_possible }
 }
