@@ -49,8 +49,21 @@ pub type Plan { pub readonly outfits: List<Outfit> }
   claim every id: Int { @outfits.count(outfit => has_donation(outfit, id)) <= 1 }
   claim @outfits.all_distinct(outfit => outfit.request.id)
 
+pub spec fn serves(plan: Plan, request_id: Int) -> Bool {
+  any outfit in plan.outfits { outfit.request.id == request_id }
+}
+
+pub spec fn gives(plan: Plan, donation_id: Int) -> Bool {
+  any outfit in plan.outfits { has_donation(outfit, donation_id) }
+}
+
 // Returns the requests that would still be waiting, and the donations that would still be in stock.
 pub fn Plan.leaves(self, requests: [Request], take stock: Stock) -> (List<Request>, Stock) {
+  claim result.0 == requests.filter(request => not serves(self, request.id))
+  claim every id: Int {
+    result.1.get(id) == if gives(self, id) { none } else { (old stock).get(id) }
+  }
+
   served = Set.of(@outfits.map(outfit => outfit.request.id))
   given = Set.of(@outfits.flat_map(outfit => outfit.donation_ids()))
   stock.retain((id, _) => not given.has(id))

@@ -45,14 +45,23 @@ fn load(coordinator: Coordinator, edit tx: Tx) -> Drive {
   }
 }
 
+spec fn includes(now: Drive, earlier: Drive) -> Bool {
+  every request in earlier.waiting { now.waiting.has(request) }
+    and every id, garment in earlier.stock { now.stock.get(id) == garment }
+}
+
 // What has been added since can wait for the next round, but any other change makes a plan stale.
 fn Drive.still_has(self, earlier: Drive) -> Bool {
+  claim if result { includes(self, earlier) }
+  claim if includes(self, earlier) and @waiting.all_distinct(request => request.id) { result }
+
   wearers = Map.of(@waiting, request => (request.id, request.wearer))
   earlier.waiting.all(request => wearers.get(request.id) == request.wearer)
     and earlier.stock.all((id, garment) => @stock.get(id) == garment)
 }
 
-data Round { last_number: Int, drive: Drive, assembled: Assembled, wanted: List<Group> }
+type Round { last_number: Int, drive: Drive, assembled: Assembled, wanted: List<Group> }
+  claim plan.is_valid(@assembled.plan.outfits, @drive.waiting, @drive.stock)
 
 fn prepare(coordinator: Coordinator, take _key: http.CallKey, request: http.Request) -> Round {
   (last_number, drive) = db.snapshot(tx => {
@@ -64,6 +73,8 @@ fn prepare(coordinator: Coordinator, take _key: http.CallKey, request: http.Requ
 }
 
 fn Drive.work_out(self) -> (Assembled, List<Group>) {
+  claim plan.is_valid(result.0.plan.outfits, @waiting, @stock)
+
   assembled = planner.assemble(@waiting, @stock)
   (waiting, stock) = assembled.plan.leaves(@waiting, @stock)
   (assembled, appeal.wanted(waiting, stock))
@@ -72,6 +83,17 @@ fn Drive.work_out(self) -> (Assembled, List<Group>) {
 data Summary is Json { assembled: Int, most_possible: Int, still_waiting: Int }
 
 fn save(coordinator: Coordinator, edit tx: Tx, round: Round) -> Created<Summary> {
+  // The outfits are valid for the requests and the stock as this same transaction has read them.
+  claim before save_outfits(_, _, saved) {
+    last load returned now and plan.is_valid(saved.outfits, now.waiting, now.stock)
+  }
+
+  // A round that succeeds has saved its whole plan, and says how many outfits that has.
+  claim if succeeds {
+    any save_outfits(_, _, saved) returned _ { saved.outfits == round.assembled.plan.outfits }
+      and result.value.assembled == round.assembled.plan.outfits.size
+  }
+
   is_latest = tx.execute_and_count("""
     update {coordinator.appeal()} set round = round + 1, as_of = now(), wanted = {AsText(round.wanted)}
     where round = {round.last_number}

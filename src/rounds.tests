@@ -42,6 +42,7 @@ test "a plan goes stale unless the drive has only been added to" {
   expect not Drive { ..earlier, waiting: [] }.still_has(earlier)
   expect not Drive { ..earlier, waiting: requests_of([lacking([:feet])]) }.still_has(earlier)
   expect not Drive { ..earlier, stock: stock_of(full_set()[..1]) }.still_has(earlier)
+  expect not Drive { ..earlier, stock: stock_of(full_set()[1..]) }.still_has(earlier)
 }
 
 test "the public appeal asks for what would finish an outfit, until it has come" with scenarios {
