@@ -9,5 +9,6 @@ limits src/main.stet
   only src/access may use server/tables
 
   // Only a round adds items to an outfit, and it takes them from a plan that has been checked.
-  only src/rounds may use src/access.Coordinator.outfit_items
+  only src/saving may use src/access.Coordinator.new_outfit_items
+  only src/rounds may use src/saving.save_outfits
   nobody may use db.unchecked

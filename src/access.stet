@@ -143,10 +143,11 @@ OutfitItems is tables.Shared {
   fixed = ["donation_id", "outfit_id"]
 }
 
-pub fn Coordinator.outfit_items(self) -> sql.Writable<OutfitItems, sql.Everyone> {
+pub fn Coordinator.new_outfit_items(self) -> sql.Writable<OutfitItems, sql.Everyone> {
   OutfitItems.rows()
 }
 
+pub fn Coordinator.outfit_items(self) -> sql.Rows<OutfitItems> { OutfitItems.rows().read_only() }
 pub fn Volunteer.outfit_items(self) -> sql.Rows<OutfitItems> { OutfitItems.rows().read_only() }
 
 // This table has one row, which anyone may read.

@@ -33,7 +33,14 @@ pub fn Outfit.donation_ids(self) -> List<Int> {
   @pieces().filter_map(piece => piece.donation_id)
 }
 
+pub spec fn has_own(outfit: Outfit, garment: Garment) -> Bool {
+  own = Piece { garment, donation_id: none }
+  any layers in outfit.layers { layers.outer == own or layers.under == own }
+}
+
 pub fn Outfit.own_garments(self) -> List<Garment> {
+  claim every garment: Garment { result.has(garment) == has_own(self, garment) }
+
   @pieces().filter(piece => piece.donation_id is none).map(piece => piece.garment)
 }
 

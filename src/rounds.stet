@@ -10,8 +10,9 @@ import server/verbs { Verbs }
 import ./access { Coordinator, PublishedAppeal }
 import ./appeal { Group }
 import ./clothing { Garment }
-import ./plan { Plan, Request, Stock }
+import ./plan { Request, Stock }
 import ./planner { Assembled }
+import ./saving
 import ./wearer { Wearer }
 
 pub fn add_routes(edit router: http.Router<Text>) {
@@ -84,14 +85,15 @@ data Summary is Json { assembled: Int, most_possible: Int, still_waiting: Int }
 
 fn save(coordinator: Coordinator, edit tx: Tx, round: Round) -> Created<Summary> {
   // The outfits are valid for the requests and the stock as this same transaction has read them.
-  claim before save_outfits(_, _, saved) {
+  claim before saving.save_outfits(_, _, saved) {
     last load returned now and plan.is_valid(saved.outfits, now.waiting, now.stock)
   }
 
   // A round that succeeds has saved its whole plan, and says how many outfits that has.
   claim if succeeds {
-    any save_outfits(_, _, saved) returned _ { saved.outfits == round.assembled.plan.outfits }
-      and result.value.assembled == round.assembled.plan.outfits.size
+    any saving.save_outfits(_, _, saved) returned _ {
+      saved.outfits == round.assembled.plan.outfits
+    } and result.value.assembled == round.assembled.plan.outfits.size
   }
 
   is_latest = tx.execute_and_count("""
@@ -104,43 +106,9 @@ fn save(coordinator: Coordinator, edit tx: Tx, round: Round) -> Created<Summary>
   }
 
   Assembled { plan: checked, most_possible } = round.assembled
-  save_outfits(coordinator, edit tx, checked)
+  saving.save_outfits(coordinator, edit tx, checked)
   assembled = checked.outfits.size
   Created(Summary { assembled, most_possible, still_waiting: round.drive.waiting.size - assembled })
-}
-
-data NewOutfit is Row { request_id: Int, worn_with: AsText<List<Garment>> }
-data OutfitRow is Row { id: Int, request_id: Int }
-data ItemRow is Row { donation_id: Int, outfit_id: Int, is_worn_under: Bool }
-
-fn save_outfits(coordinator: Coordinator, edit tx: Tx, checked: Plan) {
-  _ = tx.insert_all(
-    coordinator.outfits(),
-    checked.outfits.map(outfit => {
-      NewOutfit { request_id: outfit.request.id, worn_with: AsText(outfit.own_garments()) }
-    }),
-  )
-  request_ids = checked.outfits.map(outfit => outfit.request.id)
-  added = tx.all<OutfitRow>(
-    "select id, request_id from {coordinator.outfits()} where request_id = any({request_ids})"
-  )
-  outfit_ids = Map.of(added, found => (found.request_id, found.id))
-
-  var items = List<ItemRow>()
-  for outfit in checked.outfits {
-    outfit_id = outfit_ids[outfit.request.id]
-    for layers in outfit.layers {
-      if layers.outer.donation_id is some(donation_id) {
-        items.push(ItemRow { donation_id, outfit_id, is_worn_under: false })
-      }
-
-      if layers.under?.donation_id is some(donation_id) {
-        items.push(ItemRow { donation_id, outfit_id, is_worn_under: true })
-      }
-    }
-  }
-
-  _ = tx.insert_all(coordinator.outfit_items(), items)
 }
 
 data Appeal is Json { as_of: Moment, waiting: Int, wanted: List<Group> }
