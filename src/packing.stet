@@ -40,20 +40,44 @@ data OutfitRow is Row {
 
 data ItemRow is Row { outfit_id: Int, item: Item }
 
+spec fn is_list_for(list: PackingList, outfit: OutfitRow, rows: [ItemRow]) -> Bool {
+  list.id == outfit.id
+    and list.request_id == outfit.request_id
+    and list.is_packed == outfit.is_packed
+    and list.worn_with == outfit.worn_with.value
+    and every item: Item {
+      list.items.count_of(item)
+        == rows.count(row => row.outfit_id == outfit.id and row.item == item)
+    }
+}
+
 fn packing_lists(volunteer: Volunteer, edit tx: Tx, outfits: [OutfitRow]) -> List<PackingList> {
+  // Each list has all of the items that were read for its outfit, once each, and none of another's.
+  claim if succeeds {
+    result.size == outfits.size
+      and last Tx.all<ItemRow> returned found
+      and every at, list in result { is_list_for(list, outfits[at], found) }
+  }
+
   ids = outfits.map(outfit => outfit.id)
   rows = tx.all<ItemRow>("""
     select outfit_id, donation_id, kind, size, warmth, is_worn_under
     from {volunteer.outfit_items()} join {volunteer.donations()} on donation.id = donation_id
     where outfit_id = any({ids}) order by donation_id
     """)
-  outfits.map(outfit => PackingList {
+  outfits.map(outfit => list_for(outfit, rows))
+}
+
+fn list_for(outfit: OutfitRow, rows: [ItemRow]) -> PackingList {
+  claim is_list_for(result, outfit, rows)
+
+  PackingList {
     id: outfit.id,
     request_id: outfit.request_id,
     is_packed: outfit.is_packed,
     items: rows.filter(row => row.outfit_id == outfit.id).map(row => row.item),
     worn_with: outfit.worn_with.value,
-  })
+  }
 }
 
 data Filter is http.Query { is_packed: Bool? = none }

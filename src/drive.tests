@@ -1,0 +1,183 @@
+// Generated actions on the whole server. After each, the packing lists are judged against what was
+// sent, by rules that are written out here and share no code with the program's.
+import json { Json }
+import keys
+import server/scenarios { anonymous }
+import ./clothing { Garment, Kind }
+import ./samples { child, garment }
+import ./scenes { admin, request_body, run_round, test_keys, with_server }
+import ./wearer { Sizes, Wearer }
+
+with scenarios
+with Keys, keys.KeyChecks = test_keys()
+
+// A baby's and a child's clothes never fit each other, so an outfit for the wrong request shows.
+type Age = baby | older
+type Torso = one_coat | coat_and_sweater | two_coats | light_coat
+data Person { age: Age, owns_sweater: Bool }
+
+type Action =
+  | submit(Person)
+  | correct(u8, Person)
+  | withdraw(u8)
+  | donate(Age, Torso)
+  | remove(u8)
+  | pack(u8)
+  | round
+
+type Actions = List<Action> where it.size <= 12
+
+fn Person.wearer(self) -> Wearer {
+  var wearer = child()
+  if @age == :baby {
+    wearer.sizes = Sizes { head: 44, torso: 68, legs: 68, hands: 1, feet: 18 }
+  }
+
+  if @owns_sweater { wearer.owns.push(garment(:sweater, wearer.sizes.torso, 2)) }
+  wearer
+}
+
+fn clothes_for(age: Age, torso: Torso) -> List<Garment> {
+  sizes = Person { age, owns_sweater: false }.wearer().sizes
+  layers: List<Garment> = match torso {
+    :one_coat => [garment(:coat, sizes.torso, 5)]
+    :coat_and_sweater => [garment(:coat, sizes.torso, 2), garment(:sweater, sizes.torso, 3)]
+    :two_coats => [garment(:coat, sizes.torso, 2), garment(:coat, sizes.torso + 6, 3)]
+    :light_coat => [garment(:coat, sizes.torso, 3)]
+  }
+
+  layers + [
+    garment(:hat, sizes.head, 3),
+    garment(:trousers, sizes.legs, 3),
+    garment(:mittens, sizes.hands, 3),
+    garment(:boots, sizes.feet, 4),
+  ]
+}
+
+data Item is Json { donation_id: Int, kind: Kind, size: Int, warmth: Int, is_worn_under: Bool }
+
+data Listed is Json {
+  id: Int,
+  request_id: Int,
+  is_packed: Bool,
+  items: List<Item>,
+  worn_with: List<Garment>,
+}
+
+fn listed() -> List<Listed> {
+  json.decode<List<Listed>>(admin().get("/outfits").json_at("items"))
+}
+
+// What the server has been told, and the outfits that it should have.
+type Model {
+  wearers: Map<Int, Wearer> = Map(),
+  donations: Map<Int, Garment> = Map(),
+  outfits: List<Listed> = [],
+}
+
+fn pick(ids: [Int], drawn: u8) -> Int? {
+  if ids.is_empty() { none } else { ids[drawn % ids.size] }
+}
+
+// Returns false if the outfit is packed, and so the change has to be refused.
+fn Model.take_apart(edit self, is_affected: fn(Listed) -> Bool) -> Bool {
+  if @outfits.any(outfit => outfit.is_packed and is_affected(outfit)) { return false }
+  @outfits.retain(outfit => not is_affected(outfit))
+  true
+}
+
+fn Model.act(edit self, action: Action) {
+  match action {
+    :submit(person) => @wearers[
+      admin().post("/requests", request_body(person.wearer())).int_at("id")
+    ] = person.wearer()
+    :correct(drawn, person) => {
+      id = pick(@wearers.keys(), drawn) else return
+      is_allowed = @wearers[id] == person.wearer() or @take_apart(outfit => outfit.request_id == id)
+      expect admin().put("/requests/{id}", request_body(person.wearer())).status()
+        == if is_allowed { 200 } else { 409 }
+      if is_allowed { @wearers[id] = person.wearer() }
+    }
+    :withdraw(drawn) => {
+      id = pick(@wearers.keys(), drawn) else return
+      is_allowed = @take_apart(outfit => outfit.request_id == id)
+      expect admin().delete("/requests/{id}").status() == if is_allowed { 204 } else { 409 }
+      if is_allowed { _ = @wearers.swap_remove(id) }
+    }
+    :donate(age, torso) => for given in clothes_for(age, torso) {
+      @donations[admin().post("/donations", json.encode(given)).int_at("ids.0")] = given
+    }
+    :remove(drawn) => {
+      id = pick(@donations.keys(), drawn) else return
+      is_allowed = @take_apart(outfit => outfit.items.any(item => item.donation_id == id))
+      expect admin().delete("/donations/{id}").status() == if is_allowed { 204 } else { 409 }
+      if is_allowed { _ = @donations.swap_remove(id) }
+    }
+    :pack(drawn) => if not @outfits.is_empty() {
+      edit outfit = @outfits[drawn % @outfits.size]
+      expect admin().post("/outfits/{outfit.id}/packed", "").status() == 204
+      outfit.is_packed = true
+    }
+    :round => {
+      reply = run_round()
+      added = copy listed()[@outfits.size..]
+      expect added.size == reply.int_at("assembled") and added.all(outfit => not outfit.is_packed)
+      @outfits += added
+      expect reply.int_at("still_waiting") == @wearers.size - @outfits.size
+      expect anonymous().get("/appeal").int_at("waiting") == @wearers.size - @outfits.size
+    }
+  }
+}
+
+fn Model.expect_suits(self, outfit: Listed) {
+  wearer = @wearers[outfit.request_id]
+  Sizes { head, torso, legs, hands, feet } = wearer.sizes
+  expect outfit.worn_with.all(own => wearer.owns.has(own))
+  for item in outfit.items {
+    expect @donations[item.donation_id] == garment(item.kind, item.size, item.warmth)
+  }
+
+  parts: List<(Kind, Kind, Int, Int, Int)> = [
+    (:hat, :balaclava, head, 4, 3),
+    (:coat, :sweater, torso, 18, 5),
+    (:trousers, :leggings, legs, 12, 3),
+    (:mittens, :liners, hands, 2, 3),
+    (:boots, :socks, feet, 2, 4),
+  ]
+  for (outerwear, base, size, room, warmth) in parts {
+    // These people only own base layers.
+    given = outfit.items.filter(item => item.kind == outerwear or item.kind == base)
+    [outer] = given.filter(item => not item.is_worn_under) else panic("a part has one outer layer")
+    under = given.filter(item => item.is_worn_under).map(item => @donations[item.donation_id])
+      + outfit.worn_with.filter(own => own.kind == base)
+    expect outer.kind == outerwear and size <= outer.size <= size + room and under.size <= 1
+    expect under.all(
+      layer => size <= layer.size <= outer.size - if layer.kind == base { 0 } else { 6 }
+    )
+    expect outer.warmth + under.sum(layer => layer.warmth) >= warmth
+  }
+}
+
+test "whatever is done, each packing list suits its own request, and no donation is on two" (
+  people: [Person; 3],
+  gifts: [(Age, Torso); 3],
+  actions: Actions,
+) {
+  set_time_limit(120s)
+  with_server(() => {
+    // A first round and a packed outfit give the generated actions something to disturb.
+    start: List<Action> = people.map(person => Action.submit(person))
+      + gifts.map(((age, torso)) => Action.donate(age, torso))
+      + [Action.round, Action.pack(0)]
+
+    var model = Model {}
+    for action in start + actions + [Action.round] {
+      model.act(action)
+      expect listed() == model.outfits
+      for outfit in model.outfits { model.expect_suits(outfit) }
+      given = model.outfits.flat_map(outfit => outfit.items.map(item => item.donation_id))
+      expect Set.of(given).size == given.size
+      expect Set.of(model.outfits.map(outfit => outfit.request_id)).size == model.outfits.size
+    }
+  })
+}
