@@ -2,11 +2,13 @@
 //
 // What's left in stock is set aside for those who are waiting, starting with whoever then lacks the
 // fewest garments. So the appeal never counts on one garment for two outfits. That's only on paper,
-// and the next round is free to use the stock better.
+// and the next round is free to use the stock better. The search isn't trusted, since forecast.stet
+// checks its answer.
 import json { Json }
 import ./clothing { Kind, Part, Warmth }
+import ./forecast { Prospect, Sketch, Slot }
 import ./layering { Offer }
-import ./plan { Request, Stock }
+import ./plan { Piece, Request, Stock }
 import ./rack { Rack, waste }
 import ./wearer { Need }
 import ./wish { Wish }
@@ -24,8 +26,8 @@ pub data Line {
 pub data Group { outfits: Int, items_per_outfit: Int, items: List<Line> }
 pub Group is Json { is_saved = true }
 
-// How one part of a person would be dressed: from these lots, and with these new donations.
-data Gap { lots: List<Size> = [], wishes: List<Wish> = [] }
+// How one part of a person would be dressed, and the lots that it would draw on.
+data Gap { sketch: Sketch, lots: List<Size> = [] }
 
 // A rack, and how much of each lot hasn't been set aside.
 type Shelf { rack: Rack, left: List<Int> }
@@ -44,40 +46,57 @@ fn Shelf.offers(self, person: Size) -> List<Offer> {
   })
 }
 
+// A donation from a lot is the one that would be set aside next.
+fn Shelf.slot(self, offer: Offer) -> Slot {
+  donation_id = offer.lot.map(at => @rack.lots[at].ids[@left[at] - 1])
+  :held(Piece { garment: offer.garment, donation_id })
+}
+
 // Returns the single donation that's easiest to find: the lightest, and then the one with the most
 // sizes.
-fn easiest_gap(need: Need, partners: [Offer]) -> Gap? {
-  var options = List<(Wish, Size?)>()
+fn Shelf.easiest_gap(self, need: Need, partners: [Offer]) -> Gap? {
+  var options = List<(Wish, Offer?)>()
   if wish.alone(need) is some(wanted) { options.push((wanted, none)) }
   for partner in partners {
-    if wish.over(need, partner.garment) is some(wanted) { options.push((wanted, partner.lot)) }
-    if wish.under(need, partner.garment) is some(wanted) { options.push((wanted, partner.lot)) }
+    if wish.over(need, partner.garment) is some(wanted) { options.push((wanted, partner)) }
+    if wish.under(need, partner.garment) is some(wanted) { options.push((wanted, partner)) }
   }
 
-  (easiest, lot) =
+  (easiest, partner) =
     try options.min_by(((wanted, _)) => (wanted.min_warmth, wanted.min_size - wanted.max_size))
-  Gap { lots: if lot is some(at) { [at] } else { [] }, wishes: [easiest] }
+  offer = partner else return Gap { sketch: Sketch { outer: :wished(easiest), under: none } }
+  sketch = if easiest.kind.is_outerwear {
+    Sketch { outer: :wished(easiest), under: @slot(offer) }
+  } else {
+    Sketch { outer: @slot(offer), under: :wished(easiest) }
+  }
+
+  Gap { sketch, lots: if offer.lot is some(at) { [at] } else { [] } }
 }
 
 // Asks for as few donations as it can, and only uses stock if that saves one.
 fn Shelf.smallest_gap(self, person: Size) -> Gap {
   (need, offers) = (@rack.need(person), @offers(person))
-  if layering.cheapest(need, offers) is some(choice) { return Gap { lots: choice.lots() } }
-  if easiest_gap(need, offers.filter(offer => offer.lot is none)) is some(gap) { return gap }
-  if easiest_gap(need, offers) is some(gap) { return gap }
+  if layering.cheapest(need, offers) is some(choice) {
+    sketch = Sketch { outer: @slot(choice.outer), under: choice.under.map(offer => @slot(offer)) }
+    return Gap { sketch, lots: choice.lots() }
+  }
+
+  if @easiest_gap(need, offers.filter(offer => offer.lot is none)) is some(gap) { return gap }
+  if @easiest_gap(need, offers) is some(gap) { return gap }
   (outer, base) = wish.pair(need)
-  Gap { wishes: [outer, base] }
+  Gap { sketch: Sketch { outer: :wished(outer), under: :wished(base) } }
 }
 
 // A light garment that nobody has a use for can still make a wish easier to grant.
-fn Shelf.eased(edit self, person: Size, gap: Gap) -> List<Wish> {
-  if gap.wishes.size != 1 or not gap.lots.is_empty() { return gap.wishes }
-  easier = easiest_gap(@rack.need(person), @offers(person)) else panic("it needed no stock")
+fn Shelf.eased(edit self, person: Size, gap: Gap) -> Sketch {
+  if gap.sketch.wishes().size != 1 or not gap.lots.is_empty() { return gap.sketch }
+  easier = @easiest_gap(@rack.need(person), @offers(person)) else panic("it needed no stock")
   @set_aside(easier)
-  easier.wishes
+  easier.sketch
 }
 
-data Unfinished { person: Size, gaps: List<Gap>, missing: Int }
+data Unfinished { person: Size, gaps: List<Gap> }
 
 // Setting stock aside never makes anyone lack less, so one pass for each count finds them in order.
 fn nearest_first(edit shelves: [Shelf], people: Size) -> List<Unfinished> {
@@ -86,14 +105,27 @@ fn nearest_first(edit shelves: [Shelf], people: Size) -> List<Unfinished> {
     for person in 0..people {
       if lacks_at_least[person] != count { continue }
       gaps = shelves.map(shelf => shelf.smallest_gap(person))
-      lacks_at_least[person] = gaps.sum(gap => gap.wishes.size)
+      lacks_at_least[person] = gaps.sum(gap => gap.sketch.wishes().size)
       if lacks_at_least[person] > count { continue }
       for at, edit shelf in shelves { shelf.set_aside(gaps[at]) }
-      found.push(Unfinished { person, gaps, missing: count })
+      found.push(Unfinished { person, gaps })
     }
   }
 
   found
+}
+
+// Returns a prospect for each request, in the same order.
+fn propose(waiting: [Request], stock: Stock) -> List<Prospect> {
+  var shelves = Part.all.map(part => Shelf(Rack(part, waiting, stock)))
+  var prospects = List.filled(waiting.size, Prospect { sketches: [] })
+  for Unfinished { person, gaps } in nearest_first(edit shelves, waiting.size) {
+    for at, edit shelf in shelves {
+      prospects[person].sketches.push(shelf.eased(person, gaps[at]))
+    }
+  }
+
+  prospects
 }
 
 fn line_for(entry: (Wish, Int)) -> Line {
@@ -143,18 +175,25 @@ fn lines(wishes: [Wish]) -> List<Line> {
   merged.sorted_by(((_, quantity)) => -quantity).map(entry => line_for(entry))
 }
 
-// The groups come in order of how many outfits a donation finishes.
-pub fn wanted(waiting: [Request], stock: Stock) -> List<Group> {
-  var shelves = Part.all.map(part => Shelf(Rack(part, waiting, stock)))
-  var groups = List<Group>()
-  for missing, outfits in nearest_first(edit shelves, waiting.size).group_by(one => one.missing) {
-    var wishes = List<Wish>()
-    for outfit in outfits {
-      for at, edit shelf in shelves { wishes += shelf.eased(outfit.person, outfit.gaps[at]) }
-    }
-
-    groups.push(Group { outfits: outfits.size, items_per_outfit: missing, items: lines(wishes) })
+// Takes what each person lacks. The groups come in order of how many outfits a donation finishes.
+fn groups(lacking: [List<Wish>]) -> List<Group> {
+  most = lacking.map(wishes => wishes.size).max() else return []
+  var found = List<Group>()
+  for count in 0..most + 1 {
+    members = lacking.filter(wishes => wishes.size == count)
+    if members.is_empty() { continue }
+    items = lines(members.flat_map(wishes => wishes))
+    found.push(Group { outfits: members.size, items_per_outfit: count, items })
   }
 
-  groups
+  found
+}
+
+pub fn wanted(waiting: [Request], stock: Stock) -> List<Group> {
+  prospects = propose(waiting, stock)
+  if not forecast.passes(prospects, waiting, stock) {
+    panic("the appeal wouldn't finish the outfits that it says")
+  }
+
+  groups(prospects.map(prospect => prospect.wishes()))
 }

@@ -138,3 +138,12 @@ test "each garment that's asked for has a person of its own, whom any size on it
     )
   }
 }
+
+// `wanted` panics if its forecast fails the check.
+test "any people and any stock get an appeal that counts each person once" (
+  wearers: List<Wearer>,
+  garments: List<Garment>,
+) {
+  found = wanted(requests_of(wearers), stock_of(garments))
+  expect found.sum(group => group.outfits) == wearers.size
+}

@@ -138,7 +138,7 @@ spec fn is_warm_all_over(outfit: Outfit) -> Bool {
     and has_warm(outfit, :boots, required.feet)
 }
 
-spec fn exists(piece: Piece, wearer: Wearer, stock: Stock) -> Bool {
+pub spec fn exists(piece: Piece, wearer: Wearer, stock: Stock) -> Bool {
   if piece.donation_id is some(id) {
     stock.get(id) == piece.garment
   } else {
@@ -154,7 +154,7 @@ spec fn is_made_of_real_pieces(outfit: Outfit, stock: Stock) -> Bool {
 }
 
 // There are five parts to keep warm, so an outfit has nothing besides.
-spec fn is_whole(outfit: Outfit) -> Bool {
+pub spec fn is_whole(outfit: Outfit) -> Bool {
   has_right_sizes(outfit) and is_warm_all_over(outfit) and outfit.layers.size == 5
 }
 
@@ -210,13 +210,17 @@ fn Outfit.is_complete(self) -> Bool {
 fn Outfit.is_made_from(self, stock: Stock) -> Bool {
   claim result == is_made_of_real_pieces(self, stock)
 
-  @layers.all(layers => layers.pieces().all(piece => match piece.donation_id {
-    some(id) => stock.get(id) == piece.garment
-    none => @request.wearer.owns.has(piece.garment)
-  }))
+  @layers.all(layers => layers.pieces().all(piece => piece.is_at_hand(@request.wearer, stock)))
 }
 
-fn has_repeats(ids: [Int]) -> Bool {
+pub fn Piece.is_at_hand(self, wearer: Wearer, stock: Stock) -> Bool {
+  match @donation_id {
+    some(id) => stock.get(id) == @garment
+    none => wearer.owns.has(@garment)
+  }
+}
+
+pub fn has_repeats(ids: [Int]) -> Bool {
   claim result == not ids.all_distinct(id => id)
 
   var seen = Set<Int>()

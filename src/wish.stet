@@ -5,7 +5,7 @@ import ./wearer { Need, smallest_size_over }
 pub data Wish { kind: Kind, min_size: Int, max_size: Int, min_warmth: Warmth }
   where min_size <= max_size
 
-spec fn grants(garment: Garment, wish: Wish) -> Bool {
+pub spec fn grants(garment: Garment, wish: Wish) -> Bool {
   garment.kind == wish.kind
     and wish.min_size <= garment.size <= wish.max_size
     and garment.warmth >= wish.min_warmth
