@@ -128,9 +128,12 @@ fn propose(waiting: [Request], stock: Stock) -> List<Prospect> {
   prospects
 }
 
-fn line_for(entry: (Wish, Int)) -> Line {
-  (Wish { kind, min_size, max_size, min_warmth }, quantity) = entry
-  Line { quantity, kind, min_size, max_size, size_unit: kind.part.unit, min_warmth }
+// Some wishes that share a line, and a wish for the garments that would grant them all.
+data Share { common: Wish, members: List<Wish> }
+
+fn Share.line(self) -> Line {
+  Wish { kind, min_size, max_size, min_warmth } = @common
+  Line { quantity: @members.size, kind, min_size, max_size, size_unit: kind.part.unit, min_warmth }
 }
 
 // Any garment that matches the line grants the wish.
@@ -140,8 +143,28 @@ spec fn is_within(line: Line, one: Wish) -> Bool {
     and line.min_warmth >= one.min_warmth
 }
 
+// Each wish is in exactly one share, and a share's line asks for a garment for each of its members.
+spec fn is_shared_out(items: [Line], wishes: [Wish], shares: [Share]) -> Bool {
+  items.size == shares.size
+    and every at, share in shares {
+      items[at].quantity == share.members.size
+        and every one in share.members { is_within(items[at], one) }
+    }
+    and every one: Wish {
+      shares.sum(share => share.members.count_of(one)) == wishes.count_of(one)
+    }
+}
+
+// The garments that the lines ask for can be paired off with the wishes, so that each grants its
+// own.
+spec fn grants_all(items: [Line], wishes: [Wish]) -> Bool {
+  any shares: List<Share> { is_shared_out(items, wishes, shares) }
+}
+
 // Wishes that start less than a size apart share a line. The most wanted come first.
 fn lines(wishes: [Wish]) -> List<Line> {
+  claim grants_all(result, wishes)
+
   // Each wish has a line that grants it, and a line grants as many wishes as it asks for garments.
   claim every one in wishes {
     any line in result { is_within(line, one) }
@@ -150,36 +173,76 @@ fn lines(wishes: [Wish]) -> List<Line> {
   claim every line in result { wishes.count(one => is_within(line, one)) >= line.quantity }
   claim result.sum(line => line.quantity) == wishes.size
 
-  var merged = List<(Wish, Int)>(), line_start = 0
+  var shares = List<Share>(), line_start = 0
   sorted = wishes.sorted_by(one => (Int(one.kind), one.min_warmth, one.min_size, one.max_size))
   for at, next in sorted {
+    invariant every share in shares {
+      every one in share.members { is_within(share.line(), one) }
+    }
+
+    invariant every one: Wish {
+      shares.sum(share => share.members.count_of(one)) == sorted[..at].count_of(one)
+    }
+
     invariant every one in sorted[..at] {
-      any entry in merged { is_within(line_for(entry), one) }
+      any share in shares { is_within(share.line(), one) }
     }
 
-    invariant every entry in merged {
-      sorted[..at].count(one => is_within(line_for(entry), one)) >= entry.1
+    invariant every share in shares {
+      sorted[..at].count(one => is_within(share.line(), one)) >= share.members.size
     }
 
-    if merged.last() is some((last, quantity))
-        and next.min_warmth == last.min_warmth
+    invariant shares.sum(share => share.members.size) == at
+
+    if shares.last() is some(last)
+        and next.min_warmth == last.common.min_warmth
         and next.min_size < line_start + next.kind.part.step
-        and last.overlap(next) is some(both) {
-      merged[merged.size - 1] = (both, quantity + 1)
+        and last.common.overlap(next) is some(both) {
+      edit share = shares[shares.size - 1]
+      share.common = both
+      share.members.push(next)
     } else {
-      merged.push((next, 1))
+      shares.push(Share { common: next, members: [next] })
       line_start = next.min_size
     }
   }
 
-  merged.sorted_by(((_, quantity)) => -quantity).map(entry => line_for(entry))
+  shares.sort_by(share => -share.members.size)
+  items = shares.map(share => share.line())
+  prove is_shared_out(items, wishes, shares)
+  items
+}
+
+// The group counts the people who lack its number of garments, and asks for just what they lack.
+spec fn is_group_of(group: Group, lacking: [List<Wish>]) -> Bool {
+  members = lacking.filter(wishes => wishes.size == group.items_per_outfit)
+  group.outfits == members.size and grants_all(group.items, members.flat_map(wishes => wishes))
+}
+
+// Everyone is in one group, and those who lack the fewest garments come first.
+spec fn are_groups_of(found: [Group], lacking: [List<Wish>]) -> Bool {
+  every group in found { is_group_of(group, lacking) }
+    and every at in 1..found.size { found[at - 1].items_per_outfit < found[at].items_per_outfit }
+    and found.sum(group => group.outfits) == lacking.size
 }
 
 // Takes what each person lacks. The groups come in order of how many outfits a donation finishes.
 fn groups(lacking: [List<Wish>]) -> List<Group> {
+  claim are_groups_of(result, lacking)
+
   most = lacking.map(wishes => wishes.size).max() else return []
   var found = List<Group>()
   for count in 0..most + 1 {
+    invariant every group in found {
+      is_group_of(group, lacking) and group.items_per_outfit < count
+    }
+
+    invariant every at in 1..found.size {
+      found[at - 1].items_per_outfit < found[at].items_per_outfit
+    }
+
+    invariant found.sum(group => group.outfits) == lacking.count(wishes => wishes.size < count)
+
     members = lacking.filter(wishes => wishes.size == count)
     if members.is_empty() { continue }
     items = lines(members.flat_map(wishes => wishes))
@@ -189,7 +252,18 @@ fn groups(lacking: [List<Wish>]) -> List<Group> {
   found
 }
 
+// The groups ask for just what's missing from some way to dress everyone who's waiting.
+pub spec fn would_finish(found: [Group], waiting: [Request], stock: Stock) -> Bool {
+  any prospects: List<Prospect> {
+    forecast.is_sound(prospects, waiting, stock)
+      and are_groups_of(found, prospects.map(prospect => prospect.wishes()))
+  }
+}
+
 pub fn wanted(waiting: [Request], stock: Stock) -> List<Group> {
+  claim would_finish(result, waiting, stock)
+  claim result.sum(group => group.outfits) == waiting.size
+
   prospects = propose(waiting, stock)
   if not forecast.passes(prospects, waiting, stock) {
     panic("the appeal wouldn't finish the outfits that it says")

@@ -10,7 +10,7 @@ import server/verbs { Verbs }
 import ./access { Coordinator, PublishedAppeal }
 import ./appeal { Group }
 import ./clothing { Garment }
-import ./plan { Request, Stock }
+import ./plan { Plan, Request, Stock }
 import ./planner { Assembled }
 import ./saving
 import ./wearer { Wearer }
@@ -63,6 +63,14 @@ fn Drive.still_has(self, earlier: Drive) -> Bool {
 
 type Round { last_number: Int, drive: Drive, assembled: Assembled, wanted: List<Group> }
   claim plan.is_valid(@assembled.plan.outfits, @drive.waiting, @drive.stock)
+  claim is_appeal_after(@assembled.plan, @drive, @wanted)
+
+// The appeal is for the people whom the plan leaves waiting, and counts only on the stock that it
+// leaves.
+spec fn is_appeal_after(checked: Plan, drive: Drive, wanted: [Group]) -> Bool {
+  (waiting, stock) = checked.leaves(drive.waiting, drive.stock)
+  appeal.would_finish(wanted, waiting, stock)
+}
 
 fn prepare(coordinator: Coordinator, take _key: http.CallKey, request: http.Request) -> Round {
   (last_number, drive) = db.snapshot(tx => {
@@ -75,6 +83,7 @@ fn prepare(coordinator: Coordinator, take _key: http.CallKey, request: http.Requ
 
 fn Drive.work_out(self) -> (Assembled, List<Group>) {
   claim plan.is_valid(result.0.plan.outfits, @waiting, @stock)
+  claim is_appeal_after(result.0.plan, self, result.1)
 
   assembled = planner.assemble(@waiting, @stock)
   (waiting, stock) = assembled.plan.leaves(@waiting, @stock)
