@@ -8,6 +8,9 @@ limits src/main.stet
   // One file says which rows a statement can reach. Plain SQL can reach any (stet doc POSTGRES).
   only src/access may use server/tables
 
+  // One module's routes can reach the column of names, and each takes a Caseworker.
+  only src/requests may use src/access.Caseworker.requests
+
   // Only a round adds items to an outfit, and it takes them from a plan that has been checked.
   only src/saving may use src/access.Coordinator.new_outfit_items
   only src/rounds may use src/saving.save_outfits

@@ -11,6 +11,7 @@ import server/row_ids
 import server/tables
 import server/verbs
 import ./appeal as appeals
+import ./wearer { Wearer }
 
 // ## Callers
 // A handler's first parameter is one of these. A coordinator may do all that the others may.
@@ -39,11 +40,17 @@ pub Volunteer is verbs.Caller<Text> {
   }
 }
 
-pub check Caseworker { pub id: Int, is_coordinator: Bool }
+pub check Caseworker { pub readonly id: Int, pub readonly is_coordinator: Bool }
 
 pub Caseworker is verbs.Caller<Text> {
   checks = ["caseworker"]
   fn admit(take by: SignedIn<Text>, _given: (), edit _tx: verbs.NoDatabase) -> Caseworker {
+    // A volunteer is never let in, and nobody is taken for someone else or for a coordinator.
+    claim succeeds == (by.role == Int(Role.caseworker) or by.role == Int(Role.coordinator))
+    claim if succeeds {
+      by.id.to_int() == result.id and result.is_coordinator == (by.role == Int(Role.coordinator))
+    }
+
     require_role(by, :caseworker)
     Caseworker {
       id: by.id.to_int() else panic("sign_in names each caller by their account's id"),
@@ -120,7 +127,15 @@ pub fn Caseworker.requests(self) -> sql.Writable<Requests, sql.Everyone> {
   Requests.rows().restrict_to("caseworker_id = {@id}")
 }
 
-pub fn Coordinator.requests(self) -> sql.Rows<Requests> { Requests.rows().read_only() }
+pub data NamelessRequest is Row { id: Int, wearer: json.AsText<Wearer> }
+
+// A round publishes what it works out, so it's given no names.
+pub fn Coordinator.waiting_requests(self) -> sql.Rows<NamelessRequest> {
+  """
+    select id, wearer from {Requests.rows()}
+    where not exists (select 1 from {@outfits()} where outfit.request_id = request.id)
+    """
+}
 
 pub type Outfits {}
 

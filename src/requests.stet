@@ -10,6 +10,7 @@ import server/row
 import server/row_ids { Id }
 import server/verbs { Verbs }
 import ./access { Caseworker, Requests }
+import ./names { PrivateName }
 import ./wearer { Wearer }
 
 pub fn add_routes(edit router: http.Router<Text>) {
@@ -28,7 +29,7 @@ type Status = waiting | assembled | packed
 
 data Saved is Row {
   id: Id<Requests>,
-  name: Text,
+  name: PrivateName,
   wearer: AsText<Wearer>,
   outfit_id: Int?,
   is_packed: Bool?,
@@ -44,12 +45,14 @@ data View is Json {
 
 fn saved_requests(caseworker: Caseworker) -> sql.Rows<Saved> {
   """
-    select request.id, name, wearer, outfit.id as outfit_id, is_packed
+    select request.id, caseworker_id, name, wearer, outfit.id as outfit_id, is_packed
     from {caseworker.requests()} left join {caseworker.outfits()} on request_id = request.id
     """
 }
 
-fn Saved.view(self) -> View {
+fn Saved.view(self, caseworker: Caseworker) -> View {
+  claim if succeeds { result.name == @name.shown_to(caseworker) }
+
   status: Status = match @is_packed {
     none => :waiting
     some(false) => :assembled
@@ -58,7 +61,7 @@ fn Saved.view(self) -> View {
 
   View {
     id: @id,
-    name: @name,
+    name: @name.shown_to(caseworker),
     status,
     outfit_id: @outfit_id,
     wearer: Flat { value: @wearer.value },
@@ -75,11 +78,11 @@ fn add_request(caseworker: Caseworker, edit tx: Tx, new: Submitted) -> Created<V
 
 fn list_requests(caseworker: Caseworker, paging: owned.Wanted<500>) -> Page<View> {
   page = db.page<Saved>(saved_requests(caseworker), "id", paging.page())
-  Page { items: page.items.map(saved => saved.view()), next: page.next }
+  Page { items: page.items.map(saved => saved.view(caseworker)), next: page.next }
 }
 
 fn show_request(caseworker: Caseworker, edit tx: Tx, id: Int) -> View {
-  error.found(tx.find<Saved>(saved_requests(caseworker), id)).view()
+  error.found(tx.find<Saved>(saved_requests(caseworker), id)).view(caseworker)
 }
 
 // The request keeps its id, and so its place in the queue. Unless only the name has changed, its

@@ -7,13 +7,12 @@ import server/db { Tx }
 import server/http { Anyone, Created }
 import server/row
 import server/verbs { Verbs }
-import ./access { Coordinator, PublishedAppeal }
+import ./access { Coordinator, NamelessRequest, PublishedAppeal }
 import ./appeal { Group }
 import ./clothing { Garment }
 import ./plan { Plan, Request, Stock }
 import ./planner { Assembled }
 import ./saving
-import ./wearer { Wearer }
 
 pub fn add_routes(edit router: http.Router<Text>) {
   router.read("GET /appeal", show_appeal)
@@ -25,15 +24,10 @@ pub fn add_routes(edit router: http.Router<Text>) {
 }
 
 data Drive { waiting: List<Request>, stock: Stock }
-data WaitingRow is Row { id: Int, wearer: AsText<Wearer> }
 data StockRow is Row { id: Int, garment: Garment }
 
 fn load(coordinator: Coordinator, edit tx: Tx) -> Drive {
-  waiting = tx.all<WaitingRow>("""
-    select id, wearer from {coordinator.requests()}
-    where not exists (select 1 from {coordinator.outfits()} where outfit.request_id = request.id)
-    order by id
-    """)
+  waiting = tx.all<NamelessRequest>("select * from {coordinator.waiting_requests()} order by id")
   stock = tx.all<StockRow>("""
     select * from {coordinator.donations()}
     where not exists (
