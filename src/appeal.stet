@@ -9,6 +9,7 @@ import ./clothing { Kind, Part, Warmth }
 import ./forecast { Prospect, Sketch, Slot }
 import ./layering { Offer }
 import ./plan { Piece, Request, Stock }
+import ./promise { Promise }
 import ./rack { Rack, waste }
 import ./wearer { Need }
 import ./wish { Wish }
@@ -260,14 +261,22 @@ pub spec fn would_finish(found: [Group], waiting: [Request], stock: Stock) -> Bo
   }
 }
 
-pub fn wanted(waiting: [Request], stock: Stock) -> List<Group> {
-  claim would_finish(result, waiting, stock)
-  claim result.sum(group => group.outfits) == waiting.size
+// The groups are published, and the promises are for the next round. Both are in the same order.
+pub data Wanted { groups: List<Group>, promises: List<Promise> }
+
+pub fn wanted(waiting: [Request], stock: Stock) -> Wanted {
+  claim would_finish(result.groups, waiting, stock)
+  claim result.groups.sum(group => group.outfits) == waiting.size
 
   prospects = propose(waiting, stock)
   if not forecast.passes(prospects, waiting, stock) {
     panic("the appeal wouldn't finish the outfits that it says")
   }
 
-  groups(prospects.map(prospect => prospect.wishes()))
+  lacking = prospects.map(prospect => prospect.wishes())
+  promises = List.filled_by(waiting.size, at => at).sorted_by(at => lacking[at].size).map(at => {
+    Promise { request_id: waiting[at].id, wishes: prospects[at].donations() }
+  })
+
+  Wanted { groups: groups(lacking), promises }
 }

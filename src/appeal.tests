@@ -5,7 +5,7 @@ import ./samples { garment, lacking, requests_of, stock_of }
 import ./wearer { Wearer }
 
 fn asks(wearers: [Wearer], garments: [Garment] = []) -> List<Text> {
-  wanted(requests_of(wearers), stock_of(garments)).map(group => {
+  wanted(requests_of(wearers), stock_of(garments)).groups.map(group => {
     items = group.items.map(
       line => "{line.quantity} {line.kind.name} {line.min_size}-{line.max_size} warmth {line.min_warmth}"
     )
@@ -59,7 +59,7 @@ test "donating what the first groups ask for finishes their outfits" (
   (waiting, left) = planner.assemble(requests, stock).plan.leaves(requests, stock)
 
   var with_gifts = copy left, promised = 0, next_id = 1_000
-  for group in wanted(waiting, left) {
+  for group in wanted(waiting, left).groups {
     expect group.items_per_outfit >= 1
     expect group.items.sum(line => line.quantity) == group.outfits * group.items_per_outfit
     for line in group.items {
@@ -128,7 +128,7 @@ test "each garment that's asked for has a person of its own, whom any size on it
   for _ in 0..=rng.below(7) { people.push(random_person(edit rng)) }
   for _ in 0..rng.below(40) { garments.push(random_garment(edit rng)) }
 
-  asked = wanted(requests_of(people.map(((wearer, _)) => wearer)), stock_of(garments))
+  asked = wanted(requests_of(people.map(((wearer, _)) => wearer)), stock_of(garments)).groups
     .flat_map(group => group.items)
     .flat_map(line => List.filled(line.quantity, line))
   for kind in Kind.all {
@@ -144,6 +144,6 @@ test "any people and any stock get an appeal that counts each person once" (
   wearers: List<Wearer>,
   garments: List<Garment>,
 ) {
-  found = wanted(requests_of(wearers), stock_of(garments))
+  found = wanted(requests_of(wearers), stock_of(garments)).groups
   expect found.sum(group => group.outfits) == wearers.size
 }

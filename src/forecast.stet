@@ -46,6 +46,15 @@ fn Prospect.donation_ids(self) -> List<Int> {
   @sketches.flat_map(sketch => sketch.donation_ids())
 }
 
+// Describes each donation that the outfit would have, including those that are already in stock.
+pub fn Prospect.donations(self) -> List<Wish> {
+  @sketches.flat_map(sketch => [some(sketch.outer), sketch.under].filter_map(slot => match slot {
+    some(:wished(wanted)) => some(wanted)
+    some(:held(Piece { garment, donation_id: some(_) })) => some(wish.like(garment))
+    else => none
+  }))
+}
+
 // ## The rules
 
 spec fn Sketch.count(self, is_it: fn(Slot) -> Bool) -> Int {

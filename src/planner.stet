@@ -5,6 +5,7 @@ import ./auction { Auction }
 import ./draft { Draft }
 import ./fairness
 import ./plan { Plan, Request, Stock }
+import ./promise { Promise }
 
 pub data Assembled {
   plan: Plan,
@@ -20,7 +21,7 @@ fn attempts_for(people: Size) -> Int {
 }
 
 // The requests have to be in the order that they came in.
-pub fn assemble(requests: [Request], stock: Stock) -> Assembled {
+pub fn assemble(requests: [Request], stock: Stock, promises: [Promise] = []) -> Assembled {
   claim plan.is_valid(result.plan.outfits, requests, stock)
 
   var sale = Auction(Draft(requests, stock))
@@ -31,6 +32,11 @@ pub fn assemble(requests: [Request], stock: Stock) -> Assembled {
     most_possible = min(most_possible, sale.most_possible())
     attempt = sale.draft()
     if attempt.outfit_count() > best.outfit_count() { best = attempt }
+  }
+
+  if best.outfit_count() < most_possible {
+    promised = promise.keep(promises, requests, stock)
+    if promised.outfit_count() > best.outfit_count() { best = promised }
   }
 
   fairness.settle(edit best)

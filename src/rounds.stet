@@ -81,7 +81,7 @@ fn Drive.work_out(self) -> (Assembled, List<Group>) {
 
   assembled = planner.assemble(@waiting, @stock)
   (waiting, stock) = assembled.plan.leaves(@waiting, @stock)
-  (assembled, appeal.wanted(waiting, stock))
+  (assembled, appeal.wanted(waiting, stock).groups)
 }
 
 data Summary is Json { assembled: Int, most_possible: Int, still_waiting: Int }

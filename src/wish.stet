@@ -39,6 +39,12 @@ pub fn alone(need: Need) -> Wish? {
   }
 }
 
+// Asks for this garment, or a warmer one of its kind and size.
+pub fn like(garment: Garment) -> Wish {
+  Garment { kind, size, warmth } = garment
+  Wish { kind, min_size: size, max_size: size, min_warmth: warmth }
+}
+
 // A second layer has some warmth, even if the first leaves none to make up.
 fn warmth_to_add(need: Need, partner: Garment) -> Warmth? {
   Warmth.of(max(need.warmth - partner.warmth, 1))

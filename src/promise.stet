@@ -1,0 +1,98 @@
+// The outfits that an appeal has promised, for the next round to propose. The planner's own search
+// can miss one when the donations are only just enough, and this finds it if they've all come.
+import ./clothing { Garment, max_warmth }
+import ./draft { Draft }
+import ./plan { Request, Stock }
+import ./rack { waste }
+import ./wish { Wish }
+
+// A wish for each donation that would be in one person's outfit, whether or not it has come yet.
+pub data Promise { request_id: Int, wishes: List<Wish> }
+
+// Which garment each wish gets. A wish is known here by its position.
+type Matching {
+  wishes: List<Wish> = [],
+  given: List<Garment?> = [],
+  lots: Map<Garment, Lot>,
+  tried: Set<Garment> = Set(),
+}
+
+type Lot { size: Int = 0, holders: Set<Size> = Set() }
+
+fn Matching.new(stock: Stock) -> Matching {
+  var lots = Map<Garment, Lot>()
+  for _, garment in stock { lots.get_or_insert(garment, Lot {}).size += 1 }
+  Matching { lots }
+}
+
+fn Matching.offers(self, wanted: Wish) -> List<Garment> {
+  var found = List<Garment>()
+  for warmth in wanted.min_warmth..=max_warmth {
+    for size in wanted.min_size..=wanted.max_size {
+      garment = Garment { kind: wanted.kind, size, warmth }
+      if @lots.has(garment) { found.push(garment) }
+    }
+  }
+
+  found
+}
+
+fn Matching.give(edit self, at: Size, garment: Garment) {
+  if replace(edit @given[at], garment) is some(last) { @lots[last].holders.swap_remove(at) }
+  @lots[garment].holders.add(at)
+}
+
+// A search for an augmenting path. Unlike a rack's, it never branches, so it can't miss a way.
+fn Matching.grant(edit self, at: Size) -> Bool {
+  offers = @offers(@wishes[at])
+  if offers.first_where(offer => @lots[offer].holders.size < @lots[offer].size) is some(spare) {
+    @give(at, spare)
+    return true
+  }
+
+  for offer in offers {
+    if not @tried.add(offer) { continue }
+    for holder in @lots[offer].holders.keys() {
+      // allow(may-not-terminate): each level takes a lot that hasn't been tried yet.
+      if @grant(holder) {
+        @give(at, offer)
+        return true
+      }
+    }
+  }
+
+  false
+}
+
+// An earlier wish may change its garment for this one, but never loses it.
+fn Matching.add(edit self, wanted: Wish) {
+  @wishes.push(wanted)
+  @given.push(none)
+
+  // A lot that led nowhere will lead nowhere again, until something moves.
+  if @grant(@wishes.size - 1) { @tried.clear() }
+}
+
+// If the stock can grant all the wishes of the first few promises, those people are dressed. A
+// request may have changed since, so each outfit is chosen again from the garments that it gets.
+pub fn keep(promises: [Promise], requests: [Request], stock: Stock) -> Draft {
+  var people = Map<Int, Size>(), matching = Matching(stock), spans = List<(Size, Size, Size)>()
+  for person, request in requests { people[request.id] = person }
+  for promise in promises {
+    person = people.swap_remove(promise.request_id) else continue
+    spans.push((person, matching.wishes.size, promise.wishes.size))
+    for wanted in promise.wishes { matching.add(wanted) }
+  }
+
+  var kept = Draft(requests, stock)
+  for (person, start, count) in spans {
+    given = matching.given[start..start + count]
+    choices = kept.choose(each => each.cheapest(person, (need, lot) => {
+      if given.has(lot.garment) { waste(need, lot.garment) } else { none }
+    }))
+
+    if choices is some(chosen) { kept.give(person, chosen) }
+  }
+
+  kept
+}
