@@ -109,5 +109,10 @@ pub Migrations is db.Schema {
       "outfit_item",
       "not exists (select 1 from outfit where outfit.id = new.outfit_id and is_packed)",
     ).ignorable(),
+    // An older build leaves these as they were, which is harmless, since they're only proposals.
+    db.step(
+      "add_appeal_promises",
+      "alter table appeal add column promises jsonb not null default '[]'",
+    ).ignorable(),
   ]
 }

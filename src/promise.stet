@@ -1,5 +1,6 @@
 // The outfits that an appeal has promised, for the next round to propose. The planner's own search
 // can miss one when the donations are only just enough, and this finds it if they've all come.
+import json { Json }
 import ./clothing { Garment, max_warmth }
 import ./draft { Draft }
 import ./plan { Request, Stock }
@@ -8,6 +9,7 @@ import ./wish { Wish }
 
 // A wish for each donation that would be in one person's outfit, whether or not it has come yet.
 pub data Promise { request_id: Int, wishes: List<Wish> }
+pub Promise is Json { is_saved = true }
 
 // Which garment each wish gets. A wish is known here by its position.
 type Matching {

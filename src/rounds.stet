@@ -8,10 +8,11 @@ import server/http { Anyone, Created }
 import server/row
 import server/verbs { Verbs }
 import ./access { Coordinator, NamelessRequest, PublishedAppeal }
-import ./appeal { Group }
+import ./appeal { Group, Wanted }
 import ./clothing { Garment }
 import ./plan { Plan, Request, Stock }
 import ./planner { Assembled }
+import ./promise { Promise }
 import ./saving
 
 pub fn add_routes(edit router: http.Router<Text>) {
@@ -55,9 +56,9 @@ fn Drive.still_has(self, earlier: Drive) -> Bool {
     and earlier.stock.all((id, garment) => @stock.get(id) == garment)
 }
 
-type Round { last_number: Int, drive: Drive, assembled: Assembled, wanted: List<Group> }
+type Round { last_number: Int, drive: Drive, assembled: Assembled, wanted: Wanted }
   claim plan.is_valid(@assembled.plan.outfits, @drive.waiting, @drive.stock)
-  claim is_appeal_after(@assembled.plan, @drive, @wanted)
+  claim is_appeal_after(@assembled.plan, @drive, @wanted.groups)
 
 // The appeal is for the people whom the plan leaves waiting, and counts only on the stock that it
 // leaves.
@@ -66,22 +67,25 @@ spec fn is_appeal_after(checked: Plan, drive: Drive, wanted: [Group]) -> Bool {
   appeal.would_finish(wanted, waiting, stock)
 }
 
+data LastRound is Row { round: Int, promises: AsText<List<Promise>> }
+
 fn prepare(coordinator: Coordinator, take _key: http.CallKey, request: http.Request) -> Round {
-  (last_number, drive) = db.snapshot(tx => {
-    (row.required(tx.one<Int>("select round from {access.appeal()}")), load(coordinator, edit tx))
+  (last, drive) = db.snapshot(tx => {
+    found = row.required(tx.one<LastRound>("select round, promises from {coordinator.appeal()}"))
+    (found, load(coordinator, edit tx))
   })
 
-  (assembled, wanted) = request.compute(() => drive.work_out())
-  Round { last_number, drive, assembled, wanted }
+  (assembled, wanted) = request.compute(() => drive.work_out(last.promises.value))
+  Round { last_number: last.round, drive, assembled, wanted }
 }
 
-fn Drive.work_out(self) -> (Assembled, List<Group>) {
+fn Drive.work_out(self, promises: [Promise]) -> (Assembled, Wanted) {
   claim plan.is_valid(result.0.plan.outfits, @waiting, @stock)
-  claim is_appeal_after(result.0.plan, self, result.1)
+  claim is_appeal_after(result.0.plan, self, result.1.groups)
 
-  assembled = planner.assemble(@waiting, @stock)
+  assembled = planner.assemble(@waiting, @stock, promises)
   (waiting, stock) = assembled.plan.leaves(@waiting, @stock)
-  (assembled, appeal.wanted(waiting, stock).groups)
+  (assembled, appeal.wanted(waiting, stock))
 }
 
 data Summary is Json { assembled: Int, most_possible: Int, still_waiting: Int }
@@ -100,7 +104,8 @@ fn save(coordinator: Coordinator, edit tx: Tx, round: Round) -> Created<Summary>
   }
 
   is_latest = tx.execute_and_count("""
-    update {coordinator.appeal()} set round = round + 1, as_of = now(), wanted = {AsText(round.wanted)}
+    update {coordinator.appeal()} set round = round + 1, as_of = now(),
+      wanted = {AsText(round.wanted.groups)}, promises = {AsText(round.wanted.promises)}
     where round = {round.last_number}
     """)
     == 1

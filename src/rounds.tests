@@ -2,7 +2,7 @@ import keys
 import tasks
 import server/scenarios { anonymous }
 import server/test_db
-import ./samples { child, full_set, lacking, requests_of, stock_of }
+import ./samples { child, full_set, garment, lacking, requests_of, stock_of }
 import ./scenes { admin, donate, join, run_round, submit, test_keys, with_server }
 
 with Keys, keys.KeyChecks = test_keys()
@@ -61,6 +61,26 @@ test "the public appeal asks for what would finish an outfit, until it has come"
     donate(full_set()[4..])
     expect run_round().int_at("assembled") == 1
     expect anonymous().get("/appeal").json_at("wanted") == "[]"
+  })
+}
+
+// The auction alone finds 58 of these outfits.
+test "donating just what the appeal asks for finishes every outfit that it says" with scenarios {
+  set_time_limit(120s)
+  with_server(() => {
+    (requests, stock) = samples.random_drive(131, 100, 300, ages: 4)
+    for request in requests { _ = submit(admin(), request.wearer) }
+    donate(stock.values())
+    _ = run_round()
+
+    asked = anonymous().get("/appeal")
+    expect not asked.contains("request_id")
+    groups = json.decode<List<Group>>(asked.json_at("wanted"))[..4]
+    for line in groups.flat_map(group => group.items) {
+      donate(List.filled(line.quantity, garment(line.kind, line.min_size, line.min_warmth)))
+    }
+
+    expect groups.sum(group => group.outfits) == 59 and run_round().int_at("assembled") >= 59
   })
 }
 
