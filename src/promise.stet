@@ -12,14 +12,13 @@ pub data Promise { request_id: Int, wishes: List<Wish> }
 pub Promise is Json { is_saved = true }
 
 // Which garment each wish gets. A wish is known here by its position.
-type Matching {
-  wishes: List<Wish> = [],
-  given: List<Garment?> = [],
-  lots: Map<Garment, Lot>,
-  tried: Set<Garment> = Set(),
-}
+type Matching { wishes: List<Wish> = [], given: List<Garment?> = [], lots: Map<Garment, Lot> }
 
-type Lot { size: Int = 0, holders: Set<Size> = Set() }
+type Lot {
+  size: Int = 0,
+  holders: Set<Size> = Set(),
+  is_stuck: Bool = false,  // None of its holders can be moved, now or after later wishes.
+}
 
 fn Matching.new(stock: Stock) -> Matching {
   var lots = Map<Garment, Lot>()
@@ -32,7 +31,7 @@ fn Matching.offers(self, wanted: Wish) -> List<Garment> {
   for warmth in wanted.min_warmth..=max_warmth {
     for size in wanted.min_size..=wanted.max_size {
       garment = Garment { kind: wanted.kind, size, warmth }
-      if @lots.has(garment) { found.push(garment) }
+      if @lots.get(garment) is some(lot) and not lot.is_stuck { found.push(garment) }
     }
   }
 
@@ -45,7 +44,7 @@ fn Matching.give(edit self, at: Size, garment: Garment) {
 }
 
 // A search for an augmenting path. Unlike a rack's, it never branches, so it can't miss a way.
-fn Matching.grant(edit self, at: Size) -> Bool {
+fn Matching.grant(edit self, at: Size, edit tried: Set<Garment>) -> Bool {
   offers = @offers(@wishes[at])
   if offers.first_where(offer => @lots[offer].holders.size < @lots[offer].size) is some(spare) {
     @give(at, spare)
@@ -53,10 +52,10 @@ fn Matching.grant(edit self, at: Size) -> Bool {
   }
 
   for offer in offers {
-    if not @tried.add(offer) { continue }
+    if not tried.add(offer) { continue }
     for holder in @lots[offer].holders.keys() {
       // allow(may-not-terminate): each level takes a lot that hasn't been tried yet.
-      if @grant(holder) {
+      if @grant(holder, edit tried) {
         @give(at, offer)
         return true
       }
@@ -71,8 +70,9 @@ fn Matching.add(edit self, wanted: Wish) {
   @wishes.push(wanted)
   @given.push(none)
 
-  // A lot that led nowhere will lead nowhere again, until something moves.
-  if @grant(@wishes.size - 1) { @tried.clear() }
+  var tried = Set<Garment>()
+  if @grant(@wishes.size - 1, edit tried) { return }
+  for garment in tried { @lots[garment].is_stuck = true }
 }
 
 // If the stock can grant all the wishes of the first few promises, those people are dressed. A
