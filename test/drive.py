@@ -15,6 +15,11 @@ import time
 from concurrent.futures import ThreadPoolExecutor
 
 PEOPLE = int(os.environ.get("PEOPLE", 1000))
+
+# How far short of `most_possible` a round may be, as README.md gives it. A larger drive gets fewer
+# cycles of the auction, which mostly loosens that bound.
+SHORTFALL = {1000: 0.01, 10_000: 0.015}.get(PEOPLE, 0.025)
+
 TOKEN = secrets.token_hex(16)
 
 # Each part's outerwear, base layer, smallest size, largest size, and one size up.
@@ -89,6 +94,7 @@ def check_outfit(request, outfit):
         room = request["extra_room"].get(part, DEFAULT_ROOM[part])
         assert all(0 <= each["size"] - request["sizes"][part] <= room for each in worn)
         assert sum(each["warmth"] for each in worn) >= request["warmth"][part]
+        assert all(each.get("is_worn_under") in (None, each is not worn[-1]) for each in worn)
         if len(worn) == 2:
             under, outer = worn
             assert under["kind"] != "boots"
@@ -112,30 +118,51 @@ def donate(piles, donations):
         donations.update({id: (pile["kind"], pile["size"], pile["warmth"]) for id in reply["ids"]})
 
 
+def donate_the_least_for(groups, donations):
+    lines = [line for group in groups for line in group["items"]]
+    print(f"{sum(group['outfits'] for group in groups)} outfits are asked for, in {len(lines)} lines")
+    gifts = [
+        {"kind": line["kind"], "size": line["min_size"], "warmth": line["min_warmth"], "quantity": line["quantity"]}
+        for line in lines
+    ]
+    donate(gifts, donations)
+
+
 def run_drive():
     bodies = [random_request(number) for number in range(PEOPLE)]
     requests = {reply["id"]: body for body, reply in zip(bodies, post_all("/requests", bodies))}
     donations = {}
+
+    # With nothing in stock, the appeal is as large as it gets.
+    early = run_round_while_volunteers_work(donations)
+    assert call("GET", "/appeal")["waiting"] == PEOPLE - early["assembled"]
+
     piles = [{**random_garment(rng.random()), "quantity": rng.randint(1, 3)} for _ in range(3 * PEOPLE)]
     donate(piles + [{"kind": "liners", "size": 5, "warmth": 1, "quantity": 1000}], donations)
 
     first = run_round_while_volunteers_work(donations)
-    assert 0.99 * first["most_possible"] <= first["assembled"] <= first["most_possible"]
+    assert (1 - SHORTFALL) * first["most_possible"] <= first["assembled"] <= first["most_possible"]
     appeal = call("GET", "/appeal")
-    assert appeal["waiting"] == first["still_waiting"] == PEOPLE - first["assembled"]
+    assert appeal["waiting"] == first["still_waiting"] == PEOPLE - early["assembled"] - first["assembled"]
 
     nearest = appeal["wanted"][0]
-    print(f"{nearest['outfits']} outfits are asked for first, in {len(nearest['items'])} lines")
-    gifts = [
-        {"kind": line["kind"], "size": line["min_size"], "warmth": line["min_warmth"], "quantity": line["quantity"]}
-        for line in nearest["items"]
-    ]
-    donate(gifts, donations)
+    donate_the_least_for([nearest], donations)
     second = run_round_while_volunteers_work(donations)
     assert second["assembled"] >= nearest["outfits"]
 
     outfits = list(list_all("/outfits"))
-    assert len(outfits) == first["assembled"] + second["assembled"]
+    assert len(outfits) == early["assembled"] + first["assembled"] + second["assembled"]
+    check_lists(outfits, dict(requests), dict(donations))
+
+    donate_the_least_for(call("GET", "/appeal")["wanted"], donations)
+    assert run_round_while_volunteers_work(donations)["still_waiting"] == 0
+    outfits = list(list_all("/outfits"))
+    assert len(outfits) == PEOPLE
+    check_lists(outfits, requests, donations)
+
+
+# Takes each request and donation that an outfit has out of its dictionary.
+def check_lists(outfits, requests, donations):
     for outfit in outfits:
         check_outfit(requests.pop(outfit["request_id"]), outfit)
         for item in outfit["items"]:  # A donation that's used twice is gone the second time.
