@@ -3,7 +3,7 @@ import tasks
 import server/scenarios { anonymous }
 import server/test_db
 import ./samples { child, full_set, garment, lacking, requests_of, stock_of }
-import ./scenes { admin, donate, join, run_round, submit, test_keys, with_server }
+import ./scenes { admin, donate, join, request_body, run_round, submit, test_keys, with_server }
 
 with Keys, keys.KeyChecks = test_keys()
 
@@ -20,6 +20,16 @@ test "a round leaves earlier outfits alone" with scenarios {
     last = run_round()
     expect last.int_at("assembled") == 1 and last.int_at("still_waiting") == 0
     expect join("saraa", each(:volunteer, :caseworker)).post("/rounds", "").status() == 403
+  })
+}
+
+test "a corrected request keeps its place in the queue" with scenarios {
+  with_server(() => {
+    donate(full_set())
+    for wearer in [lacking([:feet]), child()] { _ = submit(admin(), wearer) }
+    expect admin().put("/requests/1", request_body(child())).status() == 200
+    expect run_round().int_at("assembled") == 1
+    expect admin().get("/outfits/1").int_at("request_id") == 1
   })
 }
 
