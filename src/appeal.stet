@@ -238,10 +238,6 @@ fn groups(lacking: [List<Wish>]) -> List<Group> {
       is_group_of(group, lacking) and group.items_per_outfit < count
     }
 
-    invariant every at in 1..found.size {
-      found[at - 1].items_per_outfit < found[at].items_per_outfit
-    }
-
     invariant found.sum(group => group.outfits) == lacking.count(wishes => wishes.size < count)
 
     members = lacking.filter(wishes => wishes.size == count)

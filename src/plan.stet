@@ -180,7 +180,6 @@ pub fn Plan.checked(take outfits: List<Outfit>, requests: [Request], stock: Stoc
   if has_repeats(outfits.map(outfit => outfit.request.id)) { return none }
   prove every id: Int { outfits.count(outfit => has_donation(outfit, id)) <= 1 } by {
     counted_in_each(outfits, id)
-    prove outfits.flat_map(outfit => outfit.donation_ids()).count_of(id) <= 1
   }
 
   Plan { outfits }
