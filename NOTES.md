@@ -1,7 +1,7 @@
 # Notes
 
 ## Open questions about the spec
-- **Should an upgrade take down the appeal that's already published?** It stays as of its round, as it does when a request is corrected. So it can ask for sizes that no longer fit, until a coordinator runs the next round.
+- **Should an upgrade take down the appeal that's already published?** It stays as of its round, as it does when a request is corrected. So it can ask for sizes that no longer fit, until a coordinator runs the next round. And if an older build published it, that round may finish a few outfits fewer than it says.
 
 ## Rules that must always hold
 1. Nobody is assigned an item smaller than their size.
@@ -12,6 +12,7 @@
 6. What the appeal asks for really would finish the outfits that it says.
 7. A person's name is seen only by their caseworker and the coordinators.
 8. Any garment that matches a line of a round's appeal fits the people whom that line is for.
+9. An outfit that's packed stays packed, with the same items, for the same request.
 
 ## Other rules
 - An outfit includes a hat and trousers, donated or owned.
@@ -28,4 +29,5 @@
 - A corrected request keeps its place in the queue, and an outfit that's made again has a new id.
 - A round saves nothing and gets 409 `stale_round` if another round ends first, or if a waiting request or a donation in stock is changed or removed while it runs. What's added meanwhile waits for the next round.
 - The appeal counts on each garment in stock for at most one outfit, starting with whoever lacks the fewest. It shows sizes and counts, and no names.
+- Once the items of the appeal's first groups have all come, the next round assembles at least as many outfits as those groups say, unless a waiting request or a donation was changed or removed meanwhile. They may be for other people, since nothing is held for anyone.
 - Two requests with the same name are taken to be for two people.

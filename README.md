@@ -57,17 +57,46 @@ A request can change the warmth that's required, from 1 to 10, as in `"warmth": 
 
 A coordinator may use every route. A list comes in pages, so pass its `next` as `?after=`.
 
-A round can fall short of the best possible plan, so its reply has `most_possible`, which no plan could have beaten. On generated drives it came within 2% of that, and usually much closer. A round for 10,000 people and 60,000 donations takes about half a minute and under 100 MB, or three times as long if everyone is allowed the most extra room. One that takes over five minutes is stopped, and saves nothing.
+A round can fall short of the best possible plan, so its reply has `most_possible`, which no plan could have beaten. Generated drives of 1,000 people came within 1% of that, and larger ones within 2.5% (the worst was 2.1%, and 10,000 people got 1.1%). A larger drive gets a shorter search, which also makes that bound looser. A round for 10,000 people and 60,000 donations takes about half a minute and under 100 MB, or three times as long if everyone is allowed the most extra room. One that takes over five minutes is stopped, and saves nothing.
 
 ## What's proved, and what's tested
-**Checked on every round.** The search for outfits isn't proved, but a plan is saved only if it passes a check (src/plan.stet). It's proved that in a plan which passes:
+A proof can't see what a SQL statement does. So each of these starts at the rows that were read, and stops at the rows that are sent.
+
+### Outfits
+**Checked on every round.** The search for outfits isn't proved, but a round saves nothing unless its plan passes a check (src/plan.stet). It's proved that the check leaves the outfits as they are, and passes a plan exactly when:
 - Nothing is smaller than its wearer's size or exceeds their extra room for that part, in either layer, whether it's donated or owned.
-- Everyone has a hat, a coat, trousers, mittens and boots, each warm enough alone or with one layer that fits under it.
+- Everyone has a hat, a coat, trousers, mittens and boots, each warm enough alone or with one layer that fits under it, and nothing besides.
+- Each outfit is for a waiting request, with that request's own measurements.
 - Every garment is a donation from the stock, just as it was recorded, or else the person's own.
 - No donation is used twice, and no request gets two outfits.
 
-**Kept by the database.** Across rounds, a donation is in at most one outfit. An outfit can't lose an item or outlast its person's measurements, and a packed one can't be taken apart.
+**Proved.**
+- All of that still holds for the requests and the stock that the saving transaction reads (src/rounds.stet).
+- A round that succeeds has sent one row for each of the plan's outfits, with its request and the person's own garments. It has also sent a row for each donation in it and for no other, in the right layer, under the id that it read back for that request (src/saving.stet).
+- A packing list has just the items that were read for its own outfit (src/packing.stet).
 
-**Proved.** Any garment that matches the description of a missing one would keep that part of the person warm, along with the layer that it's meant to go with (src/wish.stet). It would be neither too small for them nor over their extra room. When descriptions are merged into the appeal's lines, each has a line that asks only for garments that match it (src/appeal.stet). Choosing the descriptions and counting them into lines is only tested, by sharing the lines out among people whom they fit, and by donating what they ask for and counting the outfits.
+**Kept by the database.** Across rounds, a donation is in at most one outfit, and a request has at most one. An outfit can't lose or swap an item, or move to another request, and neither its donations nor its person's measurements can change while it lasts. A packed one can't be unpacked, added to or taken apart. The database doesn't check sizes or warmth.
 
-**Only tested.** How many outfits a round finds and its `most_possible`, which are compared with trying every combination on small drives. Also who comes first, the defaults, loading and saving (including older rows), packing lists, who may see what, races and crashes. test/drive.py runs a drive of 1,000 people through the built program, and checks each packing list again.
+**Only tested.** The statements that load a drive, save it and read packing lists. src/drive.tests sends generated actions to the whole server, and judges every list against the request and the donations that it sent.
+
+### The appeal
+**Checked on every round.** Behind each appeal is a forecast, which dresses everyone who's still waiting from the stock that's left, their own clothes and some wishes. The search for it isn't proved, but a round saves nothing unless it passes a check (src/forecast.stet). It's proved that the check passes exactly when:
+- Each waiting person is in it once.
+- It counts on each garment in stock at most once, and on none that's neither in stock nor the person's own.
+- The wishes' sizes exist, and whichever matching garments donors choose, each part of each person is fitted and warm. That's proved to make a whole outfit by the rules above.
+
+**Proved.** A round's appeal is for the people and the stock that its plan leaves. Each person is counted in one group, and the groups that lack the fewest items come first. The garments that a group asks for can be paired off with its people's wishes, so that any garment which matches its line grants its wish (src/appeal.stet). So a plan exists that finishes the outfits which the appeal says.
+
+**Only tested.** That the next round finds that many outfits once the items of the first groups have come (src/promise.stet), that the appeal asks for few and easy items, and saving and showing it.
+
+### Names
+**Checked on every read.** A name is read along with whose request it is, and compared with the caller before it's shown (src/names.stet). It's proved that this gives it to its caseworker and the coordinators and refuses any other caseworker, in the same way whatever the name is. It's also proved that only a caseworker or a coordinator is let in as one, under the id and the role that they signed in with.
+
+**Checked by the compiler.** Outside src/access.stet, only src/requests.stet can take the table that has names. A round is given requests without them.
+
+**Only tested.** Signing in, the conditions in SQL that keep caseworkers apart, and that no statement reads a name in some other way. src/names.tests plays a drive with two different names, and compares all that another caseworker, a volunteer and the public are sent on every route. It doesn't compare timing. That a request exists isn't a secret, since ids count up and the appeal counts those who wait.
+
+### The rest
+**Only tested.** How many outfits a round finds and its `most_possible`, which are compared with trying every combination on small drives. Also who comes first, the defaults, older rows, what each role may do, races and crashes.
+
+test/drive.py runs a drive of 1,000 people through the built program, until everyone is dressed from what the appeal asks for. It checks each packing list again, and that the main round is within 1% of `most_possible`. slow/large-drive.sh does the same for 10,000 people, within 1.5%, and is run by hand.
