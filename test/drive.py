@@ -4,23 +4,18 @@
 The sizes are spread over the whole of each scale, which is the planner's slowest case. Set PEOPLE
 for a larger drive, which has about six donations for each.
 """
-import http.client
-import json
 import os
 import random
-import secrets
-import subprocess
-import threading
 import time
 from concurrent.futures import ThreadPoolExecutor
+
+from service import call, list_all, post_all, running_server
 
 PEOPLE = int(os.environ.get("PEOPLE", 1000))
 
 # How far short of `most_possible` a round may be, as README.md gives it. A larger drive gets fewer
 # cycles of the auction, which mostly loosens that bound.
 SHORTFALL = {1000: 0.01, 10_000: 0.015}.get(PEOPLE, 0.025)
-
-TOKEN = secrets.token_hex(16)
 
 # Each part's outerwear, base layer, smallest size, largest size, and one size up.
 PARTS = {
@@ -33,33 +28,6 @@ PARTS = {
 DEFAULT_ROOM = {"head": 4, "torso": 18, "legs": 12, "hands": 2, "feet": 2}
 
 rng = random.Random(1)
-local = threading.local()
-
-
-def call(method, path, body=None):
-    if not hasattr(local, "connection") or time.monotonic() - local.used_at > 1:
-        local.connection = http.client.HTTPConnection("127.0.0.1", int(os.environ["PORT"]), timeout=330)
-        local.used_at = 0
-    headers = {"authorization": f"Bearer {TOKEN}", "content-type": "application/json"}
-    local.connection.request(method, path, body and json.dumps(body), headers)
-    reply = local.connection.getresponse()
-    text = reply.read()
-    local.used_at = time.monotonic()
-    assert reply.status < 300, (method, path, reply.status, text)
-    return json.loads(text) if text.startswith(b"{") else None
-
-
-def post_all(path, bodies):
-    with ThreadPoolExecutor(4) as pool:
-        return list(pool.map(lambda body: call("POST", path, body), bodies))
-
-
-def list_all(path):
-    page = call("GET", path)
-    yield from page["items"]
-    while page.get("next"):
-        page = call("GET", f"{path}?after={page['next']}")
-        yield from page["items"]
 
 
 def random_size(part, age):
@@ -172,19 +140,5 @@ def check_lists(outfits, requests, donations):
     assert {each["id"] for each in list_all("/donations") if "outfit_id" not in each} == set(donations)
 
 
-def wait_until_ready():
-    for _ in range(300):
-        try:
-            return call("GET", "/healthz")
-        except ConnectionError:
-            time.sleep(0.1)
-    raise TimeoutError("the server didn't start")
-
-
-server = subprocess.Popen([os.environ["PROGRAM"]], env={**os.environ, "ADMIN_TOKEN": TOKEN})
-try:
-    wait_until_ready()
+with running_server():
     run_drive()
-finally:
-    server.terminate()
-    server.wait()
