@@ -14,11 +14,12 @@ OUTERWEAR = {"hat": 54, "coat": 140, "trousers": 134, "mittens": 5, "boots": 34}
 BASE_LAYERS = {"balaclava": 54, "sweater": 140, "leggings": 134, "liners": 5, "socks": 34}
 
 LACKS_TEN_ITEMS = {"name": "Bat", "sizes": SIZES, "warmth": dict.fromkeys(SIZES, 6)}
-LACKS_NOTHING = {
+LACKS_A_LARGE_HAT = {
     "name": "Bold",
-    "sizes": SIZES,
+    "sizes": {**SIZES, "head": 60},
     "owns": [{"kind": kind, "size": size, "warmth": 5} for kind, size in OUTERWEAR.items()],
 }
+CANT_BE_DRESSED = {"name": "Oyun", "sizes": {**SIZES, "feet": 50}}
 
 
 def run_round_during(jobs):
@@ -30,20 +31,57 @@ def run_round_during(jobs):
     with ThreadPoolExecutor(1 + len(jobs)) as pool:
         running = pool.submit(call, "POST", "/rounds")
         list(pool.map(repeat, jobs))
-    return running.result()
+    running.result()
 
 
 def pack():
-    call("POST", f"/outfits/{unpacked.pop()}/packed")
+    call("POST", f"/outfits/{unpacked.pop()['id']}/packed")
+
+
+def submit():
+    call("POST", "/requests", CANT_BE_DRESSED)
+
+
+def rename():
+    call("PUT", f"/requests/{unpacked.pop()['request_id']}", {**LACKS_A_LARGE_HAT, "name": "Dorj"})
+
+
+def correct():
+    call("PUT", f"/requests/{unpacked.pop()['request_id']}", CANT_BE_DRESSED)
+
+
+def remove():
+    call("DELETE", f"/donations/{unpacked.pop()['items'][0]['donation_id']}")
+
+
+def withdraw():
+    call("DELETE", f"/requests/{unpacked.pop()['request_id']}")
+
+
+def donate():
+    call("POST", "/donations", {"kind": "socks", "size": 14, "warmth": 1})
+
+
+def issue_token():
+    account = call("POST", "/accounts", {"name": "Saraa", "role": "volunteer"})
+    call("POST", f"/accounts/{account['id']}/token")
+
+
+def read():
+    for path in ["/appeal", "/donations", "/outfits", "/requests"]:
+        call("GET", path)
 
 
 with running_server():
-    post_all("/requests", [LACKS_NOTHING] * 3000)
+    post_all("/requests", [LACKS_A_LARGE_HAT] * 5000)
+    post_all("/donations", [{"kind": "hat", "size": 60, "warmth": 3, "quantity": 1000}] * 5)
     call("POST", "/rounds")
-    unpacked = [outfit["id"] for outfit in list_all("/outfits")]
+    unpacked = list(list_all("/outfits"))
 
-    post_all("/requests", [LACKS_TEN_ITEMS] * PEOPLE)
+    waiting = {request["id"] for request in post_all("/requests", [LACKS_TEN_ITEMS] * PEOPLE)}
     for kind, size in {**OUTERWEAR, **BASE_LAYERS}.items():
         post_all("/donations", [{"kind": kind, "size": size, "warmth": 3, "quantity": 1000}] * (PEOPLE // 1000))
 
-    assert run_round_during([pack] * 3)["assembled"] == PEOPLE
+    # These make every other kind of write. They leave the round's own rows alone, or it would be stale.
+    run_round_during([pack, pack, pack, submit, rename, correct, remove, withdraw, donate, issue_token, read])
+    assert waiting <= {request["id"] for request in list_all("/requests") if request["status"] == "assembled"}
