@@ -99,4 +99,4 @@ A proof can't see what a SQL statement does. So each of these starts at the rows
 ### The rest
 **Only tested.** How many outfits a round finds and its `most_possible`, which are compared with trying every combination on small drives. Also who comes first, the defaults, older rows, what each role may do, races and crashes.
 
-test/drive.py runs a drive of 1,000 people through the built program, until everyone is dressed from what the appeal asks for. It checks each packing list again, and that the main round is within 1% of `most_possible`. slow/large-drive.sh does the same for 10,000 people, within 1.5%, and is run by hand.
+test/drive.py runs a drive of 1,000 people through the built program, until everyone is dressed from what the appeal asks for. It checks each packing list again, and that the main round is within 1% of `most_possible`. slow/large-drive.sh does the same for 10,000 people, within 1.5%, and is run by hand. test/busy.py saves a round of 10,000 outfits while every other kind of write goes on.

@@ -6,6 +6,7 @@ import json { Json }
 import keys
 import sql { Row }
 import server/auth
+import server/db { Tx }
 import server/http { SignedIn, Staff }
 import server/row_ids
 import server/tables
@@ -164,6 +165,13 @@ pub fn Coordinator.new_outfit_items(self) -> sql.Writable<OutfitItems, sql.Every
 
 pub fn Coordinator.outfit_items(self) -> sql.Rows<OutfitItems> { OutfitItems.rows().read_only() }
 pub fn Volunteer.outfit_items(self) -> sql.Rows<OutfitItems> { OutfitItems.rows().read_only() }
+
+// A large round takes seconds to save, and reads all of these tables, so it would conflict with
+// other writes on every try. This has them wait until it commits, while reads carry on. A route
+// that writes two of these has to take them in the same order.
+pub fn Coordinator.hold_other_writes(self, edit tx: Tx) {
+  tx.execute("lock table outfit, request, donation in share row exclusive mode")
+}
 
 // This table has one row, which anyone may read.
 pub type Appeals {}

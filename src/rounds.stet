@@ -103,6 +103,7 @@ fn save(coordinator: Coordinator, edit tx: Tx, round: Round) -> Created<Summary>
     } and result.value.assembled == round.assembled.plan.outfits.size
   }
 
+  coordinator.hold_other_writes(edit tx)
   is_latest = tx.execute_and_count("""
     update {coordinator.appeal()} set round = round + 1, as_of = now(),
       wanted = {AsText(round.wanted.groups)}, promises = {AsText(round.wanted.promises)}
