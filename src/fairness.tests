@@ -37,3 +37,29 @@ test "people whom no mittens would keep warm don't hold up everyone else's round
   cold.warmth.hands = 10
   expect served_after(cold, storeroom()) == List.filled_by(crowd, at => crowd + at + 1)
 }
+
+type Shortage = no_layers | layers_that_dont_fit | one_pair
+
+test "no shortage for any part of the body holds up a round" {
+  (part, shortage) = (each(Part.all), each(Shortage.all))
+  var cold = roomy_child()
+  match part {
+    :head => cold.warmth.head = 10
+    :torso => cold.warmth.torso = 10
+    :legs => cold.warmth.legs = 10
+    :hands => cold.warmth.hands = 10
+    :feet => cold.warmth.feet = 10
+  }
+
+  size = cold.need(part).size
+  [outer, base] = Kind.all.filter(kind => kind.part == part) else panic("a part has two kinds")
+  warmest: List<Garment> = match shortage {
+    :no_layers => []
+    :layers_that_dont_fit => [garment(outer, size, 5), garment(base, size + 1, 5)]
+    :one_pair => [garment(outer, size, 5), garment(base, size, 5)]
+  }
+
+  lucky: List<Int> = if shortage == :one_pair { [1] } else { [] }
+  expect served_after(cold, storeroom() + warmest)
+    == lucky + List.filled_by(crowd, at => crowd + at + 1)
+}
