@@ -1,8 +1,10 @@
 // The auction only counts outfits. This decides who gets them and how well they fit, and never
 // lowers the count.
+import ./clothing { Garment }
 import ./draft { Draft }
-import ./layering { Choice }
+import ./layering { Choice, Offer }
 import ./rack { Rack, waste }
+import ./wearer { Need }
 
 // Each change adds an outfit, moves one up the queue or makes one cheaper, so this ends.
 pub fn settle(edit draft: Draft) {
@@ -22,12 +24,16 @@ pub fn settle(edit draft: Draft) {
   }
 }
 
-// Chooses from the garments that are spare, and those that `giver` holds.
-fn choose_with(rack: Rack, person: Size, giver: Size) -> Choice? {
+// Returns what the person owns, the garments that are spare, and those that `giver` holds.
+fn offers_with(rack: Rack, person: Size, giver: Size) -> List<Offer> {
   held = rack.choice(giver).map(choice => choice.lots()) else []
-  rack.cheapest(person, (need, lot) => {
+  rack.offers(person, (need, lot) => {
     if lot.spare() > 0 or held.has(lot.position) { waste(need, lot.garment) } else { none }
   })
+}
+
+fn choose_with(rack: Rack, person: Size, giver: Size) -> Choice? {
+  layering.cheapest(rack.need(person), offers_with(rack, person, giver))
 }
 
 // Swaps a person's garments for spare ones that waste less.
@@ -47,35 +53,50 @@ fn refit(edit draft: Draft, person: Size) -> Bool {
 
 // Dresses a person from what's spare, or else in place of the latest request whose outfit will do.
 fn serve(edit draft: Draft, person: Size) -> Bool {
-  if draft.choose(each => choose_with(each, person, giver: person)) is some(choices) {
-    draft.give(person, choices)
-    return true
-  }
+  giver = find_giver(draft, person) else return false
+  choices = draft.choose(each => choose_with(each, person, giver))
+    else panic("the giver's outfit makes up every shortfall")
+  draft.release(giver)
+  draft.give(person, choices)
+  true
+}
 
-  is_short = draft.racks.map(each => choose_with(each, person, giver: person) is none)
-  for giver in reverse person + 1..draft.people {
-    if may_help(draft, person, giver, is_short)
-        and draft.choose(each => choose_with(each, person, giver)) is some(choices) {
-      draft.release(giver)
-      draft.give(person, choices)
-      return true
+// A rack whose spare garments can't keep a person warm, and the best of them to layer with another.
+data Shortfall { rack: Size, need: Need, partners: List<Garment> }
+
+// Returns the person themselves if what's spare is enough. This may look at everyone later, so it
+// mustn't search a rack for each of them.
+fn find_giver(draft: Draft, person: Size) -> Size? {
+  var shortfalls = List<Shortfall>()
+  for at, each in draft.racks {
+    (need, spare) = (each.need(person), offers_with(each, person, giver: person))
+    if layering.cheapest(need, spare) is none {
+      shortfalls.push(Shortfall { rack: at, need, partners: layering.best_partners(spare) })
     }
   }
 
-  false
-}
-
-// A quick test, which rules out most givers.
-fn may_help(draft: Draft, person: Size, giver: Size, is_short: [Bool]) -> Bool {
-  for at, each in draft.racks {
-    if not is_short[at] { continue }
-    Choice { outer, under } = each.choice(giver) else return false
-    fits = [some(outer), under].any(held => {
-      held is some(offer) and offer.lot is not none and each.need(person).fits(offer.garment)
-    })
-
-    if not fits { return false }
+  if shortfalls.is_empty() { return person }
+  for giver in reverse person + 1..draft.people {
+    if shortfalls.all(
+      short => draft.racks[short.rack].choice(giver) is some(held) and short.is_made_up_by(held)
+    ) {
+      return giver
+    }
   }
 
-  true
+  none
+}
+
+fn Shortfall.is_made_up_by(self, held: Choice) -> Bool {
+  if @is_ended_by(held.outer) { return true }
+  under = held.under else return false
+  are_donated = held.outer.lot is not none and under.lot is not none
+  @is_ended_by(under) or (are_donated and @need.is_met_by(held.outer.garment, under.garment))
+}
+
+fn Shortfall.is_ended_by(self, offer: Offer) -> Bool {
+  given = offer.garment
+  if offer.lot is none or not @need.fits(given) { return false }
+  @need.is_met_by(given)
+    or @partners.any(partner => @need.is_met_by(given, partner) or @need.is_met_by(partner, given))
 }

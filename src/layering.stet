@@ -53,3 +53,18 @@ pub fn cheapest(need: Need, offers: [Offer]) -> Choice? {
 fn keep_cheaper(edit best: Choice?, choice: Choice) {
   if not (best is some(rival) and rival.cost() <= choice.cost()) { best = choice }
 }
+
+// Returns the easiest garment of each warmth to wear over another, and the easiest to wear under
+// one. Whatever can be layered with one of the offers can be layered as warmly with one of these.
+pub fn best_partners(offers: [Offer]) -> List<Garment> {
+  var partners = List<Garment>()
+  for _, alike in offers.map(offer => offer.garment).group_by(garment => garment.warmth) {
+    outers = alike.filter(garment => garment.kind.is_outerwear)
+    if outers.max_by(garment => garment.size) is some(outer) { partners.push(outer) }
+
+    unders = alike.filter_map(garment => (garment, try smallest_size_over(garment)))
+    if unders.min_by(((_, size)) => size) is some((under, _)) { partners.push(under) }
+  }
+
+  partners
+}

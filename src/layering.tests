@@ -28,3 +28,19 @@ test "it's as cheap as trying every pair" (part: Part, warmth: RequiredWarmth, d
   expect found.map(choice => choice.cost()) == valid.map(choice => choice.cost()).min()
   if found is some(choice) { expect valid.has(choice) }
 }
+
+test "the best partners go with any garment that another would" (
+  part: Part,
+  warmth: RequiredWarmth,
+  drawn: List<Drawn>,
+  other: Drawn,
+) {
+  need = Need { part, size: part.smallest, largest: part.largest, warmth }
+  (offers, given) = (drawn.map(one => one.offer(part)), other.offer(part).garment)
+  expect best_partners(offers).any(partner => are_layers(need, given, partner))
+    == offers.any(offer => are_layers(need, given, offer.garment))
+}
+
+fn are_layers(need: Need, one: Garment, other: Garment) -> Bool {
+  need.is_met_by(one, other) or need.is_met_by(other, one)
+}
