@@ -33,6 +33,24 @@ test "stock is counted for whoever it brings nearest to an outfit" {
   expect asks(wearers, [garment(:coat, 140, 5)])[0] == "1 from 1 boots 34-36 warmth 4"
 }
 
+fn with_smaller_head(take wearer: Wearer) -> Wearer {
+  wearer.sizes.head = 50
+  wearer
+}
+
+test "no hat is asked for if the stock has one for everybody" {
+  hats = [garment(:hat, 54, 3), garment(:hat, 56, 3)]
+  first = lacking([:head, :feet])
+  expect asks([first, with_smaller_head(first)], hats) == ["2 from 2 boots 34-36 warmth 4"]
+  expect asks([first, with_smaller_head(lacking([:head, :hands, :feet]))], hats)
+    == ["1 from 1 boots 34-36 warmth 4", "1 from 1 mittens 5-7 warmth 3, 1 boots 34-36 warmth 4"]
+}
+
+test "stock that brings two people within one item isn't counted for just one" {
+  wearers = [lacking([:head, :torso, :feet]), lacking([:head, :feet]), lacking([:torso, :feet])]
+  expect asks(wearers, samples.full_set()[..2])[0] == "2 from 2 boots 34-36 warmth 4"
+}
+
 test "a sweater that's owned or in stock makes a lighter coat do" {
   sweater = garment(:sweater, 140, 3)
   expect asks([lacking([:torso], [sweater])]) == ["1 from 1 coat 140-158 warmth 2"]
