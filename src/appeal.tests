@@ -1,5 +1,6 @@
 import random
 import ./clothing { Garment }
+import ./exhaustive { can_dress_all, ways_to_dress }
 import ./planner
 import ./samples { garment, lacking, requests_of, stock_of }
 import ./wearer { Wearer }
@@ -93,6 +94,81 @@ test "donating what the first groups ask for finishes their outfits" (
   }
 
   expect promised == waiting.size
+}
+
+// Returns the stock that each way to keep a part warm would take, if donors gave so many garments.
+fn ways_with_gifts(wearer: Wearer, part: Part, stock: Stock, gifts: Int) -> List<List<Int>> {
+  if gifts == 0 { return ways_to_dress(wearer, part, stock) }
+  if gifts == 2 { return [[]] }
+  var ways = Set<List<Int>>()
+  for kind in Kind.all.filter(kind => kind.part == part) {
+    for size in wearer.need(part).size..=wearer.need(part).largest {
+      given = Wearer { ..wearer, owns: wearer.owns + [garment(kind, size, 5)] }
+      ways.extend(ways_to_dress(given, part, stock))
+    }
+  }
+
+  ways.keys()
+}
+
+fn fewest_gifts(wearer: Wearer, part: Part, stock: Stock) -> Int {
+  [0, 1].count(gifts => ways_with_gifts(wearer, part, stock, gifts).is_empty())
+}
+
+// Returns the fewest items that would finish an outfit, and the most outfits that so few each
+// would.
+fn nearest_by_trying_everything(wearers: [Wearer], stock: Stock) -> (Int, Int)? {
+  lacks = wearers.map(wearer => Part.all.sum(part => fewest_gifts(wearer, part, stock)))
+  fewest = try lacks.min()
+  var teams: List<List<Wearer>> = [[]]
+  for at, wearer in wearers {
+    if lacks[at] > fewest { continue }
+    teams += teams.map(team => team + [wearer]).filter(team => Part.all.all(part => {
+      ways = team.map(one => ways_with_gifts(one, part, stock, fewest_gifts(one, part, stock)))
+      can_dress_all(ways, [])
+    }))
+  }
+
+  (fewest, try teams.map(team => team.size).max())
+}
+
+// Returns what a round leaves of a small drive that has none of one kind of outerwear.
+fn short_drive(seed: Int) -> (List<Request>, Stock) {
+  (requests, donated) = samples.random_drive(u64(seed), 6, 15 + seed % 19, ages: 2)
+  var stock = copy donated
+  stock.retain((_, each) => each.kind != Kind.all.filter(kind => kind.is_outerwear)[seed % 5])
+  planner.assemble(requests, stock).plan.leaves(requests, stock)
+}
+
+test "a thousand small drives each get as good a first group as trying everything does" {
+  set_time_limit(120s)
+  for seed in 0..1_000 {
+    (waiting, stock) = short_drive(seed)
+    first =
+      wanted(waiting, stock).groups.first().map(group => (group.items_per_outfit, group.outfits))
+    expect (seed, first)
+      == (seed, nearest_by_trying_everything(waiting.map(one => one.wearer), stock))
+  }
+}
+
+test "no appeal of a thousand small drives asks for an item that it could do without" {
+  set_time_limit(120s)
+  for seed in 0..1_000 {
+    (waiting, stock) = short_drive(seed)
+    prospects = propose(waiting, stock)
+    for at, part in Part.all {
+      gifts = prospects.map(prospect => prospect.sketches[at].wishes().size)
+      for denied in 0..waiting.size {
+        if gifts[denied] == 0 { continue }
+        ways = List.filled_by(waiting.size, person => {
+          fewer = if person == denied { 1 } else { 0 }
+          ways_with_gifts(waiting[person].wearer, part, stock, gifts[person] - fewer)
+        })
+
+        expect (seed, part, can_dress_all(ways, [])) == (seed, part, false)
+      }
+    }
+  }
 }
 
 // Each person leaves out the room for a part, or gives up to four sizes of it. Returns what the

@@ -1,5 +1,5 @@
 import ./clothing { Garment, Part }
-import ./plan { Piece }
+import ./exhaustive { can_dress_all, ways_to_dress }
 import ./samples { child, full_set, garment, lacking, requests_of, stock_of }
 import ./wearer { Wearer }
 
@@ -68,32 +68,6 @@ test "any drive gets a plan that passes the check" (seed: u64, people: u8, donat
 test "two people who each lack one garment come before one who lacks both" {
   wearers = [lacking([:torso, :feet]), lacking([:torso]), lacking([:feet])]
   expect given(wearers, full_set()) == [(2, [2]), (3, [5])]
-}
-
-// Returns the donations of every way to keep one part warm.
-fn ways_to_dress(wearer: Wearer, part: Part, stock: Stock) -> List<List<Int>> {
-  pieces = wearer.owns.map(own => Piece { garment: own, donation_id: none })
-    + stock.map((id, donated) => Piece { garment: donated, donation_id: id })
-  var ways = List<List<Int>>()
-  for outer in pieces {
-    if wearer.need(part).is_met_by(outer.garment) {
-      ways.push([outer.donation_id].filter_map(id => id))
-      continue
-    }
-
-    for under in pieces {
-      if wearer.need(part).is_met_by(outer.garment, under.garment) {
-        ways.push([outer.donation_id, under.donation_id].filter_map(id => id))
-      }
-    }
-  }
-
-  if ways.any(way => way.is_empty()) { [[]] } else { ways }
-}
-
-fn can_dress_all(ways_for_each: [List<List<Int>>], used: [Int]) -> Bool {
-  ways = ways_for_each.first() else return true
-  ways.any(way => not way.any(id => used.has(id)) and can_dress_all(ways_for_each[1..], way + used))
 }
 
 fn most_by_trying_everything(requests: [Request], stock: Stock) -> Int {
