@@ -29,6 +29,6 @@
 - A corrected request keeps its place in the queue, and an outfit that's made again has a new id.
 - A round saves nothing and gets 409 `stale_round` if another round ends first, or if a waiting request or a donation in stock is changed or removed while it runs. What's added meanwhile waits for the next round.
 - While a round is being saved, which takes a few seconds for a large one, other changes to donations, requests and outfits wait for it.
-- The appeal counts on each garment in stock for at most one outfit, starting with whoever lacks the fewest. It shows sizes and counts, and no names.
+- The appeal counts on each garment in stock for at most one outfit, starting with whoever lacks the fewest. Among those who lack the same number, the most outfits come first, and the queue needn't be followed. It shows sizes and counts, and no names.
 - Once the items of the appeal's first groups have all come, the next round assembles at least as many outfits as those groups say, unless a waiting request or a donation was changed or removed meanwhile. They may be for other people, since nothing is held for anyone.
 - Two requests with the same name are taken to be for two people.

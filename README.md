@@ -57,7 +57,7 @@ A request can change the warmth that's required, from 1 to 10, as in `"warmth": 
 
 A coordinator may use every route. A list comes in pages, so pass its `next` as `?after=`.
 
-A round can fall short of the best possible plan, so its reply has `most_possible`, which no plan could have beaten. Generated drives of 1,000 people came within 1% of that, and larger ones within 2.5% (the worst was 2.1%, and 10,000 people got 1.1%). A larger drive gets a shorter search, which also makes that bound looser. A round for 10,000 people and 60,000 donations takes about half a minute and under 100 MB, or three times as long if everyone is allowed the most extra room. One that takes over five minutes is stopped, and saves nothing.
+A round can fall short of the best possible plan, so its reply has `most_possible`, which no plan could have beaten. Generated drives of 1,000 people came within 1% of that, and larger ones within 2.5% (the worst was 2.1%, and 10,000 people got 1.1%). A larger drive gets a shorter search, which also makes that bound looser. A round for 10,000 people and 60,000 donations takes about half a minute and under 100 MB, or up to four times as long if everyone is allowed the most extra room. One that takes over five minutes is stopped, and saves nothing.
 
 ## What's proved, and what's tested
 A proof can't see what a SQL statement does. So each of these starts at the rows that were read, and stops at the rows that are sent.
@@ -87,7 +87,7 @@ A proof can't see what a SQL statement does. So each of these starts at the rows
 
 **Proved.** A round's appeal is for the people and the stock that its plan leaves. Each person is counted in one group, and the groups that lack the fewest items come first. The garments that a group asks for can be paired off with its people's wishes, so that any garment which matches its line grants its wish (src/appeal.stet). So a plan exists that finishes the outfits which the appeal says.
 
-**Only tested.** That the next round finds that many outfits once the items of the first groups have come (src/promise.stet), that the appeal asks for few and easy items, and saving and showing it.
+**Only tested.** That the next round finds that many outfits once the items of the first groups have come (src/promise.stet), and saving and showing the appeal. Also that it asks for few and easy items, since one that ignored the stock would meet the claims. On 1,000 small drives, its first group has as many outfits as trying every combination finds. In 14 of them it asks for something that the stock could stand in for, if layers were shared out differently.
 
 ### Names
 **Checked on every read.** A name is read along with whose request it is, and compared with the caller before it's shown (src/names.stet). It's proved that this gives it to its caseworker and the coordinators and refuses any other caseworker, in the same way whatever the name is. It's also proved that only a caseworker or a coordinator is let in as one, under the id and the role that they signed in with.

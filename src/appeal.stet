@@ -5,12 +5,14 @@
 // and the next round is free to use the stock better. The search isn't trusted, since forecast.stet
 // checks its answer.
 import json { Json }
-import ./clothing { Kind, Part, Warmth }
+import ./auction
+import ./clothing { Kind, Warmth }
+import ./draft { Draft }
 import ./forecast { Prospect, Sketch, Slot }
 import ./layering { Offer }
-import ./plan { Piece, Request, Stock }
+import ./plan { Request, Stock }
 import ./promise { Promise }
-import ./rack { Rack, waste }
+import ./rack { Rack }
 import ./wearer { Need }
 import ./wish { Wish }
 
@@ -27,35 +29,35 @@ pub data Line {
 pub data Group { outfits: Int, items_per_outfit: Int, items: List<Line> }
 pub Group is Json { is_saved = true }
 
-// How one part of a person would be dressed, and the lots that it would draw on.
-data Gap { sketch: Sketch, lots: List<Size> = [] }
+// Dresses everyone on paper, with as few gifts as it can. Setting stock aside never makes anyone
+// lack less, so one pass for each count finds them in order.
+fn set_aside(waiting: [Request], stock: Stock) -> Draft {
+  var paper = Draft(waiting, stock)
+  everyone: List<Size> = List.filled_by(paper.people, person => person)
 
-// A rack, and how much of each lot hasn't been set aside.
-type Shelf { rack: Rack, left: List<Int> }
+  // There's an auction for each count, so they get fewer cycles than the planner's.
+  cycles = (200 / (waiting.size + 1)).clamp(1, 15)
+  for count in 0..=2 * paper.racks.size {
+    rivals = everyone.filter(person => paper.gifts(person) == count)
+    (sold, _) = auction.run(paper.spare_for(rivals), cycles)
+    for at, person in rivals {
+      if sold.is_dressed(at) { paper.dress_from(person, sold.donations(at)) }
+    }
 
-fn Shelf.new(take rack: Rack) -> Shelf { Shelf { left: rack.lots.map(lot => lot.ids.size), rack } }
+    // The rest may yet manage, if others move to different garments.
+    for person in rivals {
+      if paper.is_dressed(person) { continue }
+      for edit each in paper.racks { each.dress_with_gifts(person) }
+      if paper.gifts(person) > count { paper.release(person) }
+    }
+  }
 
-fn Shelf.set_aside(edit self, gap: Gap) {
-  for lot in gap.lots { @left[lot] -= 1 }
+  paper
 }
 
-fn Shelf.offers(self, person: Size) -> List<Offer> {
-  @rack.offers(person, (need, lot) => if @left[lot.position] > 0 {
-    waste(need, lot.garment)
-  } else {
-    none
-  })
-}
-
-// A donation from a lot is the one that would be set aside next.
-fn Shelf.slot(self, offer: Offer) -> Slot {
-  donation_id = offer.lot.map(at => @rack.lots[at].ids[@left[at] - 1])
-  :held(Piece { garment: offer.garment, donation_id })
-}
-
-// Returns the single donation that's easiest to find: the lightest, and then the one with the most
-// sizes.
-fn Shelf.easiest_gap(self, need: Need, partners: [Offer]) -> Gap? {
+// Returns the single gift that's easiest to find, and what it's to be worn with. That's the
+// lightest, and then the one with the most sizes.
+fn easiest_wish(need: Need, partners: [Offer]) -> (Wish, Offer?) {
   var options = List<(Wish, Offer?)>()
   if wish.alone(need) is some(wanted) { options.push((wanted, none)) }
   for partner in partners {
@@ -63,70 +65,50 @@ fn Shelf.easiest_gap(self, need: Need, partners: [Offer]) -> Gap? {
     if wish.under(need, partner.garment) is some(wanted) { options.push((wanted, partner)) }
   }
 
-  (easiest, partner) =
-    try options.min_by(((wanted, _)) => (wanted.min_warmth, wanted.min_size - wanted.max_size))
-  offer = partner else return Gap { sketch: Sketch { outer: :wished(easiest), under: none } }
-  sketch = if easiest.kind.is_outerwear {
-    Sketch { outer: :wished(easiest), under: @slot(offer) }
+  options.min_by(((wanted, _)) => (wanted.min_warmth, wanted.min_size - wanted.max_size))
+    else panic("one gift was found to be enough")
+}
+
+// A garment that nobody has a use for can still make a wish easier to grant.
+fn ease(edit rack: Rack, person: Size) {
+  if rack.gifts(person) != 1 { return }
+  need = rack.need(person)
+  if easiest_wish(need, rack.offers_with(person, giver: person)) is (_, some(partner)) {
+    rack.set_choice(person, layering.with_gift(need, partner))
+  }
+}
+
+fn sketch_of(rack: Rack, person: Size) -> Sketch {
+  if rack.gifts(person) == 0 {
+    layers = rack.layers(person) else panic("everyone is dressed on paper")
+    return Sketch { outer: :held(layers.outer), under: layers.under.map(piece => Slot.held(piece)) }
+  }
+
+  if rack.gifts(person) == 2 {
+    (outer, base) = wish.pair(rack.need(person))
+    return Sketch { outer: :wished(outer), under: :wished(base) }
+  }
+
+  held = rack.held_by(person)
+  at_hand = rack.offers(person, (_, lot) => if held.has(lot.position) { 0 } else { none })
+  (wanted, partner) = easiest_wish(rack.need(person), at_hand)
+  offer = partner else return Sketch { outer: :wished(wanted), under: none }
+  if wanted.kind.is_outerwear {
+    Sketch { outer: :wished(wanted), under: :held(rack.piece(person, offer)) }
   } else {
-    Sketch { outer: @slot(offer), under: :wished(easiest) }
+    Sketch { outer: :held(rack.piece(person, offer)), under: :wished(wanted) }
   }
-
-  Gap { sketch, lots: if offer.lot is some(at) { [at] } else { [] } }
-}
-
-// Asks for as few donations as it can, and only uses stock if that saves one.
-fn Shelf.smallest_gap(self, person: Size) -> Gap {
-  (need, offers) = (@rack.need(person), @offers(person))
-  if layering.cheapest(need, offers) is some(choice) {
-    sketch = Sketch { outer: @slot(choice.outer), under: choice.under.map(offer => @slot(offer)) }
-    return Gap { sketch, lots: choice.lots() }
-  }
-
-  if @easiest_gap(need, offers.filter(offer => offer.lot is none)) is some(gap) { return gap }
-  if @easiest_gap(need, offers) is some(gap) { return gap }
-  (outer, base) = wish.pair(need)
-  Gap { sketch: Sketch { outer: :wished(outer), under: :wished(base) } }
-}
-
-// A light garment that nobody has a use for can still make a wish easier to grant.
-fn Shelf.eased(edit self, person: Size, gap: Gap) -> Sketch {
-  if gap.sketch.wishes().size != 1 or not gap.lots.is_empty() { return gap.sketch }
-  easier = @easiest_gap(@rack.need(person), @offers(person)) else panic("it needed no stock")
-  @set_aside(easier)
-  easier.sketch
-}
-
-data Unfinished { person: Size, gaps: List<Gap> }
-
-// Setting stock aside never makes anyone lack less, so one pass for each count finds them in order.
-fn nearest_first(edit shelves: [Shelf], people: Size) -> List<Unfinished> {
-  var found = List<Unfinished>(), lacks_at_least = List.filled(people, 0)
-  for count in 0..=2 * shelves.size {
-    for person in 0..people {
-      if lacks_at_least[person] != count { continue }
-      gaps = shelves.map(shelf => shelf.smallest_gap(person))
-      lacks_at_least[person] = gaps.sum(gap => gap.sketch.wishes().size)
-      if lacks_at_least[person] > count { continue }
-      for at, edit shelf in shelves { shelf.set_aside(gaps[at]) }
-      found.push(Unfinished { person, gaps })
-    }
-  }
-
-  found
 }
 
 // Returns a prospect for each request, in the same order.
 fn propose(waiting: [Request], stock: Stock) -> List<Prospect> {
-  var shelves = Part.all.map(part => Shelf(Rack(part, waiting, stock)))
-  var prospects = List.filled(waiting.size, Prospect { sketches: [] })
-  for Unfinished { person, gaps } in nearest_first(edit shelves, waiting.size) {
-    for at, edit shelf in shelves {
-      prospects[person].sketches.push(shelf.eased(person, gaps[at]))
-    }
+  var paper = set_aside(waiting, stock)
+  everyone = List.filled_by(paper.people, person => person)
+  for person in everyone.sorted_by(person => paper.gifts(person)) {
+    for edit each in paper.racks { ease(edit each, person) }
   }
 
-  prospects
+  everyone.map(person => Prospect { sketches: paper.racks.map(each => sketch_of(each, person)) })
 }
 
 // Some wishes that share a line, and a wish for the garments that would grant them all.

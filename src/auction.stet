@@ -15,17 +15,32 @@ const outfit_worth = 1_000_000
 // In the first turns of a cycle, prices react less and less, until they settle. That leaves many
 // lots a little oversold. So in the other turns, overselling costs more and more, until the bids
 // fit the stock. These numbers, and those in `move_prices`, were tuned on generated drives.
-pub const turns_per_cycle = 130
+const turns_per_cycle = 130
 const settling_turns = 80
+const turns_per_attempt = 10
 
-pub type Auction {
+type Auction {
   bids: Draft,
   turn: Size = 0,
   steepness: Int = outfit_worth,    // How much prices react to demand.
   rng: random.Rng = random.new(0),  // It's seeded, so that a drive always gets the same plan.
 }
 
-pub fn Auction.new(take bids: Draft) -> Auction { Auction { bids } }
+// Takes an empty draft. Returns the fullest that it sees, and how many outfits are possible at
+// most.
+pub fn run(take bids: Draft, cycles: Int) -> (Draft, Int) {
+  var sale = Auction { bids }
+  var best = sale.draft(), most_possible = sale.most_possible()
+  for _ in 0..cycles * turns_per_cycle / turns_per_attempt {
+    if best.outfit_count() == most_possible { break }
+    for _ in 0..turns_per_attempt { sale.take_bids() }
+    most_possible = min(most_possible, sale.most_possible())
+    attempt = sale.draft()
+    if attempt.outfit_count() > best.outfit_count() { best = attempt }
+  }
+
+  (best, most_possible)
+}
 
 // Buyers are counted in halves, since one who joins pays the price halfway through joining. A large
 // lot's price moves less for each.
@@ -36,7 +51,7 @@ fn price_with(lot: Lot, half_buyers: Int, steepness: Int) -> Int {
 fn total_cost(choices: [Choice]) -> Int { choices.sum(choice => choice.cost()) }
 
 // Everyone chooses again, in turn, and then the prices move.
-pub fn Auction.take_bids(edit self) {
+fn Auction.take_bids(edit self) {
   var order = List.filled_by(@bids.people, person => person)
   @rng.shuffle(edit order)
   for person in order {
@@ -62,7 +77,7 @@ fn Auction.move_prices(edit self) {
 }
 
 // Turns the bids into a draft that the stock can supply, by dropping the latest requests.
-pub fn Auction.draft(self) -> Draft {
+fn Auction.draft(self) -> Draft {
   var supplied = copy @bids
   for person in reverse 0..supplied.people {
     if supplied.racks.any(each => each.is_oversold(person)) { supplied.release(person) }
@@ -75,7 +90,7 @@ pub fn Auction.draft(self) -> Draft {
 // Any plan's worth is what its garments cost, plus what its people have left over. The first is at
 // most the price of the whole stock, and the second is at most what they'd have left from their
 // cheapest outfits. That's so for any prices from 0 up, however poorly they've settled.
-pub fn Auction.most_possible(self) -> Int {
+fn Auction.most_possible(self) -> Int {
   var worth = @bids.racks.sum(each => each.lots.sum(lot => lot.price * lot.ids.size))
   for person in 0..@bids.people {
     if @bids.choose(each => each.cheapest(person, (_, lot) => lot.price)) is some(choices) {

@@ -31,6 +31,19 @@ pub table Kind | part: Part | is_outerwear: Bool {
 pub Kind is Json
 pub Kind is Row
 
+pub table kind_for(part: Part, is_outerwear: Bool) -> Kind {
+  :head  | true  => :hat
+  :head  | false => :balaclava
+  :torso | true  => :coat
+  :torso | false => :sweater
+  :legs  | true  => :trousers
+  :legs  | false => :leggings
+  :hands | true  => :mittens
+  :hands | false => :liners
+  :feet  | true  => :boots
+  :feet  | false => :socks
+}
+
 pub const max_warmth = 5
 
 pub type Warmth = Int where 1 <= it <= max_warmth

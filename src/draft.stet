@@ -1,14 +1,25 @@
 // A plan in progress, with a rack for each part of the body. A person holds garments from every
 // rack or from none, so that nothing is tied up in an outfit that can't be finished.
-import ./clothing { Part }
+import ./clothing { Garment, Part }
 import ./layering { Choice }
 import ./plan { Outfit, Request, Stock }
-import ./rack { Rack }
+import ./rack { Rack, waste }
 
 pub data Draft { racks: List<Rack>, people: Size }
 
 pub fn Draft.new(requests: [Request], stock: Stock) -> Draft {
   Draft { racks: Part.all.map(part => Rack(part, requests, stock)), people: requests.size }
+}
+
+// Returns an empty draft for some of the people, with the donations that are spare in this one.
+pub fn Draft.spare_for(self, people: [Size]) -> Draft {
+  Draft { racks: @racks.map(each => each.spare_for(people)), people: people.size }
+}
+
+pub fn Draft.gifts(self, person: Size) -> Int { @racks.sum(each => each.gifts(person)) }
+
+pub fn Draft.donations(self, person: Size) -> List<Garment> {
+  @racks.flat_map(each => each.held_by(person).map(lot => each.lots[lot].garment))
 }
 
 pub fn Draft.is_dressed(self, person: Size) -> Bool { @racks[0].choice(person) is not none }
@@ -28,6 +39,15 @@ pub fn Draft.give(edit self, person: Size, choices: [Choice]) {
 
 pub fn Draft.release(edit self, person: Size) {
   for edit each in @racks { each.set_choice(person, none) }
+}
+
+// Dresses a person in their own clothes and these donations, if that's enough.
+pub fn Draft.dress_from(edit self, person: Size, given: [Garment]) {
+  choices = @choose(each => each.cheapest(person, (need, lot) => {
+    if given.has(lot.garment) { waste(need, lot.garment) } else { none }
+  }))
+
+  if choices is some(chosen) { @give(person, chosen) }
 }
 
 fn Draft.dress(edit self, person: Size) {

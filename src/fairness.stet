@@ -3,7 +3,7 @@
 import ./clothing { Garment }
 import ./draft { Draft }
 import ./layering { Choice, Offer }
-import ./rack { Rack, waste }
+import ./rack { Rack }
 import ./wearer { Need }
 
 // Each change adds an outfit, moves one up the queue or makes one cheaper, so this ends.
@@ -24,16 +24,8 @@ pub fn settle(edit draft: Draft) {
   }
 }
 
-// Returns what the person owns, the garments that are spare, and those that `giver` holds.
-fn offers_with(rack: Rack, person: Size, giver: Size) -> List<Offer> {
-  held = rack.choice(giver).map(choice => choice.lots()) else []
-  rack.offers(person, (need, lot) => {
-    if lot.spare() > 0 or held.has(lot.position) { waste(need, lot.garment) } else { none }
-  })
-}
-
 fn choose_with(rack: Rack, person: Size, giver: Size) -> Choice? {
-  layering.cheapest(rack.need(person), offers_with(rack, person, giver))
+  layering.cheapest(rack.need(person), rack.offers_with(person, giver))
 }
 
 // Swaps a person's garments for spare ones that waste less.
@@ -69,7 +61,7 @@ data Shortfall { rack: Size, need: Need, partners: List<Garment> }
 fn find_giver(draft: Draft, person: Size) -> Size? {
   var shortfalls = List<Shortfall>()
   for at, each in draft.racks {
-    (need, spare) = (each.need(person), offers_with(each, person, giver: person))
+    (need, spare) = (each.need(person), each.offers_with(person, giver: person))
     if layering.cheapest(need, spare) is none {
       shortfalls.push(Shortfall { rack: at, need, partners: layering.best_partners(spare) })
     }

@@ -1,8 +1,8 @@
 // Chooses the cheapest one or two garments that keep one part of the body warm.
-import ./clothing { Garment, max_warmth }
+import ./clothing { Garment, kind_for, max_warmth }
 import ./wearer { Need, smallest_size_over }
 
-// A garment that could be worn. One that has no lot is the person's own.
+// A garment that could be worn. One that has no lot is the person's own, or a gift.
 pub data Offer { garment: Garment, lot: Size?, cost: Int }
 
 pub data Choice { outer: Offer, under: Offer? }
@@ -52,6 +52,37 @@ pub fn cheapest(need: Need, offers: [Offer]) -> Choice? {
 
 fn keep_cheaper(edit best: Choice?, choice: Choice) {
   if not (best is some(rival) and rival.cost() <= choice.cost()) { best = choice }
+}
+
+// How many of a part's layers are still to be donated.
+pub type Gifts = Int where 0 <= it <= 2
+
+// Like `cheapest`, for someone who will also get gifts, which are as warm and as easy to layer as
+// can be.
+pub fn cheapest_with(gifts: Gifts, need: Need, offers: [Offer]) -> Choice? {
+  if gifts == 0 { return cheapest(need, offers) }
+  (outer, base) = (best_gift(need, is_outerwear: true), best_gift(need, is_outerwear: false))
+  if gifts == 2 { return Choice { outer, under: base } }
+  if need.warmth <= max_warmth { return Choice { outer, under: none } }
+
+  partner = try offers
+    .filter(offer => need.fits(offer.garment) and offer.garment.warmth + max_warmth >= need.warmth)
+    .min_by(offer => offer.cost)
+  with_gift(need, partner)
+}
+
+pub fn with_gift(need: Need, partner: Offer) -> Choice {
+  if partner.garment.kind.is_outerwear {
+    Choice { outer: partner, under: best_gift(need, is_outerwear: false) }
+  } else {
+    Choice { outer: best_gift(need, is_outerwear: true), under: partner }
+  }
+}
+
+fn best_gift(need: Need, is_outerwear: Bool) -> Offer {
+  size = if is_outerwear { need.largest } else { need.size }
+  garment = Garment { kind: kind_for(need.part, is_outerwear), size, warmth: max_warmth }
+  Offer { garment, lot: none, cost: 0 }
 }
 
 // Returns the easiest garment of each warmth to wear over another, and the easiest to wear under

@@ -4,7 +4,6 @@ import json { Json }
 import ./clothing { Garment, max_warmth }
 import ./draft { Draft }
 import ./plan { Request, Stock }
-import ./rack { waste }
 import ./wish { Wish }
 
 // A wish for each donation that would be in one person's outfit, whether or not it has come yet.
@@ -88,12 +87,7 @@ pub fn keep(promises: [Promise], requests: [Request], stock: Stock) -> Draft {
 
   var kept = Draft(requests, stock)
   for (person, start, count) in spans {
-    given = matching.given[start..start + count]
-    choices = kept.choose(each => each.cheapest(person, (need, lot) => {
-      if given.has(lot.garment) { waste(need, lot.garment) } else { none }
-    }))
-
-    if choices is some(chosen) { kept.give(person, chosen) }
+    kept.dress_from(person, matching.given[start..start + count].filter_map(given => given))
   }
 
   kept

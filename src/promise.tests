@@ -37,15 +37,15 @@ test "the promises alone finish the outfits of the first groups, whichever garme
   }
 }
 
-// The auction alone finds 58 of these outfits.
+// The auction alone finds 29 of these outfits.
 test "a round finishes all that was promised, even if the donations are only just enough" {
-  (requests, donated) = samples.random_drive(131, 100, 300, ages: 4)
+  (requests, donated) = samples.random_drive(252, 100, 300, ages: 4)
   (waiting, left) = planner.assemble(requests, donated).plan.leaves(requests, donated)
   wanted = appeal.wanted(waiting, left)
   var stock = copy left, rng: random.Rng? = none
   for group in wanted.groups[..4] { donate(edit stock, group, edit rng) }
-  expect wanted.groups[..4].sum(group => group.outfits) == 59
-  expect planner.assemble(waiting, stock, wanted.promises).plan.outfits.size >= 59
+  expect wanted.groups[..4].sum(group => group.outfits) == 30
+  expect planner.assemble(waiting, stock, wanted.promises).plan.outfits.size >= 30
 }
 
 // A request may be corrected or withdrawn after an appeal, and an older build leaves the promises

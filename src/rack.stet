@@ -1,7 +1,7 @@
 // The donations for one part of the body, and who is to get which. A person is known here by their
 // position in the list of requests.
 import ./clothing { Garment, Part }
-import ./layering { Choice, Offer }
+import ./layering { Choice, Gifts, Offer }
 import ./plan { Layers, Piece, Request, Stock }
 import ./wearer { Need }
 
@@ -18,7 +18,8 @@ pub type Lot {
 // It's negative while the lot is oversold.
 pub fn Lot.spare(self) -> Int { @ids.size - @holders.size }
 
-data Demand { need: Need, owned: List<Garment> }
+// Only the appeal counts on gifts.
+data Demand { need: Need, owned: List<Garment>, gifts: Gifts = 0 }
 
 pub type Rack { pub readonly lots: List<Lot>, demands: List<Demand>, choices: List<Choice?> }
 
@@ -41,6 +42,17 @@ pub fn Rack.new(part: Part, requests: [Request], stock: Stock) -> Rack {
   Rack { lots, demands, choices: List.filled(requests.size, none) }
 }
 
+pub fn Rack.spare_for(self, people: [Size]) -> Rack {
+  var lots = List<Lot>()
+  for lot in @lots {
+    if lot.spare() <= 0 { continue }
+    lots.push(Lot { garment: lot.garment, ids: lot.ids[lot.holders.size..], position: lots.size })
+  }
+
+  demands = people.map(person => @demands[person])
+  Rack { lots, demands, choices: List.filled(people.size, none) }
+}
+
 // What it costs to give a garment away. Fewer, closer and lighter garments leave more for others.
 pub fn waste(need: Need, garment: Garment) -> Int {
   24 + 12 * (garment.size - need.size) / need.part.step + 6 * garment.warmth
@@ -48,7 +60,7 @@ pub fn waste(need: Need, garment: Garment) -> Int {
 
 // Returns what the person owns and the lots that fit them, apart from those that have no cost.
 pub fn Rack.offers(self, person: Size, cost_of: fn(Need, Lot) -> Int?) -> List<Offer> {
-  Demand { need, owned } = @demands[person]
+  Demand { need, owned, .. } = @demands[person]
   var offers = owned.map(garment => Offer { garment, lot: none, cost: 0 })
   for lot in @lots {
     if need.fits(lot.garment) and cost_of(need, lot) is some(cost) {
@@ -59,8 +71,16 @@ pub fn Rack.offers(self, person: Size, cost_of: fn(Need, Lot) -> Int?) -> List<O
   offers
 }
 
+// Returns what the person owns, the garments that are spare, and those that `giver` holds.
+pub fn Rack.offers_with(self, person: Size, giver: Size) -> List<Offer> {
+  held = @held_by(giver)
+  @offers(person, (need, lot) => {
+    if lot.spare() > 0 or held.has(lot.position) { waste(need, lot.garment) } else { none }
+  })
+}
+
 pub fn Rack.cheapest(self, person: Size, cost_of: fn(Need, Lot) -> Int?) -> Choice? {
-  layering.cheapest(@need(person), @offers(person, cost_of))
+  layering.cheapest_with(@gifts(person), @need(person), @offers(person, cost_of))
 }
 
 // One attempt to dress a person, which may move others to different garments.
@@ -145,6 +165,17 @@ pub fn Rack.dress(edit self, person: Size) -> Bool {
   false
 }
 
+// Counts on more gifts for the person, until they can be dressed.
+pub fn Rack.dress_with_gifts(edit self, person: Size) {
+  while not @dress(person) { @demands[person].gifts += 1 }
+}
+
+pub fn Rack.gifts(self, person: Size) -> Gifts { @demands[person].gifts }
+
+pub fn Rack.held_by(self, person: Size) -> List<Size> {
+  @choices[person].map(choice => choice.lots()) else []
+}
+
 pub fn Rack.need(self, person: Size) -> Need { @demands[person].need }
 
 pub fn Rack.choice(self, person: Size) -> Choice? { @choices[person] }
@@ -159,7 +190,7 @@ pub fn Rack.set_prices(edit self, price_of: fn(Lot) -> Int) {
   for edit lot in @lots { lot.price = price_of(lot) }
 }
 
-fn Rack.piece(self, person: Size, offer: Offer) -> Piece {
+pub fn Rack.piece(self, person: Size, offer: Offer) -> Piece {
   donation_id = offer.lot.map(at => {
     @lots[at].ids[@lots[at].holders.position(person) else panic("a choice's lots are held")]
   })

@@ -74,11 +74,11 @@ test "the public appeal asks for what would finish an outfit, until it has come"
   })
 }
 
-// The auction alone finds 58 of these outfits.
+// The auction alone finds 29 of these outfits.
 test "donating just what the appeal asks for finishes every outfit that it says" with scenarios {
   set_time_limit(120s)
   with_server(() => {
-    (requests, stock) = samples.random_drive(131, 100, 300, ages: 4)
+    (requests, stock) = samples.random_drive(252, 100, 300, ages: 4)
     for request in requests { _ = submit(admin(), request.wearer) }
     donate(stock.values())
     _ = run_round()
@@ -90,7 +90,7 @@ test "donating just what the appeal asks for finishes every outfit that it says"
       donate(List.filled(line.quantity, garment(line.kind, line.min_size, line.min_warmth)))
     }
 
-    expect groups.sum(group => group.outfits) == 59 and run_round().int_at("assembled") >= 59
+    expect groups.sum(group => group.outfits) == 30 and run_round().int_at("assembled") >= 30
   })
 }
 

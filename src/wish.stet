@@ -1,5 +1,5 @@
 // What to ask donors for, so that any garment that answers the description will do.
-import ./clothing { Garment, Kind, Part, Warmth }
+import ./clothing { Garment, Kind, Warmth, kind_for }
 import ./wearer { Need, smallest_size_over }
 
 pub data Wish { kind: Kind, min_size: Int, max_size: Int, min_warmth: Warmth }
@@ -9,19 +9,6 @@ pub spec fn grants(garment: Garment, wish: Wish) -> Bool {
   garment.kind == wish.kind
     and wish.min_size <= garment.size <= wish.max_size
     and garment.warmth >= wish.min_warmth
-}
-
-table kind_for(part: Part, is_outerwear: Bool) -> Kind {
-  :head  | true  => :hat
-  :head  | false => :balaclava
-  :torso | true  => :coat
-  :torso | false => :sweater
-  :legs  | true  => :trousers
-  :legs  | false => :leggings
-  :hands | true  => :mittens
-  :hands | false => :liners
-  :feet  | true  => :boots
-  :feet  | false => :socks
 }
 
 // Asks for one garment that's warm enough by itself, if any is.
