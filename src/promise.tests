@@ -2,6 +2,7 @@ import random
 import ./appeal { Group }
 import ./planner
 import ./samples { full_set, garment, lacking, requests_of, stock_of }
+import ./wearer { ExtraRoom, Warmths, Wearer }
 
 // Adds what the group asks for. With no `rng`, each gift is as small and as light as it may be.
 fn donate(edit stock: Stock, group: Group, edit rng: random.Rng?) {
@@ -67,4 +68,32 @@ test "a promise doesn't put its person before more outfits, or before an earlier
   (others, served) = each(([lacking([:torso]), lacking([:feet])], 2), ([both, both], 1))
   assembled = planner.assemble(requests_of(others + [both]), stock_of(full_set()), [promised])
   expect assembled.plan.outfits.map(outfit => outfit.request.id) == [1, 2][..served]
+}
+
+// Sample drives mostly keep the defaults. Here the same crowd asks for any warmth and any room.
+test "whatever caseworkers ask for, the appeal's items dress everyone whom a round leaves" (
+  seed: u64,
+  wants: [(Warmths, ExtraRoom); 4],
+) {
+  set_time_limit(120s)
+  (drawn, donated) = samples.random_drive(seed, 12, 120, ages: 2)
+  requests = requests_of(drawn.map(request => {
+    (warmth, extra_room) = wants[request.id % wants.size]
+    Wearer { ..request.wearer, warmth, extra_room }
+  }))
+
+  assembled = planner.assemble(requests, donated)
+  expect assembled.plan.outfits.size <= assembled.most_possible
+
+  (waiting, left) = assembled.plan.leaves(requests, donated)
+  wanted = appeal.wanted(waiting, left)
+  var stock = copy left, rng: random.Rng? = random.new(seed), promised = 0
+  for group in wanted.groups {
+    expect group.items_per_outfit >= 1
+    donate(edit stock, group, edit rng)
+    promised += group.outfits
+    expect planner.assemble(waiting, stock, wanted.promises).plan.outfits.size >= promised
+  }
+
+  expect promised == waiting.size
 }
