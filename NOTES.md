@@ -2,6 +2,10 @@
 
 ## Open questions about the spec
 - **Should an upgrade take down the appeal that's already published?** It stays as of its round, as it does when a request is corrected. So it can ask for sizes that no longer fit, until a coordinator runs the next round. And if an older build published it, that round may finish a few outfits fewer than it says.
+- **Should a round rearrange outfits that aren't packed yet?** It doesn't, so a printed list stays good, but that costs outfits. With boots of 34 and 36 in stock, a child of size 34 gets the 34s, and a later child of size 32 waits, though both could be dressed.
+- **Should one correction throw a whole round away?** Today it does, even if it removes a donation that the round didn't use. A large round takes half a minute, so on a busy day it may need several tries. It could instead save the outfits that are untouched, and work out the appeal again.
+- **How should a coordinator's access end?** Today someone issues their account a new token. Any accounts or other tokens that they made still work, and no route lists or closes accounts. A token issued for account 1 also outlasts a change of `ADMIN_TOKEN`. There could be such routes, and account 1 could be refused tokens.
+- **Should there be a limit on what one account records?** There's none. A volunteer can add a million garments in 1,000 calls, and every round then runs out of memory until they're removed, one at a time. A round copes with 300,000.
 
 ## Rules that must always hold
 1. Nobody is assigned an item smaller than their size.
@@ -31,4 +35,5 @@
 - While a round is being saved, which takes a few seconds for a large one, other changes to donations, requests and outfits wait for it.
 - The appeal counts on each garment in stock for at most one outfit, starting with whoever lacks the fewest. Among those who lack the same number, the most outfits come first, and the queue needn't be followed. It shows sizes and counts, and no names.
 - Once the items of the appeal's first groups have all come, the next round assembles at least as many outfits as those groups say, unless a waiting request or a donation was changed or removed meanwhile. They may be for other people, since nothing is held for anyone.
+- A new token ends the last one that was issued for its account. `ADMIN_TOKEN` works until the setting is changed.
 - Two requests with the same name are taken to be for two people.

@@ -75,7 +75,7 @@ A proof can't see what a SQL statement does. So each of these starts at the rows
 - A round that succeeds has sent one row for each of the plan's outfits, with its request and the person's own garments. It has also sent a row for each donation in it and for no other, in the right layer, under the id that it read back for that request (src/saving.stet).
 - A packing list has just the items that were read for its own outfit (src/packing.stet).
 
-**Kept by the database.** Across rounds, a donation is in at most one outfit, and a request has at most one. An outfit can't lose or swap an item, or move to another request, and neither its donations nor its person's measurements can change while it lasts. A packed one can't be unpacked, added to or taken apart. The database doesn't check sizes or warmth.
+**Kept by the database.** Across rounds, a donation is in at most one outfit, and a request has at most one. An outfit can't lose or swap an item, or move to another request, and neither its donations nor its person's measurements can change while it lasts. A packed one can't be unpacked, added to or taken apart. The database doesn't check sizes or warmth, and would let an item be added to an outfit that isn't packed.
 
 **Only tested.** The statements that load a drive, save it and read packing lists. src/drive.tests sends generated actions to the whole server, and judges every list against the request and the donations that it sent.
 
