@@ -2,8 +2,9 @@
 import json
 import keys { FakeKeys }
 import sql { Sql }
+import tasks
 import server/db { Schema }
-import server/scenarios { Reply, TestClient, as_user }
+import server/scenarios { Reply, TestClient, as_user, set_peer, start_command, wait_for }
 import server/test_db
 import ./access { Role }
 import ./clothing { Garment }
@@ -53,3 +54,33 @@ pub fn submit(caseworker: TestClient, wearer: Wearer) -> Int {
 }
 
 pub fn run_round() -> Reply { admin().post("/rounds", "") }
+
+// A transaction that's still open has read this table, which is the last that a round reads.
+fn has_read_the_drive() -> Bool {
+  not test_db.rows("""
+    select mode from pg_locks join pg_database on pg_database.oid = database
+    where datname = current_database() and relation = 'outfit_item'::regclass
+      and mode = 'AccessShareLock'
+    """)
+    .is_empty()
+}
+
+// Makes the changes after the round has read the drive, and before it saves. The round runs in a
+// second copy of the server, which is paused meanwhile. A slow database gives time to catch it.
+pub fn run_round_during(changes: fn(), coordinator: TestClient = admin()) -> Reply {
+  second = start_command("PORT=9000")
+  wait_for(30s, () => second.stdout().contains("ready"))
+  set_peer("sql", :slow(1s))
+  (_, reply) = tasks.all(
+    () => {
+      wait_for(30s, has_read_the_drive)
+      second.signal(:stop)
+      set_peer("sql", :ok)
+      changes()
+      second.signal(:cont)
+    },
+    () => coordinator.with_port(9000).with_timeout(1m).post("/rounds", ""),
+  )
+  second.signal(:kill)
+  reply
+}
