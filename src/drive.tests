@@ -5,7 +5,7 @@ import keys
 import server/scenarios { anonymous }
 import ./clothing { Garment, Kind }
 import ./samples { child, garment }
-import ./scenes { admin, request_body, run_round, test_keys, with_server }
+import ./scenes { admin, request_body, run_round, run_round_during, test_keys, with_server }
 import ./wearer { Sizes, Wearer }
 
 with scenarios
@@ -158,6 +158,19 @@ fn Model.expect_suits(self, outfit: Listed) {
   }
 }
 
+fn Model.expect_matches_server(self) {
+  expect listed() == @outfits
+  for outfit in @outfits { @expect_suits(outfit) }
+  given = @outfits.flat_map(outfit => outfit.items.map(item => item.donation_id))
+  expect Set.of(given).size == given.size
+  expect Set.of(@outfits.map(outfit => outfit.request_id)).size == @outfits.size
+}
+
+fn arrivals(people: [Person], gifts: [(Age, Torso)]) -> List<Action> {
+  people.map(person => Action.submit(person))
+    + gifts.map(((age, torso)) => Action.donate(age, torso))
+}
+
 test "whatever is done, each packing list suits its own request, and no donation is on two" (
   people: [Person; 3],
   gifts: [(Age, Torso); 3],
@@ -166,18 +179,74 @@ test "whatever is done, each packing list suits its own request, and no donation
   set_time_limit(120s)
   with_server(() => {
     // A first round and a packed outfit give the generated actions something to disturb.
-    start: List<Action> = people.map(person => Action.submit(person))
-      + gifts.map(((age, torso)) => Action.donate(age, torso))
-      + [Action.round, Action.pack(0)]
+    start = arrivals(people, gifts) + [Action.round, Action.pack(0)]
 
     var model = Model {}
     for action in start + actions + [Action.round] {
       model.act(action)
-      expect listed() == model.outfits
-      for outfit in model.outfits { model.expect_suits(outfit) }
-      given = model.outfits.flat_map(outfit => outfit.items.map(item => item.donation_id))
-      expect Set.of(given).size == given.size
-      expect Set.of(model.outfits.map(outfit => outfit.request_id)).size == model.outfits.size
+      model.expect_matches_server()
     }
+  })
+}
+
+// Each person has clothes of their age. The first came before an earlier round, and the rest wait.
+fn before_a_round(people: [Person; 4], torsos: [Torso; 4]) -> Model {
+  gifts = List.filled_by(4, at => (people[at].age, torsos[at]))
+  var model = Model {}
+  for action in arrivals(people[..1], gifts[..1]) { model.act(action) }
+  model.act(:round)
+  for action in arrivals(people[1..], gifts[1..]) { model.act(action) }
+  model
+}
+
+// What a round does if nothing happens while it runs.
+data Undisturbed { outfits: List<Listed> = [], most_possible: Int = 0, wanted: Text = "" }
+
+fn undisturbed_round(people: [Person; 4], torsos: [Torso; 4]) -> Undisturbed {
+  var found = Undisturbed {}
+  with_server(() => {
+    earlier = before_a_round(people, torsos).outfits.size
+    found.most_possible = run_round().int_at("most_possible")
+    found.outfits = copy listed()[earlier..]
+    found.wanted = anonymous().get("/appeal").json_at("wanted")
+  })
+
+  found
+}
+
+fn without_ids(outfits: [Listed]) -> List<Listed> { outfits.map(each => Listed { ..each, id: 0 }) }
+
+test "whatever is done during a round costs only the outfits that it touches" (
+  people: [Person; 4],
+  torsos: [Torso; 4],
+  actions: [Action; 8],
+) {
+  set_time_limit(120s)
+  planned = undisturbed_round(people, torsos)
+  with_server(() => {
+    began = before_a_round(people, torsos)
+    var model = copy began
+    reply = run_round_during(() => {
+      for action in actions.filter(action => action is not :round) { model.act(action) }
+    })
+
+    expect reply.status() == 201
+
+    untouched = planned.outfits.filter(outfit => {
+      model.wearers.get(outfit.request_id) == began.wearers[outfit.request_id]
+        and outfit.items.all(item => model.donations.has(item.donation_id))
+    })
+
+    added = copy listed()[model.outfits.size..]
+    expect without_ids(added) == without_ids(untouched)
+    model.outfits += added
+    model.expect_matches_server()
+
+    dressed = (began.outfits + added).map(outfit => outfit.request_id)
+    expect reply.int_at("assembled") == added.size
+    expect reply.int_at("most_possible") == planned.most_possible
+    expect reply.int_at("still_waiting")
+      == began.wearers.count((id, _) => model.wearers.has(id) and not dressed.has(id))
+    expect anonymous().get("/appeal").json_at("wanted") == planned.wanted
   })
 }

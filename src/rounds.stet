@@ -96,6 +96,9 @@ fn save(coordinator: Coordinator, edit tx: Tx, round: Round) -> Created<Summary>
     last load returned now and plan.is_valid(saved.outfits, now.waiting, now.stock)
   }
 
+  // Nothing that has happened to the requests or the stock stops a round from being saved.
+  claim after load returned _ { saving.save_outfits called }
+
   // A round that succeeds has saved its whole plan, and says how many outfits that has.
   claim if succeeds {
     any saving.save_outfits(_, _, saved) returned _ {
