@@ -3,7 +3,6 @@
 ## Open questions about the spec
 - **Should an upgrade take down the appeal that's already published?** It stays as of its round, as it does when a request is corrected. So it can ask for sizes that no longer fit, until a coordinator runs the next round. And if an older build published it, that round may finish a few outfits fewer than it says.
 - **Should a round rearrange outfits that aren't packed yet?** It doesn't, so a printed list stays good, but that costs outfits. With boots of 34 and 36 in stock, a child of size 34 gets the 34s, and a later child of size 32 waits, though both could be dressed.
-- **Should one correction throw a whole round away?** Today it does, even if it removes a donation that the round didn't use. A large round takes half a minute, so on a busy day it may need several tries. It could instead save the outfits that are untouched, and work out the appeal again.
 - **How should a coordinator's access end?** Today someone issues their account a new token. Any accounts or other tokens that they made still work, and no route lists or closes accounts. A token issued for account 1 also outlasts a change of `ADMIN_TOKEN`. There could be such routes, and account 1 could be refused tokens.
 - **Should there be a limit on what one account records?** There's none. A volunteer can add a million garments in 1,000 calls, and every round then runs out of memory until they're removed, one at a time. A round copes with 300,000.
 
@@ -13,10 +12,12 @@
 3. Each donation goes into at most one outfit.
 4. Every part of the body is warm enough by itself. Extra warmth in a coat never makes up for missing boots or mittens.
 5. Two layers count together only if one fits over the other.
-6. What the appeal asks for really would finish the outfits that it says.
+6. What the appeal asks for really would finish the outfits that it says, for the drive as it was when its round began.
 7. A person's name is seen only by their caseworker and the coordinators.
 8. Any garment that matches a line of a round's appeal fits the people whom that line is for.
 9. An outfit that's packed stays packed, with the same items, for the same request.
+10. A change during a round costs only the outfit that it touches.
+11. Every saved outfit keeps rules 1 to 5 for the request and the donations as they are when it's saved.
 
 ## Other rules
 - An outfit includes a hat and trousers, donated or owned.
@@ -31,9 +32,11 @@
 - A round never changes an earlier round's outfits, even those that aren't packed.
 - Removing a donation, withdrawing a request, or changing more of it than the name takes its outfit apart, and the other items go back into stock. If the outfit is packed, that's refused with 409.
 - A corrected request keeps its place in the queue, and an outfit that's made again has a new id.
-- A round saves nothing and gets 409 `stale_round` if another round ends first, or if a waiting request or a donation in stock is changed or removed while it runs. What's added meanwhile waits for the next round.
+- A change made while a round runs counts as if it were made just after. The round leaves out an outfit if one of its donations was removed, or its request was withdrawn or now differs in more than the name. It saves the rest, and gets 201 even if none is left. What's added meanwhile waits for the next round.
+- A round publishes the appeal that it worked out. After any correction, during the round or later, that may be out of date until the next round.
+- A round saves nothing and gets 409 `stale_round` if another round ends first.
 - While a round is being saved, which takes a few seconds for a large one, other changes to donations, requests and outfits wait for it.
 - The appeal counts on each garment in stock for at most one outfit, starting with whoever lacks the fewest. Among those who lack the same number, the most outfits come first, and the queue needn't be followed. It shows sizes and counts, and no names.
-- Once the items of the appeal's first groups have all come, the next round assembles at least as many outfits as those groups say, unless a waiting request or a donation was changed or removed meanwhile. They may be for other people, since nothing is held for anyone.
+- Once the items of the appeal's first groups have all come, the next round assembles at least as many outfits as those groups say, unless a waiting request or a donation was changed or removed since the appeal's round began. They may be for other people, since nothing is held for anyone.
 - A new token ends the last one that was issued for its account. `ADMIN_TOKEN` works until the setting is changed.
 - Two requests with the same name are taken to be for two people.

@@ -57,7 +57,9 @@ A request can change the warmth that's required, from 1 to 10, as in `"warmth": 
 
 A coordinator may use every route. A list comes in pages, so pass its `next` as `?after=`.
 
-A round can fall short of the best possible plan, so its reply has `most_possible`, which no plan could have beaten. Generated drives of 1,000 people came within 1% of that, and larger ones within 2.5% (the worst was 2.1%, and 10,000 people got 1.1%). A larger drive gets a shorter search, which also makes that bound looser. A round for 10,000 people and 60,000 donations takes about half a minute and under 100 MB, or up to four times as long if everyone is allowed the most extra room. One that takes over five minutes is stopped, and saves nothing.
+Work can go on during a round. It leaves out an outfit whose request or donations have changed meanwhile, and saves the rest. In its reply, `assembled` counts the outfits that were saved, and `still_waiting` the requests that it began with which still exist and have no outfit.
+
+A round can fall short of the best possible plan, so its reply has `most_possible`, which no plan could have beaten when the round began. Generated drives of 1,000 people came within 1% of that, and larger ones within 2.5% (the worst was 2.1%, and 10,000 people got 1.1%). A larger drive gets a shorter search, which also makes that bound looser. A round for 10,000 people and 60,000 donations takes about half a minute and under 100 MB, or up to four times as long if everyone is allowed the most extra room. One that takes over five minutes is stopped, and saves nothing.
 
 ## What's proved, and what's tested
 A proof can't see what a SQL statement does. So each of these starts at the rows that were read, and stops at the rows that are sent.
@@ -72,12 +74,13 @@ A proof can't see what a SQL statement does. So each of these starts at the rows
 
 **Proved.**
 - All of that still holds for the requests and the stock that the saving transaction reads (src/rounds.stet).
-- A round that succeeds has sent one row for each of the plan's outfits, with its request and the person's own garments. It has also sent a row for each donation in it and for no other, in the right layer, under the id that it read back for that request (src/saving.stet).
+- A round that succeeds keeps exactly those of the plan's outfits whose request and donations that transaction reads unchanged, and its `assembled` and `still_waiting` count as Routes says.
+- It has sent one row for each outfit that it keeps, with its request and the person's own garments. It has also sent a row for each donation in it and for no other, in the right layer, under the id that it read back for that request (src/saving.stet).
 - A packing list has just the items that were read for its own outfit (src/packing.stet).
 
 **Kept by the database.** Across rounds, a donation is in at most one outfit, and a request has at most one. An outfit can't lose or swap an item, or move to another request, and neither its donations nor its person's measurements can change while it lasts. A packed one can't be unpacked, added to or taken apart. The database doesn't check sizes or warmth, and would let an item be added to an outfit that isn't packed.
 
-**Only tested.** The statements that load a drive, save it and read packing lists. src/drive.tests sends generated actions to the whole server, and judges every list against the request and the donations that it sent.
+**Only tested.** The statements that load a drive, save it and read packing lists. src/drive.tests sends generated actions to the whole server, and judges every list against the request and the donations that it sent. That a round succeeds despite changes is also only tested, by making such actions in mid-round and comparing it with the same round left alone.
 
 ### The appeal
 **Checked on every round.** Behind each appeal is a forecast, which dresses everyone who's still waiting from the stock that's left, their own clothes and some wishes. The search for it isn't proved, but a round saves nothing unless it passes a check (src/forecast.stet). It's proved that the check passes exactly when:

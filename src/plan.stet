@@ -191,6 +191,21 @@ proof fn counted_in_each(outfits: [Outfit], id: Int) {
     <= outfits.flat_map(outfit => outfit.donation_ids()).count_of(id)
 }
 
+// The outfit's request is waiting with the same measurements, and its donations are all in stock.
+pub spec fn can_be_made(outfit: Outfit, requests: [Request], stock: Stock) -> Bool {
+  requests.has(outfit.request) and is_made_of_real_pieces(outfit, stock)
+}
+
+// Returns what's left of the plan, now that the requests and the stock may have changed.
+pub fn Plan.narrowed_to(self, requests: [Request], stock: Stock) -> Plan {
+  claim result.outfits == @outfits.filter(outfit => can_be_made(outfit, requests, stock))
+  claim is_valid(result.outfits, requests, stock)
+
+  asked = Set.of(requests)
+  kept = @outfits.filter(outfit => asked.has(outfit.request) and outfit.is_made_from(stock))
+  Plan.checked(kept, requests, stock) else panic("leaving outfits out of a plan breaks no rule")
+}
+
 fn Layers.part(self) -> Part { @outer.garment.kind.part }
 
 fn Layers.suit(self, wearer: Wearer) -> Bool {

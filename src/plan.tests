@@ -70,3 +70,14 @@ test "an outfit has to be for a waiting request, with that person's own measurem
   expect Plan.checked([outfit_of(stock, 2)], requests_of([taller, child()]), stock) is not none
   expect Plan.checked([outfit_of(stock, each(1, 3))], requests_of([taller, child()]), stock) is none
 }
+
+test "an outfit is kept only while its request and its donations are as they were" {
+  (requests, stock) = (requests_of([child()]), stock_of(full_set()))
+  checked = Plan.checked([outfit_of(stock)], requests, stock) else panic("the plan is valid")
+  more = checked.narrowed_to(requests_of([child(), child()]), stock_of(full_set() + full_set()))
+  expect more.outfits == checked.outfits
+  expect checked.narrowed_to([], stock).outfits.is_empty()
+  expect checked.narrowed_to(requests_of([child(full_set())]), stock).outfits.is_empty()
+  expect checked.narrowed_to(requests, stock_of(full_set()[..4])).outfits.is_empty()
+  expect checked.narrowed_to(requests, stock_of(full_set().reversed())).outfits.is_empty()
+}

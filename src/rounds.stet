@@ -41,21 +41,6 @@ fn load(coordinator: Coordinator, edit tx: Tx) -> Drive {
   }
 }
 
-spec fn includes(now: Drive, earlier: Drive) -> Bool {
-  every request in earlier.waiting { now.waiting.has(request) }
-    and every id, garment in earlier.stock { now.stock.get(id) == garment }
-}
-
-// What has been added since can wait for the next round, but any other change makes a plan stale.
-fn Drive.still_has(self, earlier: Drive) -> Bool {
-  claim if result { includes(self, earlier) }
-  claim if includes(self, earlier) and @waiting.all_distinct(request => request.id) { result }
-
-  wearers = Map.of(@waiting, request => (request.id, request.wearer))
-  earlier.waiting.all(request => wearers.get(request.id) == request.wearer)
-    and earlier.stock.all((id, garment) => @stock.get(id) == garment)
-}
-
 type Round { last_number: Int, drive: Drive, assembled: Assembled, wanted: Wanted }
   claim plan.is_valid(@assembled.plan.outfits, @drive.waiting, @drive.stock)
   claim is_appeal_after(@assembled.plan, @drive, @wanted.groups)
@@ -90,6 +75,29 @@ fn Drive.work_out(self, promises: [Promise]) -> (Assembled, Wanted) {
 
 data Summary is Json { assembled: Int, most_possible: Int, still_waiting: Int }
 
+spec fn is_summary_of(summary: Summary, round: Round, saved: Plan, now: Drive) -> Bool {
+  summary.assembled == saved.outfits.size
+    and summary.most_possible == round.assembled.most_possible
+    and summary.still_waiting == round.drive.waiting.count(request => {
+      not plan.serves(saved, request.id) and any other in now.waiting { other.id == request.id }
+    })
+}
+
+// A request that came or was withdrawn during the round isn't counted, but a corrected one is.
+fn Round.summary(self, saved: Plan, now: Drive) -> Summary {
+  claim is_summary_of(result, self, saved, now)
+
+  served = Set.of(saved.outfits.map(outfit => outfit.request.id))
+  waiting = Set.of(now.waiting.map(request => request.id))
+  Summary {
+    assembled: saved.outfits.size,
+    most_possible: @assembled.most_possible,
+    still_waiting: @drive.waiting.count(
+      request => not served.has(request.id) and waiting.has(request.id)
+    ),
+  }
+}
+
 fn save(coordinator: Coordinator, edit tx: Tx, round: Round) -> Created<Summary> {
   // The outfits are valid for the requests and the stock as this same transaction has read them.
   claim before saving.save_outfits(_, _, saved) {
@@ -99,11 +107,13 @@ fn save(coordinator: Coordinator, edit tx: Tx, round: Round) -> Created<Summary>
   // Nothing that has happened to the requests or the stock stops a round from being saved.
   claim after load returned _ { saving.save_outfits called }
 
-  // A round that succeeds has saved its whole plan, and says how many outfits that has.
+  // A round that succeeds has saved just those of its outfits that can still be made, and says so.
   claim if succeeds {
-    any saving.save_outfits(_, _, saved) returned _ {
-      saved.outfits == round.assembled.plan.outfits
-    } and result.value.assembled == round.assembled.plan.outfits.size
+    last load returned now and any saving.save_outfits(_, _, saved) returned _ {
+      saved.outfits == round.assembled.plan.outfits.filter(
+        outfit => plan.can_be_made(outfit, now.waiting, now.stock)
+      ) and is_summary_of(result.value, round, saved, now)
+    }
   }
 
   coordinator.hold_other_writes(edit tx)
@@ -113,14 +123,15 @@ fn save(coordinator: Coordinator, edit tx: Tx, round: Round) -> Created<Summary>
     where round = {round.last_number}
     """)
     == 1
-  if not (is_latest and load(coordinator, edit tx).still_has(round.drive)) {
-    fail error.conflict("The drive changed during the round. Start it again.", code: "stale_round")
+  if not is_latest {
+    fail error.conflict("Another round ended first. Start this one again.", code: "stale_round")
   }
 
-  Assembled { plan: checked, most_possible } = round.assembled
-  saving.save_outfits(coordinator, edit tx, checked)
-  assembled = checked.outfits.size
-  Created(Summary { assembled, most_possible, still_waiting: round.drive.waiting.size - assembled })
+  // A change since the round began costs the outfit that it touches, as it would just afterward.
+  current = load(coordinator, edit tx)
+  kept = round.assembled.plan.narrowed_to(current.waiting, current.stock)
+  saving.save_outfits(coordinator, edit tx, kept)
+  Created(round.summary(kept, current))
 }
 
 data Appeal is Json { as_of: Moment, waiting: Int, wanted: List<Group> }

@@ -2,7 +2,7 @@ import keys
 import tasks
 import server/scenarios { anonymous }
 import server/test_db
-import ./samples { child, full_set, garment, lacking, requests_of, stock_of }
+import ./samples { child, full_set, garment, lacking }
 import ./scenes { admin, donate, join, request_body, run_round, submit, test_keys, with_server }
 
 with Keys, keys.KeyChecks = test_keys()
@@ -42,17 +42,6 @@ test "rounds that run at once give each donation away once" with scenarios {
     expect saved.sum(reply => reply.int_at("assembled")) == 1
     expect test_db.rows("select * from outfit_item").size == 5
   })
-}
-
-test "a plan goes stale unless the drive has only been added to" {
-  earlier = Drive { waiting: requests_of([child()]), stock: stock_of(full_set()[..2]) }
-  expect Drive { waiting: requests_of([child(), child()]), stock: stock_of(full_set()) }.still_has(
-    earlier
-  )
-  expect not Drive { ..earlier, waiting: [] }.still_has(earlier)
-  expect not Drive { ..earlier, waiting: requests_of([lacking([:feet])]) }.still_has(earlier)
-  expect not Drive { ..earlier, stock: stock_of(full_set()[..1]) }.still_has(earlier)
-  expect not Drive { ..earlier, stock: stock_of(full_set()[1..]) }.still_has(earlier)
 }
 
 test "the public appeal asks for what would finish an outfit, until it has come" with scenarios {

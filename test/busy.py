@@ -9,6 +9,7 @@ from concurrent.futures import ThreadPoolExecutor
 from service import call, list_all, post_all, running_server
 
 PEOPLE = 10_000
+SPARES = 2000
 SIZES = {"head": 54, "torso": 140, "legs": 134, "hands": 5, "feet": 34}
 OUTERWEAR = {"hat": 54, "coat": 140, "trousers": 134, "mittens": 5, "boots": 34}
 BASE_LAYERS = {"balaclava": 54, "sweater": 140, "leggings": 134, "liners": 5, "socks": 34}
@@ -19,6 +20,7 @@ LACKS_A_LARGE_HAT = {
     "sizes": {**SIZES, "head": 60},
     "owns": [{"kind": kind, "size": size, "warmth": 5} for kind, size in OUTERWEAR.items()],
 }
+LACKS_A_HUGE_HAT = {**LACKS_A_LARGE_HAT, "sizes": {**SIZES, "head": 70}}
 CANT_BE_DRESSED = {"name": "Oyun", "sizes": {**SIZES, "feet": 50}}
 
 
@@ -58,6 +60,18 @@ def withdraw():
     call("DELETE", f"/requests/{unpacked.pop()['request_id']}")
 
 
+def correct_waiting():
+    call("PUT", f"/requests/{spare_requests.pop()}", CANT_BE_DRESSED)
+
+
+def withdraw_waiting():
+    call("DELETE", f"/requests/{spare_requests.pop()}")
+
+
+def remove_from_stock():
+    call("DELETE", f"/donations/{spare_hats.pop()}")
+
+
 def donate():
     call("POST", "/donations", {"kind": "socks", "size": 14, "warmth": 1})
 
@@ -82,6 +96,17 @@ with running_server():
     for kind, size in {**OUTERWEAR, **BASE_LAYERS}.items():
         post_all("/donations", [{"kind": kind, "size": size, "warmth": 3, "quantity": 1000}] * (PEOPLE // 1000))
 
-    # These make every other kind of write. They leave the round's own rows alone, or it would be stale.
-    run_round_during([pack, pack, pack, submit, rename, correct, remove, withdraw, donate, issue_token, read])
-    assert waiting <= {request["id"] for request in list_all("/requests") if request["status"] == "assembled"}
+    # The round plans outfits for these too, but some are changed while it runs.
+    spare_requests = [request["id"] for request in post_all("/requests", [LACKS_A_HUGE_HAT] * SPARES)]
+    piles = post_all("/donations", [{"kind": "hat", "size": 70, "warmth": 3, "quantity": 1000}] * (SPARES // 1000))
+    spare_hats = [id for pile in piles for id in pile["ids"]][::-1]
+
+    # These make every other kind of write.
+    run_round_during(
+        [pack, pack, pack, submit, rename, correct, remove, withdraw, donate, issue_token, read]
+        + [correct_waiting, withdraw_waiting, remove_from_stock]
+    )
+    dressed = {request["id"]: request for request in list_all("/requests") if request["status"] == "assembled"}
+    assert waiting <= dressed.keys()
+    assert len(set(spare_requests) - dressed.keys()) <= SPARES - len(spare_hats)
+    assert all(request["sizes"] != CANT_BE_DRESSED["sizes"] for request in dressed.values())
