@@ -1,9 +1,12 @@
 // Changes that are made after a round has read the drive, and before it saves.
 import keys
-import server/scenarios { Reply, anonymous }
+import tasks
+import server/scenarios { Reply, TestClient, anonymous, set_peer, wait }
 import ./clothing { Garment }
 import ./samples { garment }
-import ./scenes { admin, donate, request_body, run_round, run_round_during, test_keys, with_server }
+import ./scenes {
+  admin, donate, request_body, run_round, run_round_during, submit, test_keys, with_server,
+}
 import ./wearer { Sizes, Wearer }
 
 with scenarios
@@ -101,5 +104,42 @@ test "a round is stale if another ends first" {
     first = run_round_during(() => { expect counts(run_round()) == (2, 2, 0) })
     expect first.status() == 409 and first.text_at("code") == "stale_round"
     expect outfit_count() == 2
+  })
+}
+
+fn with_key(key: Str) -> TestClient { admin().with_timeout(5m).with_header("idempotency-key", key) }
+
+// Six people make changes, numbered from 0 to 179, from before a round starts until after it ends.
+// The database is slow, so that each try at saving takes seconds, as it does for a large drive.
+fn run_round_amid(change: concurrent fn(TestClient, Int) -> Reply) -> Reply {
+  set_peer("sql", :slow(500ms))
+  (round, _) = tasks.all(
+    () => {
+      wait(5s)
+      with_key("round").post("/rounds", "")
+    },
+    () => tasks.map_index(
+      6,
+      person => for number in person..180 by 6 {
+        wait(170ms * person)
+        expect change(with_key("change-{number}"), number).status() is 200 | 204
+      },
+    ),
+  )
+  round
+}
+
+// A save that has waited for a change conflicts with it and starts again, and by then there's
+// another to wait for.
+test "a round is saved even if corrections never let up" {
+  set_time_limit(120s)
+  with_bat_and_saraa(() => {
+    for _ in 0..6 { _ = submit(admin(), bat) }
+    round = run_round_amid((client, number) => {
+      wearer = Wearer { sizes: Sizes { ..bat.sizes, torso: 180 + number / 6 } }
+      client.put("/requests/{3 + number % 6}", request_body(wearer))
+    })
+
+    expect counts(round) == (2, 2, 6)
   })
 }
