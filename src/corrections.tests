@@ -143,3 +143,24 @@ test "a round is saved even if corrections never let up" {
     expect counts(round) == (2, 2, 6)
   })
 }
+
+type Work = removals | withdrawals | renames
+
+test "no other steady work stops a round from being saved" {
+  set_time_limit(120s)
+  work = each(Work.all)
+  with_bat_and_saraa(() => {
+    adult = Wearer { sizes: Sizes { ..bat.sizes, torso: 180 } }
+    for _ in 0..180 {
+      if work == :removals { donate([garment(:socks, 54, 1)]) } else { _ = submit(admin(), adult) }
+    }
+
+    round = run_round_amid((client, number) => match work {
+      :removals => client.delete("/donations/{11 + number}")
+      :withdrawals => client.delete("/requests/{3 + number}")
+      :renames => client.put("/requests/{3 + number}", request_body(adult, "Bold"))
+    })
+
+    expect counts(round).0 == 2
+  })
+}
