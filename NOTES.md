@@ -35,7 +35,7 @@
 - A change made while a round runs counts as if it were made just after. The round leaves out an outfit if one of its donations was removed, or its request was withdrawn or now differs in more than the name. It saves the rest, and gets 201 even if none is left. What's added meanwhile waits for the next round.
 - A round publishes the appeal that it worked out. After any correction, during the round or later, that may be out of date until the next round.
 - A round saves nothing and gets 409 `stale_round` if another round ends first.
-- While a round is being saved, which takes a few seconds for a large one, other changes to donations, requests and outfits wait for it.
+- While a round is being saved, which takes a few seconds for a large one, other changes to donations, requests and outfits wait for it. If they keep getting in its way, every other write waits too.
 - The appeal counts on each garment in stock for at most one outfit, starting with whoever lacks the fewest. Among those who lack the same number, the most outfits come first, and the queue needn't be followed. It shows sizes and counts, and no names.
 - Once the items of the appeal's first groups have all come, the next round assembles at least as many outfits as those groups say, unless a waiting request or a donation was changed or removed since the appeal's round began. They may be for other people, since nothing is held for anyone.
 - A new token ends the last one that was issued for its account. `ADMIN_TOKEN` works until the setting is changed.

@@ -46,6 +46,10 @@ pub fn main() {
   var opened = db.open_from_settings(db.all_serializable())
   opened.migrate<database.Migrations>()
 
+  // A transaction that keeps conflicting gets to run alone, but only if its tries are shorter than
+  // this. Saving a large round takes longer than the default of 2 s.
+  opened.max_write_pause = 30s
+
   // Up to four cores serve requests. They share what's created above, and the database's
   // connections. Each has its own copy of anything that's created inside this call
   // (`stet doc SERVICE.cores`).
