@@ -1,10 +1,7 @@
 # Notes
 
 ## Open questions about the spec
-- **Should an upgrade take down the appeal that's already published?** It stays as of its round, as it does when a request is corrected. So it can ask for sizes that no longer fit, until a coordinator runs the next round. And if an older build published it, that round may finish a few outfits fewer than it says.
-- **Should a round rearrange outfits that aren't packed yet?** It doesn't, so a printed list stays good, but that costs outfits. With boots of 34 and 36 in stock, a child of size 34 gets the 34s, and a later child of size 32 waits, though both could be dressed.
-- **How should a coordinator's access end?** Today someone issues their account a new token. Any accounts or other tokens that they made still work, and no route lists or closes accounts. A token issued for account 1 also outlasts a change of `ADMIN_TOKEN`. There could be such routes, and account 1 could be refused tokens.
-- **Should there be a limit on what one account records?** There's none. A volunteer can add a million garments in 1,000 calls, and every round then runs out of memory until they're removed, one at a time. A round copes with 300,000.
+None.
 
 ## Rules that must always hold
 1. Nobody is assigned an item smaller than their size.
@@ -26,17 +23,20 @@
 - A request that was saved without a limit for a part has the default, and keeps its place. An outfit that it already has stays as it is, even if that's over the limit and the request is renamed.
 - Nobody gets part of an outfit. Someone who can't be dressed all over waits, and holds nothing.
 - The most outfits come first, before earlier or needier requests, so someone who lacks everything can be passed over for two people who each lack one thing. But within a round, nobody waits who could be dressed from what's left, together with one later request's outfit.
+- A round needn't find the best possible plan. What README.md gives is close enough.
 - Among garments that would do, a person gets fewer, closer and lighter ones.
 - A garment that a person owns counts only if it fits by the same rules as a donation.
 - A person who already owns enough gets an outfit with nothing to pack.
-- A round never changes an earlier round's outfits, even those that aren't packed.
+- A round never changes an earlier round's outfits, even those that aren't packed, so that a printed list stays good. That can leave waiting someone who could have been dressed.
 - Removing a donation, withdrawing a request, or changing more of it than the name takes its outfit apart, and the other items go back into stock. If the outfit is packed, that's refused with 409.
 - A corrected request keeps its place in the queue, and an outfit that's made again has a new id.
 - A change made while a round runs counts as if it were made just after. The round leaves out an outfit if one of its donations was removed, or its request was withdrawn or now differs in more than the name. It saves the rest, and gets 201 even if none is left. What's added meanwhile waits for the next round.
 - A round publishes the appeal that it worked out. After any correction, during the round or later, that may be out of date until the next round.
+- An upgrade leaves the published appeal as it is until the next round.
 - A round saves nothing and gets 409 `stale_round` if another round ends first.
 - While a round is being saved, which takes a few seconds for a large one, other changes to donations, requests and outfits wait for it. If they keep getting in its way, every other write waits too.
-- The appeal counts on each garment in stock for at most one outfit, starting with whoever lacks the fewest. Among those who lack the same number, the most outfits come first, and the queue needn't be followed. It shows sizes and counts, and no names.
+- The appeal counts on each garment in stock for at most one outfit, starting with whoever lacks the fewest. Among those who lack the same number, the most outfits come first, and the owner accepts that the queue needn't be followed. It shows sizes and counts, and no names.
 - Once the items of the appeal's first groups have all come, the next round assembles at least as many outfits as those groups say, unless a waiting request or a donation was changed or removed since the appeal's round began. They may be for other people, since nothing is held for anyone.
 - A new token ends the last one that was issued for its account. `ADMIN_TOKEN` works until the setting is changed.
+- There's no quota on what an account records.
 - Two requests with the same name are taken to be for two people.

@@ -59,7 +59,9 @@ A coordinator may use every route. A list comes in pages, so pass its `next` as 
 
 Work can go on during a round. It leaves out an outfit whose request or donations have changed meanwhile, and saves the rest. In its reply, `assembled` counts the outfits that were saved, and `still_waiting` the requests that it began with which still exist and have no outfit.
 
-A round can fall short of the best possible plan, so its reply has `most_possible`, which no plan could have beaten when the round began. Generated drives of 1,000 people came within 1% of that, and larger ones within 2.5% (the worst was 2.1%, and 10,000 people got 1.1%). A larger drive gets a shorter search, which also makes that bound looser. A round for 10,000 people and 60,000 donations takes about half a minute and under 100 MB, or up to four times as long if everyone is allowed the most extra room. One that takes over five minutes is stopped, and saves nothing.
+A round can fall short of the best possible plan, so its reply has `most_possible`, which no plan could have beaten when the round began. The search can miss an outfit even when the stock is enough for everyone: from just enough, it has dressed 99 people of 100, and 996 of 1,000. Generated drives of 1,000 people came within 1% of that, and larger ones within 2.5% (the worst was 2.1%, and 10,000 people got 1.1%). A larger drive gets a shorter search, which also makes that bound looser. A round for 10,000 people and 60,000 donations takes about half a minute and under 100 MB, or up to four times as long if everyone is allowed the most extra room. One that takes over five minutes is stopped, and saves nothing.
+
+The largest stock that a round is known to cope with is 300,000 garments. With a million it runs out of memory, and nothing limits how many an account records.
 
 ## What's proved, and what's tested
 A proof can't see what a SQL statement does. So each of these starts at the rows that were read, and stops at the rows that are sent.
