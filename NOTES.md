@@ -15,6 +15,8 @@ None.
 9. An outfit that's packed stays packed, with the same items, for the same request.
 10. A change during a round costs only the outfit that it touches.
 11. Every saved outfit keeps rules 1 to 5 for the request and the donations as they are when it's saved.
+12. A closed account can see and do no more than the public, also after a restart. It's never opened again.
+13. Account 1 signs in by `ADMIN_TOKEN` alone, and is never closed.
 
 ## Other rules
 - An outfit includes a hat and trousers, donated or owned.
@@ -37,6 +39,7 @@ None.
 - While a round is being saved, which takes a few seconds for a large one, other changes to donations, requests and outfits wait for it. If they keep getting in its way, every other write waits too.
 - The appeal counts on each garment in stock for at most one outfit, starting with whoever lacks the fewest. Among those who lack the same number, the most outfits come first, and the owner accepts that the queue needn't be followed. It shows sizes and counts, and no names.
 - Once the items of the appeal's first groups have all come, the next round assembles at least as many outfits as those groups say, unless a waiting request or a donation was changed or removed since the appeal's round began. They may be for other people, since nothing is held for anyone.
-- A new token ends the last one that was issued for its account. `ADMIN_TOKEN` works until the setting is changed.
+- A new token ends the last one that was issued for its account. `ADMIN_TOKEN` works until the setting is changed. A token that an older build issued for account 1 gets 401.
+- A closed account's requests keep their places and outfits, and coordinators can still see and change them. Accounts that it added stay open, and tokens that it issued for them still work.
 - There's no quota on what an account records.
 - Two requests with the same name are taken to be for two people.
