@@ -27,8 +27,8 @@ fn add_account(coordinator: Coordinator, edit tx: Tx, new: NewAccount) -> Create
     """)))
 }
 
-// The last token that was issued for the account stops working, but ADMIN_TOKEN doesn't.
-// `must_change` fails with 404 if no row matches.
+// The last token that was issued for the account stops working. `must_change` fails with 404 if no
+// row matches, and a rule in database.stet fails with 409 if the account can't have a token.
 fn replace_token(coordinator: Coordinator, edit tx: Tx, id: Int) -> http.Response {
   token = auth.new_token()
   tx.must_change("update {coordinator.accounts()} set token_hash = {token.hash} where id = {id}")

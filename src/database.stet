@@ -114,5 +114,13 @@ pub Migrations is db.Schema {
       "add_appeal_promises",
       "alter table appeal add column promises jsonb not null default '[]'",
     ).ignorable(),
+    // The rule comes first, so that a build that's still serving can't issue a token in between.
+    db_rules.on_update(
+      "admin_has_no_token",
+      "account",
+      "new.id <> 1 or new.token_hash is null",
+      message: "Account 1 signs in by ADMIN_TOKEN alone.",
+    ).ignorable(),
+    db.step("end_admin_token", "update account set token_hash = null where id = 1").ignorable(),
   ]
 }

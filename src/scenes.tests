@@ -26,7 +26,7 @@ pub fn with_saved_rows(inserts: [Sql], scene: fn()) {
   test_db.run(main.main, database.Migrations.steps, inserts: inserts, scene)
 }
 
-fn with_token(name: Str, token: Str) -> TestClient {
+pub fn with_token(name: Str, token: Str) -> TestClient {
   as_user(name).with_header("authorization", "Bearer {token}")
 }
 
