@@ -54,8 +54,10 @@ A request can change the warmth that's required, from 1 to 10, as in `"warmth": 
 | | `GET`, `PUT` or `DELETE /requests/:id` | Shows, replaces or withdraws one |
 | Coordinator | `POST /rounds` | Runs a round |
 | | `POST /accounts`, `POST /accounts/:id/token` | Adds an account from a `name` and a `role`, or issues its bearer token |
+| | `GET /accounts` | Lists every account's `id`, `name`, `role` and `is_closed` |
+| | `POST /accounts/:id/closed` | Closes an account for good, even their own. Its token then gets 401, and issuing it another gets 409 |
 
-A coordinator may use every route. A list comes in pages, so pass its `next` as `?after=`.
+A coordinator may use every route. Account 1 signs in by `ADMIN_TOKEN` alone, so closing it or issuing it a token gets 409. A list comes in pages, so pass its `next` as `?after=`.
 
 Work can go on during a round. It leaves out an outfit whose request or donations have changed meanwhile, and saves the rest. In its reply, `assembled` counts the outfits that were saved, and `still_waiting` the requests that it began with which still exist and have no outfit.
 
@@ -100,6 +102,11 @@ A proof can't see what a SQL statement does. So each of these starts at the rows
 **Checked by the compiler.** Outside src/access.stet, only src/requests.stet can take the table that has names. A round is given requests without them.
 
 **Only tested.** Signing in, the conditions in SQL that keep caseworkers apart, and that no statement reads a name in some other way. src/names.tests plays a drive with two different names, and compares all that another caseworker, a volunteer and the public are sent on every route. It doesn't compare timing. That a request exists isn't a secret, since ids count up and the appeal counts those who wait.
+
+### Accounts
+**Kept by the database.** A closed account has no token, and can't be opened again. Account 1 can't be given a token or be closed.
+
+**Only tested.** That a closed account gets just what the public does, on every route (src/accounts.tests).
 
 ### The rest
 **Only tested.** How many outfits a round finds and its `most_possible`, which are compared with trying every combination on small drives. Also who comes first, the defaults, older rows, what each role may do, races and crashes.

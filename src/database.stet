@@ -122,5 +122,27 @@ pub Migrations is db.Schema {
       message: "Account 1 signs in by ADMIN_TOKEN alone.",
     ).ignorable(),
     db.step("end_admin_token", "update account set token_hash = null where id = 1").ignorable(),
+    // A closed account has no token, so not even an older build can sign it in.
+    db.step(
+      "add_account_is_closed",
+      "alter table account add column is_closed boolean not null default false",
+    ).ignorable(),
+    db_rules.always(
+      "closed_account_has_no_token",
+      "account",
+      "not is_closed or token_hash is null",
+      message: "That account is closed.",
+    ).ignorable(),
+    db_rules.on_update(
+      "closed_account_stays_closed",
+      "account",
+      "new.is_closed or not old.is_closed",
+    ).ignorable(),
+    db_rules.on_update(
+      "admin_stays_open",
+      "account",
+      "new.id <> 1 or not new.is_closed",
+      message: "Account 1 can't be closed.",
+    ).ignorable(),
   ]
 }

@@ -6,7 +6,7 @@ import server/scenarios
 import server/test_db
 import ./main
 import ./samples { child, full_set }
-import ./scenes { admin, donate, run_round, submit, test_keys, with_server }
+import ./scenes { admin, donate, join, run_round, submit, test_keys, with_server }
 
 with scenarios
 with Keys, keys.KeyChecks = test_keys()
@@ -98,5 +98,14 @@ test "an outfit that was packed before these rules were added stays packed" {
   test_db.run(main.main, Migrations.steps[..10], inserts: saved, () => {
     expect admin().get("/outfits/1").int_at("items.size") == 1
     expect refusal_of(["update outfit set is_packed = false"]) == 500
+  })
+}
+
+test "the database refuses to open an account again, or to close one and leave its token" {
+  with_server(() => {
+    _ = join("oyun", :caseworker)
+    expect refusal_of(["update account set is_closed = true where id = 2"]) == 409
+    expect admin().post("/accounts/2/closed", "").status() == 204
+    expect refusal_of(["update account set is_closed = false where id = 2"]) == 500
   })
 }

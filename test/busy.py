@@ -76,13 +76,14 @@ def donate():
     call("POST", "/donations", {"kind": "socks", "size": 14, "warmth": 1})
 
 
-def issue_token():
+def open_and_close():
     account = call("POST", "/accounts", {"name": "Saraa", "role": "volunteer"})
     call("POST", f"/accounts/{account['id']}/token")
+    call("POST", f"/accounts/{account['id']}/closed")
 
 
 def read():
-    for path in ["/appeal", "/donations", "/outfits", "/requests"]:
+    for path in ["/accounts", "/appeal", "/donations", "/outfits", "/requests"]:
         call("GET", path)
 
 
@@ -103,7 +104,7 @@ with running_server():
 
     # These make every other kind of write.
     run_round_during(
-        [pack, pack, pack, submit, rename, correct, remove, withdraw, donate, issue_token, read]
+        [pack, pack, pack, submit, rename, correct, remove, withdraw, donate, open_and_close, read]
         + [correct_waiting, withdraw_waiting, remove_from_stock]
     )
     dressed = {request["id"]: request for request in list_all("/requests") if request["status"] == "assembled"}
