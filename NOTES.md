@@ -1,7 +1,7 @@
 # Notes
 
 ## Open questions about the spec
-None.
+- **Should a round still be saved if its own coordinator is closed while it runs?** Rules 10 and 12 disagree there. It gets 401 and saves nothing, which is the safer answer, since another coordinator can run it again.
 
 ## Rules that must always hold
 1. Nobody is assigned an item smaller than their size.
@@ -40,6 +40,7 @@ None.
 - The appeal counts on each garment in stock for at most one outfit, starting with whoever lacks the fewest. Among those who lack the same number, the most outfits come first, and the owner accepts that the queue needn't be followed. It shows sizes and counts, and no names.
 - Once the items of the appeal's first groups have all come, the next round assembles at least as many outfits as those groups say, unless a waiting request or a donation was changed or removed since the appeal's round began. They may be for other people, since nothing is held for anyone.
 - A new token ends the last one that was issued for its account. `ADMIN_TOKEN` works until the setting is changed. A token that an older build issued for account 1 gets 401.
+- A call that's still arriving when its account is closed gets 401. One whose transaction has already begun may finish.
 - A closed account's requests keep their places and outfits, and coordinators can still see and change them. Accounts that it added stay open, and tokens that it issued for them still work.
 - There's no quota on what an account records.
 - Two requests with the same name are taken to be for two people.

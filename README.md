@@ -106,7 +106,7 @@ A proof can't see what a SQL statement does. So each of these starts at the rows
 ### Accounts
 **Kept by the database.** A closed account has no token, and can't be opened again. Account 1 can't be given a token or be closed.
 
-**Only tested.** That a closed account gets just what the public does, on every route (src/accounts.tests).
+**Only tested.** That a closed account gets just what the public does, on every route, and that closing a coordinator stops their round or a call that's still arriving (src/accounts.tests).
 
 ### The rest
 **Only tested.** How many outfits a round finds and its `most_possible`, which are compared with trying every combination on small drives. Also who comes first, the defaults, older rows, what each role may do, races and crashes.

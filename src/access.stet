@@ -26,7 +26,8 @@ pub check Coordinator { staff: Staff<Text> }
 
 pub Coordinator is verbs.Caller<Text> {
   checks = ["coordinator"]
-  fn admit(take by: Staff<Text>, _given: (), edit _tx: verbs.NoDatabase) -> Coordinator {
+  fn admit(take by: Staff<Text>, _given: (), edit tx: Tx) -> Coordinator {
+    require_open(http.caller_of_staff(by), edit tx)
     Coordinator { staff: by }
   }
 }
@@ -35,7 +36,8 @@ pub check Volunteer {}
 
 pub Volunteer is verbs.Caller<Text> {
   checks = ["volunteer"]
-  fn admit(take by: SignedIn<Text>, _given: (), edit _tx: verbs.NoDatabase) -> Volunteer {
+  fn admit(take by: SignedIn<Text>, _given: (), edit tx: Tx) -> Volunteer {
+    require_open(by, edit tx)
     require_role(by, :volunteer)
     Volunteer {}
   }
@@ -45,19 +47,29 @@ pub check Caseworker { pub readonly id: Int, pub readonly is_coordinator: Bool }
 
 pub Caseworker is verbs.Caller<Text> {
   checks = ["caseworker"]
-  fn admit(take by: SignedIn<Text>, _given: (), edit _tx: verbs.NoDatabase) -> Caseworker {
+  fn admit(take by: SignedIn<Text>, _given: (), edit tx: Tx) -> Caseworker {
     // A volunteer is never let in, and nobody is taken for someone else or for a coordinator.
-    claim succeeds == (by.role == Int(Role.caseworker) or by.role == Int(Role.coordinator))
+    claim succeeds
+      == (require_open returned _
+        and (by.role == Int(Role.caseworker) or by.role == Int(Role.coordinator)))
     claim if succeeds {
       by.id.to_int() == result.id and result.is_coordinator == (by.role == Int(Role.coordinator))
     }
 
+    require_open(by, edit tx)
     require_role(by, :caseworker)
     Caseworker {
       id: by.id.to_int() else panic("sign_in names each caller by their account's id"),
       is_coordinator: by.role == Int(Role.coordinator),
     }
   }
+}
+
+// An account can be closed after its call has signed in, while the body arrives or a round runs. A
+// change is admitted inside its own transaction, so this stops it from being saved.
+fn require_open(caller: SignedIn<Text>, edit tx: Tx) {
+  is_closed = tx.one<Bool>("select is_closed from {Accounts.readable(caller.owner())}")
+  if is_closed != false { fail error.new(401, "sign in to do this") }
 }
 
 fn require_role(caller: SignedIn<Text>, role: Role) {

@@ -2,13 +2,14 @@ import keys
 import sql { Sql }
 import tasks
 import server/db { Schema }
-import server/scenarios { Reply, TestClient, anonymous, kill, served_routes, start }
+import server/scenarios { Reply, TestClient, anonymous, kill, served_routes, start, wait }
 import server/test_db
 import ./database { Migrations }
 import ./main
 import ./samples { child, full_set }
 import ./scenes {
-  admin, donate, join, request_body, run_round, submit, test_keys, with_server, with_token,
+  admin, donate, join, request_body, run_round, run_round_during, submit, test_keys, with_server,
+  with_token,
 }
 
 with scenarios
@@ -122,5 +123,31 @@ test "an upgrade ends account 1's token and no other, and it can't be closed or 
     expect admin().post("/accounts/1/token", "").status() == 409
     expect close(1) == 409
     expect admin().get("/requests").status() == 200
+  })
+}
+
+test "a coordinator who's closed while their call is still arriving can't get back in by it" {
+  path = each("/accounts", "/accounts/3/token", "/accounts/3/closed")
+  with_server(() => {
+    (dorj, oyun) = (join("dorj", :coordinator), join("oyun", :coordinator))
+    (reply, _) = tasks.all(
+      () => dorj.with_slow_body(1s).post(path, `{"name":"spare","role":"coordinator"}`),
+      () => {
+        wait(500ms)
+        expect close(2) == 204
+      },
+    )
+    expect reply.status() == 401
+    expect listed(oyun.get("/accounts")) == [(1, false), (2, true), (3, false)]
+  })
+}
+
+test "a round saves nothing if its own coordinator is closed meanwhile" {
+  with_server(() => {
+    (dorj, oyun) = (join("dorj", :coordinator), join("oyun", :caseworker))
+    donate(full_set())
+    _ = submit(oyun, child())
+    expect run_round_during(() => expect close(2) == 204, coordinator: dorj).status() == 401
+    expect run_round_during(() => expect close(3) == 204).int_at("assembled") == 1
   })
 }
