@@ -1,7 +1,7 @@
 # Notes
 
 ## Open questions about the spec
-- **Should a round still be saved if its own coordinator is closed while it runs?** Rules 10 and 12 disagree there. It gets 401 and saves nothing, which is the safer answer, since another coordinator can run it again.
+None.
 
 ## Rules that must always hold
 1. Nobody is assigned an item smaller than their size.
@@ -36,6 +36,7 @@
 - A round publishes the appeal that it worked out. After any correction, during the round or later, that may be out of date until the next round.
 - An upgrade leaves the published appeal as it is until the next round.
 - A round saves nothing and gets 409 `stale_round` if another round ends first.
+- A round whose coordinator is closed while it runs gets 401 and saves nothing, so rule 12 comes before rule 10.
 - While a round is being saved, which takes a few seconds for a large one, other changes to donations, requests and outfits wait for it. If they keep getting in its way, every other write waits too.
 - The appeal counts on each garment in stock for at most one outfit, starting with whoever lacks the fewest. Among those who lack the same number, the most outfits come first, and the owner accepts that the queue needn't be followed. It shows sizes and counts, and no names.
 - Once the items of the appeal's first groups have all come, the next round assembles at least as many outfits as those groups say, unless a waiting request or a donation was changed or removed since the appeal's round began. They may be for other people, since nothing is held for anyone.
