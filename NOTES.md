@@ -12,11 +12,14 @@ None.
 6. What the appeal asks for really would finish the outfits that it says, for the drive as it was when its round began.
 7. A person's name is seen only by their caseworker and the coordinators.
 8. Any garment that matches a line of a round's appeal fits the people whom that line is for.
-9. An outfit that's packed stays packed, with the same items, for the same request.
+9. A packed outfit changes in two ways only: it's delivered, or it's unpacked, which ends it. It has the same items and the same request for as long as it lasts.
 10. A change during a round costs only the outfit that it touches.
 11. Every saved outfit keeps rules 1 to 5 for the request and the donations as they are when it's saved.
 12. A closed account can see and do no more than the public, also after a restart. It's never opened again.
 13. Account 1 signs in by `ADMIN_TOKEN` alone, and is never closed.
+14. A delivered garment goes to nobody else, unless it's returned to stock.
+15. Nobody is given a garment that they returned.
+16. An outfit made after a return is whole, fitted and warm, counting only garments that it packs or the person still has.
 
 ## Other rules
 - An outfit includes a hat and trousers, donated or owned.
@@ -27,12 +30,16 @@ None.
 - The most outfits come first, before earlier or needier requests, so someone who lacks everything can be passed over for two people who each lack one thing. But within a round, nobody waits who could be dressed from what's left, together with one later request's outfit.
 - A round needn't find the best possible plan. What README.md gives is close enough.
 - Among garments that would do, a person gets fewer, closer and lighter ones.
-- A garment that a person owns counts only if it fits by the same rules as a donation.
+- A garment that a person owns, or has received and kept, counts only if it fits by the same rules as a donation. What they've received doesn't count toward the 50 that `owns` allows.
 - A person who already owns enough gets an outfit with nothing to pack.
 - A round never changes an earlier round's outfits, even those that aren't packed, so that a printed list stays good. That can leave waiting someone who could have been dressed.
-- Removing a donation, withdrawing a request, or changing more of it than the name takes its outfit apart, and the other items go back into stock. If the outfit is packed, that's refused with 409.
+- Removing a donation, withdrawing a request, or changing more of it than the name takes its outfit apart, and the other items go back into stock. If the outfit is packed or delivered, that's refused with 409.
+- Unpacking, or a return, ends the outfit. Its items that weren't delivered go back into stock, and its request waits in its place.
+- A delivered garment stays out of stock and can't be removed, even after its outfit has ended or its request is withdrawn. Only a return changes that.
+- A correction that sends `received` gets 400, like any other field that can't be set.
+- A returned donation is kept from that one request for good, even after a correction, and the appeal doesn't count on it for them. Anyone else may have it, and they may have another just like it. The rules here on the most outfits, the queue and the appeal hold within that limit.
 - A corrected request keeps its place in the queue, and an outfit that's made again has a new id.
-- A change made while a round runs counts as if it were made just after. The round leaves out an outfit if one of its donations was removed, or its request was withdrawn or now differs in more than the name. It saves the rest, and gets 201 even if none is left. What's added meanwhile waits for the next round.
+- A change made while a round runs counts as if it were made just after. The round leaves out an outfit if one of its donations was removed, or its request was withdrawn or now differs in more than the name. A return counts as such a correction. It saves the rest, and gets 201 even if none is left. What's added, unpacked or restocked meanwhile waits for the next round.
 - A round publishes the appeal that it worked out. After any correction, during the round or later, that may be out of date until the next round.
 - An upgrade leaves the published appeal as it is until the next round.
 - A round saves nothing and gets 409 `stale_round` if another round ends first.
