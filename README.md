@@ -52,6 +52,7 @@ A request can change the warmth that's required, from 1 to 10, as in `"warmth": 
 | | `POST /outfits/:id/packed` | Marks an outfit as packed, which is final |
 | Caseworker | `POST /requests`, `GET /requests` | Submits a request, or lists their own |
 | | `GET`, `PUT` or `DELETE /requests/:id` | Shows, replaces or withdraws one |
+| | `GET /requests/:id/outfit` | Its packing list, or 404 if it has none |
 | Coordinator | `POST /rounds` | Runs a round |
 | | `POST /accounts`, `POST /accounts/:id/token` | Adds an account from a `name` and a `role`, or issues its bearer token |
 | | `GET /accounts` | Lists every account's `id`, `name`, `role` and `is_closed` |

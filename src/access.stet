@@ -121,6 +121,12 @@ Donations is tables.Shared {
 pub fn Volunteer.donations(self) -> sql.Writable<Donations, sql.Everyone> { Donations.rows() }
 pub fn Coordinator.donations(self) -> sql.Rows<Donations> { Donations.rows().read_only() }
 
+pub fn Caseworker.donations_in_outfits(self) -> sql.Rows<Donations> {
+  Donations.rows()
+    .where("id in (select outfit_item.donation_id from {@outfit_items()})")
+    .read_only()
+}
+
 pub type Requests {}
 
 Requests is tables.Shared {
@@ -177,6 +183,10 @@ pub fn Coordinator.new_outfit_items(self) -> sql.Writable<OutfitItems, sql.Every
 
 pub fn Coordinator.outfit_items(self) -> sql.Rows<OutfitItems> { OutfitItems.rows().read_only() }
 pub fn Volunteer.outfit_items(self) -> sql.Rows<OutfitItems> { OutfitItems.rows().read_only() }
+
+pub fn Caseworker.outfit_items(self) -> sql.Rows<OutfitItems> {
+  OutfitItems.rows().where("outfit_id in (select outfit.id from {@outfits()})").read_only()
+}
 
 // A large round takes seconds to save, and reads all of these tables, so it would conflict with
 // other writes on every try. This has them wait until it commits, while reads carry on. A route

@@ -1,7 +1,7 @@
 import server/access_test { Customer }
-import server/scenarios { anonymous }
+import server/scenarios { TestClient, anonymous }
 import ./clothing { Kind }
-import ./samples { child, full_set, garment }
+import ./samples { child, full_set, garment, lacking }
 import ./scenes { admin, donate, join, request_body, run_round, test_keys, with_server }
 
 with scenarios
@@ -20,6 +20,15 @@ test "only coordinators hand out tokens, and a new token ends the last one" {
   })
 }
 
+fn customer(caseworker: TestClient, volunteer: TestClient) -> Customer {
+  Customer {
+    people: [caseworker],
+    staff: [admin(), volunteer],
+    staff_only: ["/accounts/*", "/donations/*", "/outfits/*", "/rounds"],
+    refused: [(volunteer, "/requests/*"), (volunteer, "/rounds"), (volunteer, "/accounts/*")],
+  }
+}
+
 fn set_up_caseworker(name: Str) -> Customer {
   (caseworker, volunteer) = (join(name, :caseworker), join("{name} helper", :volunteer))
   every_kind = Kind.all.map(kind => garment(kind, kind.part.smallest, 1))
@@ -31,12 +40,7 @@ fn set_up_caseworker(name: Str) -> Customer {
   _ = caseworker.get("/requests?after={caseworker.get("/requests?limit=1").text_at("next")}")
   donate(full_set() + every_kind)
   _ = run_round()
-  Customer {
-    people: [caseworker],
-    staff: [admin(), volunteer],
-    staff_only: ["/accounts/*", "/donations/*", "/outfits/*", "/rounds"],
-    refused: [(volunteer, "/requests/*"), (volunteer, "/rounds"), (volunteer, "/accounts/*")],
-  }
+  customer(caseworker, volunteer)
 }
 
 // This finds each route by itself, and fails if one caseworker can see or change another's data.
@@ -47,5 +51,26 @@ test "each route keeps caseworkers apart, and keeps to its role" {
     // A glove size is a small number, which the test would take for another caseworker's id.
     :shared_input("POST /requests", "size"),
     :shared_input("PUT /requests/:id", "size"),
+    // The next test has the set-up that these need.
+    :untested("GET /requests/:id/outfit"),
+  ])
+}
+
+fn set_up_outfits(name: Str) -> Customer {
+  (caseworker, volunteer) = (join(name, :caseworker), join("{name} helper", :volunteer))
+  id = caseworker.post("/requests", request_body(lacking([:feet]), "{name} junior")).int_at("id")
+  donate(full_set()[4..])
+  _ = run_round()
+  expect caseworker.get("/requests/{id}/outfit").status() == 200
+  customer(caseworker, volunteer)
+}
+
+test "the routes that follow a request's outfit keep caseworkers apart" {
+  set_time_limit(5m)
+  access_test.run(with_server, set_up_outfits, [
+    :shared("/appeal"),
+    // The last test tries these, which take most of its time.
+    :untested("POST /requests"),
+    :untested("PUT /requests/:id"),
   ])
 }

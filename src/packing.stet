@@ -6,12 +6,13 @@ import server/db { Page, Tx }
 import server/http
 import server/owned
 import server/verbs { Verbs }
-import ./access { Volunteer }
+import ./access { Caseworker, Donations, OutfitItems, Volunteer }
 import ./clothing { Garment, Kind, Warmth }
 
 pub fn add_routes(edit router: http.Router<Text>) {
   router.query("GET /outfits", list_outfits)
   router.query("GET /outfits/:id", show_outfit)
+  router.query("GET /requests/:id/outfit", show_outfit_of_request)
   router.change("POST /outfits/:id/packed", mark_packed)
 }
 
@@ -51,7 +52,12 @@ spec fn is_list_for(list: PackingList, outfit: OutfitRow, rows: [ItemRow]) -> Bo
     }
 }
 
-fn packing_lists(volunteer: Volunteer, edit tx: Tx, outfits: [OutfitRow]) -> List<PackingList> {
+fn packing_lists(
+  edit tx: Tx,
+  outfits: [OutfitRow],
+  items: sql.Rows<OutfitItems>,
+  donations: sql.Rows<Donations>,
+) -> List<PackingList> {
   // Each list has all of the items that were read for its outfit, once each, and none of another's.
   claim if succeeds {
     result.size == outfits.size
@@ -62,7 +68,7 @@ fn packing_lists(volunteer: Volunteer, edit tx: Tx, outfits: [OutfitRow]) -> Lis
   ids = outfits.map(outfit => outfit.id)
   rows = tx.all<ItemRow>("""
     select outfit_id, donation_id, kind, size, warmth, is_worn_under
-    from {volunteer.outfit_items()} join {volunteer.donations()} on donation.id = donation_id
+    from {items} join {donations} on donation.id = donation_id
     where outfit_id = any({ids}) order by donation_id
     """)
   outfits.map(outfit => list_for(outfit, rows))
@@ -91,12 +97,20 @@ fn list_outfits(
   var rows = volunteer.outfits().read_only()
   if filter.is_packed is some(is_packed) { rows = rows.where("is_packed = {is_packed}") }
   page = tx.page<OutfitRow>(rows, "id", paging.page())
-  Page { items: packing_lists(volunteer, edit tx, page.items), next: page.next }
+  items =
+    packing_lists(edit tx, page.items, volunteer.outfit_items(), volunteer.donations().read_only())
+  Page { items, next: page.next }
 }
 
 fn show_outfit(volunteer: Volunteer, edit tx: Tx, id: Int) -> PackingList {
   outfit = error.found(tx.find<OutfitRow>(volunteer.outfits(), id))
-  packing_lists(volunteer, edit tx, [outfit])[0]
+  packing_lists(edit tx, [outfit], volunteer.outfit_items(), volunteer.donations().read_only())[0]
+}
+
+fn show_outfit_of_request(caseworker: Caseworker, edit tx: Tx, id: Int) -> PackingList {
+  outfit =
+    error.found(tx.one<OutfitRow>("select * from {caseworker.outfits()} where request_id = {id}"))
+  packing_lists(edit tx, [outfit], caseworker.outfit_items(), caseworker.donations_in_outfits())[0]
 }
 
 fn mark_packed(volunteer: Volunteer, edit tx: Tx, id: Int) {

@@ -126,3 +126,20 @@ test "no outfit outlasts a change that races with its round" {
     expect admin().get("/outfits").int_at("items.size") == 0
   })
 }
+
+test "only its caseworker and the coordinators get a request's packing list" {
+  with_server(() => {
+    oyun = join("oyun", :caseworker)
+    _ = submit(oyun, lacking([:feet]))
+    _ = submit(admin(), child())
+    expect oyun.get("/requests/1/outfit").status() == 404
+
+    donate(full_set() + full_set())
+    expect run_round().int_at("assembled") == 2
+    list = admin().get("/outfits/1")
+    expect list.int_at("request_id") == 1 and list.int_at("items.size") == 1
+    for reader in [oyun, admin()] { expect reader.get("/requests/1/outfit").body == list.body }
+    expect oyun.get("/requests/2/outfit").status() == 404
+    expect join("saraa", :volunteer).get("/requests/1/outfit").status() == 403
+  })
+}
