@@ -49,7 +49,8 @@ A request can change the warmth that's required, from 1 to 10, as in `"warmth": 
 | Volunteer | `POST /donations` | Records up to 1,000 garments that are alike, and returns an id for each one's tag |
 | | `GET /donations?kind=&in_stock=`, `DELETE /donations/:id` | Lists or removes donations |
 | | `GET /outfits?is_packed=`, `GET /outfits/:id` | Packing lists |
-| | `POST /outfits/:id/packed` | Marks an outfit as packed, which is final |
+| | `POST /outfits/:id/packed` | Marks an outfit as packed |
+| | `POST /outfits/:id/unpacked` | Takes a packed outfit apart. Its items go back into stock, and its request waits in its place |
 | Caseworker | `POST /requests`, `GET /requests` | Submits a request, or lists their own |
 | | `GET`, `PUT` or `DELETE /requests/:id` | Shows, replaces or withdraws one |
 | | `GET /requests/:id/outfit` | Its packing list, or 404 if it has none |
@@ -83,7 +84,7 @@ A proof can't see what a SQL statement does. So each of these starts at the rows
 - It has sent one row for each outfit that it keeps, with its request and the person's own garments. It has also sent a row for each donation in it and for no other, in the right layer, under the id that it read back for that request (src/saving.stet).
 - A packing list has just the items that were read for its own outfit (src/packing.stet).
 
-**Kept by the database.** Across rounds, a donation is in at most one outfit, and a request has at most one. An outfit can't lose or swap an item, or move to another request, and neither its donations nor its person's measurements can change while it lasts. A packed one can't be unpacked, added to or taken apart. The database doesn't check sizes or warmth, and would let an item be added to an outfit that isn't packed.
+**Kept by the database.** Across rounds, a donation is in at most one outfit, and a request has at most one. An outfit can't lose or swap an item, or move to another request, and neither its donations nor its person's measurements can change while it lasts. A packed one can't be added to, or be taken apart without being unpacked, and one that's unpacked ends. The database doesn't check sizes or warmth, and would let an item be added to an outfit that isn't packed.
 
 **Only tested.** The statements that load a drive, save it and read packing lists. src/drive.tests sends generated actions to the whole server, and judges every list against the request and the donations that it sent. That a round succeeds despite changes is also only tested, by making such actions in mid-round and comparing it with the same round left alone.
 

@@ -86,7 +86,6 @@ pub Migrations is db.Schema {
         insert into appeal values (0, now(), '[]')
         """,
     ),
-    // The only change that an outfit can have is to be packed, and there's no way back from that.
     // Older builds keep these rules too, so it's safe to go back to one.
     db_rules.on_update("packed_outfit_stays_packed", "outfit", "new.is_packed or not old.is_packed")
       .ignorable(),
@@ -144,5 +143,13 @@ pub Migrations is db.Schema {
       "new.id <> 1 or not new.is_closed",
       message: "Account 1 can't be closed.",
     ).ignorable(),
+    // A packed outfit still can't just be deleted. It can be marked as unpacked, but then it has to
+    // end in the same transaction.
+    db_rules.on_update(
+      "unpacked_outfit_ends",
+      "outfit",
+      "new.is_packed or not old.is_packed or not exists (select 1 from outfit where id = new.id)",
+    ).ignorable(),
+    db_rules.drop("packed_outfit_stays_packed").ignorable(),
   ]
 }

@@ -59,13 +59,14 @@ test "the database refuses to change what an outfit was checked with" {
   })
 }
 
-test "the database refuses to unpack an outfit, or to add to one that's packed" {
+test "the database refuses to unpack an outfit and keep it, or to add to one that's packed" {
   with_two_outfits(() => {
     expect refusal_of(["update outfit set is_packed = false where id = 1"]) == 500
     expect refusal_of(["delete from outfit where id = 1"]) == 409
     expect refusal_of([
       "update outfit set is_packed = false where id = 1",
-      "delete from outfit where id = 1",
+      "insert into outfit_item values (11, 1, false)",
+      "update outfit set is_packed = true where id = 1",
     ]) == 500
     expect refusal_of(["insert into outfit_item values (11, 1, false)"]) == 500
   })

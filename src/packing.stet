@@ -14,6 +14,7 @@ pub fn add_routes(edit router: http.Router<Text>) {
   router.query("GET /outfits/:id", show_outfit)
   router.query("GET /requests/:id/outfit", show_outfit_of_request)
   router.change("POST /outfits/:id/packed", mark_packed)
+  router.change("POST /outfits/:id/unpacked", unpack)
 }
 
 data Item is Json, Row {
@@ -115,4 +116,12 @@ fn show_outfit_of_request(caseworker: Caseworker, edit tx: Tx, id: Int) -> Packi
 
 fn mark_packed(volunteer: Volunteer, edit tx: Tx, id: Int) {
   tx.must_change("update {volunteer.outfits()} set is_packed = true where id = {id}")
+}
+
+// The items go back into stock, and the request waits again.
+fn unpack(volunteer: Volunteer, edit tx: Tx, id: Int) {
+  outfit = error.found(tx.find<OutfitRow>(volunteer.outfits(), id))
+  if not outfit.is_packed { fail error.conflict("That outfit isn't packed.") }
+  tx.must_change("update {volunteer.outfits()} set is_packed = false where id = {id}")
+  tx.must_change("delete from {volunteer.outfits()} where id = {id}")
 }

@@ -77,7 +77,7 @@ test "new measurements or a withdrawal take an outfit apart, but a new name does
   })
 }
 
-test "a packed outfit is final" {
+test "no removal, withdrawal or correction takes a packed outfit apart" {
   with_server(() => {
     assemble_one_outfit()
     _ = admin().post("/outfits/1/packed", "")
