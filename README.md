@@ -48,12 +48,13 @@ A request can change the warmth that's required, from 1 to 10, as in `"warmth": 
 | Anyone | `GET /appeal` | What's wanted as of the last round, starting with the outfits that lack just one item |
 | Volunteer | `POST /donations` | Records up to 1,000 garments that are alike, and returns an id for each one's tag |
 | | `GET /donations?kind=&in_stock=`, `DELETE /donations/:id` | Lists or removes donations |
-| | `GET /outfits?is_packed=`, `GET /outfits/:id` | Packing lists |
+| | `GET /outfits?is_packed=&is_delivered=`, `GET /outfits/:id` | Packing lists |
 | | `POST /outfits/:id/packed` | Marks an outfit as packed |
-| | `POST /outfits/:id/unpacked` | Takes a packed outfit apart. Its items go back into stock, and its request waits in its place |
+| | `POST /outfits/:id/unpacked` | Takes a packed outfit apart, unless it's delivered. Its items go back into stock, and its request waits in its place |
 | Caseworker | `POST /requests`, `GET /requests` | Submits a request, or lists their own |
 | | `GET`, `PUT` or `DELETE /requests/:id` | Shows, replaces or withdraws one |
 | | `GET /requests/:id/outfit` | Its packing list, or 404 if it has none |
+| | `POST /requests/:id/delivered` | Records that its packed outfit has arrived. The request then shows the items in `received` |
 | Coordinator | `POST /rounds` | Runs a round |
 | | `POST /accounts`, `POST /accounts/:id/token` | Adds an account from a `name` and a `role`, or issues its bearer token |
 | | `GET /accounts` | Lists every account's `id`, `name`, `role` and `is_closed` |

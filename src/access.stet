@@ -127,6 +127,10 @@ pub fn Caseworker.donations_in_outfits(self) -> sql.Rows<Donations> {
     .read_only()
 }
 
+pub fn Caseworker.delivered_donations(self) -> sql.Rows<Donations> {
+  Donations.rows().where("id in (select delivery.donation_id from {@deliveries()})").read_only()
+}
+
 pub type Requests {}
 
 Requests is tables.Shared {
@@ -188,11 +192,25 @@ pub fn Caseworker.outfit_items(self) -> sql.Rows<OutfitItems> {
   OutfitItems.rows().where("outfit_id in (select outfit.id from {@outfits()})").read_only()
 }
 
+pub type Deliveries {}
+
+Deliveries is tables.Shared {
+  name = "delivery"
+  fixed = ["donation_id", "request_id"]
+}
+
+pub fn Coordinator.deliveries(self) -> sql.Rows<Deliveries> { Deliveries.rows().read_only() }
+pub fn Volunteer.deliveries(self) -> sql.Rows<Deliveries> { Deliveries.rows().read_only() }
+
+pub fn Caseworker.deliveries(self) -> sql.Writable<Deliveries, sql.Everyone> {
+  Deliveries.rows().restrict_to("request_id in (select request.id from {@requests()})")
+}
+
 // A large round takes seconds to save, and reads all of these tables, so it would conflict with
 // other writes on every try. This has them wait until it commits, while reads carry on. A route
 // that writes two of these has to take them in the same order.
 pub fn Coordinator.hold_other_writes(self, edit tx: Tx) {
-  tx.execute("lock table outfit, request, donation in share row exclusive mode")
+  tx.execute("lock table outfit, request, delivery, donation in share row exclusive mode")
 }
 
 // This table has one row, which anyone may read.

@@ -151,5 +151,39 @@ pub Migrations is db.Schema {
       "new.is_packed or not old.is_packed or not exists (select 1 from outfit where id = new.id)",
     ).ignorable(),
     db_rules.drop("packed_outfit_stays_packed").ignorable(),
+    db.step(
+      "add_outfit_is_delivered",
+      """
+        alter table outfit add column is_delivered boolean not null default false,
+          add constraint delivered_outfit_is_packed check (is_packed or not is_delivered)
+        """,
+    ),
+    db_rules.on_update(
+      "outfit_stays_delivered",
+      "outfit",
+      "new.is_delivered or not old.is_delivered",
+    ),
+    // Who was given each garment. A row outlasts its outfit and its request.
+    db.step(
+      "create_delivery",
+      """
+        create table delivery (
+          donation_id bigint primary key,
+          request_id bigint references request on delete set null);
+        create index delivery_by_request on delivery (request_id)
+        """,
+    ),
+    db_rules.on_delete("delivery_is_kept", "delivery", "false"),
+    db_rules.on_delete(
+      "delivered_donation_stays",
+      "donation",
+      "not exists (select 1 from delivery where donation_id = old.id)",
+      message: "That garment has been delivered.",
+    ),
+    db_rules.on_insert(
+      "item_is_free_to_give",
+      "outfit_item",
+      "not exists (select 1 from delivery where donation_id = new.donation_id)",
+    ),
   ]
 }

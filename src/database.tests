@@ -72,6 +72,24 @@ test "the database refuses to unpack an outfit and keep it, or to add to one tha
   })
 }
 
+test "the database refuses to deliver an outfit that isn't packed, or to undo a delivery" {
+  with_two_outfits(() => {
+    expect admin().post("/requests/1/delivered", "").status() == 204
+    expect refusal_of(["update outfit set is_delivered = true where id = 2"]) == 400
+    expect refusal_of(["update outfit set is_delivered = false where id = 1"]) == 500
+    expect refusal_of(["delete from delivery where donation_id = 5"]) == 500
+  })
+}
+
+test "the database refuses to remove a delivered garment, or to give it to anyone else" {
+  with_two_outfits(() => {
+    expect refusal_of(["insert into delivery values (11, 3)"]) is none
+    expect refusal_of(["delete from donation where id = 11"]) == 409
+    expect refusal_of(["insert into outfit_item values (11, 2, true)"]) == 500
+    expect refusal_of(["insert into delivery values (11, 2)"]) == 409
+  })
+}
+
 test "the database refuses a second outfit for a donation or a request" {
   with_two_outfits(() => {
     expect refusal_of(["insert into outfit_item values (5, 2, false)"]) == 409

@@ -7,7 +7,7 @@ import server/http { Created }
 import server/owned
 import server/verbs { Verbs }
 import ./access { Volunteer }
-import ./clothing { Garment, Kind, Warmth }
+import ./clothing { Garment, Kind }
 
 pub fn add_routes(edit router: http.Router<Text>) {
   router.change("POST /donations", add_donations)
@@ -31,21 +31,41 @@ fn add_donations(volunteer: Volunteer, edit tx: Tx, pile: Pile) -> Created<Added
   Created(Added { ids })
 }
 
-data Listed is Json, Row { id: Int, kind: Kind, size: Int, warmth: Warmth, outfit_id: Int? }
+data Saved is Row { id: Int, garment: Garment, outfit_id: Int?, is_delivered: Bool }
+data Listed is Json { id: Int, garment: Flat<Garment>, outfit_id: Int??, is_delivered: Bool }
+
+// A garment in stock has no `outfit_id`. A delivered one's is null once its outfit has ended.
+fn Saved.listed(self) -> Listed {
+  is_in_stock = @outfit_id is none and not @is_delivered
+  Listed {
+    id: @id,
+    garment: Flat { value: @garment },
+    outfit_id: if is_in_stock { none } else { some(@outfit_id) },
+    is_delivered: @is_delivered,
+  }
+}
+
 data Filter is http.Query { kind: Kind? = none, in_stock: Bool? = none }
 
 fn list_donations(volunteer: Volunteer, filter: Filter, paging: owned.Wanted<500>) -> Page<Listed> {
-  var rows: sql.Rows<Listed> = """
-    select id, kind, size, warmth, outfit_id
-    from {volunteer.donations()} left join {volunteer.outfit_items()} on donation_id = donation.id
+  var rows: sql.Rows<Saved> = """
+    select id, kind, size, warmth, outfit_id, delivery.donation_id is not null as is_delivered
+    from {volunteer.donations()}
+      left join {volunteer.outfit_items()} on outfit_item.donation_id = donation.id
+      left join {volunteer.deliveries()} on delivery.donation_id = donation.id
     """
-  if filter.in_stock is some(in_stock) { rows = rows.where("(outfit_id is null) = {in_stock}") }
+  if filter.in_stock is some(in_stock) {
+    rows = rows.where("(outfit_id is null and not is_delivered) = {in_stock}")
+  }
+
   if filter.kind is some(kind) { rows = rows.where("kind = {kind}") }
-  db.page<Listed>(rows, "id", paging.page())
+  page = db.page<Saved>(rows, "id", paging.page())
+  Page { items: page.items.map(saved => saved.listed()), next: page.next }
 }
 
 // This is for a garment that's damaged, lost or wrongly sorted. If it's in an outfit, the rest of
-// that goes back into stock, and the request waits again.
+// that goes back into stock, and the request waits again. Rules in database.stet refuse one that's
+// packed or delivered with 409.
 fn remove_donation(volunteer: Volunteer, edit tx: Tx, id: Int) {
   tx.execute("""
     delete from {volunteer.outfits()} where id in (

@@ -35,7 +35,7 @@ test "donations are listed by kind, until they're removed" {
     _ = admin().post("/donations", three_coats)
     _ = admin().post("/donations", `{"kind":"boots","size":34,"warmth":4}`)
     expect admin().get("/donations?kind=boots").json_at("items")
-      == `[{"id":4,"kind":"boots","size":34,"warmth":4}]`
+      == `[{"id":4,"kind":"boots","size":34,"warmth":4,"is_delivered":false}]`
     expect admin().delete("/donations/2").status() == 204
     expect admin().delete("/donations/2").status() == 404
     expect admin().get("/donations").int_at("items.size") == 3

@@ -1,6 +1,7 @@
 // What becomes of an outfit once it's packed.
 import keys
 import sql { Sql }
+import tasks
 import server/db { Schema }
 import server/scenarios { TestClient }
 import server/test_db
@@ -41,11 +42,25 @@ fn pack(outfit_id: Int) {
 }
 
 fn unpack(outfit_id: Int) -> Int { admin().post("/outfits/{outfit_id}/unpacked", "").status() }
+fn deliver(id: Int) -> Int { admin().post("/requests/{id}/delivered", "").status() }
 fn status_of(id: Int) -> Text { admin().get("/requests/{id}").text_at("status") }
 
 fn in_stock() -> List<Int> {
   page = admin().get("/donations?in_stock=true")
   List.filled_by(page.int_at("items.size"), at => page.int_at("items.{at}.id"))
+}
+
+fn received(id: Int) -> List<Int> {
+  request = admin().get("/requests/{id}")
+  List.filled_by(request.int_at("received.size"), at => request.int_at("received.{at}.donation_id"))
+}
+
+fn with_delivered_outfit(scene: fn(TestClient)) {
+  with_outfit(oyun => {
+    pack(1)
+    expect deliver(1) == 204
+    scene(oyun)
+  })
 }
 
 // ## Unpacking
@@ -79,7 +94,7 @@ fn with_outfit_packed_earlier(scene: fn()) {
 
 test "an outfit that was packed before the upgrade is unpacked, and its request keeps its place" {
   with_outfit_packed_earlier(() => {
-    expect status_of(1) == "packed"
+    expect status_of(1) == "packed" and received(1).is_empty()
     dorj = submit(admin(), bat)
     expect unpack(1) == 204 and admin().get("/outfits/1").status() == 404
     expect in_stock() == [1, 2, 3, 4, 5]
@@ -89,5 +104,68 @@ test "an outfit that was packed before the upgrade is unpacked, and its request 
     pack(2)
     expect unpack(2) == 204 and admin().delete("/requests/1").status() == 204
     expect run_round().int_at("assembled") == 1 and status_of(dorj) == "assembled"
+  })
+}
+
+// ## Delivery
+
+test "a caseworker sees what's in the bag, and records its delivery once it's packed" {
+  with_outfit(oyun => {
+    (other, saraa) = (join("other", :caseworker), join("saraa", :volunteer))
+    expect oyun.get("/requests/1/outfit").int_at("items.size") == 5
+    expect other.get("/requests/1/outfit").status() == 404
+    expect saraa.get("/requests/1/outfit").status() == 403
+    expect deliver(1) == 409 and unpack(1) == 409
+    expect deliver(submit(oyun, bat)) == 409 and deliver(3) == 404
+
+    pack(1)
+    expect other.post("/requests/1/delivered", "").status() == 404
+    expect saraa.post("/requests/1/delivered", "").status() == 403
+    expect saraa.get("/outfits?is_delivered=false").int_at("items.size") == 1
+    expect saraa.get("/outfits?is_delivered=true").int_at("items.size") == 0
+    expect saraa.get("/donations").json_at("items.4.is_delivered") == "false"
+
+    for _ in 0..2 {
+      expect oyun.post("/requests/1/delivered", "").status() == 204
+    }
+
+    expect status_of(1) == "delivered" and received(1) == [1, 2, 3, 4, 5] and in_stock().is_empty()
+    expect received(2).is_empty()
+    expect oyun.get("/requests").json_at("items.0.received.4")
+      == `{"donation_id":5,"kind":"boots","size":34,"warmth":5}`
+    expect saraa.get("/donations?in_stock=false").json_at("items.4")
+      == `{"id":5,"kind":"boots","size":34,"warmth":5,"outfit_id":1,"is_delivered":true}`
+    expect saraa.get("/outfits?is_delivered=false").int_at("items.size") == 0
+    list = saraa.get("/outfits?is_delivered=true&is_packed=true")
+    expect list.json_at("items.0.is_packed") == "true"
+    expect list.json_at("items.0.is_delivered") == "true"
+  })
+}
+
+test "a delivered request can only be renamed" {
+  with_delivered_outfit(oyun => {
+    expect unpack(1) == 409 and admin().delete("/donations/5").status() == 409
+    expect oyun.delete("/requests/1").status() == 409
+    expect oyun.put("/requests/1", request_body(bat_with_larger_feet)).status() == 409
+    clearing = request_body(bat).replace(`"name"`, `"received":[],"name"`)
+    expect oyun.put("/requests/1", clearing).status() == 400
+
+    pack(1)
+    renamed = oyun.put("/requests/1", request_body(bat, "Bold"))
+    expect renamed.status() == 200 and renamed.int_at("received.size") == 5
+    expect status_of(1) == "delivered" and received(1) == [1, 2, 3, 4, 5]
+  })
+}
+
+test "an outfit that was packed before the upgrade is delivered" {
+  with_outfit_packed_earlier(() => expect deliver(1) == 204 and received(1) == [1, 2, 3, 4, 5])
+}
+
+test "of delivering an outfit and unpacking it at once, only one happens" {
+  with_outfit(_ => {
+    pack(1)
+    statuses = simulate(only: [], () => tasks.all(() => deliver(1), () => unpack(1)))
+    outcome = (statuses, received(1).size, in_stock().size)
+    expect outcome == ((204, 409), 5, 0) or outcome == ((409, 204), 0, 5)
   })
 }

@@ -53,6 +53,7 @@ test "each route keeps caseworkers apart, and keeps to its role" {
     :shared_input("PUT /requests/:id", "size"),
     // The next test has the set-up that these need.
     :untested("GET /requests/:id/outfit"),
+    :untested("POST /requests/:id/delivered"),
   ])
 }
 
@@ -61,7 +62,8 @@ fn set_up_outfits(name: Str) -> Customer {
   id = caseworker.post("/requests", request_body(lacking([:feet]), "{name} junior")).int_at("id")
   donate(full_set()[4..])
   _ = run_round()
-  expect caseworker.get("/requests/{id}/outfit").status() == 200
+  _ = volunteer.post("/outfits/{caseworker.get("/requests/{id}/outfit").int_at("id")}/packed", "")
+  expect caseworker.post("/requests/{id}/delivered", "").status() == 204
   customer(caseworker, volunteer)
 }
 

@@ -29,6 +29,7 @@ data PackingList is Json {
   id: Int,
   request_id: Int,
   is_packed: Bool,
+  is_delivered: Bool,
   items: List<Item>,
   worn_with: List<Garment>,  // The person's own garments that the outfit's warmth depends on.
 }
@@ -37,6 +38,7 @@ data OutfitRow is Row {
   id: Int,
   request_id: Int,
   is_packed: Bool,
+  is_delivered: Bool,
   worn_with: AsText<List<Garment>>,
 }
 
@@ -46,6 +48,7 @@ spec fn is_list_for(list: PackingList, outfit: OutfitRow, rows: [ItemRow]) -> Bo
   list.id == outfit.id
     and list.request_id == outfit.request_id
     and list.is_packed == outfit.is_packed
+    and list.is_delivered == outfit.is_delivered
     and list.worn_with == outfit.worn_with.value
     and every item: Item {
       list.items.count_of(item)
@@ -82,12 +85,13 @@ fn list_for(outfit: OutfitRow, rows: [ItemRow]) -> PackingList {
     id: outfit.id,
     request_id: outfit.request_id,
     is_packed: outfit.is_packed,
+    is_delivered: outfit.is_delivered,
     items: rows.filter(row => row.outfit_id == outfit.id).map(row => row.item),
     worn_with: outfit.worn_with.value,
   }
 }
 
-data Filter is http.Query { is_packed: Bool? = none }
+data Filter is http.Query { is_packed: Bool? = none, is_delivered: Bool? = none }
 
 fn list_outfits(
   volunteer: Volunteer,
@@ -97,6 +101,10 @@ fn list_outfits(
 ) -> Page<PackingList> {
   var rows = volunteer.outfits().read_only()
   if filter.is_packed is some(is_packed) { rows = rows.where("is_packed = {is_packed}") }
+  if filter.is_delivered is some(is_delivered) {
+    rows = rows.where("is_delivered = {is_delivered}")
+  }
+
   page = tx.page<OutfitRow>(rows, "id", paging.page())
   items =
     packing_lists(edit tx, page.items, volunteer.outfit_items(), volunteer.donations().read_only())
@@ -122,6 +130,7 @@ fn mark_packed(volunteer: Volunteer, edit tx: Tx, id: Int) {
 fn unpack(volunteer: Volunteer, edit tx: Tx, id: Int) {
   outfit = error.found(tx.find<OutfitRow>(volunteer.outfits(), id))
   if not outfit.is_packed { fail error.conflict("That outfit isn't packed.") }
+  if outfit.is_delivered { fail error.conflict("That outfit has been delivered.") }
   tx.must_change("update {volunteer.outfits()} set is_packed = false where id = {id}")
   tx.must_change("delete from {volunteer.outfits()} where id = {id}")
 }

@@ -10,6 +10,7 @@ import server/row
 import server/row_ids { Id }
 import server/verbs { Verbs }
 import ./access { Caseworker, Requests }
+import ./clothing { Kind, Warmth }
 import ./names { PrivateName }
 import ./wearer { Wearer }
 
@@ -19,13 +20,17 @@ pub fn add_routes(edit router: http.Router<Text>) {
   router.query("GET /requests/:id", show_request)
   router.change("PUT /requests/:id", correct_request)
   router.change("DELETE /requests/:id", withdraw_request)
+  router.change("POST /requests/:id/delivered", mark_delivered)
 }
 
 type Name = Text where 1 <= it.char_count() <= 100
 
 data Submitted is Json { name: Name, wearer: Flat<Wearer> }
 
-type Status = waiting | assembled | packed
+type Status = waiting | assembled | packed | delivered
+
+// A donation that was delivered to the person.
+data Received is Json { donation_id: Int, kind: Kind, size: Int, warmth: Warmth }
 
 data Saved is Row {
   id: Id<Requests>,
@@ -33,6 +38,8 @@ data Saved is Row {
   wearer: AsText<Wearer>,
   outfit_id: Int?,
   is_packed: Bool?,
+  is_delivered: Bool?,
+  received: AsText<List<Received>>,
 }
 
 data View is Json {
@@ -41,11 +48,16 @@ data View is Json {
   status: Status,
   outfit_id: Int?,
   wearer: Flat<Wearer>,
+  received: List<Received>,
 }
 
 fn saved_requests(caseworker: Caseworker) -> sql.Rows<Saved> {
   """
-    select request.id, caseworker_id, name, wearer, outfit.id as outfit_id, is_packed
+    select request.id, caseworker_id, name, wearer, outfit.id as outfit_id, is_packed, is_delivered,
+      (select coalesce(jsonb_agg(kept order by kept.donation_id), '[]') from (
+        select donation_id, kind, size, warmth
+        from {caseworker.deliveries()} join {caseworker.delivered_donations()} on donation.id = donation_id
+        where delivery.request_id = request.id) kept) as received
     from {caseworker.requests()} left join {caseworker.outfits()} on request_id = request.id
     """
 }
@@ -56,7 +68,7 @@ fn Saved.view(self, caseworker: Caseworker) -> View {
   status: Status = match @is_packed {
     none => :waiting
     some(false) => :assembled
-    some(true) => :packed
+    some(true) => if @is_delivered == true { :delivered } else { :packed }
   }
 
   View {
@@ -65,6 +77,7 @@ fn Saved.view(self, caseworker: Caseworker) -> View {
     status,
     outfit_id: @outfit_id,
     wearer: Flat { value: @wearer.value },
+    received: @received.value,
   }
 }
 
@@ -104,6 +117,24 @@ fn correct_request(caseworker: Caseworker, edit tx: Tx, id: Int, new: Submitted)
 fn withdraw_request(caseworker: Caseworker, edit tx: Tx, id: Int) {
   take_outfit_apart(caseworker, edit tx, id)
   tx.must_change("delete from {caseworker.requests()} where id = {id}")
+}
+
+fn mark_delivered(caseworker: Caseworker, edit tx: Tx, id: Int) {
+  match show_request(caseworker, edit tx, id).status {
+    :waiting | :assembled => fail error.conflict("That request has no packed outfit.")
+    :delivered => {}
+    :packed => {
+      tx.must_change(
+        "update {caseworker.outfits()} set is_delivered = true where request_id = {id}"
+      )
+      tx.execute("""
+        insert into {caseworker.deliveries()} (donation_id, request_id)
+        select donation_id, request_id
+        from {caseworker.outfit_items()} join {caseworker.outfits()} on outfit.id = outfit_id
+        where request_id = {id}
+        """)
+    }
+  }
 }
 
 // If the outfit has been packed, a rule in database.stet fails the transaction with 409.

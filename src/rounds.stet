@@ -33,6 +33,8 @@ fn load(coordinator: Coordinator, edit tx: Tx) -> Drive {
     select * from {coordinator.donations()}
     where not exists (
       select 1 from {coordinator.outfit_items()} where outfit_item.donation_id = donation.id)
+      and not exists (
+        select 1 from {coordinator.deliveries()} where delivery.donation_id = donation.id)
     order by id
     """)
   Drive {
