@@ -59,6 +59,13 @@ test "a sweater that's owned or in stock makes a lighter coat do" {
     == ["2 from 1 coat 140-158 warmth 2, 1 coat 140-158 warmth 5"]
 }
 
+test "what a person has received isn't asked for, and makes a lighter coat do" {
+  received = [garment(:sweater, 140, 3), garment(:boots, 34, 4)]
+  request = Request { id: 1, wearer: lacking([:torso, :feet]), received }
+  items = wanted([request], Stock()).groups.flat_map(group => group.items)
+  expect items.map(line => (line.kind, line.min_warmth)) == [(Kind.coat, 2)]
+}
+
 test "people of nearly the same height share a line, which fits them all" {
   wearers = [137, 140, 143].map(height => {
     var wearer = lacking([:torso])

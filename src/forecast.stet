@@ -2,7 +2,7 @@
 // dresses each waiting person on paper, from what's at hand and what's still to be donated.
 import ./clothing { Garment, Part }
 import ./plan { Layers, Outfit, Piece, Request, Stock, has_repeats }
-import ./wearer { Need, Wearer }
+import ./wearer { Need }
 import ./wish { Wish }
 
 pub type Slot = held(Piece) | wished(Wish)
@@ -69,9 +69,9 @@ spec fn fills(garment: Garment, slot: Slot) -> Bool {
 }
 
 // What's held is in stock or the person's own, and what's wished for could be donated.
-spec fn is_real(slot: Slot, wearer: Wearer, stock: Stock) -> Bool {
+spec fn is_real(slot: Slot, request: Request, stock: Stock) -> Bool {
   match slot {
-    :held(piece) => plan.exists(piece, wearer, stock)
+    :held(piece) => plan.exists(piece, request, stock)
     :wished(wanted) =>
       wanted.kind.part.has_size(wanted.min_size) and wanted.kind.part.has_size(wanted.max_size)
   }
@@ -91,21 +91,21 @@ spec fn always_meets(sketch: Sketch, need: Need) -> Bool {
   }
 }
 
-spec fn is_sound_for(sketch: Sketch, wearer: Wearer, part: Part, stock: Stock) -> Bool {
-  is_real(sketch.outer, wearer, stock)
-    and not (sketch.under is some(under) and not is_real(under, wearer, stock))
-    and always_meets(sketch, wearer.need(part))
+spec fn is_sound_for(sketch: Sketch, request: Request, part: Part, stock: Stock) -> Bool {
+  is_real(sketch.outer, request, stock)
+    and not (sketch.under is some(under) and not is_real(under, request, stock))
+    and always_meets(sketch, request.wearer.need(part))
 }
 
-spec fn would_dress(prospect: Prospect, wearer: Wearer, stock: Stock) -> Bool {
+spec fn would_dress(prospect: Prospect, request: Request, stock: Stock) -> Bool {
   prospect.sketches.size == Part.all.size
-    and every at, sketch in prospect.sketches { is_sound_for(sketch, wearer, Part.all[at], stock) }
+    and every at, sketch in prospect.sketches { is_sound_for(sketch, request, Part.all[at], stock) }
 }
 
 // Each waiting person has one prospect, which would dress them, and no donation is counted twice.
 pub spec fn is_sound(prospects: [Prospect], waiting: [Request], stock: Stock) -> Bool {
   prospects.size == waiting.size
-    and every at, prospect in prospects { would_dress(prospect, waiting[at].wearer, stock) }
+    and every at, prospect in prospects { would_dress(prospect, waiting[at], stock) }
     and prospects.flat_map(prospect => prospect.donation_ids()).all_distinct(id => id)
 }
 
@@ -119,7 +119,7 @@ spec fn follows(layers: Layers, sketch: Sketch) -> Bool {
 
 // Any garments that match a prospect make an outfit that keeps the plan's own rules.
 pub proof fn gifts_finish_the_outfit(prospect: Prospect, outfit: Outfit, stock: Stock) {
-  require would_dress(prospect, outfit.request.wearer, stock)
+  require would_dress(prospect, outfit.request, stock)
   require outfit.layers.size == prospect.sketches.size
   require every at, layers in outfit.layers { follows(layers, prospect.sketches[at]) }
 
@@ -144,27 +144,27 @@ pub fn passes(prospects: [Prospect], waiting: [Request], stock: Stock) -> Bool {
 
   if prospects.size != waiting.size { return false }
   for at, prospect in prospects {
-    if not prospect.dresses(waiting[at].wearer, stock) { return false }
+    if not prospect.dresses(waiting[at], stock) { return false }
   }
 
   not has_repeats(prospects.flat_map(prospect => prospect.donation_ids()))
 }
 
-fn Prospect.dresses(self, wearer: Wearer, stock: Stock) -> Bool {
-  claim result == would_dress(self, wearer, stock)
+fn Prospect.dresses(self, request: Request, stock: Stock) -> Bool {
+  claim result == would_dress(self, request, stock)
 
   if @sketches.size != Part.all.size { return false }
   for at, sketch in @sketches {
-    if not sketch.suits(wearer, Part.all[at], stock) { return false }
+    if not sketch.suits(request, Part.all[at], stock) { return false }
   }
 
   true
 }
 
 // Returns the smallest and the largest garment that could fill the slot, at the least warmth.
-fn Slot.extremes(self, wearer: Wearer, stock: Stock) -> (Garment, Garment)? {
+fn Slot.extremes(self, request: Request, stock: Stock) -> (Garment, Garment)? {
   match self {
-    :held(piece) => if piece.is_at_hand(wearer, stock) {
+    :held(piece) => if piece.is_at_hand(request, stock) {
       (piece.garment, piece.garment)
     } else {
       none
@@ -177,12 +177,12 @@ fn Slot.extremes(self, wearer: Wearer, stock: Stock) -> (Garment, Garment)? {
 }
 
 // If the tightest pair of layers and the loosest will do, so will any between.
-fn Sketch.suits(self, wearer: Wearer, part: Part, stock: Stock) -> Bool {
-  claim result == is_sound_for(self, wearer, part, stock)
+fn Sketch.suits(self, request: Request, part: Part, stock: Stock) -> Bool {
+  claim result == is_sound_for(self, request, part, stock)
 
-  need = wearer.need(part)
-  (smallest, largest) = @outer.extremes(wearer, stock) else return false
+  need = request.wearer.need(part)
+  (smallest, largest) = @outer.extremes(request, stock) else return false
   under = @under else return need.is_met_by(smallest) and need.is_met_by(largest)
-  (smallest_under, largest_under) = under.extremes(wearer, stock) else return false
+  (smallest_under, largest_under) = under.extremes(request, stock) else return false
   need.is_met_by(smallest, largest_under) and need.is_met_by(largest, smallest_under)
 }

@@ -2,12 +2,16 @@
 import ./clothing { Garment, Kind, Part }
 import ./wearer { Wearer }
 
-pub data Request { id: Int, wearer: Wearer }
+pub data Request {
+  id: Int,
+  wearer: Wearer,
+  received: List<Garment> = [],  // What they've kept of earlier outfits, which counts as their own.
+}
 
 // The donations that aren't in an outfit yet, by id.
 pub type Stock = Map<Int, Garment>
 
-// A piece with no donation is one that the person already owns.
+// A piece with no donation is one that the person already has.
 pub data Piece { garment: Garment, donation_id: Int? }
 
 // What's worn on one part of the body.
@@ -138,18 +142,18 @@ spec fn is_warm_all_over(outfit: Outfit) -> Bool {
     and has_warm(outfit, :boots, required.feet)
 }
 
-pub spec fn exists(piece: Piece, wearer: Wearer, stock: Stock) -> Bool {
+pub spec fn exists(piece: Piece, request: Request, stock: Stock) -> Bool {
   if piece.donation_id is some(id) {
     stock.get(id) == piece.garment
   } else {
-    wearer.owns.has(piece.garment)
+    request.wearer.owns.has(piece.garment) or request.received.has(piece.garment)
   }
 }
 
 spec fn is_made_of_real_pieces(outfit: Outfit, stock: Stock) -> Bool {
   every layers in outfit.layers {
-    exists(layers.outer, outfit.request.wearer, stock)
-      and not (layers.under is some(under) and not exists(under, outfit.request.wearer, stock))
+    exists(layers.outer, outfit.request, stock)
+      and not (layers.under is some(under) and not exists(under, outfit.request, stock))
   }
 }
 
@@ -224,13 +228,13 @@ fn Outfit.is_complete(self) -> Bool {
 fn Outfit.is_made_from(self, stock: Stock) -> Bool {
   claim result == is_made_of_real_pieces(self, stock)
 
-  @layers.all(layers => layers.pieces().all(piece => piece.is_at_hand(@request.wearer, stock)))
+  @layers.all(layers => layers.pieces().all(piece => piece.is_at_hand(@request, stock)))
 }
 
-pub fn Piece.is_at_hand(self, wearer: Wearer, stock: Stock) -> Bool {
+pub fn Piece.is_at_hand(self, request: Request, stock: Stock) -> Bool {
   match @donation_id {
     some(id) => stock.get(id) == @garment
-    none => wearer.owns.has(@garment)
+    none => request.wearer.owns.has(@garment) or request.received.has(@garment)
   }
 }
 

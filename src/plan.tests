@@ -52,14 +52,19 @@ test "two outfits can't share donations" {
   expect not accepts([outfit_of(stock, 1), outfit_of(stock, 2)], stock)
 }
 
-test "a piece has to be in stock as it's described, or else owned" {
+test "a piece has to be in stock as it's described, or else owned or received" {
   stock = stock_of(full_set())
   var outfit = outfit_of(stock)
   expect not accepts([outfit], stock_of(full_set().reversed()))
 
   outfit.layers[0].outer.donation_id = none
   expect not accepts([outfit], stock)
-  outfit.request.wearer.owns = [full_set()[0]]
+  if each(true, false) {
+    outfit.request.wearer.owns = [full_set()[0]]
+  } else {
+    outfit.request.received = [full_set()[0]]
+  }
+
   expect accepts([outfit], stock)
 }
 

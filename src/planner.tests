@@ -33,6 +33,15 @@ test "boots that a person owns don't count if they're outgrown or too roomy" {
   expect given([wearer], full_set()) == [(1, [5])]
 }
 
+test "what a person has received counts as their own if it fits, on top of a full wardrobe" {
+  (wearer, boots) = (child(List.filled(50, garment(:sweater, 140, 2))), each(33, 34, 36, 37))
+  received = full_set().filter(each => each.kind is :hat | :trousers | :mittens)
+    + [garment(:coat, 140, 3), garment(:boots, boots, 4)]
+  outfits = assemble([Request { id: 1, wearer, received }], stock_of(full_set())).plan.outfits
+  packed: List<Int> = if boots is 34 | 36 { [] } else { [5] }
+  expect outfits.map(outfit => outfit.donation_ids()) == [packed]
+}
+
 test "the closest fit is chosen, and the lightest that will do" {
   coats = [garment(:coat, 158, 5), garment(:coat, 146, 5), garment(:coat, 134, 5)]
   expect given([lacking([:torso])], coats) == [(1, [2])]

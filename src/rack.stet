@@ -36,7 +36,8 @@ pub fn Rack.new(part: Part, requests: [Request], stock: Stock) -> Rack {
 
   demands = requests.map(request => {
     need = request.wearer.need(part)
-    Demand { need, owned: request.wearer.owns.filter(garment => need.fits(garment)) }
+    owned = (request.wearer.owns + request.received).filter(garment => need.fits(garment))
+    Demand { need, owned }
   })
 
   Rack { lots, demands, choices: List.filled(requests.size, none) }
