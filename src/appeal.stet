@@ -108,6 +108,7 @@ fn propose(waiting: [Request], stock: Stock) -> List<Prospect> {
     for edit each in paper.racks { ease(edit each, person) }
   }
 
+  for edit each in paper.racks { each.hand_out(waiting) }
   everyone.map(person => Prospect { sketches: paper.racks.map(each => sketch_of(each, person)) })
 }
 

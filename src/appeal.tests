@@ -104,33 +104,34 @@ test "donating what the first groups ask for finishes their outfits" (
 }
 
 // Returns the stock that each way to keep a part warm would take, if donors gave so many garments.
-fn ways_with_gifts(wearer: Wearer, part: Part, stock: Stock, gifts: Int) -> List<List<Int>> {
-  if gifts == 0 { return ways_to_dress(wearer, part, stock) }
+fn ways_with_gifts(request: Request, part: Part, stock: Stock, gifts: Int) -> List<List<Int>> {
+  if gifts == 0 { return ways_to_dress(request, part, stock) }
   if gifts == 2 { return [[]] }
+  wearer = request.wearer
   var ways = Set<List<Int>>()
   for kind in Kind.all.filter(kind => kind.part == part) {
     for size in wearer.need(part).size..=wearer.need(part).largest {
       given = Wearer { ..wearer, owns: wearer.owns + [garment(kind, size, 5)] }
-      ways.extend(ways_to_dress(given, part, stock))
+      ways.extend(ways_to_dress(Request { ..request, wearer: given }, part, stock))
     }
   }
 
   ways.keys()
 }
 
-fn fewest_gifts(wearer: Wearer, part: Part, stock: Stock) -> Int {
-  [0, 1].count(gifts => ways_with_gifts(wearer, part, stock, gifts).is_empty())
+fn fewest_gifts(request: Request, part: Part, stock: Stock) -> Int {
+  [0, 1].count(gifts => ways_with_gifts(request, part, stock, gifts).is_empty())
 }
 
 // Returns the fewest items that would finish an outfit, and the most outfits that so few each
 // would.
-fn nearest_by_trying_everything(wearers: [Wearer], stock: Stock) -> (Int, Int)? {
-  lacks = wearers.map(wearer => Part.all.sum(part => fewest_gifts(wearer, part, stock)))
+fn nearest_by_trying_everything(waiting: [Request], stock: Stock) -> (Int, Int)? {
+  lacks = waiting.map(request => Part.all.sum(part => fewest_gifts(request, part, stock)))
   fewest = try lacks.min()
-  var teams: List<List<Wearer>> = [[]]
-  for at, wearer in wearers {
+  var teams: List<List<Request>> = [[]]
+  for at, request in waiting {
     if lacks[at] > fewest { continue }
-    teams += teams.map(team => team + [wearer]).filter(team => Part.all.all(part => {
+    teams += teams.map(team => team + [request]).filter(team => Part.all.all(part => {
       ways = team.map(one => ways_with_gifts(one, part, stock, fewest_gifts(one, part, stock)))
       can_dress_all(ways, [])
     }))
@@ -153,8 +154,18 @@ test "a thousand small drives each get as good a first group as trying everythin
     (waiting, stock) = short_drive(seed)
     first =
       wanted(waiting, stock).groups.first().map(group => (group.items_per_outfit, group.outfits))
-    expect (seed, first)
-      == (seed, nearest_by_trying_everything(waiting.map(one => one.wearer), stock))
+    expect (seed, first) == (seed, nearest_by_trying_everything(waiting, stock))
+  }
+}
+
+test "small drives with returns each get as good a first group as trying everything does" {
+  set_time_limit(5m)
+  for seed in 0..300 {
+    (requests, donated) = samples.drive_with_returns(u64(seed), 5, 10 + seed % 10)
+    (waiting, stock) = planner.assemble(requests, donated).plan.leaves(requests, donated)
+    first =
+      wanted(waiting, stock).groups.first().map(group => (group.items_per_outfit, group.outfits))
+    expect (seed, first) == (seed, nearest_by_trying_everything(waiting, stock))
   }
 }
 
@@ -167,7 +178,7 @@ fn asks_too_much(waiting: [Request], stock: Stock) -> Bool {
       if gifts[denied] == 0 { continue }
       ways = List.filled_by(waiting.size, person => {
         fewer = if person == denied { 1 } else { 0 }
-        ways_with_gifts(waiting[person].wearer, part, stock, gifts[person] - fewer)
+        ways_with_gifts(waiting[person], part, stock, gifts[person] - fewer)
       })
 
       if can_dress_all(ways, []) { return true }

@@ -57,7 +57,7 @@ fn Auction.take_bids(edit self) {
   for person in order {
     @bids.release(person)
     bid = @bids.choose(each => each.cheapest(person, (need, lot) => {
-      price_with(lot, half_buyers: 1, steepness: @steepness) + waste(need, lot.garment)
+      price_with(lot, half_buyers: 1, steepness: @steepness) + waste(need, lot.label.garment)
     }))
 
     if bid is some(choices) and total_cost(choices) < outfit_worth { @bids.give(person, choices) }

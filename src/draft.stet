@@ -1,14 +1,16 @@
 // A plan in progress, with a rack for each part of the body. A person holds garments from every
 // rack or from none, so that nothing is tied up in an outfit that can't be finished.
-import ./clothing { Garment, Part }
+import ./clothing { Part }
 import ./layering { Choice }
 import ./plan { Outfit, Request, Stock }
 import ./rack { Rack, waste }
+import ./sorting { Label }
 
 pub data Draft { racks: List<Rack>, people: Size }
 
 pub fn Draft.new(requests: [Request], stock: Stock) -> Draft {
-  Draft { racks: Part.all.map(part => Rack(part, requests, stock)), people: requests.size }
+  lots = sorting.lots(requests, stock)
+  Draft { racks: Part.all.map(part => Rack(part, requests, lots)), people: requests.size }
 }
 
 // Returns an empty draft for some of the people, with the donations that are spare in this one.
@@ -18,8 +20,8 @@ pub fn Draft.spare_for(self, people: [Size]) -> Draft {
 
 pub fn Draft.gifts(self, person: Size) -> Int { @racks.sum(each => each.gifts(person)) }
 
-pub fn Draft.donations(self, person: Size) -> List<Garment> {
-  @racks.flat_map(each => each.held_by(person).map(lot => each.lots[lot].garment))
+pub fn Draft.donations(self, person: Size) -> List<Label> {
+  @racks.flat_map(each => each.held_by(person).map(lot => each.lots[lot].label))
 }
 
 pub fn Draft.is_dressed(self, person: Size) -> Bool { @racks[0].choice(person) is not none }
@@ -42,9 +44,9 @@ pub fn Draft.release(edit self, person: Size) {
 }
 
 // Dresses a person in their own clothes and these donations, if that's enough.
-pub fn Draft.dress_from(edit self, person: Size, given: [Garment]) {
+pub fn Draft.dress_from(edit self, person: Size, given: [Label]) {
   choices = @choose(each => each.cheapest(person, (need, lot) => {
-    if given.has(lot.garment) { waste(need, lot.garment) } else { none }
+    if given.has(lot.label) { waste(need, lot.label.garment) } else { none }
   }))
 
   if choices is some(chosen) { @give(person, chosen) }
@@ -65,7 +67,9 @@ pub fn Draft.fill(edit self) {
 }
 
 // No lot may be oversold.
-pub fn Draft.outfits(self, requests: [Request]) -> List<Outfit> {
+pub fn Draft.outfits(take self, requests: [Request]) -> List<Outfit> {
+  for edit each in @racks { each.hand_out(requests) }
+
   var outfits = List<Outfit>()
   for person, request in requests {
     if @is_dressed(person) {

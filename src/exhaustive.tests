@@ -1,12 +1,15 @@
 // Slow searches that try everything, for the planner and the appeal to be compared with.
 import ./clothing { Part }
-import ./plan { Piece, Stock }
-import ./wearer { Wearer }
+import ./plan { Piece, Request, Stock }
 
 // Returns the donations of every way to keep one part warm.
-pub fn ways_to_dress(wearer: Wearer, part: Part, stock: Stock) -> List<List<Int>> {
-  pieces = wearer.owns.map(own => Piece { garment: own, donation_id: none })
-    + stock.map((id, donated) => Piece { garment: donated, donation_id: id })
+pub fn ways_to_dress(request: Request, part: Part, stock: Stock) -> List<List<Int>> {
+  Request { wearer, received, returned, .. } = request
+  pieces = (wearer.owns + received).map(own => Piece { garment: own, donation_id: none })
+    + stock.filter_map((id, donated) => {
+      if returned.has(id) { none } else { Piece { garment: donated, donation_id: id } }
+    })
+
   var ways = List<List<Int>>()
   for outer in pieces {
     if wearer.need(part).is_met_by(outer.garment) {

@@ -54,7 +54,7 @@ fn serve(edit draft: Draft, person: Size) -> Bool {
 }
 
 // A rack whose spare garments can't keep a person warm, and the best of them to layer with another.
-data Shortfall { rack: Size, need: Need, partners: List<Garment> }
+data Shortfall { rack: Size, need: Need, partners: List<Garment>, closed_lots: List<Size> }
 
 // Returns the person themselves if what's spare is enough. This may look at everyone later, so it
 // mustn't search a rack for each of them.
@@ -63,7 +63,8 @@ fn find_giver(draft: Draft, person: Size) -> Size? {
   for at, each in draft.racks {
     (need, spare) = (each.need(person), each.offers_with(person, giver: person))
     if layering.cheapest(need, spare) is none {
-      shortfalls.push(Shortfall { rack: at, need, partners: layering.best_partners(spare) })
+      partners = layering.best_partners(spare)
+      shortfalls.push(Shortfall { rack: at, need, partners, closed_lots: each.closed_to(person) })
     }
   }
 
@@ -82,13 +83,17 @@ fn find_giver(draft: Draft, person: Size) -> Size? {
 fn Shortfall.is_made_up_by(self, held: Choice) -> Bool {
   if @is_ended_by(held.outer) { return true }
   under = held.under else return false
-  are_donated = held.outer.lot is not none and under.lot is not none
-  @is_ended_by(under) or (are_donated and @need.is_met_by(held.outer.garment, under.garment))
+  can_take_both = @can_take(held.outer) and @can_take(under)
+  @is_ended_by(under) or (can_take_both and @need.is_met_by(held.outer.garment, under.garment))
+}
+
+fn Shortfall.can_take(self, offer: Offer) -> Bool {
+  offer.lot is some(lot) and not @closed_lots.has(lot)
 }
 
 fn Shortfall.is_ended_by(self, offer: Offer) -> Bool {
   given = offer.garment
-  if offer.lot is none or not @need.fits(given) { return false }
+  if not (@need.fits(given) and @can_take(offer)) { return false }
   @need.is_met_by(given)
     or @partners.any(partner => @need.is_met_by(given, partner) or @need.is_met_by(partner, given))
 }

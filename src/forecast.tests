@@ -49,3 +49,11 @@ test "a forecast can't count on a garment twice, or on one that isn't there" {
   expect not accepts([with_torso(coat, held(sweater, 2))])
   expect not accepts([with_torso(coat, held(sweater))])
 }
+
+test "a forecast can't count on a garment for the person who returned it" {
+  sweater = garment(:sweater, 146, 2)
+  request = Request { id: 1, wearer: lacking([:torso]), returned: [1] }
+  id = each(1, 2)
+  layered = with_torso(wished(:coat, 146, 158, 3), held(sweater, id))
+  expect passes([layered], [request], stock_of([sweater, sweater])) == (id == 2)
+}

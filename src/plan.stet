@@ -6,6 +6,7 @@ pub data Request {
   id: Int,
   wearer: Wearer,
   received: List<Garment> = [],  // What they've kept of earlier outfits, which counts as their own.
+  returned: List<Int> = [],  // The donations that they've sent back, which they never get again.
 }
 
 // The donations that aren't in an outfit yet, by id.
@@ -55,6 +56,10 @@ pub type Plan { pub readonly outfits: List<Outfit> }
   claim every outfit in @outfits { has_right_sizes(outfit) }
   claim every outfit in @outfits { is_warm_all_over(outfit) }
   claim every outfit in @outfits { outfit.layers.size == 5 }
+  // Nobody is given a garment that they returned.
+  claim every outfit in @outfits {
+    every id in outfit.request.returned { not has_donation(outfit, id) }
+  }
   // Each donation goes into at most one outfit, and nobody gets two outfits.
   claim @outfits.flat_map(outfit => outfit.donation_ids()).all_distinct(id => id)
   claim every id: Int { @outfits.count(outfit => has_donation(outfit, id)) <= 1 }
@@ -144,7 +149,7 @@ spec fn is_warm_all_over(outfit: Outfit) -> Bool {
 
 pub spec fn exists(piece: Piece, request: Request, stock: Stock) -> Bool {
   if piece.donation_id is some(id) {
-    stock.get(id) == piece.garment
+    stock.get(id) == piece.garment and not request.returned.has(id)
   } else {
     request.wearer.owns.has(piece.garment) or request.received.has(piece.garment)
   }
@@ -233,7 +238,7 @@ fn Outfit.is_made_from(self, stock: Stock) -> Bool {
 
 pub fn Piece.is_at_hand(self, request: Request, stock: Stock) -> Bool {
   match @donation_id {
-    some(id) => stock.get(id) == @garment
+    some(id) => stock.get(id) == @garment and not request.returned.has(id)
     none => request.wearer.owns.has(@garment) or request.received.has(@garment)
   }
 }

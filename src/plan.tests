@@ -68,6 +68,13 @@ test "a piece has to be in stock as it's described, or else owned or received" {
   expect accepts([outfit], stock)
 }
 
+test "an outfit can't have a donation that its person returned, but may have one just like it" {
+  stock = stock_of(full_set())
+  var outfit = outfit_of(stock)
+  outfit.request.returned = [each(1..=6)]
+  expect accepts([outfit], stock_of(full_set() + full_set())) == (outfit.request.returned == [6])
+}
+
 test "an outfit has to be for a waiting request, with that person's own measurements" {
   stock = stock_of(full_set())
   var taller = child()

@@ -80,9 +80,9 @@ test "two people who each lack one garment come before one who lacks both" {
 }
 
 fn most_by_trying_everything(requests: [Request], stock: Stock) -> Int {
-  var groups: List<List<Wearer>> = [[]]
+  var groups: List<List<Request>> = [[]]
   for request in requests {
-    groups += groups.map(group => group + [request.wearer]).filter(group => {
+    groups += groups.map(group => group + [request]).filter(group => {
       Part.all.all(part => can_dress_all(group.map(one => ways_to_dress(one, part, stock)), []))
     })
   }
@@ -121,11 +121,7 @@ test "of people with the same needs, the earliest are dressed, even after an auc
   expect given(wearers, garments).map(((id, _)) => id) == [4, 5, 6, 14, 15, 16]
 }
 
-test "nobody waits who could be dressed from what's left, with one later request's outfit" (
-  seed: u64,
-) {
-  set_time_limit(120s)
-  (requests, stock) = samples.random_drive(seed, 12, 45, ages: 2)
+fn expect_queue_is_kept(requests: [Request], stock: Stock) {
   outfits = assemble(requests, stock).plan.outfits
   for request in requests {
     if outfits.any(outfit => outfit.request.id == request.id) { continue }
@@ -135,7 +131,56 @@ test "nobody waits who could be dressed from what's left, with one later request
         outfits.all(outfit => outfit.request.id == giver or not outfit.donation_ids().has(id))
       })
 
-      expect Part.all.any(part => ways_to_dress(request.wearer, part, left).is_empty())
+      expect Part.all.any(part => ways_to_dress(request, part, left).is_empty())
     }
   }
+}
+
+test "nobody waits who could be dressed from what's left, with one later request's outfit" (
+  seed: u64,
+) {
+  set_time_limit(120s)
+  (requests, stock) = samples.random_drive(seed, 12, 45, ages: 2)
+  expect_queue_is_kept(requests, stock)
+}
+
+// ## Returned garments
+
+test "three people share three boots that are alike as well as can be, whoever returned which" {
+  set_time_limit(120s)
+  stock = stock_of(List.filled(3, garment(:boots, 34, 4)))
+  for returns in 0..512 {
+    requests = List.filled_by(3, at => {
+      returned = [1, 2, 3].filter(id => (returns >> (3 * at + id - 1)) % 2 == 1)
+      Request { id: at + 1, wearer: lacking([:feet]), returned }
+    })
+
+    outfits = assemble(requests, stock).plan.outfits
+    expect (returns, outfits.size) == (returns, most_by_trying_everything(requests, stock))
+  }
+}
+
+test "small drives with returns each get as many outfits as trying everything does" {
+  set_time_limit(120s)
+  for seed in 0..500 {
+    (requests, stock) = samples.drive_with_returns(u64(seed), 5, 20 + seed % 10)
+    (assembled, most) = (assemble(requests, stock), most_by_trying_everything(requests, stock))
+    expect (seed, assembled.plan.outfits.size) == (seed, most) and assembled.most_possible >= most
+  }
+}
+
+test "nobody loses their place in the queue for having returned something" (seed: u64) {
+  set_time_limit(120s)
+  (requests, stock) = samples.drive_with_returns(seed, 12, 30)
+  expect_queue_is_kept(requests, stock)
+}
+
+// This would use up a test's steps, if each returned garment were a lot of its own.
+test "a crowd who each returned the same kind of boots get each other's" {
+  requests = List.filled_by(3_000, at => {
+    Request { id: at + 1, wearer: lacking([:feet]), returned: [at + 1] }
+  })
+
+  stock = stock_of(List.filled(requests.size, garment(:boots, 34, 4)))
+  expect assemble(requests, stock).plan.outfits.size == requests.size
 }

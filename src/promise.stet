@@ -4,47 +4,60 @@ import json { Json }
 import ./clothing { Garment, max_warmth }
 import ./draft { Draft }
 import ./plan { Request, Stock }
+import ./sorting { Label }
 import ./wish { Wish }
 
 // A wish for each donation that would be in one person's outfit, whether or not it has come yet.
 pub data Promise { request_id: Int, wishes: List<Wish> }
 pub Promise is Json { is_saved = true }
 
-// Which garment each wish gets. A wish is known here by its position.
-type Matching { wishes: List<Wish> = [], given: List<Garment?> = [], lots: Map<Garment, Lot> }
+// Which lot each wish gets a garment from. A wish is known here by its position.
+type Matching {
+  wishes: List<(Wish, List<Int>)> = [],  // Each is with the donations that its person returned.
+  given: List<Label?> = [],
+  lots: Map<Label, Lot> = Map(),
+  labels: Map<Garment, List<Label>> = Map(),
+}
 
 type Lot {
-  size: Int = 0,
+  size: Int,
   holders: Set<Size> = Set(),
   is_stuck: Bool = false,  // None of its holders can be moved, now or after later wishes.
 }
 
-fn Matching.new(stock: Stock) -> Matching {
-  var lots = Map<Garment, Lot>()
-  for _, garment in stock { lots.get_or_insert(garment, Lot {}).size += 1 }
-  Matching { lots }
+fn Matching.new(requests: [Request], stock: Stock) -> Matching {
+  var matching = Matching {}
+  for label, ids in sorting.lots(requests, stock) {
+    matching.lots[label] = Lot { size: ids.size }
+    matching.labels.get_or_insert(label.garment, []).push(label)
+  }
+
+  matching
 }
 
-fn Matching.offers(self, wanted: Wish) -> List<Garment> {
-  var found = List<Garment>()
+fn Matching.offers(self, at: Size) -> List<Label> {
+  (wanted, returned) = @wishes[at]
+  var found = List<Label>()
   for warmth in wanted.min_warmth..=max_warmth {
     for size in wanted.min_size..=wanted.max_size {
-      garment = Garment { kind: wanted.kind, size, warmth }
-      if @lots.get(garment) is some(lot) and not lot.is_stuck { found.push(garment) }
+      labels = @labels.get(Garment { kind: wanted.kind, size, warmth }) else continue
+      for label in labels {
+        if label.is_open_to(returned) and not @lots[label].is_stuck { found.push(label) }
+      }
     }
   }
 
   found
 }
 
-fn Matching.give(edit self, at: Size, garment: Garment) {
-  if replace(edit @given[at], garment) is some(last) { @lots[last].holders.swap_remove(at) }
-  @lots[garment].holders.add(at)
+fn Matching.give(edit self, at: Size, label: Label) {
+  if replace(edit @given[at], label) is some(last) { @lots[last].holders.swap_remove(at) }
+  @lots[label].holders.add(at)
 }
 
 // A search for an augmenting path. Unlike a rack's, it never branches, so it can't miss a way.
-fn Matching.grant(edit self, at: Size, edit tried: Set<Garment>) -> Bool {
-  offers = @offers(@wishes[at])
+fn Matching.grant(edit self, at: Size, edit tried: Set<Label>) -> Bool {
+  offers = @offers(at)
   if offers.first_where(offer => @lots[offer].holders.size < @lots[offer].size) is some(spare) {
     @give(at, spare)
     return true
@@ -65,24 +78,25 @@ fn Matching.grant(edit self, at: Size, edit tried: Set<Garment>) -> Bool {
 }
 
 // An earlier wish may change its garment for this one, but never loses it.
-fn Matching.add(edit self, wanted: Wish) {
-  @wishes.push(wanted)
+fn Matching.add(edit self, wanted: Wish, returned: [Int]) {
+  @wishes.push((wanted, copy returned))
   @given.push(none)
 
-  var tried = Set<Garment>()
+  var tried = Set<Label>()
   if @grant(@wishes.size - 1, edit tried) { return }
-  for garment in tried { @lots[garment].is_stuck = true }
+  for label in tried { @lots[label].is_stuck = true }
 }
 
 // If the stock can grant all the wishes of the first few promises, those people are dressed. A
 // request may have changed since, so each outfit is chosen again from the garments that it gets.
 pub fn keep(promises: [Promise], requests: [Request], stock: Stock) -> Draft {
-  var people = Map<Int, Size>(), matching = Matching(stock), spans = List<(Size, Size, Size)>()
+  var people = Map<Int, Size>(), spans = List<(Size, Size, Size)>()
+  var matching = Matching(requests, stock)
   for person, request in requests { people[request.id] = person }
   for promise in promises {
     person = people.swap_remove(promise.request_id) else continue
     spans.push((person, matching.wishes.size, promise.wishes.size))
-    for wanted in promise.wishes { matching.add(wanted) }
+    for wanted in promise.wishes { matching.add(wanted, requests[person].returned) }
   }
 
   var kept = Draft(requests, stock)

@@ -19,14 +19,7 @@ fn donate(edit stock: Stock, group: Group, edit rng: random.Rng?) {
   }
 }
 
-test "the promises alone finish the outfits of the first groups, whichever garments donors choose" (
-  seed: u64,
-  people: u8,
-  donations: u8,
-  gives_least: Bool,
-) {
-  set_time_limit(120s)
-  (waiting, left) = samples.random_drive(seed, people, donations, ages: 3)
+fn expect_promises_kept(waiting: [Request], left: Stock, seed: u64, gives_least: Bool) {
   wanted = appeal.wanted(waiting, left)
   var stock = copy left, promised = 0
   var rng: random.Rng? = if gives_least { none } else { random.new(seed) }
@@ -36,6 +29,26 @@ test "the promises alone finish the outfits of the first groups, whichever garme
     outfits = keep(wanted.promises, waiting, stock).outfits(waiting)
     expect outfits.size >= promised and plan.Plan.checked(outfits, waiting, stock) is not none
   }
+}
+
+test "the promises alone finish the outfits of the first groups, whichever garments donors choose" (
+  seed: u64,
+  people: u8,
+  donations: u8,
+  gives_least: Bool,
+) {
+  set_time_limit(120s)
+  (waiting, left) = samples.random_drive(seed, people, donations, ages: 3)
+  expect_promises_kept(waiting, left, seed, gives_least)
+}
+
+test "the promises are kept without giving anyone what they returned" (
+  seed: u64,
+  gives_least: Bool,
+) {
+  set_time_limit(120s)
+  (waiting, left) = samples.drive_with_returns(seed, 12, 25)
+  expect_promises_kept(waiting, left, seed, gives_least)
 }
 
 // The auction alone finds 29 of these outfits.

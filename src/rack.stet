@@ -2,12 +2,13 @@
 // position in the list of requests.
 import ./clothing { Garment, Part }
 import ./layering { Choice, Gifts, Offer }
-import ./plan { Layers, Piece, Request, Stock }
+import ./plan { Layers, Piece, Request }
+import ./sorting { Label }
 import ./wearer { Need }
 
 // Donations that are alike. Each holder gets the one at their own position.
 pub type Lot {
-  pub readonly garment: Garment,
+  pub readonly label: Label,
   pub readonly ids: List<Int>,
   pub readonly price: Int = 0,
   pub readonly position: Size,
@@ -18,26 +19,28 @@ pub type Lot {
 // It's negative while the lot is oversold.
 pub fn Lot.spare(self) -> Int { @ids.size - @holders.size }
 
-// Only the appeal counts on gifts.
-data Demand { need: Need, owned: List<Garment>, gifts: Gifts = 0 }
+data Demand {
+  need: Need,
+  owned: List<Garment>,
+  returned: List<Int>,  // Only those that have a lot to themselves.
+  gifts: Gifts = 0,     // Only the appeal counts on gifts.
+}
 
 pub type Rack { pub readonly lots: List<Lot>, demands: List<Demand>, choices: List<Choice?> }
 
-pub fn Rack.new(part: Part, requests: [Request], stock: Stock) -> Rack {
-  var alike = Map<Garment, List<Int>>()
-  for id, garment in stock {
-    if garment.kind.part == part { alike.get_or_insert(garment, []).push(id) }
-  }
-
-  by_size = alike.entry_list().sorted_by(entry => entry.key.size)
+pub fn Rack.new(part: Part, requests: [Request], sorted: Map<Label, List<Int>>) -> Rack {
+  by_size = sorted.keys()
+    .filter(label => label.garment.kind.part == part)
+    .sorted_by(label => label.garment.size)
   lots = List.filled_by(by_size.size, position => {
-    Lot { garment: by_size[position].key, ids: by_size[position].value, position }
+    Lot { label: by_size[position], ids: sorted[by_size[position]], position }
   })
 
+  set_apart = Set.of(by_size.filter_map(label => label.returned_id))
   demands = requests.map(request => {
     need = request.wearer.need(part)
     owned = (request.wearer.owns + request.received).filter(garment => need.fits(garment))
-    Demand { need, owned }
+    Demand { need, owned, returned: request.returned.filter(id => set_apart.has(id)) }
   })
 
   Rack { lots, demands, choices: List.filled(requests.size, none) }
@@ -47,7 +50,7 @@ pub fn Rack.spare_for(self, people: [Size]) -> Rack {
   var lots = List<Lot>()
   for lot in @lots {
     if lot.spare() <= 0 { continue }
-    lots.push(Lot { garment: lot.garment, ids: lot.ids[lot.holders.size..], position: lots.size })
+    lots.push(Lot { label: lot.label, ids: lot.ids[lot.holders.size..], position: lots.size })
   }
 
   demands = people.map(person => @demands[person])
@@ -59,13 +62,16 @@ pub fn waste(need: Need, garment: Garment) -> Int {
   24 + 12 * (garment.size - need.size) / need.part.step + 6 * garment.warmth
 }
 
-// Returns what the person owns and the lots that fit them, apart from those that have no cost.
+// Returns what the person owns and the lots that fit them and are open to them, apart from those
+// that have no cost.
 pub fn Rack.offers(self, person: Size, cost_of: fn(Need, Lot) -> Int?) -> List<Offer> {
-  Demand { need, owned, .. } = @demands[person]
+  Demand { need, owned, returned, .. } = @demands[person]
   var offers = owned.map(garment => Offer { garment, lot: none, cost: 0 })
   for lot in @lots {
-    if need.fits(lot.garment) and cost_of(need, lot) is some(cost) {
-      offers.push(Offer { garment: lot.garment, lot: lot.position, cost })
+    if need.fits(lot.label.garment)
+        and lot.label.is_open_to(returned)
+        and cost_of(need, lot) is some(cost) {
+      offers.push(Offer { garment: lot.label.garment, lot: lot.position, cost })
     }
   }
 
@@ -76,7 +82,7 @@ pub fn Rack.offers(self, person: Size, cost_of: fn(Need, Lot) -> Int?) -> List<O
 pub fn Rack.offers_with(self, person: Size, giver: Size) -> List<Offer> {
   held = @held_by(giver)
   @offers(person, (need, lot) => {
-    if lot.spare() > 0 or held.has(lot.position) { waste(need, lot.garment) } else { none }
+    if lot.spare() > 0 or held.has(lot.position) { waste(need, lot.label.garment) } else { none }
   })
 }
 
@@ -96,9 +102,9 @@ const cost_of_moving = 1 << 40
 
 fn Rack.best_choice(self, person: Size, search: Search) -> Choice? {
   @cheapest(person, (need, lot) => {
-    if lot.spare() > 0 { return waste(need, lot.garment) }
+    if lot.spare() > 0 { return waste(need, lot.label.garment) }
     if lot.is_stuck or search.tried_lots.has(lot.position) { return none }
-    cost_of_moving + waste(need, lot.garment)
+    cost_of_moving + waste(need, lot.label.garment)
   })
 }
 
@@ -177,6 +183,12 @@ pub fn Rack.held_by(self, person: Size) -> List<Size> {
   @choices[person].map(choice => choice.lots()) else []
 }
 
+pub fn Rack.closed_to(self, person: Size) -> List<Size> {
+  @lots.filter_map(lot => {
+    if lot.label.is_open_to(@demands[person].returned) { none } else { lot.position }
+  })
+}
+
 pub fn Rack.need(self, person: Size) -> Need { @demands[person].need }
 
 pub fn Rack.choice(self, person: Size) -> Choice? { @choices[person] }
@@ -189,6 +201,12 @@ pub fn Rack.is_oversold(self, person: Size) -> Bool {
 
 pub fn Rack.set_prices(edit self, price_of: fn(Lot) -> Int) {
   for edit lot in @lots { lot.price = price_of(lot) }
+}
+
+// Settles which donation each holder gets. It has to come after the last choice, and before
+// `piece`.
+pub fn Rack.hand_out(edit self, requests: [Request]) {
+  for edit lot in @lots { sorting.trade(edit lot.ids, lot.holders.keys(), requests) }
 }
 
 pub fn Rack.piece(self, person: Size, offer: Offer) -> Piece {

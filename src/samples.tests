@@ -76,3 +76,24 @@ pub fn random_drive(seed: u64, people: Size, donations: Size, ages: Int) -> (Lis
 
   (requests_of(wearers), stock_of(garments))
 }
+
+// The stock has up to four alike, of which each person may have returned any. Some of what they'd
+// otherwise own, they've received.
+pub fn drive_with_returns(seed: u64, people: Size, piles: Size) -> (List<Request>, Stock) {
+  var rng = random.new(seed), requests = List<Request>(), garments = List<Garment>()
+  (drawn, donated) = random_drive(seed, people, piles, ages: 2)
+  for _, each in donated { garments += List.filled(1 + rng.below(4), each) }
+
+  chance = [0.1, 0.2, 0.5][rng.below(3)]
+  for each in drawn {
+    var request = copy each
+    request.received = request.wearer.owns.split_off(request.wearer.owns.size / 2)
+    for id in 1..=garments.size {
+      if rng.chance(chance) { request.returned.push(id) }
+    }
+
+    requests.push(request)
+  }
+
+  (requests, stock_of(garments))
+}
