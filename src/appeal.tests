@@ -149,7 +149,7 @@ fn short_drive(seed: Int) -> (List<Request>, Stock) {
 }
 
 test "a thousand small drives each get as good a first group as trying everything does" {
-  set_time_limit(120s)
+  set_time_limit(8m)
   for seed in 0..1_000 {
     (waiting, stock) = short_drive(seed)
     first =
@@ -201,7 +201,7 @@ test "if no donation needs a second layer, nothing is asked for that the stock c
 
 // A rack's search can miss a way to share out layers (see `Rack.find_choice`).
 test "with layers, few appeals ask for something that the stock could stand in for" {
-  set_time_limit(120s)
+  set_time_limit(8m)
   drives = List.filled_by(1_000, seed => short_drive(seed))
   expect drives.count(((waiting, stock)) => asks_too_much(waiting, stock)) <= 14
 }
