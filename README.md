@@ -55,6 +55,7 @@ A request can change the warmth that's required, from 1 to 10, as in `"warmth": 
 | | `GET`, `PUT` or `DELETE /requests/:id` | Shows, replaces or withdraws one |
 | | `GET /requests/:id/outfit` | Its packing list, or 404 if it has none |
 | | `POST /requests/:id/delivered` | Records that its packed outfit has arrived. The request then shows the items in `received` |
+| | `POST /requests/:id/returns` | Takes back some of `received`, as in `{"restock": [5], "discard": [2]}`, and replies with the request |
 | Coordinator | `POST /rounds` | Runs a round |
 | | `POST /accounts`, `POST /accounts/:id/token` | Adds an account from a `name` and a `role`, or issues its bearer token |
 | | `GET /accounts` | Lists every account's `id`, `name`, `role` and `is_closed` |

@@ -12,6 +12,7 @@ import server/row_ids
 import server/tables
 import server/verbs
 import ./appeal as appeals
+import ./clothing { Garment }
 import ./wearer { Wearer }
 
 // ## Callers
@@ -127,8 +128,8 @@ pub fn Caseworker.donations_in_outfits(self) -> sql.Rows<Donations> {
     .read_only()
 }
 
-pub fn Caseworker.delivered_donations(self) -> sql.Rows<Donations> {
-  Donations.rows().where("id in (select delivery.donation_id from {@deliveries()})").read_only()
+pub fn Caseworker.delivered_donations(self) -> sql.Writable<Donations, sql.Everyone> {
+  Donations.rows().where("id in (select delivery.donation_id from {@deliveries()})")
 }
 
 pub type Requests {}
@@ -150,12 +151,25 @@ pub fn Caseworker.requests(self) -> sql.Writable<Requests, sql.Everyone> {
   Requests.rows().restrict_to("caseworker_id = {@id}")
 }
 
-pub data NamelessRequest is Row { id: Int, wearer: json.AsText<Wearer> }
+pub data NamelessRequest is Row {
+  id: Int,
+  wearer: json.AsText<Wearer>,
+  received: json.AsText<List<Garment>>,
+  returned: List<Int>,
+}
 
 // A round publishes what it works out, so it's given no names.
 pub fn Coordinator.waiting_requests(self) -> sql.Rows<NamelessRequest> {
   """
-    select id, wearer from {Requests.rows()}
+    select id, wearer,
+      (select coalesce(
+          jsonb_agg(jsonb_build_object('kind', kind, 'size', size, 'warmth', warmth) order by donation_id), '[]')
+        from {@kept_deliveries()} join {@donations()} on donation.id = donation_id
+        where delivery.request_id = request.id) as received,
+      array(
+        select donation_id from {Deliveries.rows()}
+        where delivery.request_id = request.id and is_returned order by donation_id) as returned
+    from {Requests.rows()}
     where not exists (select 1 from {@outfits()} where outfit.request_id = request.id)
     """
 }
@@ -199,8 +213,11 @@ Deliveries is tables.Shared {
   fixed = ["donation_id", "request_id"]
 }
 
-pub fn Coordinator.deliveries(self) -> sql.Rows<Deliveries> { Deliveries.rows().read_only() }
-pub fn Volunteer.deliveries(self) -> sql.Rows<Deliveries> { Deliveries.rows().read_only() }
+// The garments that people still have.
+fn kept() -> sql.Rows<Deliveries> { Deliveries.rows().where("not is_returned").read_only() }
+
+pub fn Coordinator.kept_deliveries(self) -> sql.Rows<Deliveries> { kept() }
+pub fn Volunteer.kept_deliveries(self) -> sql.Rows<Deliveries> { kept() }
 
 pub fn Caseworker.deliveries(self) -> sql.Writable<Deliveries, sql.Everyone> {
   Deliveries.rows().restrict_to("request_id in (select request.id from {@requests()})")

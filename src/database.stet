@@ -159,31 +159,51 @@ pub Migrations is db.Schema {
         """,
     ),
     db_rules.on_update(
-      "outfit_stays_delivered",
+      "outfit_is_delivered_until_it_ends",
       "outfit",
-      "new.is_delivered or not old.is_delivered",
+      """
+        new.is_delivered or not old.is_delivered
+        or not exists (select 1 from outfit where id = new.id)
+        """,
     ),
-    // Who was given each garment. A row outlasts its outfit and its request.
+    // Who was given each garment. A row outlasts its outfit and its request. It outlasts a returned
+    // donation too, or removing that during a round would look like a change to the request.
     db.step(
       "create_delivery",
       """
         create table delivery (
-          donation_id bigint primary key,
-          request_id bigint references request on delete set null);
+          donation_id bigint not null,
+          request_id bigint references request on delete set null,
+          is_returned boolean not null default false,
+          unique (donation_id, request_id));
+        create unique index delivery_has_one_keeper on delivery (donation_id) where not is_returned;
         create index delivery_by_request on delivery (request_id)
         """,
     ),
     db_rules.on_delete("delivery_is_kept", "delivery", "false"),
+    db_rules.on_update(
+      "delivery_stays_as_made",
+      "delivery",
+      """
+        new.donation_id = old.donation_id and (new.is_returned or not old.is_returned)
+        and (new.request_id is not distinct from old.request_id
+          or (new.request_id is null and not exists (select 1 from request where id = old.request_id)))
+        """,
+    ),
     db_rules.on_delete(
       "delivered_donation_stays",
       "donation",
-      "not exists (select 1 from delivery where donation_id = old.id)",
+      "not exists (select 1 from delivery where donation_id = old.id and not is_returned)",
       message: "That garment has been delivered.",
     ),
     db_rules.on_insert(
       "item_is_free_to_give",
       "outfit_item",
-      "not exists (select 1 from delivery where donation_id = new.donation_id)",
+      """
+        not exists (
+          select 1 from delivery where donation_id = new.donation_id
+          and (not is_returned or request_id = (select request_id from outfit where id = new.outfit_id)))
+        """,
     ),
   ]
 }

@@ -90,6 +90,17 @@ test "the database refuses to remove a delivered garment, or to give it to anyon
   })
 }
 
+test "the database refuses to give anyone what they returned, or to forget that they did" {
+  with_two_outfits(() => {
+    expect refusal_of(["insert into delivery values (11, 2, true)"]) is none
+    expect refusal_of(["insert into outfit_item values (11, 2, true)"]) == 500
+    expect refusal_of(["update delivery set is_returned = false"]) == 500
+    expect refusal_of(["update delivery set request_id = null"]) == 500
+    expect refusal_of(["update delivery set request_id = 3"]) == 500
+    expect refusal_of(["update delivery set donation_id = 10"]) == 500
+  })
+}
+
 test "the database refuses a second outfit for a donation or a request" {
   with_two_outfits(() => {
     expect refusal_of(["insert into outfit_item values (5, 2, false)"]) == 409

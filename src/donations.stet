@@ -52,7 +52,7 @@ fn list_donations(volunteer: Volunteer, filter: Filter, paging: owned.Wanted<500
     select id, kind, size, warmth, outfit_id, delivery.donation_id is not null as is_delivered
     from {volunteer.donations()}
       left join {volunteer.outfit_items()} on outfit_item.donation_id = donation.id
-      left join {volunteer.deliveries()} on delivery.donation_id = donation.id
+      left join {volunteer.kept_deliveries()} on delivery.donation_id = donation.id
     """
   if filter.in_stock is some(in_stock) {
     rows = rows.where("(outfit_id is null and not is_delivered) = {in_stock}")

@@ -1,15 +1,19 @@
 // What becomes of an outfit once it's packed.
+import json
 import keys
 import sql { Sql }
 import tasks
 import server/db { Schema }
-import server/scenarios { TestClient }
+import server/scenarios { Reply, TestClient, anonymous, kill, start }
 import server/test_db
+import ./appeal { Group }
 import ./clothing { Garment }
 import ./database { Migrations }
 import ./main
 import ./samples { garment }
-import ./scenes { admin, donate, join, request_body, run_round, submit, test_keys, with_server }
+import ./scenes {
+  admin, donate, join, request_body, run_round, run_round_during, submit, test_keys, with_server,
+}
 import ./wearer { Sizes, Wearer }
 
 with scenarios
@@ -167,5 +171,174 @@ test "of delivering an outfit and unpacking it at once, only one happens" {
     statuses = simulate(only: [], () => tasks.all(() => deliver(1), () => unpack(1)))
     outcome = (statuses, received(1).size, in_stock().size)
     expect outcome == ((204, 409), 5, 0) or outcome == ((409, 204), 0, 5)
+  })
+}
+
+// ## Returns
+
+const boots = clothes[4]
+
+fn send_back(body: Str, id: Int = 1) -> Reply { admin().post("/requests/{id}/returns", body) }
+fn restock_boots() { expect send_back(`{"restock":[5]}`).status() == 200 }
+
+fn to_pack(id: Int) -> List<Int> {
+  list = admin().get("/requests/{id}/outfit")
+  List.filled_by(list.int_at("items.size"), at => list.int_at("items.{at}.donation_id"))
+}
+
+fn asked_for() -> List<Text> {
+  json.decode<List<Group>>(anonymous().get("/appeal").json_at("wanted"))
+    .flat_map(group => group.items)
+    .map(
+      line => "{line.quantity} {line.kind.name} {line.min_size}-{line.max_size} warmth {line.min_warmth}"
+    )
+}
+
+test "someone who returns their boots gets another pair, and nothing else" {
+  with_delivered_outfit(oyun => {
+    reply = oyun.post("/requests/1/returns", `{"restock":[5]}`)
+    expect reply.status() == 200 and reply.body == oyun.get("/requests/1").body
+    expect status_of(1) == "waiting" and received(1) == [1, 2, 3, 4] and in_stock() == [5]
+    expect oyun.get("/requests/1/outfit").status() == 404 and deliver(1) == 409
+
+    kill()
+    start([])
+    expect run_round().int_at("assembled") == 0 and asked_for() == ["1 boots 34-36 warmth 4"]
+
+    donate([boots])
+    expect run_round().int_at("assembled") == 1 and to_pack(1) == [6]
+    expect oyun.get("/requests/1/outfit").json_at("worn_with") == json.encode(clothes[..4])
+    pack(2)
+    expect deliver(1) == 204 and received(1) == [1, 2, 3, 4, 6]
+  })
+}
+
+test "someone else gets the returned boots, and their first owner gets a pair just like them" {
+  with_delivered_outfit(_ => {
+    restock_boots()
+    dorj = submit(admin(), Wearer { ..bat, owns: clothes[..4] })
+    donate([boots])
+    expect run_round().int_at("assembled") == 2 and to_pack(1) == [6] and to_pack(dorj) == [5]
+
+    // They can be delivered and discarded again.
+    pack(3)
+    expect deliver(dorj) == 204 and send_back(`{"restock":[5]}`).status() == 409
+    expect send_back(`{"discard":[5]}`, dorj).status() == 200 and to_pack(1) == [6]
+  })
+}
+
+test "kept garments count only while they fit, and stay delivered after a withdrawal" {
+  with_delivered_outfit(oyun => {
+    expect send_back(`{"restock":[5],"discard":[2]}`).status() == 200
+    grown = Wearer { sizes: Sizes { ..bat.sizes, head: 55, feet: 35 } }
+    expect oyun.put("/requests/1", request_body(grown)).status() == 200
+    expect received(1) == [1, 3, 4] and run_round().int_at("assembled") == 0
+    expect asked_for()
+      == ["1 hat 55-59 warmth 3", "1 coat 140-158 warmth 5", "1 boots 35-37 warmth 4"]
+
+    expect oyun.delete("/requests/1").status() == 204 and in_stock() == [5]
+    expect admin().delete("/donations/1").status() == 409
+    expect admin().get("/donations").json_at("items")
+      == `[{"id":1,"kind":"hat","size":54,"warmth":5,"outfit_id":null,"is_delivered":true},`
+        + `{"id":3,"kind":"trousers","size":140,"warmth":5,"outfit_id":null,"is_delivered":true},`
+        + `{"id":4,"kind":"mittens","size":5,"warmth":5,"outfit_id":null,"is_delivered":true},`
+        + `{"id":5,"kind":"boots","size":34,"warmth":5,"is_delivered":false}]`
+
+    _ = submit(oyun, Wearer { ..bat, owns: [clothes[1]] })
+    expect run_round().int_at("assembled") == 0
+  })
+}
+
+test "a correction doesn't bring back what was returned" {
+  with_delivered_outfit(oyun => {
+    restock_boots()
+    for wearer in [bat_with_larger_feet, bat] {
+      expect oyun.put("/requests/1", request_body(wearer)).status() == 200
+    }
+
+    expect run_round().int_at("assembled") == 0
+  })
+}
+
+test "a return that's refused changes nothing" {
+  with_delivered_outfit(_ => {
+    for body in [`{}`, `{"restock":[5],"discard":[5]}`, `{"restock":[]}`, `{"discard":[99,99]}`] {
+      expect send_back(body).status() == 400
+    }
+
+    expect send_back(`{"restock":[5,99]}`).status() == 409
+    for (client, status) in [(join("other", :caseworker), 404), (join("saraa", :volunteer), 403)] {
+      expect client.post("/requests/1/returns", `{"restock":[5]}`).status() == status
+    }
+
+    expect status_of(1) == "delivered" and received(1) == [1, 2, 3, 4, 5]
+
+    restock_boots()
+    expect send_back(`{"discard":[5]}`).status() == 409
+    donate([boots])
+    expect run_round().int_at("assembled") == 1
+    pack(2)
+    expect send_back(`{"discard":[1]}`).status() == 409 and status_of(1) == "packed"
+    expect unpack(2) == 204 and send_back(`{"discard":[1]}`).status() == 200
+    expect received(1) == [2, 3, 4] and in_stock() == [5, 6]
+  })
+}
+
+test "a return ends an outfit that's only assembled, or that was delivered later" {
+  with_delivered_outfit(_ => {
+    restock_boots()
+    donate([boots])
+    expect run_round().int_at("assembled") == 1
+    is_delivered = each(false, true)
+    if is_delivered {
+      pack(2)
+      expect deliver(1) == 204
+    }
+
+    expect send_back(`{"restock":[1]}`).text_at("status") == "waiting"
+    expect admin().get("/outfits").int_at("items.size") == 0
+    if is_delivered {
+      expect received(1) == [2, 3, 4, 6] and in_stock() == [1, 5]
+    } else {
+      expect received(1) == [2, 3, 4] and in_stock() == [1, 5, 6]
+    }
+  })
+}
+
+test "a return during a round costs that request its outfit" {
+  with_delivered_outfit(_ => {
+    restock_boots()
+    donate([boots])
+    round = run_round_during(() => expect send_back(`{"discard":[2]}`).status() == 200)
+    expect round.status() == 201
+    expect round.int_at("assembled") == 0 and round.int_at("still_waiting") == 1
+    expect in_stock() == [5, 6]
+    expect run_round().int_at("assembled") == 0 and asked_for() == ["1 coat 140-158 warmth 5"]
+  })
+}
+
+test "removing returned boots during a round doesn't cost their first owner's new outfit" {
+  with_delivered_outfit(_ => {
+    restock_boots()
+    donate([boots])
+    round = run_round_during(() => expect admin().delete("/donations/5").status() == 204)
+    expect round.int_at("assembled") == 1 and to_pack(1) == [6]
+  })
+}
+
+test "of packing an outfit and returning the coat that it relies on at once, only one happens" {
+  with_delivered_outfit(_ => {
+    restock_boots()
+    donate([boots])
+    expect run_round().int_at("assembled") == 1
+    statuses = simulate(
+      only: [],
+      () => tasks.all(
+        () => admin().post("/outfits/2/packed", "").status(),
+        () => send_back(`{"discard":[2]}`).status(),
+      ),
+    )
+
+    expect statuses == (204, 409) or statuses == (404, 200)
   })
 }

@@ -1,3 +1,4 @@
+import json
 import server/access_test { Customer }
 import server/scenarios { TestClient, anonymous }
 import ./clothing { Kind }
@@ -54,16 +55,28 @@ test "each route keeps caseworkers apart, and keeps to its role" {
     // The next test has the set-up that these need.
     :untested("GET /requests/:id/outfit"),
     :untested("POST /requests/:id/delivered"),
+    :untested("POST /requests/:id/returns"),
   ])
 }
 
+// The person is given boots, discards them, and is given another pair.
 fn set_up_outfits(name: Str) -> Customer {
   (caseworker, volunteer) = (join(name, :caseworker), join("{name} helper", :volunteer))
-  id = caseworker.post("/requests", request_body(lacking([:feet]), "{name} junior")).int_at("id")
-  donate(full_set()[4..])
-  _ = run_round()
-  _ = volunteer.post("/outfits/{caseworker.get("/requests/{id}/outfit").int_at("id")}/packed", "")
-  expect caseworker.post("/requests/{id}/delivered", "").status() == 204
+  var wearer = lacking([:feet])
+  if name == access_test.names[0] { wearer.sizes.feet = 40 }  // So neither gets the other's boots.
+  id = caseworker.post("/requests", request_body(wearer, "{name} junior")).int_at("id")
+  for discards in [true, false] {
+    donate([garment(:boots, wearer.sizes.feet, 4)])
+    _ = run_round()
+    list = caseworker.get("/requests/{id}/outfit")
+    _ = volunteer.post("/outfits/{list.int_at("id")}/packed", "")
+    expect caseworker.post("/requests/{id}/delivered", "").status() == 204
+    if discards {
+      body = json.object().put("discard", [list.int_at("items.0.donation_id")]).finish()
+      expect caseworker.post("/requests/{id}/returns", body).status() == 200
+    }
+  }
+
   customer(caseworker, volunteer)
 }
 
@@ -71,7 +84,8 @@ test "the routes that follow a request's outfit keep caseworkers apart" {
   set_time_limit(5m)
   access_test.run(with_server, set_up_outfits, [
     :shared("/appeal"),
-    // The last test tries these, which take most of its time.
+    // The last test has the set-up that these need.
+    :untested("DELETE /requests/:id"),
     :untested("POST /requests"),
     :untested("PUT /requests/:id"),
   ])

@@ -41,6 +41,14 @@ test "nobody else can tell what a caseworker's people are called" {
     statuses = [dorj, saraa, anonymous()].map(outsider => outsider.delete("/donations/1").status())
     expect statuses == [403, 409, 401]
     expect saraa.delete("/donations/6").status() == 204
+
+    // A return replies with the request, name and all.
+    expect oyun.post("/requests/1/delivered", "").status() == 204
+    for outsider in [dorj, saraa, anonymous()] {
+      _ = outsider.post("/requests/1/delivered", "")
+      _ = outsider.post("/requests/1/returns", `{"restock":[5]}`)
+    }
+
     worlds.also_get(["/requests?limit=1", "/outfits?is_packed=true", "/donations?in_stock=false"])
   })
 }

@@ -12,6 +12,7 @@ import server/verbs { Verbs }
 import ./access { Caseworker, Requests }
 import ./clothing { Kind, Warmth }
 import ./names { PrivateName }
+import ./plan
 import ./wearer { Wearer }
 
 pub fn add_routes(edit router: http.Router<Text>) {
@@ -21,6 +22,7 @@ pub fn add_routes(edit router: http.Router<Text>) {
   router.change("PUT /requests/:id", correct_request)
   router.change("DELETE /requests/:id", withdraw_request)
   router.change("POST /requests/:id/delivered", mark_delivered)
+  router.change("POST /requests/:id/returns", take_back)
 }
 
 type Name = Text where 1 <= it.char_count() <= 100
@@ -29,7 +31,7 @@ data Submitted is Json { name: Name, wearer: Flat<Wearer> }
 
 type Status = waiting | assembled | packed | delivered
 
-// A donation that was delivered to the person.
+// A donation that was delivered to the person, and that they haven't returned.
 data Received is Json { donation_id: Int, kind: Kind, size: Int, warmth: Warmth }
 
 data Saved is Row {
@@ -57,7 +59,7 @@ fn saved_requests(caseworker: Caseworker) -> sql.Rows<Saved> {
       (select coalesce(jsonb_agg(kept order by kept.donation_id), '[]') from (
         select donation_id, kind, size, warmth
         from {caseworker.deliveries()} join {caseworker.delivered_donations()} on donation.id = donation_id
-        where delivery.request_id = request.id) kept) as received
+        where delivery.request_id = request.id and not is_returned) kept) as received
     from {caseworker.requests()} left join {caseworker.outfits()} on request_id = request.id
     """
 }
@@ -135,6 +137,34 @@ fn mark_delivered(caseworker: Caseworker, edit tx: Tx, id: Int) {
         """)
     }
   }
+}
+
+data Return is Json { restock: List<Int> = [], discard: List<Int> = [] }
+
+// Any outfit that the request has may rely on these garments, so it ends, and the request waits.
+fn take_back(caseworker: Caseworker, edit tx: Tx, id: Int, sent: Return) -> View {
+  request = show_request(caseworker, edit tx, id)
+  ids = sent.restock + sent.discard
+  if ids.is_empty() or plan.has_repeats(ids) {
+    fail error.bad_request("A return needs at least one donation's id, and none twice.")
+  }
+
+  if request.status == :packed { fail error.conflict("Deliver or unpack that outfit first.") }
+  if not ids.all(given => request.received.any(kept => kept.donation_id == given)) {
+    fail error.conflict("Only a garment in `received` can be returned.")
+  }
+
+  tx.execute("""
+    update {caseworker.outfits()} set is_delivered = false, is_packed = false
+    where request_id = {id} and is_delivered
+    """)
+  take_outfit_apart(caseworker, edit tx, id)
+  tx.must_change("""
+    update {caseworker.deliveries()} set is_returned = true
+    where request_id = {id} and donation_id = any({ids})
+    """)
+  tx.execute("delete from {caseworker.delivered_donations()} where id = any({sent.discard})")
+  show_request(caseworker, edit tx, id)
 }
 
 // If the outfit has been packed, a rule in database.stet fails the transaction with 409.

@@ -34,11 +34,16 @@ fn load(coordinator: Coordinator, edit tx: Tx) -> Drive {
     where not exists (
       select 1 from {coordinator.outfit_items()} where outfit_item.donation_id = donation.id)
       and not exists (
-        select 1 from {coordinator.deliveries()} where delivery.donation_id = donation.id)
+        select 1 from {coordinator.kept_deliveries()} where delivery.donation_id = donation.id)
     order by id
     """)
   Drive {
-    waiting: waiting.map(found => Request { id: found.id, wearer: found.wearer.value }),
+    waiting: waiting.map(found => Request {
+      id: found.id,
+      wearer: found.wearer.value,
+      received: found.received.value,
+      returned: found.returned,
+    }),
     stock: Map.of(stock, found => (found.id, found.garment)),
   }
 }
