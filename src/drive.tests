@@ -14,6 +14,7 @@ with Keys, keys.KeyChecks = test_keys()
 // A baby's and a child's clothes never fit each other, so an outfit for the wrong request shows.
 type Age = baby | older
 type Torso = one_coat | coat_and_sweater | two_coats | light_coat
+type Fate = restock | discard
 data Person { age: Age, owns_sweater: Bool }
 
 type Action =
@@ -23,6 +24,9 @@ type Action =
   | donate(Age, Torso)
   | remove(u8)
   | pack(u8)
+  | unpack(u8)
+  | deliver(u8)
+  | take_back(u8, Fate)
   | round
 
 type Actions = List<Action> where it.size <= 12
@@ -60,9 +64,14 @@ data Listed is Json {
   id: Int,
   request_id: Int,
   is_packed: Bool,
+  is_delivered: Bool,
   items: List<Item>,
   worn_with: List<Garment>,
 }
+
+data Donation is Json { id: Int }
+data Kept is Json { donation_id: Int }
+data ListedRequest is Json { id: Int, received: List<Kept> }
 
 fn listed() -> List<Listed> {
   json.decode<List<Listed>>(admin().get("/outfits").json_at("items"))
@@ -73,6 +82,12 @@ type Model {
   wearers: Map<Int, Wearer> = Map(),
   donations: Map<Int, Garment> = Map(),
   outfits: List<Listed> = [],
+  keepers: Map<Int, Int> = Map(),  // The request that has each delivered donation.
+  returns: List<(Int, Int)> = [],  // A request, and a donation that it returned.
+}
+
+fn Model.received(self, request_id: Int) -> List<Int> {
+  @keepers.keys().filter(id => @keepers[id] == request_id).sorted()
 }
 
 fn pick(ids: [Int], drawn: u8) -> Int? {
@@ -84,6 +99,21 @@ fn Model.take_apart(edit self, is_affected: fn(Listed) -> Bool) -> Bool {
   if @outfits.any(outfit => outfit.is_packed and is_affected(outfit)) { return false }
   @outfits.retain(outfit => not is_affected(outfit))
   true
+}
+
+fn Model.take_back(edit self, id: Int, fate: Fate) {
+  keeper = @keepers[id]
+  is_packed = @outfits.any(
+    outfit => outfit.request_id == keeper and outfit.is_packed and not outfit.is_delivered
+  )
+  status = admin().post("/requests/{keeper}/returns", "\{\"{fate.name}\":[{id}]}").status()
+  expect status == if not @wearers.has(keeper) { 404 } else if is_packed { 409 } else { 200 }
+  if status != 200 { return }
+
+  @outfits.retain(outfit => outfit.request_id != keeper)
+  @returns.push((keeper, id))
+  _ = @keepers.swap_remove(id)
+  if fate == :discard { _ = @donations.swap_remove(id) }
 }
 
 fn Model.act(edit self, action: Action) {
@@ -109,7 +139,8 @@ fn Model.act(edit self, action: Action) {
     }
     :remove(drawn) => {
       id = pick(@donations.keys(), drawn) else return
-      is_allowed = @take_apart(outfit => outfit.items.any(item => item.donation_id == id))
+      is_allowed = not @keepers.has(id)
+        and @take_apart(outfit => outfit.items.any(item => item.donation_id == id))
       expect admin().delete("/donations/{id}").status() == if is_allowed { 204 } else { 409 }
       if is_allowed { _ = @donations.swap_remove(id) }
     }
@@ -118,6 +149,22 @@ fn Model.act(edit self, action: Action) {
       expect admin().post("/outfits/{outfit.id}/packed", "").status() == 204
       outfit.is_packed = true
     }
+    :unpack(drawn) => if not @outfits.is_empty() {
+      outfit = @outfits[drawn % @outfits.size]
+      is_allowed = outfit.is_packed and not outfit.is_delivered
+      expect admin().post("/outfits/{outfit.id}/unpacked", "").status()
+        == if is_allowed { 204 } else { 409 }
+      if is_allowed { _ = @outfits.remove(drawn % @outfits.size) }
+    }
+    :deliver(drawn) => if not @outfits.is_empty() {
+      edit outfit = @outfits[drawn % @outfits.size]
+      expect admin().post("/requests/{outfit.request_id}/delivered", "").status()
+        == if outfit.is_packed { 204 } else { 409 }
+      if not outfit.is_packed { return }
+      outfit.is_delivered = true
+      for item in outfit.items { @keepers[item.donation_id] = outfit.request_id }
+    }
+    :take_back(drawn, fate) => @take_back(pick(@keepers.keys(), drawn) else return, fate)
     :round => {
       reply = run_round()
       added = copy listed()[@outfits.size..]
@@ -132,9 +179,13 @@ fn Model.act(edit self, action: Action) {
 fn Model.expect_suits(self, outfit: Listed) {
   wearer = @wearers[outfit.request_id]
   Sizes { head, torso, legs, hands, feet } = wearer.sizes
-  expect outfit.worn_with.all(own => wearer.owns.has(own))
+  kept = @received(outfit.request_id).map(id => @donations[id])
+  expect outfit.worn_with.all(own => wearer.owns.has(own) or kept.has(own))
   for item in outfit.items {
     expect @donations[item.donation_id] == garment(item.kind, item.size, item.warmth)
+    expect not @returns.has((outfit.request_id, item.donation_id))
+    expect @keepers.get(item.donation_id)
+      == if outfit.is_delivered { some(outfit.request_id) } else { none }
   }
 
   parts: List<(Kind, Kind, Int, Int, Int)> = [
@@ -145,11 +196,12 @@ fn Model.expect_suits(self, outfit: Listed) {
     (:boots, :socks, feet, 2, 4),
   ]
   for (outerwear, base, size, room, warmth) in parts {
-    // These people only own base layers.
     given = outfit.items.filter(item => item.kind == outerwear or item.kind == base)
-    [outer] = given.filter(item => not item.is_worn_under) else panic("a part has one outer layer")
-    under = given.filter(item => item.is_worn_under).map(item => @donations[item.donation_id])
-      + outfit.worn_with.filter(own => own.kind == base)
+    worn = given.map(item => @donations[item.donation_id])
+      + outfit.worn_with.filter(own => own.kind == outerwear or own.kind == base)
+    var under = worn.sorted_by(layer => (layer.kind == outerwear, layer.size))
+    outer = under.pop() else panic("a part has an outer layer")
+    expect given.all(item => item.is_worn_under == (@donations[item.donation_id] != outer))
     expect outer.kind == outerwear and size <= outer.size <= size + room and under.size <= 1
     expect under.all(
       layer => size <= layer.size <= outer.size - if layer.kind == base { 0 } else { 6 }
@@ -164,7 +216,17 @@ fn Model.expect_matches_server(self) {
   given = @outfits.flat_map(outfit => outfit.items.map(item => item.donation_id))
   expect Set.of(given).size == given.size
   expect Set.of(@outfits.map(outfit => outfit.request_id)).size == @outfits.size
+
+  stock = json.decode<List<Donation>>(admin().get("/donations?in_stock=true").json_at("items"))
+  expect stock.map(each => each.id)
+    == @donations.keys().filter(id => not given.has(id) and not @keepers.has(id)).sorted()
+  for shown in json.decode<List<ListedRequest>>(admin().get("/requests").json_at("items")) {
+    expect shown.received.map(kept => kept.donation_id) == @received(shown.id)
+  }
 }
+
+// The first outfit is delivered, and one of its garments comes back.
+fn a_return(drawn: u8) -> List<Action> { [:pack(0), :deliver(0), :take_back(drawn, :restock)] }
 
 fn arrivals(people: [Person], gifts: [(Age, Torso)]) -> List<Action> {
   people.map(person => Action.submit(person))
@@ -174,12 +236,14 @@ fn arrivals(people: [Person], gifts: [(Age, Torso)]) -> List<Action> {
 test "whatever is done, each packing list suits its own request, and no donation is on two" (
   people: [Person; 3],
   gifts: [(Age, Torso); 3],
+  returned: u8?,
   actions: Actions,
 ) {
   set_time_limit(120s)
   with_server(() => {
     // A first round and a packed outfit give the generated actions something to disturb.
-    start = arrivals(people, gifts) + [Action.round, Action.pack(0)]
+    var start = arrivals(people, gifts) + [Action.round, Action.pack(0)]
+    if returned is some(drawn) { start += a_return(drawn) + [Action.round, Action.pack(0)] }
 
     var model = Model {}
     for action in start + actions + [Action.round] {
@@ -190,11 +254,13 @@ test "whatever is done, each packing list suits its own request, and no donation
 }
 
 // Each person has clothes of their age. The first came before an earlier round, and the rest wait.
-fn before_a_round(people: [Person; 4], torsos: [Torso; 4]) -> Model {
+// So does the first, if they've returned something.
+fn before_a_round(people: [Person; 4], torsos: [Torso; 4], returned: u8?) -> Model {
   gifts = List.filled_by(4, at => (people[at].age, torsos[at]))
   var model = Model {}
   for action in arrivals(people[..1], gifts[..1]) { model.act(action) }
   model.act(:round)
+  for action in returned.map(drawn => a_return(drawn)) else [] { model.act(action) }
   for action in arrivals(people[1..], gifts[1..]) { model.act(action) }
   model
 }
@@ -202,10 +268,10 @@ fn before_a_round(people: [Person; 4], torsos: [Torso; 4]) -> Model {
 // What a round does if nothing happens while it runs.
 data Undisturbed { outfits: List<Listed> = [], most_possible: Int = 0, wanted: Text = "" }
 
-fn undisturbed_round(people: [Person; 4], torsos: [Torso; 4]) -> Undisturbed {
+fn undisturbed_round(people: [Person; 4], torsos: [Torso; 4], returned: u8?) -> Undisturbed {
   var found = Undisturbed {}
   with_server(() => {
-    earlier = before_a_round(people, torsos).outfits.size
+    earlier = before_a_round(people, torsos, returned).outfits.size
     found.most_possible = run_round().int_at("most_possible")
     found.outfits = copy listed()[earlier..]
     found.wanted = anonymous().get("/appeal").json_at("wanted")
@@ -219,12 +285,13 @@ fn without_ids(outfits: [Listed]) -> List<Listed> { outfits.map(each => Listed {
 test "whatever is done during a round costs only the outfits that it touches" (
   people: [Person; 4],
   torsos: [Torso; 4],
+  returned: u8?,
   actions: [Action; 8],
 ) {
   set_time_limit(120s)
-  planned = undisturbed_round(people, torsos)
+  planned = undisturbed_round(people, torsos, returned)
   with_server(() => {
-    began = before_a_round(people, torsos)
+    began = before_a_round(people, torsos, returned)
     var model = copy began
     reply = run_round_during(() => {
       for action in actions.filter(action => action is not :round) { model.act(action) }
@@ -234,6 +301,7 @@ test "whatever is done during a round costs only the outfits that it touches" (
 
     untouched = planned.outfits.filter(outfit => {
       model.wearers.get(outfit.request_id) == began.wearers[outfit.request_id]
+        and model.received(outfit.request_id) == began.received(outfit.request_id)
         and outfit.items.all(item => model.donations.has(item.donation_id))
     })
 

@@ -42,9 +42,14 @@ test "nobody else can tell what a caseworker's people are called" {
     expect statuses == [403, 409, 401]
     expect saraa.delete("/donations/6").status() == 204
 
+    expect saraa.post("/outfits/1/unpacked", "").status() == 204
+    expect run_round().int_at("assembled") == 1
+    expect saraa.post("/outfits/2/packed", "").status() == 204
+
     // A return replies with the request, name and all.
     expect oyun.post("/requests/1/delivered", "").status() == 204
     for outsider in [dorj, saraa, anonymous()] {
+      _ = outsider.post("/outfits/2/unpacked", "")
       _ = outsider.post("/requests/1/delivered", "")
       _ = outsider.post("/requests/1/returns", `{"restock":[5]}`)
     }

@@ -40,6 +40,19 @@ def pack():
     call("POST", f"/outfits/{unpacked.pop()['id']}/packed")
 
 
+def pack_and_unpack():
+    outfit = unpacked.pop()
+    call("POST", f"/outfits/{outfit['id']}/packed")
+    call("POST", f"/outfits/{outfit['id']}/unpacked")
+
+
+def deliver_and_return(fate):
+    outfit = unpacked.pop()
+    call("POST", f"/outfits/{outfit['id']}/packed")
+    call("POST", f"/requests/{outfit['request_id']}/delivered")
+    call("POST", f"/requests/{outfit['request_id']}/returns", {fate: [outfit["items"][0]["donation_id"]]})
+
+
 def submit():
     call("POST", "/requests", CANT_BE_DRESSED)
 
@@ -88,8 +101,8 @@ def read():
 
 
 with running_server():
-    post_all("/requests", [LACKS_A_LARGE_HAT] * 5000)
-    post_all("/donations", [{"kind": "hat", "size": 60, "warmth": 3, "quantity": 1000}] * 5)
+    post_all("/requests", [LACKS_A_LARGE_HAT] * 7000)
+    post_all("/donations", [{"kind": "hat", "size": 60, "warmth": 3, "quantity": 1000}] * 7)
     call("POST", "/rounds")
     unpacked = list(list_all("/outfits"))
 
@@ -106,6 +119,7 @@ with running_server():
     run_round_during(
         [pack, pack, pack, submit, rename, correct, remove, withdraw, donate, open_and_close, read]
         + [correct_waiting, withdraw_waiting, remove_from_stock]
+        + [pack_and_unpack, lambda: deliver_and_return("restock"), lambda: deliver_and_return("discard")]
     )
     dressed = {request["id"]: request for request in list_all("/requests") if request["status"] == "assembled"}
     assert waiting <= dressed.keys()

@@ -54,7 +54,7 @@ def random_request(number):
 
 
 def check_outfit(request, outfit):
-    assert all(garment in request["owns"] for garment in outfit["worn_with"])
+    assert all(garment in request["owns"] + request.get("kept", []) for garment in outfit["worn_with"])
     for part, (outerwear, base, _, _, step) in PARTS.items():
         worn = [each for each in outfit["items"] + outfit["worn_with"] if each["kind"] in (outerwear, base)]
         worn.sort(key=lambda each: (each["kind"] == outerwear, each["size"]))
@@ -126,6 +126,36 @@ def run_drive():
     assert run_round_while_volunteers_work(donations)["still_waiting"] == 0
     outfits = list(list_all("/outfits"))
     assert len(outfits) == PEOPLE
+    check_lists(outfits, dict(requests), dict(donations))
+
+    take_returns_from_everyone([outfit for outfit in outfits if outfit["items"]], requests, donations)
+
+
+# Every bag is delivered, and one garment of each is restocked. Everyone is then dressed again.
+def take_returns_from_everyone(outfits, requests, donations):
+    returned = {outfit["request_id"]: rng.choice(outfit["items"])["donation_id"] for outfit in outfits}
+
+    def deliver_and_return(outfit):
+        id = outfit["request_id"]
+        call("POST", f"/outfits/{outfit['id']}/packed")
+        call("POST", f"/requests/{id}/delivered")
+        received = call("POST", f"/requests/{id}/returns", {"restock": [returned[id]]})["received"]
+        kept = [item for item in outfit["items"] if item["donation_id"] != returned[id]]
+        assert [each["donation_id"] for each in received] == [item["donation_id"] for item in kept]
+        requests[id]["kept"] = [{key: item[key] for key in ("kind", "size", "warmth")} for item in kept]
+        for item in kept:
+            del donations[item["donation_id"]]
+
+    with ThreadPoolExecutor(4) as pool:
+        list(pool.map(deliver_and_return, outfits))
+
+    after = run_round_while_volunteers_work(donations)
+    assert (1 - SHORTFALL) * after["most_possible"] <= after["assembled"] <= after["most_possible"]
+    donate_the_least_for(call("GET", "/appeal")["wanted"], donations)
+    assert run_round_while_volunteers_work(donations)["still_waiting"] == 0
+
+    outfits = list(list_all("/outfits"))
+    assert not any(item["donation_id"] == returned.get(each["request_id"]) for each in outfits for item in each["items"])
     check_lists(outfits, requests, donations)
 
 
