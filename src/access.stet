@@ -129,7 +129,8 @@ pub fn Caseworker.donations_in_outfits(self) -> sql.Rows<Donations> {
 }
 
 pub fn Caseworker.delivered_donations(self) -> sql.Writable<Donations, sql.Everyone> {
-  Donations.rows().where("id in (select delivery.donation_id from {@deliveries()})")
+  Donations.rows()
+    .where("exists (select 1 from {@deliveries()} where delivery.donation_id = donation.id)")
 }
 
 pub type Requests {}
@@ -220,7 +221,17 @@ pub fn Coordinator.kept_deliveries(self) -> sql.Rows<Deliveries> { kept() }
 pub fn Volunteer.kept_deliveries(self) -> sql.Rows<Deliveries> { kept() }
 
 pub fn Caseworker.deliveries(self) -> sql.Writable<Deliveries, sql.Everyone> {
-  Deliveries.rows().restrict_to("request_id in (select request.id from {@requests()})")
+  Deliveries.rows()
+    .restrict_to("exists (select 1 from {@requests()} where request.id = delivery.request_id)")
+}
+
+pub data KeptGarment is Row { request_id: Int?, donation_id: Int, garment: Garment }
+
+pub fn Caseworker.kept_garments(self) -> sql.Rows<KeptGarment> {
+  """
+    select request_id, donation_id, kind, size, warmth
+    from {@deliveries()} join {Donations.rows()} on donation.id = donation_id where not is_returned
+    """
 }
 
 // A large round takes seconds to save, and reads all of these tables, so it would conflict with

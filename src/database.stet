@@ -143,14 +143,6 @@ pub Migrations is db.Schema {
       "new.id <> 1 or not new.is_closed",
       message: "Account 1 can't be closed.",
     ).ignorable(),
-    // A packed outfit still can't just be deleted. It can be marked as unpacked, but then it has to
-    // end in the same transaction.
-    db_rules.on_update(
-      "unpacked_outfit_ends",
-      "outfit",
-      "new.is_packed or not old.is_packed or not exists (select 1 from outfit where id = new.id)",
-    ).ignorable(),
-    db_rules.drop("packed_outfit_stays_packed").ignorable(),
     db.step(
       "add_outfit_is_delivered",
       """
@@ -158,16 +150,20 @@ pub Migrations is db.Schema {
           add constraint delivered_outfit_is_packed check (is_packed or not is_delivered)
         """,
     ),
+    // A packed outfit still can't just be deleted. Its packing or delivery can be undone, but then
+    // it has to end in the same transaction.
     db_rules.on_update(
-      "outfit_is_delivered_until_it_ends",
+      "undone_outfit_ends",
       "outfit",
       """
-        new.is_delivered or not old.is_delivered
+        ((new.is_packed or not old.is_packed) and (new.is_delivered or not old.is_delivered))
         or not exists (select 1 from outfit where id = new.id)
         """,
     ),
+    db_rules.drop("packed_outfit_stays_packed"),
     // Who was given each garment. A row outlasts its outfit and its request. It outlasts a returned
-    // donation too, or removing that during a round would look like a change to the request.
+    // donation too, or removing that during a round would look like a change to the request. An
+    // older build would take what people have kept for stock, so it mustn't start.
     db.step(
       "create_delivery",
       """
@@ -179,15 +175,14 @@ pub Migrations is db.Schema {
         create unique index delivery_has_one_keeper on delivery (donation_id) where not is_returned;
         create index delivery_by_request on delivery (request_id)
         """,
-    ),
+    ).block_rollback(),
     db_rules.on_delete("delivery_is_kept", "delivery", "false"),
     db_rules.on_update(
       "delivery_stays_as_made",
       "delivery",
       """
         new.donation_id = old.donation_id and (new.is_returned or not old.is_returned)
-        and (new.request_id is not distinct from old.request_id
-          or (new.request_id is null and not exists (select 1 from request where id = old.request_id)))
+        and (new.request_id is null or new.request_id is not distinct from old.request_id)
         """,
     ),
     db_rules.on_delete(
@@ -195,15 +190,6 @@ pub Migrations is db.Schema {
       "donation",
       "not exists (select 1 from delivery where donation_id = old.id and not is_returned)",
       message: "That garment has been delivered.",
-    ),
-    db_rules.on_insert(
-      "item_is_free_to_give",
-      "outfit_item",
-      """
-        not exists (
-          select 1 from delivery where donation_id = new.donation_id
-          and (not is_returned or request_id = (select request_id from outfit where id = new.outfit_id)))
-        """,
     ),
   ]
 }

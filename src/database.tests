@@ -81,22 +81,23 @@ test "the database refuses to deliver an outfit that isn't packed, or to undo a 
   })
 }
 
-test "the database refuses to remove a delivered garment, or to give it to anyone else" {
+test "the database refuses to remove a delivered garment, or to deliver it to anyone else" {
   with_two_outfits(() => {
-    expect refusal_of(["insert into delivery values (11, 3)"]) is none
+    expect refusal_of(["insert into delivery values (11, 2)"]) is none
     expect refusal_of(["delete from donation where id = 11"]) == 409
-    expect refusal_of(["insert into outfit_item values (11, 2, true)"]) == 500
-    expect refusal_of(["insert into delivery values (11, 2)"]) == 409
+    expect refusal_of(["insert into delivery values (11, 3)"]) == 409
+
+    expect refusal_of(["update delivery set is_returned = true"]) is none
+    expect refusal_of(["insert into delivery values (11, 3)"]) is none
   })
 }
 
-test "the database refuses to give anyone what they returned, or to forget that they did" {
+test "the database refuses to deliver to anyone what they returned, or to rewrite that return" {
   with_two_outfits(() => {
-    expect refusal_of(["insert into delivery values (11, 2, true)"]) is none
-    expect refusal_of(["insert into outfit_item values (11, 2, true)"]) == 500
+    expect refusal_of(["insert into delivery values (11, 3, true)"]) is none
+    expect refusal_of(["insert into delivery values (11, 3)"]) == 409
     expect refusal_of(["update delivery set is_returned = false"]) == 500
-    expect refusal_of(["update delivery set request_id = null"]) == 500
-    expect refusal_of(["update delivery set request_id = 3"]) == 500
+    expect refusal_of(["update delivery set request_id = 2"]) == 500
     expect refusal_of(["update delivery set donation_id = 10"]) == 500
   })
 }

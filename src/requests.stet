@@ -57,9 +57,8 @@ fn saved_requests(caseworker: Caseworker) -> sql.Rows<Saved> {
   """
     select request.id, caseworker_id, name, wearer, outfit.id as outfit_id, is_packed, is_delivered,
       (select coalesce(jsonb_agg(kept order by kept.donation_id), '[]') from (
-        select donation_id, kind, size, warmth
-        from {caseworker.deliveries()} join {caseworker.delivered_donations()} on donation.id = donation_id
-        where delivery.request_id = request.id and not is_returned) kept) as received
+        select donation_id, kind, size, warmth from {caseworker.kept_garments()}
+        where request_id = request.id) kept) as received
     from {caseworker.requests()} left join {caseworker.outfits()} on request_id = request.id
     """
 }
