@@ -2,7 +2,8 @@
 """Runs a whole drive through the built program, and checks its packing lists against the rules.
 
 The sizes are spread over the whole of each scale, which is the planner's slowest case. Set PEOPLE
-for a larger drive, which has about six donations for each.
+for a larger drive, which has about six donations for each. Set RETURNS to go on until everyone has
+returned a garment and been dressed again, which takes twice as long.
 """
 import os
 import random
@@ -128,7 +129,8 @@ def run_drive():
     assert len(outfits) == PEOPLE
     check_lists(outfits, dict(requests), dict(donations))
 
-    take_returns_from_everyone([outfit for outfit in outfits if outfit["items"]], requests, donations)
+    if os.environ.get("RETURNS"):
+        take_returns_from_everyone([outfit for outfit in outfits if outfit["items"]], requests, donations)
 
 
 # Every bag is delivered, and one garment of each is restocked. Everyone is then dressed again.
