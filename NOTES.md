@@ -1,7 +1,7 @@
 # Notes
 
 ## Open questions about the spec
-None.
+- **Should a delivered outfit that had nothing to pack be able to end?** Only a return ends a delivered outfit, and a return needs a received garment. So someone who owned enough, and whose empty outfit was packed and delivered, can never be corrected or withdrawn. That's as the ticket has it, and their caseworker can submit a new request.
 
 ## Rules that must always hold
 1. Nobody is assigned an item smaller than their size.

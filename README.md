@@ -42,6 +42,15 @@ The extra room is how much larger than the person a garment may be, on that part
 
 A request can change the warmth that's required, from 1 to 10, as in `"warmth": {"torso": 7}`. It can also change the extra room, as in `"extra_room": {"feet": 1, "torso": 12}`, from 0 to 4 for the feet and from 0 to 200 for the rest. A part that's left out has the room in the table, and so does a null for any but the feet. A request always shows all five.
 
+## After packing
+A packed outfit is either delivered or unpacked. Until it ends, its request can't be withdrawn or changed in more than the name, and its donations can't be removed.
+
+A request's `status` is `waiting`, `assembled`, `packed` or `delivered`. Its `received` lists the donations that were delivered to it and not returned, which count as the person's own. A delivered donation has `is_delivered`, and stays out of stock even if the request is withdrawn. Its `outfit_id` is null once that outfit has ended.
+
+A return restocks or discards some of `received`, and ends the request's outfit. The request waits in its place, and its next outfit packs only what's missing. It never gets a donation that it returned, though anyone else may. While an outfit is packed and not yet delivered, a return gets 409.
+
+When upgrading from a build without deliveries, stop every older copy before recording a return, since it would take the garments that people kept for stock. One won't start once the database has been upgraded.
+
 ## Routes
 | Who | Route | What it does |
 |-|-|-|
@@ -63,7 +72,7 @@ A request can change the warmth that's required, from 1 to 10, as in `"warmth": 
 
 A coordinator may use every route. Account 1 signs in by `ADMIN_TOKEN` alone, so closing it or issuing it a token gets 409. A list comes in pages, so pass its `next` as `?after=`.
 
-Work can go on during a round. It leaves out an outfit whose request or donations have changed meanwhile, and saves the rest. In its reply, `assembled` counts the outfits that were saved, and `still_waiting` the requests that it began with which still exist and have no outfit.
+Work can go on during a round. It leaves out an outfit whose request or donations have changed meanwhile, as by a return, and saves the rest. In its reply, `assembled` counts the outfits that were saved, and `still_waiting` the requests that it began with which still exist and have no outfit.
 
 A round can fall short of the best possible plan, so its reply has `most_possible`, which no plan could have beaten when the round began. The search can miss an outfit even when the stock is enough for everyone: from just enough, it has dressed 99 people of 100, and 996 of 1,000. Generated drives of 1,000 people came within 1% of that, and larger ones within 2.5% (the worst was 2.1%, and 10,000 people got 1.1%). A larger drive gets a shorter search, which also makes that bound looser. A round for 10,000 people and 60,000 donations takes about half a minute and under 100 MB, or up to four times as long if everyone is allowed the most extra room. One that takes over five minutes is stopped, and saves nothing.
 
@@ -77,7 +86,8 @@ A proof can't see what a SQL statement does. So each of these starts at the rows
 - Nothing is smaller than its wearer's size or exceeds their extra room for that part, in either layer, whether it's donated or owned.
 - Everyone has a hat, a coat, trousers, mittens and boots, each warm enough alone or with one layer that fits under it, and nothing besides.
 - Each outfit is for a waiting request, with that request's own measurements.
-- Every garment is a donation from the stock, just as it was recorded, or else the person's own.
+- Every garment is a donation from the stock, just as it was recorded, or else one that the person owns or has received.
+- Nobody gets a donation that they returned.
 - No donation is used twice, and no request gets two outfits.
 
 **Proved.**
@@ -86,14 +96,14 @@ A proof can't see what a SQL statement does. So each of these starts at the rows
 - It has sent one row for each outfit that it keeps, with its request and the person's own garments. It has also sent a row for each donation in it and for no other, in the right layer, under the id that it read back for that request (src/saving.stet).
 - A packing list has just the items that were read for its own outfit (src/packing.stet).
 
-**Kept by the database.** Across rounds, a donation is in at most one outfit, and a request has at most one. An outfit can't lose or swap an item, or move to another request, and neither its donations nor its person's measurements can change while it lasts. A packed one can't be added to, or be taken apart without being unpacked, and one that's unpacked ends. The database doesn't check sizes or warmth, and would let an item be added to an outfit that isn't packed.
+**Kept by the database.** Across rounds, a donation is in at most one outfit, and a request has at most one. An outfit can't lose or swap an item, or move to another request, and neither its donations nor its person's measurements can change while it lasts. A packed one can't be added to or simply deleted, and its packing or delivery can't be undone without ending it. A delivered garment can't be removed, or recorded as delivered to anyone else, until it's returned, and never again to whoever returned it. The database doesn't check sizes or warmth, and would let any donation that's in no outfit be added to one that isn't packed, or a delivery's request be cleared, as a withdrawal does.
 
-**Only tested.** The statements that load a drive, save it and read packing lists. src/drive.tests sends generated actions to the whole server, and judges every list against the request and the donations that it sent. That a round succeeds despite changes is also only tested, by making such actions in mid-round and comparing it with the same round left alone.
+**Only tested.** Delivering, unpacking and returning, and the statements that load a drive, save it and read packing lists. Those are what keep delivered garments out of a round's stock, and tell it what each person still has and has returned. src/drive.tests sends generated actions to the whole server, and judges every list against the request, the donations and the returns that it sent. That a round succeeds despite changes is also only tested, by making such actions in mid-round and comparing it with the same round left alone.
 
 ### The appeal
 **Checked on every round.** Behind each appeal is a forecast, which dresses everyone who's still waiting from the stock that's left, their own clothes and some wishes. The search for it isn't proved, but a round saves nothing unless it passes a check (src/forecast.stet). It's proved that the check passes exactly when:
 - Each waiting person is in it once.
-- It counts on each garment in stock at most once, and on none that's neither in stock nor the person's own.
+- It counts on each garment in stock at most once, never for someone who returned it, and on none that's neither in stock nor owned or received by the person.
 - The wishes' sizes exist, and whichever matching garments donors choose, each part of each person is fitted and warm. That's proved to make a whole outfit by the rules above.
 
 **Proved.** A round's appeal is for the people and the stock that its plan leaves. Each person is counted in one group, and the groups that lack the fewest items come first. The garments that a group asks for can be paired off with its people's wishes, so that any garment which matches its line grants its wish (src/appeal.stet). So a plan exists that finishes the outfits which the appeal says.
@@ -113,6 +123,6 @@ A proof can't see what a SQL statement does. So each of these starts at the rows
 **Only tested.** That a closed account gets just what the public does, on every route, and that closing a coordinator stops their round or a call that's still arriving (src/accounts.tests).
 
 ### The rest
-**Only tested.** How many outfits a round finds and its `most_possible`, which are compared with trying every combination on small drives. Also who comes first, the defaults, older rows, what each role may do, races and crashes.
+**Only tested.** How many outfits a round finds and its `most_possible`, which are compared with trying every combination on small drives, with and without returns. Also who comes first, the defaults, older rows, what each role may do, races and crashes.
 
-test/drive.py runs a drive of 1,000 people through the built program, until everyone is dressed from what the appeal asks for. It checks each packing list again, and that the main round is within 1% of `most_possible`. slow/large-drive.sh does the same for 10,000 people, within 1.5%, and is run by hand. test/busy.py saves a round of 10,000 outfits while every other kind of write goes on.
+test/drive.py runs a drive of 1,000 people through the built program, until everyone is dressed from what the appeal asks for. It checks each packing list again, and that the main round is within 1% of `most_possible`. slow/large-drive.sh does the same for 10,000 people, within 1.5%, and then has everyone return a garment and be dressed again. It's run by hand. test/busy.py saves a round of 10,000 outfits while every other kind of write goes on.
