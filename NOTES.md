@@ -1,7 +1,7 @@
 # Notes
 
 ## Open questions about the spec
-- **Should a delivered outfit that had nothing to pack be able to end?** Only a return ends a delivered outfit, and a return needs a received garment. So someone who owned enough, and whose empty outfit was packed and delivered, can never be corrected or withdrawn. That's as the ticket has it, and their caseworker can submit a new request.
+None.
 
 ## Rules that must always hold
 1. Nobody is assigned an item smaller than their size.
@@ -31,7 +31,7 @@
 - A round needn't find the best possible plan. What README.md gives is close enough.
 - Among garments that would do, a person gets fewer, closer and lighter ones.
 - A garment that a person owns, or has received and kept, counts only if it fits by the same rules as a donation. What they've received doesn't count toward the 50 that `owns` allows.
-- A person who already owns enough gets an outfit with nothing to pack.
+- A person who already owns enough gets an outfit with nothing to pack. Once that's delivered it stays as it is, since there's nothing to return. If they need more, their caseworker submits a new request.
 - A round never changes an earlier round's outfits, even those that aren't packed, so that a printed list stays good. That can leave waiting someone who could have been dressed.
 - Removing a donation, withdrawing a request, or changing more of it than the name takes its outfit apart, and the other items go back into stock. If the outfit is packed or delivered, that's refused with 409.
 - Unpacking, or a return, ends the outfit. Its items that weren't delivered go back into stock, and its request waits in its place.
