@@ -1,7 +1,7 @@
 # Notes
 
 ## Open questions about the spec
-None.
+- **What should a correction do if it shows that an assembled outfit won't fit or keep its person warm?** The ticket has the outfit keep its id and its items, but boots corrected from 34 to 33 would then be assigned to someone of size 34. Rules 1 to 5 come first, so in just those cases the correction is saved, with 200, and the outfit is taken apart, as by a removal. It could get 409 instead, but the wrong values would then stay on record, and the outfit could still be packed.
 
 ## Rules that must always hold
 1. Nobody is assigned an item smaller than their size.
@@ -14,18 +14,20 @@ None.
 8. Any garment that matches a line of a round's appeal fits the people whom that line is for.
 9. A packed outfit changes in two ways only: it's delivered, or it's unpacked, which ends it. It has the same items and the same request for as long as it lasts.
 10. A change during a round costs only the outfit that it touches.
-11. Every saved outfit keeps rules 1 to 5 for the request and the donations as they are when it's saved.
+11. Every saved outfit keeps rules 1 to 5 for the request and the donations as they are when it's saved, and again whenever one of its donations is corrected.
 12. A closed account can see and do no more than the public, also after a restart. It's never opened again.
 13. Account 1 signs in by `ADMIN_TOKEN` alone, and is never closed.
 14. A delivered garment goes to nobody else, unless it's returned to stock.
 15. Nobody is given a garment that they returned.
 16. An outfit made after a return is whole, fitted and warm, counting only garments that it packs or the person still has.
+17. A corrected donation keeps the id on its tag, and shows the same values wherever it's listed.
+18. A refused correction changes nothing.
 
 ## Other rules
 - An outfit includes a hat and trousers, donated or owned.
 - The required warmths and the extra room, including the boots', have the defaults in README.md. A caseworker may change them for one person.
 - A person has one size for each part.
-- A request that was saved without a limit for a part has the default, and keeps its place. An outfit that it already has stays as it is, even if that's over the limit and the request is renamed.
+- A request that was saved without a limit for a part has the default, and keeps its place. An outfit that it already has stays as it is, even if that's over the limit and the request is renamed. Correcting a donation may leave that part as far over the limit as it was, and no further.
 - Nobody gets part of an outfit. Someone who can't be dressed all over waits, and holds nothing.
 - The most outfits come first, before earlier or needier requests, so someone who lacks everything can be passed over for two people who each lack one thing. But within a round, nobody waits who could be dressed from what's left, together with one later request's outfit.
 - A round needn't find the best possible plan. What README.md gives is close enough.
@@ -34,12 +36,13 @@ None.
 - A person who already owns enough gets an outfit with nothing to pack. Once that's delivered it stays as it is, since there's nothing to return. If they need more, their caseworker submits a new request.
 - A round never changes an earlier round's outfits, even those that aren't packed, so that a printed list stays good. That can leave waiting someone who could have been dressed.
 - Removing a donation, withdrawing a request, or changing more of it than the name takes its outfit apart, and the other items go back into stock. If the outfit is packed or delivered, that's refused with 409.
+- An assembled outfit outlasts a donation's correction if all of its items can still be worn, with any of the person's own garments, as a whole, fitted and warm outfit. Its `is_worn_under` and `worn_with` change only for a part that can't be worn as it was. Nothing is added from stock, and no item is dropped, even one that's no longer needed.
 - Unpacking, or a return, ends the outfit. Its items that weren't delivered go back into stock, and its request waits in its place.
 - A delivered garment stays out of stock and can't be removed, even after its outfit has ended or its request is withdrawn. Only a return changes that.
 - A correction that sends `received` gets 400, like any other field that can't be set.
-- A returned donation is kept from that one request for good, even after a correction, and the appeal doesn't count on it for them. Anyone else may have it, and they may have another just like it. The rules here on the most outfits, the queue and the appeal hold within that limit.
+- A returned donation is kept from that one request for good, even after either is corrected, and the appeal doesn't count on it for them. Anyone else may have it, and they may have another just like it. The rules here on the most outfits, the queue and the appeal hold within that limit.
 - A corrected request keeps its place in the queue, and an outfit that's made again has a new id.
-- A change made while a round runs counts as if it were made just after. The round leaves out an outfit if one of its donations was removed, or its request was withdrawn or now differs in more than the name. A return counts as such a correction. It saves the rest, and gets 201 even if none is left. What's added, unpacked or restocked meanwhile waits for the next round.
+- A change made while a round runs counts as if it were made just after, except that a corrected donation costs its planned outfit even if that would still do. The round leaves out an outfit if one of its donations was removed or now has other values, or its request was withdrawn or now differs in more than the name. A return counts as such a correction. It saves the rest, and gets 201 even if none is left. What's added, unpacked or restocked meanwhile waits for the next round.
 - A round publishes the appeal that it worked out. After any correction, during the round or later, that may be out of date until the next round.
 - An upgrade leaves the published appeal as it is until the next round.
 - A round saves nothing and gets 409 `stale_round` if another round ends first.
