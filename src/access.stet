@@ -116,7 +116,7 @@ pub type Donations {}
 
 Donations is tables.Shared {
   name = "donation"
-  fixed = ["kind", "size", "warmth"]
+  fixed = ["id"]
 }
 
 pub fn Volunteer.donations(self) -> sql.Writable<Donations, sql.Everyone> { Donations.rows() }

@@ -1,4 +1,5 @@
 // Volunteers record the donations that they've sorted.
+import error
 import format { Flat }
 import json { Json }
 import sql { Row }
@@ -12,6 +13,7 @@ import ./clothing { Garment, Kind }
 pub fn add_routes(edit router: http.Router<Text>) {
   router.change("POST /donations", add_donations)
   router.read("GET /donations", list_donations)
+  router.change("PUT /donations/:id", correct_donation)
   router.change("DELETE /donations/:id", remove_donation)
 }
 
@@ -45,15 +47,19 @@ fn Saved.listed(self) -> Listed {
   }
 }
 
-data Filter is http.Query { kind: Kind? = none, in_stock: Bool? = none }
-
-fn list_donations(volunteer: Volunteer, filter: Filter, paging: owned.Wanted<500>) -> Page<Listed> {
-  var rows: sql.Rows<Saved> = """
+fn saved_donations(volunteer: Volunteer) -> sql.Rows<Saved> {
+  """
     select id, kind, size, warmth, outfit_id, delivery.donation_id is not null as is_delivered
     from {volunteer.donations()}
       left join {volunteer.outfit_items()} on outfit_item.donation_id = donation.id
       left join {volunteer.kept_deliveries()} on delivery.donation_id = donation.id
     """
+}
+
+data Filter is http.Query { kind: Kind? = none, in_stock: Bool? = none }
+
+fn list_donations(volunteer: Volunteer, filter: Filter, paging: owned.Wanted<500>) -> Page<Listed> {
+  var rows = saved_donations(volunteer)
   if filter.in_stock is some(in_stock) {
     rows = rows.where("(outfit_id is null and not is_delivered) = {in_stock}")
   }
@@ -63,9 +69,23 @@ fn list_donations(volunteer: Volunteer, filter: Filter, paging: owned.Wanted<500
   Page { items: page.items.map(saved => saved.listed()), next: page.next }
 }
 
-// This is for a garment that's damaged, lost or wrongly sorted. If it's in an outfit, the rest of
-// that goes back into stock, and the request waits again. Rules in database.stet refuse one that's
-// packed or delivered with 409.
+// This is for a garment that was wrongly sorted. It keeps its id, and so its tag.
+fn correct_donation(volunteer: Volunteer, edit tx: Tx, id: Int, garment: Garment) -> Listed {
+  saved = error.found(tx.find<Saved>(saved_donations(volunteer), id))
+  if saved.garment == garment { return saved.listed() }
+  if saved.is_delivered { fail error.conflict("That garment has been delivered.") }
+  if saved.outfit_id is not none { fail error.conflict("That garment is in an outfit.") }
+
+  tx.must_change("""
+    update {volunteer.donations()}
+    set kind = {garment.kind}, size = {garment.size}, warmth = {garment.warmth} where id = {id}
+    """)
+  error.found(tx.find<Saved>(saved_donations(volunteer), id)).listed()
+}
+
+// This is for a garment that's damaged or lost. If it's in an outfit, the rest of that goes back
+// into stock, and the request waits again. Rules in database.stet refuse one that's packed or
+// delivered with 409.
 fn remove_donation(volunteer: Volunteer, edit tx: Tx, id: Int) {
   tx.execute("""
     delete from {volunteer.outfits()} where id in (

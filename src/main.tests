@@ -30,6 +30,11 @@ fn customer(caseworker: TestClient, volunteer: TestClient) -> Customer {
   }
 }
 
+fn correct_a_spare(volunteer: TestClient) {
+  id = volunteer.post("/donations", coat).int_at("ids.0")
+  expect volunteer.put("/donations/{id}", coat.replace("140", "230")).status() == 200
+}
+
 fn set_up_caseworker(name: Str) -> Customer {
   (caseworker, volunteer) = (join(name, :caseworker), join("{name} helper", :volunteer))
   every_kind = Kind.all.map(kind => garment(kind, kind.part.smallest, 1))
@@ -40,6 +45,7 @@ fn set_up_caseworker(name: Str) -> Customer {
 
   _ = caseworker.get("/requests?after={caseworker.get("/requests?limit=1").text_at("next")}")
   donate(full_set() + every_kind)
+  correct_a_spare(volunteer)
   _ = run_round()
   customer(caseworker, volunteer)
 }
@@ -65,6 +71,7 @@ fn set_up_outfits(name: Str) -> Customer {
   var wearer = lacking([:feet])
   if name == access_test.names[0] { wearer.sizes.feet = 40 }  // So neither gets the other's boots.
   id = caseworker.post("/requests", request_body(wearer, "{name} junior")).int_at("id")
+  correct_a_spare(volunteer)
   for discards in [true, false] {
     donate([garment(:boots, wearer.sizes.feet, 4)])
     _ = run_round()
