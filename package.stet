@@ -15,3 +15,6 @@ limits src/main.stet
   only src/saving may use src/access.Coordinator.new_outfit_items
   only src/rounds may use src/saving.save_outfits
   nobody may use db.unchecked
+
+  // Correcting a donation can change which of an outfit's items are worn underneath.
+  only src/packing may use src/access.Volunteer.items_to_layer

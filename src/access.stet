@@ -13,6 +13,7 @@ import server/tables
 import server/verbs
 import ./appeal as appeals
 import ./clothing { Garment }
+import ./plan { Request }
 import ./wearer { Wearer }
 
 // ## Callers
@@ -159,20 +160,36 @@ pub data NamelessRequest is Row {
   returned: List<Int>,
 }
 
-// A round publishes what it works out, so it's given no names.
-pub fn Coordinator.waiting_requests(self) -> sql.Rows<NamelessRequest> {
+pub fn NamelessRequest.request(self) -> Request {
+  Request { id: @id, wearer: @wearer.value, received: @received.value, returned: @returned }
+}
+
+fn without_names(requests: sql.Rows<Requests>) -> sql.Rows<NamelessRequest> {
   """
     select id, wearer,
       (select coalesce(
           jsonb_agg(jsonb_build_object('kind', kind, 'size', size, 'warmth', warmth) order by donation_id), '[]')
-        from {@kept_deliveries()} join {@donations()} on donation.id = donation_id
+        from {kept()} join {Donations.rows()} on donation.id = donation_id
         where delivery.request_id = request.id) as received,
       array(
         select donation_id from {Deliveries.rows()}
         where delivery.request_id = request.id and is_returned order by donation_id) as returned
-    from {Requests.rows()}
-    where not exists (select 1 from {@outfits()} where outfit.request_id = request.id)
+    from {requests}
     """
+}
+
+// A round publishes what it works out, so it's given no names.
+pub fn Coordinator.waiting_requests(self) -> sql.Rows<NamelessRequest> {
+  without_names(
+    Requests.rows()
+      .where("not exists (select 1 from {@outfits()} where outfit.request_id = request.id)")
+      .read_only()
+  )
+}
+
+// These are for checking an outfit again when one of its donations is corrected.
+pub fn Volunteer.nameless_requests(self) -> sql.Rows<NamelessRequest> {
+  without_names(Requests.rows().read_only())
 }
 
 pub type Outfits {}
@@ -197,6 +214,10 @@ OutfitItems is tables.Shared {
 }
 
 pub fn Coordinator.new_outfit_items(self) -> sql.Writable<OutfitItems, sql.Everyone> {
+  OutfitItems.rows()
+}
+
+pub fn Volunteer.items_to_layer(self) -> sql.Writable<OutfitItems, sql.Everyone> {
   OutfitItems.rows()
 }
 

@@ -191,5 +191,35 @@ pub Migrations is db.Schema {
       "not exists (select 1 from delivery where donation_id = old.id and not is_returned)",
       message: "That garment has been delivered.",
     ),
+    // Until an outfit is packed, its donations can be corrected, which may change how it's worn.
+    // An older build never does that, and its rounds notice a donation that has changed.
+    db_rules.on_update(
+      "donation_stays_as_packed",
+      "donation",
+      """
+        (new.kind = old.kind and new.size = old.size and new.warmth = old.warmth)
+        or not (
+          exists (
+            select 1 from outfit_item join outfit on outfit.id = outfit_item.outfit_id
+            where outfit_item.donation_id = new.id and outfit.is_packed)
+          or exists (select 1 from delivery where donation_id = new.id and not is_returned))
+        """,
+    ).ignorable(),
+    db_rules.on_update(
+      "item_stays_as_packed",
+      "outfit_item",
+      """
+        new.donation_id = old.donation_id and new.outfit_id = old.outfit_id
+        and not exists (select 1 from outfit where outfit.id = new.outfit_id and is_packed)
+        """,
+    ).ignorable(),
+    db_rules.on_update(
+      "outfit_stays_as_packed",
+      "outfit",
+      "new.request_id = old.request_id and (new.worn_with = old.worn_with or not old.is_packed)",
+    ).ignorable(),
+    db_rules.drop("donation_stays_as_checked").ignorable(),
+    db_rules.drop("item_stays_as_checked").ignorable(),
+    db_rules.drop("outfit_stays_as_checked").ignorable(),
   ]
 }

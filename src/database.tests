@@ -49,13 +49,13 @@ test "the database refuses to take an item from an outfit, or to change who it's
   })
 }
 
-test "the database refuses to change what an outfit was checked with" {
+test "the database refuses to change what an outfit was packed with" {
   with_two_outfits(() => {
-    expect refusal_of(["update donation set size = size - 1 where id = 10"]) == 500
-    expect refusal_of(["update donation set warmth = 1 where id = 10"]) == 500
-    expect refusal_of(["update donation set kind = 'socks' where id = 10"]) == 500
-    expect refusal_of(["update outfit_item set is_worn_under = true where donation_id = 10"]) == 500
-    expect refusal_of(["update outfit set worn_with = '[1]' where id = 2"]) == 500
+    expect refusal_of(["update donation set size = size - 1 where id = 5"]) == 500
+    expect refusal_of(["update donation set warmth = 1 where id = 5"]) == 500
+    expect refusal_of(["update donation set kind = 'socks' where id = 5"]) == 500
+    expect refusal_of(["update outfit_item set is_worn_under = true where donation_id = 5"]) == 500
+    expect refusal_of(["update outfit set worn_with = '[1]' where id = 1"]) == 500
   })
 }
 
@@ -81,10 +81,11 @@ test "the database refuses to deliver an outfit that isn't packed, or to undo a 
   })
 }
 
-test "the database refuses to remove a delivered garment, or to deliver it to anyone else" {
+test "the database refuses to remove or change a delivered garment, or to deliver it again" {
   with_two_outfits(() => {
     expect refusal_of(["insert into delivery values (11, 2)"]) is none
     expect refusal_of(["delete from donation where id = 11"]) == 409
+    expect refusal_of(["update donation set size = 56 where id = 11"]) == 500
     expect refusal_of(["insert into delivery values (11, 3)"]) == 409
 
     expect refusal_of(["update delivery set is_returned = true"]) is none

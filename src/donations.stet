@@ -9,6 +9,7 @@ import server/owned
 import server/verbs { Verbs }
 import ./access { Volunteer }
 import ./clothing { Garment, Kind }
+import ./packing
 
 pub fn add_routes(edit router: http.Router<Text>) {
   router.change("POST /donations", add_donations)
@@ -74,7 +75,9 @@ fn correct_donation(volunteer: Volunteer, edit tx: Tx, id: Int, garment: Garment
   saved = error.found(tx.find<Saved>(saved_donations(volunteer), id))
   if saved.garment == garment { return saved.listed() }
   if saved.is_delivered { fail error.conflict("That garment has been delivered.") }
-  if saved.outfit_id is not none { fail error.conflict("That garment is in an outfit.") }
+  if saved.outfit_id is some(outfit_id) {
+    packing.refit_outfit(volunteer, edit tx, outfit_id, id, garment)
+  }
 
   tx.must_change("""
     update {volunteer.donations()}

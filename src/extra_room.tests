@@ -177,3 +177,18 @@ test "an outfit that was assembled without limits outlasts a round and a new nam
     expect admin().get("/outfits/1").body == list.body
   })
 }
+
+test "an outfit that was assembled without limits outlasts a correction that goes no further over" {
+  with_saved_rows(saved_drive + saved_outfit, () => {
+    for (id, body) in [
+      (5, `{"kind":"boots","size":23,"warmth":4}`),
+      (1, `{"kind":"hat","size":60,"warmth":4}`),
+      (2, `{"kind":"coat","size":176,"warmth":5}`),
+    ] {
+      expect admin().put("/donations/{id}", body).int_at("outfit_id") == 1
+    }
+
+    expect admin().put("/donations/2", `{"kind":"coat","size":177,"warmth":5}`).status() == 200
+    expect admin().get("/requests/1").text_at("status") == "waiting"
+  })
+}

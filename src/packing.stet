@@ -5,9 +5,11 @@ import sql { Row }
 import server/db { Page, Tx }
 import server/http
 import server/owned
+import server/row
 import server/verbs { Verbs }
-import ./access { Caseworker, Donations, OutfitItems, Volunteer }
+import ./access { Caseworker, Donations, NamelessRequest, OutfitItems, Volunteer }
 import ./clothing { Garment, Kind, Warmth }
+import ./refit
 
 pub fn add_routes(edit router: http.Router<Text>) {
   router.query("GET /outfits", list_outfits)
@@ -24,6 +26,8 @@ data Item is Json, Row {
   warmth: Warmth,
   is_worn_under: Bool,
 }
+
+fn Item.garment(self) -> Garment { Garment { kind: @kind, size: @size, warmth: @warmth } }
 
 data PackingList is Json {
   id: Int,
@@ -133,4 +137,37 @@ fn unpack(volunteer: Volunteer, edit tx: Tx, id: Int) {
   if outfit.is_delivered { fail error.conflict("That outfit has been delivered.") }
   tx.must_change("update {volunteer.outfits()} set is_packed = false where id = {id}")
   tx.must_change("delete from {volunteer.outfits()} where id = {id}")
+}
+
+// Readies an outfit for one of its donations to be corrected. It keeps its id and its items, unless
+// they'd no longer fit the person and keep them warm. Then they go back into stock, and the request
+// waits again.
+pub fn refit_outfit(
+  volunteer: Volunteer,
+  edit tx: Tx,
+  id: Int,
+  donation_id: Int,
+  corrected: Garment,
+) {
+  list = show_outfit(volunteer, edit tx, id)
+  if list.is_packed { fail error.conflict("That outfit has already been packed.") }
+
+  var items = Map.of(list.items, item => (item.donation_id, item.garment()))
+  var request =
+    row.required(tx.find<NamelessRequest>(volunteer.nameless_requests(), list.request_id)).request()
+  request.wearer = refit.with_room_for(request.wearer, items.values() + list.worn_with)
+  items[donation_id] = corrected
+  outfit = refit.outfit_of(request, items, list.worn_with) else {
+    tx.must_change("delete from {volunteer.outfits()} where id = {id}")
+    return
+  }
+
+  worn_under = outfit.layers.filter_map(layers => layers.under?.donation_id)
+  tx.must_change(
+    "update {volunteer.outfits()} set worn_with = {AsText(outfit.own_garments())} where id = {id}"
+  )
+  tx.must_change("""
+    update {volunteer.items_to_layer()} set is_worn_under = (donation_id = any({worn_under}))
+    where outfit_id = {id}
+    """)
 }

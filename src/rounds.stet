@@ -38,12 +38,7 @@ fn load(coordinator: Coordinator, edit tx: Tx) -> Drive {
     order by id
     """)
   Drive {
-    waiting: waiting.map(found => Request {
-      id: found.id,
-      wearer: found.wearer.value,
-      received: found.received.value,
-      returned: found.returned,
-    }),
+    waiting: waiting.map(found => found.request()),
     stock: Map.of(stock, found => (found.id, found.garment)),
   }
 }
