@@ -144,7 +144,7 @@ test "a round is saved even if corrections never let up" {
   })
 }
 
-type Work = removals | withdrawals | renames
+type Work = removals | relabelings | withdrawals | renames
 
 test "no other steady work stops a round from being saved" {
   set_time_limit(120s)
@@ -152,11 +152,17 @@ test "no other steady work stops a round from being saved" {
   with_bat_and_saraa(() => {
     adult = Wearer { sizes: Sizes { ..bat.sizes, torso: 180 } }
     for _ in 0..180 {
-      if work == :removals { donate([garment(:socks, 54, 1)]) } else { _ = submit(admin(), adult) }
+      if work is :removals | :relabelings {
+        donate([garment(:socks, 54, 1)])
+      } else {
+        _ = submit(admin(), adult)
+      }
     }
 
     round = run_round_amid((client, number) => match work {
       :removals => client.delete("/donations/{11 + number}")
+      :relabelings =>
+        client.put("/donations/{11 + number}", `{"kind":"socks","size":53,"warmth":1}`)
       :withdrawals => client.delete("/requests/{3 + number}")
       :renames => client.put("/requests/{3 + number}", request_body(adult, "Bold"))
     })

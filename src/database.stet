@@ -193,16 +193,24 @@ pub Migrations is db.Schema {
     ),
     // Until an outfit is packed, its donations can be corrected, which may change how it's worn.
     // An older build never does that, and its rounds notice a donation that has changed.
-    db_rules.on_update(
+    // The first is a plain trigger, since a rule with a join has all of those tables' writers take
+    // turns. So it relies on their being serializable.
+    db.step(
       "donation_stays_as_packed",
-      "donation",
       """
-        (new.kind = old.kind and new.size = old.size and new.warmth = old.warmth)
-        or not (
-          exists (
-            select 1 from outfit_item join outfit on outfit.id = outfit_item.outfit_id
-            where outfit_item.donation_id = new.id and outfit.is_packed)
-          or exists (select 1 from delivery where donation_id = new.id and not is_returned))
+        create function donation_stays_as_packed() returns trigger language plpgsql as $$
+        begin
+          if exists (
+              select 1 from outfit_item join outfit on outfit.id = outfit_id
+              where donation_id = old.id and is_packed)
+            or exists (select 1 from delivery where donation_id = old.id and not is_returned)
+          then
+            raise 'a packed or delivered donation was changed';
+          end if;
+          return null;
+        end $$;
+        create trigger donation_stays_as_packed after update on donation
+          for each row when (new is distinct from old) execute function donation_stays_as_packed()
         """,
     ).ignorable(),
     db_rules.on_update(

@@ -72,18 +72,19 @@ fn list_donations(volunteer: Volunteer, filter: Filter, paging: owned.Wanted<500
 
 // This is for a garment that was wrongly sorted. It keeps its id, and so its tag.
 fn correct_donation(volunteer: Volunteer, edit tx: Tx, id: Int, garment: Garment) -> Listed {
-  saved = error.found(tx.find<Saved>(saved_donations(volunteer), id))
+  var saved = error.found(tx.find<Saved>(saved_donations(volunteer), id))
   if saved.garment == garment { return saved.listed() }
   if saved.is_delivered { fail error.conflict("That garment has been delivered.") }
   if saved.outfit_id is some(outfit_id) {
-    packing.refit_outfit(volunteer, edit tx, outfit_id, id, garment)
+    is_kept = packing.refit_outfit(volunteer, edit tx, outfit_id, id, garment)
+    if not is_kept { saved.outfit_id = none }
   }
 
   tx.must_change("""
     update {volunteer.donations()}
     set kind = {garment.kind}, size = {garment.size}, warmth = {garment.warmth} where id = {id}
     """)
-  error.found(tx.find<Saved>(saved_donations(volunteer), id)).listed()
+  Saved { ..saved, garment }.listed()
 }
 
 // This is for a garment that's damaged or lost. If it's in an outfit, the rest of that goes back

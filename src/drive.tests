@@ -3,7 +3,7 @@
 import json { Json }
 import keys
 import server/scenarios { anonymous }
-import ./clothing { Garment, Kind }
+import ./clothing { Garment, Kind, Part, Warmth, kind_for }
 import ./samples { child, garment }
 import ./scenes { admin, request_body, run_round, run_round_during, test_keys, with_server }
 import ./wearer { Sizes, Wearer }
@@ -15,6 +15,8 @@ with Keys, keys.KeyChecks = test_keys()
 type Age = baby | older
 type Torso = one_coat | coat_and_sweater | two_coats | light_coat
 type Fate = restock | discard
+type SizesUp = Int where -1 <= it <= 3
+type Mistake = warmth(Warmth) | size(SizesUp) | kind
 data Person { age: Age, owns_sweater: Bool }
 
 type Action =
@@ -22,6 +24,7 @@ type Action =
   | correct(u8, Person)
   | withdraw(u8)
   | donate(Age, Torso)
+  | relabel(u8, Mistake)
   | remove(u8)
   | pack(u8)
   | unpack(u8)
@@ -69,7 +72,7 @@ data Listed is Json {
   worn_with: List<Garment>,
 }
 
-data Donation is Json { id: Int }
+data Donation is Json { id: Int, kind: Kind, size: Int, warmth: Warmth }
 data Kept is Json { donation_id: Int }
 data ListedRequest is Json { id: Int, received: List<Kept> }
 
@@ -116,6 +119,38 @@ fn Model.take_back(edit self, id: Int, fate: Fate) {
   if fate == :discard { _ = @donations.swap_remove(id) }
 }
 
+fn Model.relabel(edit self, id: Int, mistake: Mistake) {
+  was = @donations[id]
+  (kind, size, warmth) = match mistake {
+    :warmth(really) => (was.kind, was.size, really)
+    :size(up) => (was.kind, was.size + up * was.kind.part.step, was.warmth)
+    :kind => (kind_for(was.kind.part, not was.kind.is_outerwear), was.size, was.warmth)
+  }
+
+  body = json.object().put("kind", kind).put("size", size).put("warmth", warmth).finish()
+  status = admin().put("/donations/{id}", body).status()
+  holder = @outfits.find_where(outfit => outfit.items.any(item => item.donation_id == id))
+  is_final = @keepers.has(id) or (holder is some(found) and @outfits[found].is_packed)
+  is_same = (kind, size, warmth) == (was.kind, was.size, was.warmth)
+  expect status
+    == if not kind.part.has_size(size) { 400 } else if is_final and not is_same { 409 } else { 200 }
+  if status != 200 or is_same { return }
+
+  @donations[id] = garment(kind, size, warmth)
+  at = holder else return
+  before = @outfits[at]
+  ids = before.items.map(item => item.donation_id)
+  if not @can_wear(before.request_id, ids.map(each => @donations[each])) {
+    _ = @outfits.remove(at)
+    return
+  }
+
+  // It may be worn in another way now, which `expect_suits` judges.
+  after = listed()[at]
+  expect after.id == before.id and after.items.map(item => item.donation_id) == ids
+  @outfits[at] = Listed { ..before, items: after.items, worn_with: after.worn_with }
+}
+
 fn Model.act(edit self, action: Action) {
   match action {
     :submit(person) => @wearers[
@@ -137,6 +172,7 @@ fn Model.act(edit self, action: Action) {
     :donate(age, torso) => for given in clothes_for(age, torso) {
       @donations[admin().post("/donations", json.encode(given)).int_at("ids.0")] = given
     }
+    :relabel(drawn, mistake) => @relabel(pick(@donations.keys(), drawn) else return, mistake)
     :remove(drawn) => {
       id = pick(@donations.keys(), drawn) else return
       is_allowed = not @keepers.has(id)
@@ -176,9 +212,50 @@ fn Model.act(edit self, action: Action) {
   }
 }
 
+fn from_the_skin_out(worn: [Garment]) -> List<Garment> {
+  worn.sorted_by(layer => (layer.kind.is_outerwear, layer.size))
+}
+
+fn is_dressed(wearer: Wearer, part: Part, worn: [Garment]) -> Bool {
+  (outerwear, base, size, step, room, warmth) = match part {
+    :head => (Kind.hat, Kind.balaclava, wearer.sizes.head, 2, 4, 3)
+    :torso => (Kind.coat, Kind.sweater, wearer.sizes.torso, 6, 18, 5)
+    :legs => (Kind.trousers, Kind.leggings, wearer.sizes.legs, 6, 12, 3)
+    :hands => (Kind.mittens, Kind.liners, wearer.sizes.hands, 1, 2, 3)
+    :feet => (Kind.boots, Kind.socks, wearer.sizes.feet, 1, 2, 4)
+  }
+
+  var under = from_the_skin_out(worn)
+  outer = under.pop() else return false
+  outer.kind == outerwear
+    and size <= outer.size <= size + room
+    and under.size <= 1
+    and under.all(layer => layer.kind == base or (layer.kind == outerwear and part != :feet))
+    and under.all(
+      layer => size <= layer.size <= outer.size - if layer.kind == base { 0 } else { step }
+    )
+    and worn.sum(layer => layer.warmth) >= warmth
+}
+
+fn on(part: Part, garments: [Garment]) -> List<Garment> {
+  garments.filter(each => each.kind.part == part)
+}
+
+// Tries all of the items, with up to two of the person's own garments on each part.
+fn Model.can_wear(self, request_id: Int, items: [Garment]) -> Bool {
+  wearer = @wearers[request_id]
+  own = wearer.owns + @received(request_id).map(id => @donations[id])
+  Part.all.all(part => {
+    (given, spares) = (on(part, items), on(part, own))
+    is_dressed(wearer, part, given) or spares.any(first => {
+      is_dressed(wearer, part, given + [first])
+        or spares.any(second => is_dressed(wearer, part, given + [first, second]))
+    })
+  })
+}
+
 fn Model.expect_suits(self, outfit: Listed) {
   wearer = @wearers[outfit.request_id]
-  Sizes { head, torso, legs, hands, feet } = wearer.sizes
   kept = @received(outfit.request_id).map(id => @donations[id])
   expect outfit.worn_with.all(own => wearer.owns.has(own) or kept.has(own))
   for item in outfit.items {
@@ -188,25 +265,12 @@ fn Model.expect_suits(self, outfit: Listed) {
       == if outfit.is_delivered { some(outfit.request_id) } else { none }
   }
 
-  parts: List<(Kind, Kind, Int, Int, Int)> = [
-    (:hat, :balaclava, head, 4, 3),
-    (:coat, :sweater, torso, 18, 5),
-    (:trousers, :leggings, legs, 12, 3),
-    (:mittens, :liners, hands, 2, 3),
-    (:boots, :socks, feet, 2, 4),
-  ]
-  for (outerwear, base, size, room, warmth) in parts {
-    given = outfit.items.filter(item => item.kind == outerwear or item.kind == base)
-    worn = given.map(item => @donations[item.donation_id])
-      + outfit.worn_with.filter(own => own.kind == outerwear or own.kind == base)
-    var under = worn.sorted_by(layer => (layer.kind == outerwear, layer.size))
-    outer = under.pop() else panic("a part has an outer layer")
+  for part in Part.all {
+    given = outfit.items.filter(item => item.kind.part == part)
+    worn = given.map(item => @donations[item.donation_id]) + on(part, outfit.worn_with)
+    expect is_dressed(wearer, part, worn)
+    outer = from_the_skin_out(worn)[worn.size - 1]
     expect given.all(item => item.is_worn_under == (@donations[item.donation_id] != outer))
-    expect outer.kind == outerwear and size <= outer.size <= size + room and under.size <= 1
-    expect under.all(
-      layer => size <= layer.size <= outer.size - if layer.kind == base { 0 } else { 6 }
-    )
-    expect outer.warmth + under.sum(layer => layer.warmth) >= warmth
   }
 }
 
@@ -220,6 +284,7 @@ fn Model.expect_matches_server(self) {
   stock = json.decode<List<Donation>>(admin().get("/donations?in_stock=true").json_at("items"))
   expect stock.map(each => each.id)
     == @donations.keys().filter(id => not given.has(id) and not @keepers.has(id)).sorted()
+  expect stock.all(each => @donations[each.id] == garment(each.kind, each.size, each.warmth))
   for shown in json.decode<List<ListedRequest>>(admin().get("/requests").json_at("items")) {
     expect shown.received.map(kept => kept.donation_id) == @received(shown.id)
   }
@@ -248,6 +313,23 @@ test "whatever is done, each packing list suits its own request, and no donation
     var model = Model {}
     for action in start + actions + [Action.round] {
       model.act(action)
+      model.expect_matches_server()
+    }
+  })
+}
+
+test "an outfit outlasts corrections to its donations for just as long as it can be worn" (
+  person: Person,
+  torso: Torso,
+  mistakes: [(u8, Mistake); 5],
+) {
+  set_time_limit(120s)
+  with_server(() => {
+    var model = Model {}
+    for action in arrivals([person], [(person.age, torso)]) { model.act(action) }
+    for (drawn, mistake) in mistakes {
+      model.act(:round)
+      model.act(:relabel(drawn, mistake))
       model.expect_matches_server()
     }
   })
@@ -302,7 +384,9 @@ test "whatever is done during a round costs only the outfits that it touches" (
     untouched = planned.outfits.filter(outfit => {
       model.wearers.get(outfit.request_id) == began.wearers[outfit.request_id]
         and model.received(outfit.request_id) == began.received(outfit.request_id)
-        and outfit.items.all(item => model.donations.has(item.donation_id))
+        and outfit.items.all(
+          item => model.donations.get(item.donation_id) == began.donations[item.donation_id]
+        )
     })
 
     added = copy listed()[model.outfits.size..]

@@ -37,6 +37,10 @@ test "nobody else can tell what a caseworker's people are called" {
 
     donate(full_set() + full_set()[..1])
     expect run_round().int_at("assembled") == 1
+
+    // This reads the outfit's request on a volunteer's behalf.
+    expect saraa.put("/donations/5", `{"kind":"boots","size":35,"warmth":4}`).int_at("outfit_id")
+      == 1
     expect saraa.post("/outfits/1/packed", "").status() == 204
     statuses = [dorj, saraa, anonymous()].map(outsider => outsider.delete("/donations/1").status())
     expect statuses == [403, 409, 401]

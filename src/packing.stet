@@ -140,15 +140,15 @@ fn unpack(volunteer: Volunteer, edit tx: Tx, id: Int) {
 }
 
 // Readies an outfit for one of its donations to be corrected. It keeps its id and its items, unless
-// they'd no longer fit the person and keep them warm. Then they go back into stock, and the request
-// waits again.
+// they'd no longer fit the person and keep them warm. Then they go back into stock, the request
+// waits again, and this returns false.
 pub fn refit_outfit(
   volunteer: Volunteer,
   edit tx: Tx,
   id: Int,
   donation_id: Int,
   corrected: Garment,
-) {
+) -> Bool {
   list = show_outfit(volunteer, edit tx, id)
   if list.is_packed { fail error.conflict("That outfit has already been packed.") }
 
@@ -159,7 +159,7 @@ pub fn refit_outfit(
   items[donation_id] = corrected
   outfit = refit.outfit_of(request, items, list.worn_with) else {
     tx.must_change("delete from {volunteer.outfits()} where id = {id}")
-    return
+    return false
   }
 
   worn_under = outfit.layers.filter_map(layers => layers.under?.donation_id)
@@ -170,4 +170,5 @@ pub fn refit_outfit(
     update {volunteer.items_to_layer()} set is_worn_under = (donation_id = any({worn_under}))
     where outfit_id = {id}
     """)
+  true
 }

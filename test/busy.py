@@ -69,6 +69,12 @@ def remove():
     call("DELETE", f"/donations/{unpacked.pop()['items'][0]['donation_id']}")
 
 
+def relabel(size, outlasts):
+    outfit = unpacked.pop()
+    reply = call("PUT", f"/donations/{outfit['items'][0]['donation_id']}", {"kind": "hat", "size": size, "warmth": 4})
+    assert reply.get("outfit_id") == (outfit["id"] if outlasts else None)
+
+
 def withdraw():
     call("DELETE", f"/requests/{unpacked.pop()['request_id']}")
 
@@ -83,6 +89,10 @@ def withdraw_waiting():
 
 def remove_from_stock():
     call("DELETE", f"/donations/{spare_hats.pop()}")
+
+
+def relabel_in_stock():
+    call("PUT", f"/donations/{spare_hats.pop()}", {"kind": "hat", "size": 30, "warmth": 3})
 
 
 def donate():
@@ -119,6 +129,7 @@ with running_server():
     run_round_during(
         [pack, pack, pack, submit, rename, correct, remove, withdraw, donate, open_and_close, read]
         + [correct_waiting, withdraw_waiting, remove_from_stock]
+        + [relabel_in_stock, lambda: relabel(62, outlasts=True), lambda: relabel(30, outlasts=False)]
         + [pack_and_unpack, lambda: deliver_and_return("restock"), lambda: deliver_and_return("discard")]
     )
     dressed = {request["id"]: request for request in list_all("/requests") if request["status"] == "assembled"}

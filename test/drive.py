@@ -129,8 +129,26 @@ def run_drive():
     assert len(outfits) == PEOPLE
     check_lists(outfits, dict(requests), dict(donations))
 
+    raise_the_warmth(outfits, donations)
+
     if os.environ.get("RETURNS"):
         take_returns_from_everyone([outfit for outfit in outfits if outfit["items"]], requests, donations)
+
+
+# One garment turns out warmer for every four people. That changes nothing else on any list.
+def raise_the_warmth(outfits, donations):
+    items = [item for outfit in outfits for item in outfit["items"] if item["warmth"] < 5]
+
+    def correct(item):
+        item["warmth"] += 1
+        call("PUT", f"/donations/{item['donation_id']}", {key: item[key] for key in ("kind", "size", "warmth")})
+        donations[item["donation_id"]] = (item["kind"], item["size"], item["warmth"])
+
+    started = time.monotonic()
+    with ThreadPoolExecutor(4) as pool:
+        list(pool.map(correct, rng.sample(items, PEOPLE // 4)))
+    print(f"{PEOPLE // 4} corrections in {time.monotonic() - started:.1f} s")
+    assert list(list_all("/outfits")) == outfits
 
 
 # Every bag is delivered, and one garment of each is restocked. Everyone is then dressed again.
