@@ -42,8 +42,13 @@ The extra room is how much larger than the person a garment may be, on that part
 
 A request can change the warmth that's required, from 1 to 10, as in `"warmth": {"torso": 7}`. It can also change the extra room, as in `"extra_room": {"feet": 1, "torso": 12}`, from 0 to 4 for the feet and from 0 to 200 for the rest. A part that's left out has the room in the table, and so does a null for any but the feet. A request always shows all five.
 
+## Correcting a donation
+A wrongly sorted donation can be given a new `kind`, `size` and `warmth`, and keeps the id on its tag. Later rounds use the new values, and the published appeal stays as it is until then. One that's packed or delivered gets 409, unless the values are those that it already has.
+
+An assembled outfit keeps its id and its items, as long as they can still be worn by the rules above. Its list may then show two layers in the other order, or another of the person's own garments in `worn_with`. If they can't be, as when the boots turn out too small, the correction is still saved, but the outfit's items go back into stock and its request waits in its place. The reply then has no `outfit_id`.
+
 ## After packing
-A packed outfit is either delivered or unpacked. Until it ends, its request can't be withdrawn or changed in more than the name, and its donations can't be removed.
+A packed outfit is either delivered or unpacked. Until it ends, its request can't be withdrawn or changed in more than the name, and its donations can't be corrected or removed.
 
 A request's `status` is `waiting`, `assembled`, `packed` or `delivered`. Its `received` lists the donations that were delivered to it and not returned, which count as the person's own. A delivered donation has `is_delivered`, and stays out of stock even if the request is withdrawn. Its `outfit_id` is null once that outfit has ended.
 
@@ -57,6 +62,7 @@ When upgrading from a build without deliveries, stop every older copy before rec
 | Anyone | `GET /appeal` | What's wanted as of the last round, starting with the outfits that lack just one item |
 | Volunteer | `POST /donations` | Records up to 1,000 garments that are alike, and returns an id for each one's tag |
 | | `GET /donations?kind=&in_stock=`, `DELETE /donations/:id` | Lists or removes donations |
+| | `PUT /donations/:id` | Corrects one from its `kind`, `size` and `warmth`, and replies with it as it's listed |
 | | `GET /outfits?is_packed=&is_delivered=`, `GET /outfits/:id` | Packing lists |
 | | `POST /outfits/:id/packed` | Marks an outfit as packed |
 | | `POST /outfits/:id/unpacked` | Takes a packed outfit apart, unless it's delivered. Its items go back into stock, and its request waits in its place |
@@ -96,9 +102,13 @@ A proof can't see what a SQL statement does. So each of these starts at the rows
 - It has sent one row for each outfit that it keeps, with its request and the person's own garments. It has also sent a row for each donation in it and for no other, in the right layer, under the id that it read back for that request (src/saving.stet).
 - A packing list has just the items that were read for its own outfit (src/packing.stet).
 
-**Kept by the database.** Across rounds, a donation is in at most one outfit, and a request has at most one. An outfit can't lose or swap an item, or move to another request, and neither its donations nor its person's measurements can change while it lasts. A packed one can't be added to or simply deleted, and its packing or delivery can't be undone without ending it. A delivered garment can't be removed, or recorded as delivered to anyone else, until it's returned, and never again to whoever returned it. The database doesn't check sizes or warmth, and would let any donation that's in no outfit be added to one that isn't packed, or a delivery's request be cleared, as a withdrawal does.
+**Checked on every correction.** An assembled outfit is kept only if it passes that same check again, with none of its items lost and none added (src/refit.stet). One from before the limits on extra room is allowed the room that it already had. It's proved that this gives no more room to boots, or to an outfit that was within its limits.
+
+**Kept by the database.** Across rounds, a donation is in at most one outfit, and a request has at most one. An outfit can't lose or swap an item, or move to another request, and its person's measurements can't change while it lasts. Once it's packed, nor can its donations' values or how they're worn. A packed one can't be added to or simply deleted, and its packing or delivery can't be undone without ending it. A delivered garment can't be changed, removed, or recorded as delivered to anyone else, until it's returned, and never again to whoever returned it. The database doesn't check sizes or warmth, and would let any donation that's in no outfit be added to one that isn't packed, that outfit's values and layers be changed to anything, or a delivery's request be cleared, as a withdrawal does.
 
 **Only tested.** Delivering, unpacking and returning, and the statements that load a drive, save it and read packing lists. Those are what keep delivered garments out of a round's stock, and tell it what each person still has and has returned. src/drive.tests sends generated actions to the whole server, and judges every list against the request, the donations and the returns that it sent. That a round succeeds despite changes is also only tested, by making such actions in mid-round and comparing it with the same round left alone.
+
+Of a correction, it's only tested that the outfit is read and saved rightly, that it's kept whenever its items can be worn, that every list shows the new values, and that a refusal changes nothing.
 
 ### The appeal
 **Checked on every round.** Behind each appeal is a forecast, which dresses everyone who's still waiting from the stock that's left, their own clothes and some wishes. The search for it isn't proved, but a round saves nothing unless it passes a check (src/forecast.stet). It's proved that the check passes exactly when:
@@ -113,7 +123,7 @@ A proof can't see what a SQL statement does. So each of these starts at the rows
 ### Names
 **Checked on every read.** A name is read along with whose request it is, and compared with the caller before it's shown (src/names.stet). It's proved that this gives it to its caseworker and the coordinators and refuses any other caseworker, in the same way whatever the name is. It's also proved that only a caseworker or a coordinator is let in as one, under the id and the role that they signed in with.
 
-**Checked by the compiler.** Outside src/access.stet, only src/requests.stet can take the table that has names. A round is given requests without them.
+**Checked by the compiler.** Outside src/access.stet, only src/requests.stet can take the table that has names. A round, or a donation's correction, is given requests without them.
 
 **Only tested.** Signing in, the conditions in SQL that keep caseworkers apart, and that no statement reads a name in some other way. src/names.tests plays a drive with two different names, and compares all that another caseworker, a volunteer and the public are sent on every route. It doesn't compare timing. That a request exists isn't a secret, since ids count up and the appeal counts those who wait.
 
@@ -125,4 +135,4 @@ A proof can't see what a SQL statement does. So each of these starts at the rows
 ### The rest
 **Only tested.** How many outfits a round finds and its `most_possible`, which are compared with trying every combination on small drives, with and without returns. Also who comes first, the defaults, older rows, what each role may do, races and crashes.
 
-test/drive.py runs a drive of 1,000 people through the built program, until everyone is dressed from what the appeal asks for. It checks each packing list again, and that the main round is within 1% of `most_possible`. slow/large-drive.sh does the same for 10,000 people, within 1.5%, and then has everyone return a garment and be dressed again. It's run by hand. test/busy.py saves a round of 10,000 outfits while every other kind of write goes on.
+test/drive.py runs a drive of 1,000 people through the built program, until everyone is dressed from what the appeal asks for. It checks each packing list again, that the main round is within 1% of `most_possible`, and that raising 250 garments' warmth takes no outfit apart. slow/large-drive.sh does the same for 10,000 people, within 1.5%, and then has everyone return a garment and be dressed again. It's run by hand. test/busy.py saves a round of 10,000 outfits while every other kind of write goes on.
