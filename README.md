@@ -85,7 +85,7 @@ A round can fall short of the best possible plan, so its reply has `most_possibl
 The largest stock that a round is known to cope with is 300,000 garments. With a million it runs out of memory, and nothing limits how many an account records.
 
 ## What's proved, and what's tested
-A proof can't see what a SQL statement does. So each of these starts at the rows that were read, and stops at the rows that are sent.
+A proof can't see what a SQL statement does. So each of these starts once the requests and donations have been loaded, and stops at the rows that are sent to be saved. A person here means one request, so someone who's submitted again counts as someone new, who has received and returned nothing.
 
 ### Outfits
 **Checked on every round.** The search for outfits isn't proved, but a round saves nothing unless its plan passes a check (src/plan.stet). It's proved that the check leaves the outfits as they are, and passes a plan exactly when:
@@ -96,27 +96,30 @@ A proof can't see what a SQL statement does. So each of these starts at the rows
 - Nobody gets a donation that they returned.
 - No donation is used twice, and no request gets two outfits.
 
+When a round saves, it loads the requests and the stock again, and the outfits that it keeps have to pass the same check.
+
 **Proved.**
-- All of that still holds for the requests and the stock that the saving transaction reads (src/rounds.stet).
-- A round that succeeds keeps exactly those of the plan's outfits whose request and donations that transaction reads unchanged, and its `assembled` and `still_waiting` count as Routes says.
-- It has sent one row for each outfit that it keeps, with its request and the person's own garments. It has also sent a row for each donation in it and for no other, in the right layer, under the id that it read back for that request (src/saving.stet).
+- A round that succeeds keeps exactly those planned outfits whose request and donations are unchanged when it saves. Its `assembled` and `still_waiting` count as Routes says (src/rounds.stet).
+- Each of those outfits is sent to be saved as it was checked: for the same request, with the same donations in the same layers, and the same garments of the person's own (src/saving.stet).
 - A packing list has just the items that were read for its own outfit (src/packing.stet).
 
-**Checked on every correction.** An assembled outfit is kept only if it passes that same check again, with none of its items lost and none added (src/refit.stet). One from before the limits on extra room is allowed the room that it already had. It's proved that this gives no more room to boots, or to an outfit that was within its limits.
+**Checked on every correction.** When a donation is corrected, the way that's found to wear its outfit has to pass that same check, with no item lost and none added (src/refit.stet). An outfit from before the limits on extra room may stay as far over them as it was. It's proved that this gives no more room to boots, or to an outfit that was within its limits. That an older one goes no further over is only tested.
 
 **Kept by the database.** Across rounds, a donation is in at most one outfit, and a request has at most one. An outfit can't lose or swap an item, or move to another request, and its person's measurements can't change while it lasts. Once it's packed, nor can its donations' values or how they're worn. A packed one can't be added to or simply deleted, and its packing or delivery can't be undone without ending it. A delivered garment can't be changed, removed, or recorded as delivered to anyone else, until it's returned, and never again to whoever returned it. The database doesn't check sizes or warmth, and would let any donation that's in no outfit be added to one that isn't packed, that outfit's values and layers be changed to anything, or a delivery's request be cleared, as a withdrawal does.
 
 **Only tested.** Delivering, unpacking and returning, and the statements that load a drive, save it and read packing lists. Those are what keep delivered garments out of a round's stock, and tell it what each person still has and has returned. src/drive.tests sends generated actions to the whole server, and judges every list against the request, the donations and the returns that it sent. That a round succeeds despite changes is also only tested, by making such actions in mid-round and comparing it with the same round left alone.
 
-Of a correction, it's only tested that the outfit is read and saved rightly, that it's kept whenever its items can be worn, that every list shows the new values, and that a refusal changes nothing.
+The rest of a correction is also only tested: that the check is given the new values, that the outfit is saved if its items can be worn and taken apart if they can't, that every list shows the new values, and that a refusal changes nothing.
 
 ### The appeal
-**Checked on every round.** Behind each appeal is a forecast, which dresses everyone who's still waiting from the stock that's left, their own clothes and some wishes. The search for it isn't proved, but a round saves nothing unless it passes a check (src/forecast.stet). It's proved that the check passes exactly when:
+**Checked on every round.** Behind each appeal is a forecast, which dresses everyone who's still waiting from the stock that's left, their own clothes and some wishes. A wish describes one garment that's still to be donated. The search for a forecast isn't proved, but a round saves nothing unless it passes a check (src/forecast.stet). It's proved that the check passes exactly when:
 - Each waiting person is in it once.
 - It counts on each garment in stock at most once, never for someone who returned it, and on none that's neither in stock nor owned or received by the person.
 - The wishes' sizes exist, and whichever matching garments donors choose, each part of each person is fitted and warm. That's proved to make a whole outfit by the rules above.
 
-**Proved.** A round's appeal is for the people and the stock that its plan leaves. Each person is counted in one group, and the groups that lack the fewest items come first. The garments that a group asks for can be paired off with its people's wishes, so that any garment which matches its line grants its wish (src/appeal.stet). So a plan exists that finishes the outfits which the appeal says.
+**Proved.** A round's appeal is for the people and the stock that its plan leaves. Each of them is counted in one group, and the groups that lack the fewest items come first. A group asks for one garment for each of its people's wishes, and any garment that matches the line will do (src/appeal.stet). So what it asks for would be enough to finish its outfits.
+
+All of that is about the drive as it was when the round began. Someone who loses their outfit to a change, even during that round, isn't in the appeal until the next one.
 
 **Only tested.** That the next round finds that many outfits once the items of the first groups have come (src/promise.stet), and saving and showing the appeal. Also that it asks for few and easy items, since one that ignored the stock would meet the claims. On 1,000 small drives, its first group has as many outfits as trying every combination finds. In 14 of them it asks for something that the stock could stand in for, if layers were shared out differently.
 
