@@ -27,3 +27,26 @@ Each was seen, and follows from something that README.md or NOTES.md says.
 The owner has already accepted that a delivered outfit with nothing to pack stays as it is. Withdrawing its request does get 409.
 
 README.md says that a round runs out of memory with a million garments. A million alike, with one request, took 3 s. A mixed million wasn't tried.
+
+## 2027-01-08, at 6db9566
+No bug was found. This review looked where the one above didn't, and its gaps are numbered on from there.
+
+### What was tried
+Every round and every check went over HTTP. The large generated drives were loaded by SQL.
+- Upgrades from six older builds (54397ec, 0d86593, 09cf294, 2766b71, c62fc11 and a31d2ea), each with waiting, assembled and packed requests, and with the old copy still serving. The lists and the appeal were kept, and renaming, correcting, delivering and returning then worked. Only a31d2ea, which has deliveries, would start again.
+- Three copies on one database: starting together, one idempotency key sent to all three, an account closed through another copy, and 35,000 random changes from 12 callers. A separate checker read the lists after every few hundred. It found every outfit fitted and warm, and no donation used twice or given back to its returner. None of those changes got a 5xx.
+- A round for 20,000 while 60 callers used three copies. It was saved, and the longest wait was 4 s. Also six rounds at once, a coordinator who hangs up, and the database's connection cut in mid-save, which saved nothing.
+- 470 drives of 200 to 10,000 people that were built from a known full answer, 440 scarce drives copied up to 5,000 people for their ties, and 500 of 4,000 people with lopsided stock, many in order of size. The worst round dressed 197 of a possible 200. Those of 1,000 or more were within 1%, and the slowest took 32 s.
+- 400 drives of 100 to 2,000 people in which only the hats were missing. The first group had at least 99% of the people, and the next round always kept the appeal's word.
+- Packing, correcting, delivering and returning 10,000 outfits with volunteers' and caseworkers' own tokens, also in a drive that had started small. No call took a second.
+- Misspelled and null fields inside a request, the largest pages and appeal, and names in the log.
+
+### Gaps for the owner
+Each was seen, and follows from something that README.md or NOTES.md says.
+
+9. **An old copy that's still running gives away what someone has kept.** README.md warns of this, but nothing stops it. With c62fc11 still serving, Bat returned his boots. That copy's round then put the four garments that he'd kept into Dorj's outfit. The new build listed it and let it be packed. Only delivering it failed, with 409 "it already exists".
+10. **A toddler's outfit from the first build can still go out.** After the upgrade, a child of 86 cm kept a coat and trousers of 182, though the request showed an extra room of 18 and 12. It was packed and delivered with no warning, and no list picks out such outfits.
+11. **A round's choice of size can cost the next outfit.** One person has feet of 35, and another has feet of 33 and no hat. The stock has boots of 35 and 36. The round gave the first person the 35s, so the appeal asked for a hat and boots while the 36s lay unused. Had they been given the 36s, a hat would have done. Once a hat came, the next round assembled 0.
+12. **The neediest person can be passed over in every round.** Request 1 owned nothing, and the stock had all but a hat and boots. Five times, those two came, along with two new requests that each lacked one of them. The new ones were dressed each time, and request 1 still waited. A coordinator has no way to put someone first.
+13. **Swapped tags can't be put right without losing the outfit.** An outfit's coat was corrected to trousers, and then its trousers to a coat. The first correction took it apart, though the same five garments would still do. This bears on the open question in NOTES.md.
+14. **One volunteer can stop every round.** After 1,100 calls that each recorded 1,000 mixed garments, a round for 1,000 people got 500 for its memory limit. Donations can only be removed one at a time. A mixed million took 1 s, so the limit for a drive of that many people is a little higher than README.md says.
