@@ -1,12 +1,12 @@
 // The rules that the database keeps by itself. No route should be able to break one, so these tests
 // send plain statements.
 import keys
-import sql { Sql, Statement }
+import sql { Sql }
 import server/scenarios
 import server/test_db
 import ./main
 import ./samples { child, full_set }
-import ./scenes { admin, donate, join, run_round, submit, test_keys, with_server }
+import ./scenes { admin, donate, join, refusal_of, run_round, submit, test_keys, with_server }
 
 with scenarios
 with Keys, keys.KeyChecks = test_keys()
@@ -26,17 +26,6 @@ fn with_two_outfits(scene: fn()) {
     expect admin().post("/outfits/1/packed", "").status() == 204
     scene()
   })
-}
-
-// Sends the statements in one transaction, and returns the status of its failure.
-fn refusal_of(statements: [Statement]) -> Int? {
-  with db.Pool = db.new_pool(), db.Db = test_db.of_scene() {
-    db.transaction(tx => for statement in statements { tx.execute(statement) }) catch e {
-      return e.status
-    }
-  }
-
-  none
 }
 
 test "the database refuses to take an item from an outfit, or to change who it's for" {

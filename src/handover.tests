@@ -12,7 +12,8 @@ import ./database { Migrations }
 import ./main
 import ./samples { garment }
 import ./scenes {
-  admin, donate, join, request_body, run_round, run_round_during, submit, test_keys, with_server,
+  admin, donate, join, old_copy_saves, request_body, run_round, run_round_during, submit, test_keys,
+  with_server,
 }
 import ./wearer { Sizes, Wearer }
 
@@ -340,5 +341,30 @@ test "of packing an outfit and returning the coat that it relies on at once, onl
     )
 
     expect statuses == (204, 409) or statuses == (404, 200)
+  })
+}
+
+// ## An older copy that's still serving
+
+test "an old copy can't give away the garments that someone has kept" {
+  with_outfit_packed_earlier(() => {
+    expect deliver(1) == 204 and send_back(`{"discard":[5]}`).status() == 200
+    dorj = submit(admin(), Wearer { ..bat, owns: [boots] })
+    expect not old_copy_saves(dorj, [1, 2, 3, 4])
+    expect admin().get("/outfits").int_at("items.size") == 0 and received(1) == [1, 2, 3, 4]
+
+    round = run_round()
+    expect round.int_at("assembled") == 0 and round.int_at("still_waiting") == 2
+  })
+}
+
+test "an old copy can't give someone the garments that they returned" {
+  with_outfit_packed_earlier(() => {
+    expect deliver(1) == 204 and send_back(`{"restock":[1,2,3,4,5]}`).status() == 200
+    expect not old_copy_saves(1, [1, 2, 3, 4, 5])
+    expect admin().get("/outfits").int_at("items.size") == 0 and in_stock() == [1, 2, 3, 4, 5]
+
+    dorj = submit(admin(), bat)
+    expect run_round().int_at("assembled") == 1 and to_pack(dorj) == [1, 2, 3, 4, 5]
   })
 }

@@ -1,7 +1,7 @@
 // Helpers for the tests that run the real server beside an empty database.
 import json
 import keys { FakeKeys }
-import sql { Sql }
+import sql { Sql, Statement }
 import tasks
 import server/db { Schema }
 import server/scenarios { Reply, TestClient, as_user, set_peer, start_command, wait_for }
@@ -54,6 +54,29 @@ pub fn submit(caseworker: TestClient, wearer: Wearer) -> Int {
 }
 
 pub fn run_round() -> Reply { admin().post("/rounds", "") }
+
+// Sends the statements in one transaction, and returns the status of its failure.
+pub fn refusal_of(statements: [Statement]) -> Int? {
+  with db.Pool = db.new_pool(), db.Db = test_db.of_scene() {
+    db.transaction(tx => for statement in statements { tx.execute(statement) }) catch e {
+      return e.status
+    }
+  }
+
+  none
+}
+
+// Saves an outfit as an older build's round does, with no thought for deliveries. Returns false if
+// the database refuses it.
+pub fn old_copy_saves(request_id: Int, donation_ids: [Int]) -> Bool {
+  refusal_of([
+    "insert into outfit (request_id, worn_with) values ({request_id}, '[]')",
+    """
+      insert into outfit_item select unnest({donation_ids}::bigint[]), id, false
+      from outfit where request_id = {request_id}
+      """,
+  ]) is none
+}
 
 // A transaction that's still open has read this table, which is the last that a round reads.
 fn has_read_the_drive() -> Bool {
