@@ -5,7 +5,10 @@ import keys
 import server/scenarios { anonymous }
 import ./clothing { Garment, Kind, Part, Warmth, kind_for }
 import ./samples { child, garment }
-import ./scenes { admin, request_body, run_round, run_round_during, test_keys, with_server }
+import ./scenes {
+  admin, old_copy_saves, refusal_of, request_body, run_round, run_round_during, test_keys,
+  with_server,
+}
 import ./wearer { Sizes, Wearer }
 
 with scenarios
@@ -315,6 +318,34 @@ test "whatever is done, each packing list suits its own request, and no donation
       model.act(action)
       model.expect_matches_server()
     }
+  })
+}
+
+// Each donation is offered to each waiting request, straight through the database.
+test "whoever saves an outfit, it can have just what's in stock and its request hasn't returned" (
+  people: [Person; 2],
+  torso: Torso,
+  returned: u8,
+  actions: Actions,
+) {
+  set_time_limit(120s)
+  with_server(() => {
+    var model = Model {}
+    start = arrivals(people, [(people[0].age, torso)]) + [Action.round] + a_return(returned)
+    for action in start + actions { model.act(action) }
+
+    given = model.outfits.flat_map(outfit => outfit.items.map(item => item.donation_id))
+    for request_id, _ in model.wearers {
+      if model.outfits.any(outfit => outfit.request_id == request_id) { continue }
+      for id, _ in model.donations {
+        is_in_stock = not given.has(id) and not model.keepers.has(id)
+        expect old_copy_saves(request_id, [id])
+          == (is_in_stock and not model.returns.has((request_id, id)))
+        expect refusal_of(["delete from outfit where request_id = {request_id}"]) is none
+      }
+    }
+
+    model.expect_matches_server()
   })
 }
 
