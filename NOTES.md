@@ -17,8 +17,8 @@
 11. Every saved outfit keeps rules 1 to 5 for the request and the donations as they are when it's saved, and again whenever one of its donations is corrected.
 12. A closed account can see and do no more than the public, also after a restart. It's never opened again.
 13. Account 1 signs in by `ADMIN_TOKEN` alone, and is never closed.
-14. A delivered garment goes to nobody else, unless it's returned to stock.
-15. Nobody is given a garment that they returned.
+14. A delivered garment goes to nobody else, unless it's returned to stock, whichever copy runs the round.
+15. Nobody is given a garment that they returned, whichever copy runs the round.
 16. An outfit made after a return is whole, fitted and warm, counting only garments that it packs or the person still has.
 17. A corrected donation keeps the id on its tag, and shows the same values wherever it's listed.
 18. A refused correction changes nothing.
@@ -45,6 +45,7 @@
 - A change made while a round runs counts as if it were made just after, except that a corrected donation costs its planned outfit even if that would still do. The round leaves out an outfit if one of its donations was removed or now has other values, or its request was withdrawn or now differs in more than the name. A return counts as such a correction. It saves the rest, and gets 201 even if none is left. What's added, unpacked or restocked meanwhile waits for the next round.
 - A round publishes the appeal that it worked out. After any correction, during the round or later, that may be out of date until the next round.
 - An upgrade leaves the published appeal as it is until the next round.
+- An upgrade leaves an outfit that an old copy has already saved with a kept or returned garment. Delivering it gets 409, and unpacking it lets its request wait again.
 - A round saves nothing and gets 409 `stale_round` if another round ends first.
 - A round whose coordinator is closed while it runs gets 401 and saves nothing, so rule 12 comes before rule 10.
 - While a round is being saved, which takes a few seconds for a large one, other changes to donations, requests and outfits wait for it. If they keep getting in its way, every other write waits too.

@@ -229,5 +229,26 @@ pub Migrations is db.Schema {
     db_rules.drop("donation_stays_as_checked").ignorable(),
     db_rules.drop("item_stays_as_checked").ignorable(),
     db_rules.drop("outfit_stays_as_checked").ignorable(),
+    // A copy from before deliveries may still be serving, and its rounds know nothing of them. This
+    // is a plain trigger too, so that it runs once for all of a round's items.
+    db.step(
+      "item_is_not_kept_or_returned",
+      """
+        create function item_is_not_kept_or_returned() returns trigger language plpgsql as $$
+        begin
+          if exists (
+            select 1 from added join delivery using (donation_id)
+            where not is_returned
+              or delivery.request_id = (select request_id from outfit where id = added.outfit_id))
+          then
+            raise 'an outfit has a garment that someone has kept, or that its request returned';
+          end if;
+          return null;
+        end $$;
+        create trigger item_is_not_kept_or_returned after insert on outfit_item
+          referencing new table as added
+          for each statement execute function item_is_not_kept_or_returned()
+        """,
+    ).ignorable(),
   ]
 }

@@ -368,3 +368,18 @@ test "an old copy can't give someone the garments that they returned" {
     expect run_round().int_at("assembled") == 1 and to_pack(dorj) == [1, 2, 3, 4, 5]
   })
 }
+
+test "an outfit that an old copy has already saved with a kept garment can only be unpacked" {
+  saved: List<Sql> = [
+    `insert into request (caseworker_id, name, wearer) select 1, name, '{"sizes":{"head":54,"torso":140,"legs":140,"hands":5,"feet":34}}' from unnest(array['Bat', 'Dorj']) name`,
+    "insert into donation (kind, size, warmth) values ('hat', 54, 5)",
+    "insert into delivery values (1, 1)",
+    "insert into outfit (request_id, worn_with) values (2, '[]')",
+    "insert into outfit_item values (1, 1, false)",
+  ]
+  test_db.run(main.main, Migrations.steps[..35], inserts: saved, () => {
+    pack(1)
+    expect deliver(2) == 409 and unpack(1) == 204 and status_of(2) == "waiting"
+    expect received(1) == [1] and in_stock().is_empty()
+  })
+}
