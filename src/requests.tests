@@ -1,6 +1,12 @@
 import keys
+import sql { Sql }
+import server/db { Schema }
 import server/scenarios
-import ./scenes { admin, join, test_keys, with_server }
+import server/test_db
+import ./database { Migrations }
+import ./main
+import ./samples { full_set }
+import ./scenes { admin, donate, join, run_round, test_keys, with_server, with_token }
 
 with scenarios
 with Keys, keys.KeyChecks = test_keys()
@@ -61,5 +67,45 @@ test "only its caseworker and the coordinators reach a request" {
     expect admin().put(path, bat.replace(`"feet":34`, `"feet":35`)).status() == 200
     expect oyun.get("/requests").int_at("items.0.sizes.feet") == 35
     expect oyun.delete(path).status() == 204 and admin().get(path).status() == 404
+  })
+}
+
+// ## Names
+
+fn named(name: Str) -> Text { bat.replace(`"Бат"`, json.quote(name)) }
+fn account_named(name: Str) -> Text { "\{\"name\":{json.quote(name)},\"role\":\"volunteer\"}" }
+
+test "a blank name is refused, and changes nothing" {
+  with_server(() => {
+    donate(full_set())
+    expect admin().post("/requests", bat).status() == 201 and run_round().int_at("assembled") == 1
+    before = ["/requests", "/outfits", "/accounts"].map(path => admin().get(path).body)
+    for name in ["", "   ", "\t", "\u{a0}"] {
+      expect admin().post("/requests", named(name)).status() == 400
+      expect admin().put("/requests/1", named(name).replace("54", "55")).status() == 400
+      expect admin().post("/accounts", account_named(name)).status() == 400
+    }
+
+    expect ["/requests", "/outfits", "/accounts"].map(path => admin().get(path).body) == before
+    expect admin().post("/requests", named(" Bat ")).text_at("name") == " Bat "
+  })
+}
+
+test "a blank name that's already saved goes on working, and its request can be renamed" {
+  saved: List<Sql> = [
+    "insert into account (name, role) values ('   ', 'caseworker')",
+    `insert into request (caseworker_id, name, wearer) values (2, '   ', '{"sizes":{"head":54,"torso":140,"legs":134,"hands":5,"feet":34}}')`,
+  ]
+  test_db.run(main.main, Migrations.steps[..35], inserts: saved, () => {
+    expect admin().get("/accounts").text_at("items.1.name") == "   "
+    owner = with_token("blank", admin().post("/accounts/2/token", "").text_at("token"))
+    donate(full_set())
+    expect run_round().int_at("assembled") == 1
+    expect owner.get("/requests").text_at("items.0.name") == "   "
+
+    renamed = owner.put("/requests/1", named("Saraa"))
+    expect renamed.status() == 200 and renamed.text_at("name") == "Saraa"
+    expect renamed.int_at("outfit_id") == 1
+      and admin().post("/accounts/2/closed", "").status() == 204
   })
 }
