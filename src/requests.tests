@@ -109,3 +109,40 @@ test "a blank name that's already saved goes on working, and its request can be 
       and admin().post("/accounts/2/closed", "").status() == 204
   })
 }
+
+// The characters that Unicode's PropList.txt lists as White_Space.
+const white_space: Str = "\t\n\u{b}\u{c}\r \u{85}\u{a0}\u{1680}\u{2000}\u{2001}\u{2002}\u{2003}"
+  + "\u{2004}\u{2005}\u{2006}\u{2007}\u{2008}\u{2009}\u{200a}\u{2028}\u{2029}\u{202f}\u{205f}\u{3000}"
+
+// Some of these can't be seen either, but they aren't white space.
+const others: Str = "Б.\u{180e}\u{200b}\u{2060}\u{feff}"
+
+type Padding = List<u8> where it.size <= 40
+
+fn spaces(drawn: Padding) -> Text {
+  all_spaces = white_space.char_list()
+  drawn.map(at => "{all_spaces[at % all_spaces.size]}").join("")
+}
+
+test "every route refuses a name of only white space, and keeps any other as it's sent" (
+  before: Padding,
+  after: Padding,
+) {
+  set_time_limit(120s)
+  with_server(() => {
+    expect admin().post("/requests", bat).status() == 201
+    for name in [spaces(before), spaces(after) + white_space] {
+      expect admin().post("/requests", named(name)).status() == 400
+      expect admin().put("/requests/1", named(name)).status() == 400
+      expect admin().post("/accounts", account_named(name)).status() == 400
+    }
+
+    for other in others.chars {
+      name = "{spaces(before)}{other}{spaces(after)}"
+      expect admin().post("/requests", named(name)).text_at("name") == name
+      expect admin().put("/requests/1", named(name)).text_at("name") == name
+      id = admin().post("/accounts", account_named(name)).int_at("id")
+      expect admin().get("/accounts").text_at("items.{id - 1}.name") == name
+    }
+  })
+}
