@@ -55,4 +55,5 @@
 - A call that's still arriving when its account is closed gets 401. One whose transaction has already begun may finish.
 - A closed account's requests keep their places and outfits, and coordinators can still see and change them. Accounts that it added stay open, and tokens that it issued for them still work.
 - There's no quota on what an account records.
+- A request's or an account's name gets 400 if it's only Unicode white space, even in a correction that leaves it as it was. Any other is kept just as it's sent. A blank one that's already saved goes on working, and its request can be renamed.
 - Two requests with the same name are taken to be for two people.

@@ -5,7 +5,14 @@
 // until that has been compared with the caller.
 import error
 import sql { Row }
+import unicode
 import ./access { Caseworker }
+
+// A name as it's sent for a request or an account. One that's already saved may be blank, so it's
+// never read as this. `is_blank` wouldn't do, since it counts more than Unicode's white space.
+pub type Name = Text
+  where it.char_count() <= 100 and not unicode.trim(it).is_empty(),
+    "has to have 1 to 100 characters, and not only white space"
 
 pub type PrivateName { caseworker_id: Int, name: Text }
 pub PrivateName is Row

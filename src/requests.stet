@@ -11,7 +11,7 @@ import server/row_ids { Id }
 import server/verbs { Verbs }
 import ./access { Caseworker, Requests }
 import ./clothing { Kind, Warmth }
-import ./names { PrivateName }
+import ./names { Name, PrivateName }
 import ./plan
 import ./wearer { Wearer }
 
@@ -24,8 +24,6 @@ pub fn add_routes(edit router: http.Router<Text>) {
   router.change("POST /requests/:id/delivered", mark_delivered)
   router.change("POST /requests/:id/returns", take_back)
 }
-
-type Name = Text where 1 <= it.char_count() <= 100
 
 data Submitted is Json { name: Name, wearer: Flat<Wearer> }
 
