@@ -1,7 +1,7 @@
 # Notes
 
 ## Open questions about the spec
-- **What should a correction do if it shows that an assembled outfit won't fit or keep its person warm?** The ticket has the outfit keep its id and its items, but boots corrected from 34 to 33 would then be assigned to someone of size 34. Rules 1 to 5 come first, so in just those cases the correction is saved, with 200, and the outfit is taken apart, as by a removal. It could get 409 instead, but the wrong values would then stay on record, and the outfit could still be packed.
+None.
 
 ## Rules that must always hold
 1. Nobody is assigned an item smaller than their size.
@@ -36,7 +36,7 @@
 - A person who already owns enough gets an outfit with nothing to pack. Once that's delivered it stays as it is, since there's nothing to return. If they need more, their caseworker submits a new request.
 - A round never changes an earlier round's outfits, even those that aren't packed, so that a printed list stays good. That can leave waiting someone who could have been dressed.
 - Removing a donation, withdrawing a request, or changing more of it than the name takes its outfit apart, and the other items go back into stock. If the outfit is packed or delivered, that's refused with 409.
-- An assembled outfit outlasts a donation's correction if all of its items can still be worn, with any of the person's own garments, as a whole, fitted and warm outfit. Its `is_worn_under` and `worn_with` change only for a part that can't be worn as it was. Nothing is added from stock, and no item is dropped, even one that's no longer needed.
+- An assembled outfit outlasts a donation's correction if all of its items can still be worn, with any of the person's own garments, as a whole, fitted and warm outfit. Its `is_worn_under` and `worn_with` change only for a part that can't be worn as it was. Nothing is added from stock, and no item is dropped, even one that's no longer needed. If they can't be worn so, the correction is still saved and the outfit is taken apart, as the owner has decided.
 - Unpacking, or a return, ends the outfit. Its items that weren't delivered go back into stock, and its request waits in its place.
 - A delivered garment stays out of stock and can't be removed, even after its outfit has ended or its request is withdrawn. Only a return changes that.
 - A correction that sends `received` gets 400, like any other field that can't be set.
