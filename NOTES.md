@@ -12,16 +12,17 @@ None.
 6. What the appeal asks for really would finish the outfits that it says, for the drive as it was when its round began.
 7. A person's name is seen only by their caseworker and the coordinators.
 8. Any garment that matches a line of a round's appeal fits the people whom that line is for.
-9. A packed outfit changes in two ways only: it's delivered, or it's unpacked, which ends it. It has the same items and the same request for as long as it lasts.
+9. A packed outfit changes in two ways only: it's delivered, or it's unpacked, which ends it. The one exception is that its delivery can be undone, which leaves it packed. It has the same items and the same request for as long as it lasts.
 10. A change during a round costs only the outfit that it touches.
 11. Every saved outfit keeps rules 1 to 5 for the request and the donations as they are when it's saved, and again whenever one of its donations is corrected.
 12. A closed account can see and do no more than the public, also after a restart. It's never opened again.
 13. Account 1 signs in by `ADMIN_TOKEN` alone, and is never closed.
-14. A delivered garment goes to nobody else, unless it's returned to stock, whichever copy runs the round.
-15. Nobody is given a garment that they returned, whichever copy runs the round.
+14. A delivered garment goes to nobody else, unless it has come back or its delivery was undone, whichever copy runs the round.
+15. Nobody is given a garment that they returned, whichever copy runs the round, and whatever is undone or restocked later.
 16. An outfit made after a return is whole, fitted and warm, counting only garments that it packs or the person still has.
 17. A corrected donation keeps the id on its tag, and shows the same values wherever it's listed.
 18. A refused correction changes nothing.
+19. Undoing a delivery leaves the request, its outfit and its donations as they were before that delivery, apart from any renaming.
 
 ## Other rules
 - An outfit includes a hat and trousers, donated or owned.
@@ -33,12 +34,14 @@ None.
 - A round needn't find the best possible plan. What README.md gives is close enough.
 - Among garments that would do, a person gets fewer, closer and lighter ones.
 - A garment that a person owns, or has received and kept, counts only if it fits by the same rules as a donation. What they've received doesn't count toward the 50 that `owns` allows.
-- A person who already owns enough gets an outfit with nothing to pack. Once that's delivered it stays as it is, since there's nothing to return. If they need more, their caseworker submits a new request.
+- A person who already owns enough gets an outfit with nothing to pack. Once that's delivered it stays as it is unless the delivery is undone, since there's nothing to return. If they need more, their caseworker submits a new request.
 - A round never changes an earlier round's outfits, even those that aren't packed, so that a printed list stays good. That can leave waiting someone who could have been dressed.
 - Removing a donation, withdrawing a request, or changing more of it than the name takes its outfit apart, and the other items go back into stock. If the outfit is packed or delivered, that's refused with 409.
 - An assembled outfit outlasts a donation's correction if all of its items can still be worn, with any of the person's own garments, as a whole, fitted and warm outfit. Its `is_worn_under` and `worn_with` change only for a part that can't be worn as it was. Nothing is added from stock, and no item is dropped, even one that's no longer needed. If they can't be worn so, the correction is still saved and the outfit is taken apart, as the owner has decided.
 - Unpacking, or a return, ends the outfit. Its items that weren't delivered go back into stock, and its request waits in its place.
-- A delivered garment stays out of stock and can't be removed, even after its outfit has ended or its request is withdrawn. Only a return changes that.
+- A delivered garment stays out of stock and can't be removed, even after its outfit has ended or its request is withdrawn. Only a return, undoing its delivery, or restocking it after a withdrawal changes that.
+- A delivery can be undone only while its outfit lasts, so not after a return. That never touches an earlier delivery or return, and its items don't count as returned.
+- Only a garment whose request was withdrawn can be restocked by its id. Whoever returned it earlier still never gets it.
 - A correction that sends `received` gets 400, like any other field that can't be set.
 - A returned donation is kept from that one request for good, even after either is corrected, and the appeal doesn't count on it for them. Anyone else may have it, and they may have another just like it. The rules here on the most outfits, the queue and the appeal hold within that limit.
 - A corrected request keeps its place in the queue, and an outfit that's made again has a new id.
