@@ -52,6 +52,8 @@ A packed outfit is either delivered or unpacked. Until it ends, its request can'
 
 A request's `status` is `waiting`, `assembled`, `packed` or `delivered`. Its `received` lists the donations that were delivered to it and not returned, which count as the person's own. A delivered donation has `is_delivered`, and stays out of stock even if the request is withdrawn. Its `outfit_id` is null once that outfit has ended.
 
+A delivery that was recorded by mistake can be undone, until a return ends its outfit. The outfit is then packed again, with the same id and items. Those leave `received`, and don't count as returned. Earlier deliveries and returns stand.
+
 A return restocks or discards some of `received`, and ends the request's outfit. The request waits in its place, and its next outfit packs only what's missing. It never gets a donation that it returned, though anyone else may. While an outfit is packed and not yet delivered, a return gets 409.
 
 A build without deliveries won't start once the database has been upgraded. A copy that's still running takes the garments that people kept for stock. Its round fails and saves nothing if it would give one of them to anyone, or give someone what they returned. Its lists and its appeal can still count them as stock, so stop it soon.
@@ -70,6 +72,7 @@ A build without deliveries won't start once the database has been upgraded. A co
 | | `GET`, `PUT` or `DELETE /requests/:id` | Shows, replaces or withdraws one |
 | | `GET /requests/:id/outfit` | Its packing list, or 404 if it has none |
 | | `POST /requests/:id/delivered` | Records that its packed outfit has arrived. The request then shows the items in `received` |
+| | `POST /requests/:id/undelivered` | Undoes that delivery. A `packed` request stays as it is, and a `waiting` or `assembled` one gets 409 |
 | | `POST /requests/:id/returns` | Takes back some of `received`, as in `{"restock": [5], "discard": [2]}`, and replies with the request |
 | Coordinator | `POST /rounds` | Runs a round |
 | | `POST /accounts`, `POST /accounts/:id/token` | Adds an account from a `name` and a `role`, or issues its bearer token |
@@ -105,9 +108,9 @@ When a round saves, it loads the requests and the stock again, and the outfits t
 
 **Checked on every correction.** When a donation is corrected, the way that's found to wear its outfit has to pass that same check, with no item lost and none added (src/refit.stet). An outfit from before the limits on extra room may stay as far over them as it was. It's proved that this gives no more room to boots, or to an outfit that was within its limits. That an older one goes no further over is only tested.
 
-**Kept by the database.** Across rounds, a donation is in at most one outfit, and a request has at most one. An outfit can't lose or swap an item, or move to another request, and its person's measurements can't change while it lasts. Once it's packed, nor can its donations' values or how they're worn. A packed one can't be added to or simply deleted, and its packing or delivery can't be undone without ending it. A delivered garment can't be changed, removed, put in another outfit or recorded as delivered to anyone else, until it's returned. It's never again put in an outfit for whoever returned it, or delivered to them. The database doesn't check sizes or warmth, and would let any other donation in stock be added to an outfit that isn't packed, that outfit's values and layers be changed to anything, or a delivery's request be cleared, as a withdrawal does.
+**Kept by the database.** Across rounds, a donation is in at most one outfit, and a request has at most one. An outfit can't lose or swap an item, or move to another request, and its person's measurements can't change while it lasts. Once it's packed, nor can its donations' values or how they're worn. A packed one can't be added to or simply deleted, and its packing can't be undone without ending it. A delivery is forgotten only if it's undone as a whole and leaves its outfit packed, and a return never is. A delivered garment can't be changed, removed, put in another outfit or recorded as delivered to anyone else, until it has come back or its delivery is undone. It's never again put in an outfit for whoever returned it, or delivered to them. The database doesn't check sizes or warmth, and would let any other donation in stock be added to an outfit that isn't packed, that outfit's values and layers be changed to anything, or a delivery's request be cleared, as a withdrawal does.
 
-**Only tested.** Delivering, unpacking and returning, and the statements that load a drive, save it and read packing lists. Those are what keep delivered garments out of a round's stock, and tell it what each person still has and has returned. src/drive.tests sends generated actions to the whole server, and judges every list against the request, the donations and the returns that it sent. That a round succeeds despite changes is also only tested, by making such actions in mid-round and comparing it with the same round left alone.
+**Only tested.** Delivering, undoing a delivery, unpacking and returning, and the statements that load a drive, save it and read packing lists. Those are what keep delivered garments out of a round's stock, and tell it what each person still has and has returned. src/drive.tests sends generated actions to the whole server, and judges every list against the request, the donations and the returns that it sent. That a round succeeds despite changes is also only tested, by making such actions in mid-round and comparing it with the same round left alone.
 
 The rest of a correction is also only tested: that the check is given the new values, that the outfit is saved if its items can be worn and taken apart if they can't, that every list shows the new values, and that a refusal changes nothing.
 

@@ -250,5 +250,52 @@ pub Migrations is db.Schema {
           for each statement execute function item_is_not_kept_or_returned()
         """,
     ).ignorable(),
+    // A delivery can be undone, but only as a whole, and while its outfit lasts. These need joins,
+    // so they're plain triggers, which are checked at the commit.
+    db.step(
+      "undelivered_outfit_is_not_kept",
+      """
+        create function undelivered_outfit_is_not_kept() returns trigger language plpgsql as $$
+        begin
+          if exists (
+            select 1 from outfit_item join delivery using (donation_id)
+            where outfit_id = old.id and not is_returned)
+          then
+            raise 'a delivery was undone, but someone still has one of its garments';
+          end if;
+          return null;
+        end $$;
+        create constraint trigger undelivered_outfit_is_not_kept after update on outfit
+          deferrable initially deferred
+          for each row when (old.is_delivered and not new.is_delivered)
+          execute function undelivered_outfit_is_not_kept()
+        """,
+    ).ignorable(),
+    db.step(
+      "delivery_is_kept_unless_undone",
+      """
+        create function delivery_is_kept_unless_undone() returns trigger language plpgsql as $$
+        begin
+          if old.is_returned or not exists (
+            select 1 from outfit_item join outfit on outfit.id = outfit_id
+            where donation_id = old.donation_id and request_id = old.request_id
+              and is_packed and not is_delivered)
+          then
+            raise 'a delivery was forgotten, but its garment is not packed again';
+          end if;
+          return null;
+        end $$;
+        create constraint trigger delivery_is_kept_unless_undone after delete on delivery
+          deferrable initially deferred
+          for each row execute function delivery_is_kept_unless_undone()
+        """,
+    ).ignorable(),
+    db_rules.on_update(
+      "unpacked_outfit_ends",
+      "outfit",
+      "new.is_packed or not old.is_packed or not exists (select 1 from outfit where id = new.id)",
+    ).ignorable(),
+    db_rules.drop("undone_outfit_ends").ignorable(),
+    db_rules.drop("delivery_is_kept").ignorable(),
   ]
 }

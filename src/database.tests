@@ -61,12 +61,31 @@ test "the database refuses to unpack an outfit and keep it, or to add to one tha
   })
 }
 
-test "the database refuses to deliver an outfit that isn't packed, or to undo a delivery" {
+test "the database refuses to deliver an outfit that isn't packed, or to undo half a delivery" {
   with_two_outfits(() => {
     expect admin().post("/requests/1/delivered", "").status() == 204
     expect refusal_of(["update outfit set is_delivered = true where id = 2"]) == 400
     expect refusal_of(["update outfit set is_delivered = false where id = 1"]) == 500
     expect refusal_of(["delete from delivery where donation_id = 5"]) == 500
+    expect refusal_of(["delete from delivery"]) == 500
+    expect refusal_of([
+      "update outfit set is_delivered = false where id = 1",
+      "delete from delivery where donation_id = 5",
+    ]) == 500
+  })
+}
+
+test "the database refuses to forget a return or another delivery, along with one that's undone" {
+  with_two_outfits(() => {
+    expect refusal_of(["insert into delivery values (11, 1, false), (5, 3, true)"]) is none
+    expect admin().post("/requests/1/delivered", "").status() == 204
+    for (kept, returned, refusal) in [(11, 0, some(500)), (0, 5, some(500)), (0, 0, none)] {
+      expect refusal_of([
+        "update outfit set is_delivered = false where id = 1",
+        "delete from delivery where donation_id <= 5 and not is_returned",
+        "delete from delivery where donation_id in ({kept}, {returned})",
+      ]) == refusal
+    }
   })
 }
 

@@ -32,6 +32,7 @@ type Action =
   | pack(u8)
   | unpack(u8)
   | deliver(u8)
+  | undo_delivery(u8)
   | take_back(u8, Fate)
   | round
 
@@ -202,6 +203,13 @@ fn Model.act(edit self, action: Action) {
       if not outfit.is_packed { return }
       outfit.is_delivered = true
       for item in outfit.items { @keepers[item.donation_id] = outfit.request_id }
+    }
+    :undo_delivery(drawn) => if not @outfits.is_empty() {
+      edit outfit = @outfits[drawn % @outfits.size]
+      expect admin().post("/requests/{outfit.request_id}/undelivered", "").status()
+        == if outfit.is_packed { 204 } else { 409 }
+      outfit.is_delivered = false
+      for item in outfit.items { _ = @keepers.swap_remove(item.donation_id) }
     }
     :take_back(drawn, fate) => @take_back(pick(@keepers.keys(), drawn) else return, fate)
     :round => {

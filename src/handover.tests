@@ -344,6 +344,83 @@ test "of packing an outfit and returning the coat that it relies on at once, onl
   })
 }
 
+// ## Undoing a delivery
+
+fn undo(id: Int) -> Int { admin().post("/requests/{id}/undelivered", "").status() }
+
+fn every_list() -> List<Text> {
+  ["/requests", "/outfits", "/donations"].map(path => admin().get(path).body)
+}
+
+test "whoever may record a delivery may undo it, and the outfit is then just as it was packed" {
+  with_outfit(oyun => {
+    expect undo(1) == 409 and undo(2) == 404
+    pack(1)
+    packed = every_list()
+    expect undo(1) == 204 and every_list() == packed
+
+    expect deliver(1) == 204
+    (other, saraa) = (join("other", :caseworker), join("saraa", :volunteer))
+    for (client, status) in [(other, 404), (saraa, 403), (anonymous(), 401)] {
+      expect client.post("/requests/1/undelivered", "").status() == status
+    }
+
+    expect status_of(1) == "delivered"
+    for _ in 0..2 {
+      expect oyun.post("/requests/1/undelivered", "").status() == 204
+    }
+
+    kill()
+    start([])
+    expect every_list() == packed
+    expect status_of(1) == "packed" and received(1).is_empty() and in_stock().is_empty()
+    expect deliver(1) == 204 and received(1) == [1, 2, 3, 4, 5]
+
+    expect undo(1) == 204 and unpack(1) == 204
+    expect run_round().int_at("assembled") == 1 and to_pack(1) == [1, 2, 3, 4, 5]
+    expect asked_for().is_empty()
+  })
+}
+
+test "undoing a delivery leaves earlier deliveries and returns, and a new name" {
+  with_delivered_outfit(oyun => {
+    restock_boots()
+    expect undo(1) == 409
+    donate([boots])
+    expect run_round().int_at("assembled") == 1 and to_pack(1) == [6]
+    pack(2)
+    expect deliver(1) == 204 and oyun.put("/requests/1", request_body(bat, "Bold")).status() == 200
+
+    expect undo(1) == 204 and undo(1) == 204
+    expect status_of(1) == "packed" and received(1) == [1, 2, 3, 4]
+    expect oyun.get("/requests/1").text_at("name") == "Bold"
+    expect unpack(2) == 204 and admin().delete("/donations/6").status() == 204
+    expect run_round().int_at("assembled") == 0 and in_stock() == [5]
+    expect asked_for() == ["1 boots 34-36 warmth 4"]
+  })
+}
+
+test "a delivery with nothing to pack can be undone, and its request then withdrawn" {
+  with_outfit(_ => {
+    dorj = submit(admin(), Wearer { ..bat, owns: clothes })
+    expect run_round().int_at("assembled") == 1 and to_pack(dorj).is_empty()
+    pack(2)
+    expect deliver(dorj) == 204 and undo(dorj) == 204 and status_of(dorj) == "packed"
+    expect unpack(2) == 204 and admin().delete("/requests/{dorj}").status() == 204
+  })
+}
+
+test "of undoing a delivery and returning its boots at once, only one happens" {
+  with_delivered_outfit(_ => {
+    statuses = simulate(only: [], () => {
+      tasks.all(() => undo(1), () => send_back(`{"restock":[5]}`).status())
+    })
+
+    outcome = (statuses, received(1).size, in_stock().size)
+    expect outcome == ((204, 409), 0, 0) or outcome == ((409, 200), 4, 1)
+  })
+}
+
 // ## An older copy that's still serving
 
 test "an old copy can't give away the garments that someone has kept" {

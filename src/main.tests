@@ -61,6 +61,7 @@ test "each route keeps caseworkers apart, and keeps to its role" {
     // The next test has the set-up that these need.
     :untested("GET /requests/:id/outfit"),
     :untested("POST /requests/:id/delivered"),
+    :untested("POST /requests/:id/undelivered"),
     :untested("POST /requests/:id/returns"),
   ])
 }

@@ -55,6 +55,7 @@ test "nobody else can tell what a caseworker's people are called" {
     for outsider in [dorj, saraa, anonymous()] {
       _ = outsider.post("/outfits/2/unpacked", "")
       _ = outsider.post("/requests/1/delivered", "")
+      _ = outsider.post("/requests/1/undelivered", "")
       _ = outsider.post("/requests/1/returns", `{"restock":[5]}`)
     }
 

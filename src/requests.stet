@@ -22,6 +22,7 @@ pub fn add_routes(edit router: http.Router<Text>) {
   router.change("PUT /requests/:id", correct_request)
   router.change("DELETE /requests/:id", withdraw_request)
   router.change("POST /requests/:id/delivered", mark_delivered)
+  router.change("POST /requests/:id/undelivered", undo_delivery)
   router.change("POST /requests/:id/returns", take_back)
 }
 
@@ -131,6 +132,27 @@ fn mark_delivered(caseworker: Caseworker, edit tx: Tx, id: Int) {
         select donation_id, request_id
         from {caseworker.outfit_items()} join {caseworker.outfits()} on outfit.id = outfit_id
         where request_id = {id}
+        """)
+    }
+  }
+}
+
+// This is for a delivery that was recorded by mistake. The outfit is packed again, and its items
+// were never the person's, so they don't count as returned.
+fn undo_delivery(caseworker: Caseworker, edit tx: Tx, id: Int) {
+  match show_request(caseworker, edit tx, id).status {
+    :waiting | :assembled => fail error.conflict("That request has no delivered outfit.")
+    :packed => {}
+    :delivered => {
+      tx.must_change(
+        "update {caseworker.outfits()} set is_delivered = false where request_id = {id}"
+      )
+      tx.execute("""
+        delete from {caseworker.deliveries()}
+        where request_id = {id} and donation_id in (
+          select outfit_item.donation_id
+          from {caseworker.outfit_items()} join {caseworker.outfits()} on outfit.id = outfit_item.outfit_id
+          where outfit.request_id = {id})
         """)
     }
   }
