@@ -50,7 +50,7 @@ An assembled outfit keeps its id and its items, as long as they can still be wor
 ## After packing
 A packed outfit is either delivered or unpacked. Until it ends, its request can't be withdrawn or changed in more than the name, and its donations can't be corrected or removed.
 
-A request's `status` is `waiting`, `assembled`, `packed` or `delivered`. Its `received` lists the donations that were delivered to it and not returned, which count as the person's own. A delivered donation has `is_delivered`, and stays out of stock even if the request is withdrawn. Its `outfit_id` is null once that outfit has ended.
+A request's `status` is `waiting`, `assembled`, `packed` or `delivered`. Its `received` lists the donations that were delivered to it and not returned, which count as the person's own. A delivered donation has `is_delivered`, and stays out of stock even if the request is withdrawn, until a volunteer restocks it. Its `outfit_id` is null once that outfit has ended.
 
 A delivery that was recorded by mistake can be undone, until a return ends its outfit. The outfit is then packed again, with the same id and items. Those leave `received`, and don't count as returned. Earlier deliveries and returns stand.
 
@@ -65,6 +65,7 @@ A build without deliveries won't start once the database has been upgraded. A co
 | Volunteer | `POST /donations` | Records up to 1,000 garments that are alike, and returns an id for each one's tag |
 | | `GET /donations?kind=&in_stock=`, `DELETE /donations/:id` | Lists or removes donations |
 | | `PUT /donations/:id` | Corrects one from its `kind`, `size` and `warmth`, and replies with it as it's listed |
+| | `POST /donations/:id/restocked` | Puts a delivered garment whose request was withdrawn back into stock, and replies with it as it's listed. One in stock stays as it is, and any other gets 409 |
 | | `GET /outfits?is_packed=&is_delivered=`, `GET /outfits/:id` | Packing lists |
 | | `POST /outfits/:id/packed` | Marks an outfit as packed |
 | | `POST /outfits/:id/unpacked` | Takes a packed outfit apart, unless it's delivered. Its items go back into stock, and its request waits in its place |
@@ -110,7 +111,7 @@ When a round saves, it loads the requests and the stock again, and the outfits t
 
 **Kept by the database.** Across rounds, a donation is in at most one outfit, and a request has at most one. An outfit can't lose or swap an item, or move to another request, and its person's measurements can't change while it lasts. Once it's packed, nor can its donations' values or how they're worn. A packed one can't be added to or simply deleted, and its packing can't be undone without ending it. A delivery is forgotten only if it's undone as a whole and leaves its outfit packed, and a return never is. A delivered garment can't be changed, removed, put in another outfit or recorded as delivered to anyone else, until it has come back or its delivery is undone. It's never again put in an outfit for whoever returned it, or delivered to them. The database doesn't check sizes or warmth, and would let any other donation in stock be added to an outfit that isn't packed, that outfit's values and layers be changed to anything, or a delivery's request be cleared, as a withdrawal does.
 
-**Only tested.** Delivering, undoing a delivery, unpacking and returning, and the statements that load a drive, save it and read packing lists. Those are what keep delivered garments out of a round's stock, and tell it what each person still has and has returned. src/drive.tests sends generated actions to the whole server, and judges every list against the request, the donations and the returns that it sent. That a round succeeds despite changes is also only tested, by making such actions in mid-round and comparing it with the same round left alone.
+**Only tested.** Delivering, undoing a delivery, unpacking, returning and restocking, and the statements that load a drive, save it and read packing lists. Those are what keep delivered garments out of a round's stock, and tell it what each person still has and has returned. src/drive.tests sends generated actions to the whole server, and judges every list against the request, the donations and the returns that it sent. That a round succeeds despite changes is also only tested, by making such actions in mid-round and comparing it with the same round left alone.
 
 The rest of a correction is also only tested: that the check is given the new values, that the outfit is saved if its items can be worn and taken apart if they can't, that every list shows the new values, and that a refusal changes nothing.
 

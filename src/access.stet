@@ -241,6 +241,11 @@ fn kept() -> sql.Rows<Deliveries> { Deliveries.rows().where("not is_returned").r
 pub fn Coordinator.kept_deliveries(self) -> sql.Rows<Deliveries> { kept() }
 pub fn Volunteer.kept_deliveries(self) -> sql.Rows<Deliveries> { kept() }
 
+// The garments that people still had when their requests were withdrawn.
+pub fn Volunteer.withdrawn_deliveries(self) -> sql.Writable<Deliveries, sql.Everyone> {
+  Deliveries.rows().where("request_id is null and not is_returned")
+}
+
 pub fn Caseworker.deliveries(self) -> sql.Writable<Deliveries, sql.Everyone> {
   Deliveries.rows()
     .restrict_to("exists (select 1 from {@requests()} where request.id = delivery.request_id)")

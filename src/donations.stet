@@ -16,6 +16,7 @@ pub fn add_routes(edit router: http.Router<Text>) {
   router.read("GET /donations", list_donations)
   router.change("PUT /donations/:id", correct_donation)
   router.change("DELETE /donations/:id", remove_donation)
+  router.change("POST /donations/:id/restocked", restock_donation)
 }
 
 type Quantity = Int where 1 <= it <= 1_000
@@ -37,13 +38,14 @@ fn add_donations(volunteer: Volunteer, edit tx: Tx, pile: Pile) -> Created<Added
 data Saved is Row { id: Int, garment: Garment, outfit_id: Int?, is_delivered: Bool }
 data Listed is Json { id: Int, garment: Flat<Garment>, outfit_id: Int??, is_delivered: Bool }
 
+fn Saved.is_in_stock(self) -> Bool { @outfit_id is none and not @is_delivered }
+
 // A garment in stock has no `outfit_id`. A delivered one's is null once its outfit has ended.
 fn Saved.listed(self) -> Listed {
-  is_in_stock = @outfit_id is none and not @is_delivered
   Listed {
     id: @id,
     garment: Flat { value: @garment },
-    outfit_id: if is_in_stock { none } else { some(@outfit_id) },
+    outfit_id: if @is_in_stock() { none } else { some(@outfit_id) },
     is_delivered: @is_delivered,
   }
 }
@@ -96,4 +98,18 @@ fn remove_donation(volunteer: Volunteer, edit tx: Tx, id: Int) {
       select outfit_item.outfit_id from {volunteer.outfit_items()} where donation_id = {id})
     """)
   tx.must_change("delete from {volunteer.donations()} where id = {id}")
+}
+
+// This is for a delivered garment that comes back after its request was withdrawn. Until then, its
+// caseworker takes it back by a return.
+fn restock_donation(volunteer: Volunteer, edit tx: Tx, id: Int) -> Listed {
+  tx.execute(
+    "update {volunteer.withdrawn_deliveries()} set is_returned = true where donation_id = {id}"
+  )
+  saved = error.found(tx.find<Saved>(saved_donations(volunteer), id))
+  if not saved.is_in_stock() {
+    fail error.conflict("That garment is in an outfit, or its request hasn't been withdrawn.")
+  }
+
+  saved.listed()
 }

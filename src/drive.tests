@@ -34,6 +34,7 @@ type Action =
   | deliver(u8)
   | undo_delivery(u8)
   | take_back(u8, Fate)
+  | restock(u8)
   | round
 
 type Actions = List<Action> where it.size <= 12
@@ -212,6 +213,14 @@ fn Model.act(edit self, action: Action) {
       for item in outfit.items { _ = @keepers.swap_remove(item.donation_id) }
     }
     :take_back(drawn, fate) => @take_back(pick(@keepers.keys(), drawn) else return, fate)
+    :restock(drawn) => {
+      id = pick(@donations.keys(), drawn) else return
+      is_allowed = not (@keepers.get(id) is some(keeper) and @wearers.has(keeper))
+        and not @outfits.any(outfit => outfit.items.any(item => item.donation_id == id))
+      expect admin().post("/donations/{id}/restocked", "").status()
+        == if is_allowed { 200 } else { 409 }
+      if is_allowed { _ = @keepers.swap_remove(id) }
+    }
     :round => {
       reply = run_round()
       added = copy listed()[@outfits.size..]
@@ -323,6 +332,37 @@ test "whatever is done, each packing list suits its own request, and no donation
 
     var model = Model {}
     for action in start + actions + [Action.round] {
+      model.act(action)
+      model.expect_matches_server()
+    }
+  })
+}
+
+// Each of these is a few actions, so that a garment can change hands several times in one run.
+type Twist = hand_over | mistake | come_back(u8) | leave(u8)
+
+fn Twist.actions(self) -> List<Action> {
+  match self {
+    :hand_over => [:round, :pack(0), :deliver(0)]
+    :mistake => [:round, :pack(0), :deliver(0), :undo_delivery(0), :unpack(0)]
+    :come_back(drawn) => [:take_back(drawn, :restock)]
+    :leave(drawn) =>
+      [Action.withdraw(drawn)] + List.filled_by(5, at => Action.restock(drawn +% u8(at)))
+  }
+}
+
+test "whatever is undone or restocked, nobody gets what's kept, or what they returned" (
+  torsos: [Torso; 2],
+  returned: u8,
+  twists: [Twist; 6],
+) {
+  set_time_limit(120s)
+  with_server(() => {
+    people = List.filled(3, Person { age: :older, owns_sweater: false })
+    start = arrivals(people, torsos.map(torso => (Age.older, torso))) + [Action.round]
+    var model = Model {}
+    for action in start + a_return(returned) { model.act(action) }
+    for action in twists.flat_map(twist => twist.actions()) + [Action.round] {
       model.act(action)
       model.expect_matches_server()
     }

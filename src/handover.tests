@@ -421,6 +421,65 @@ test "of undoing a delivery and returning its boots at once, only one happens" {
   })
 }
 
+// ## Restocking after a withdrawal
+
+fn restock(id: Int) -> Int { admin().post("/donations/{id}/restocked", "").status() }
+
+test "a volunteer restocks a delivered garment, but only once its request is withdrawn" {
+  with_outfit(oyun => {
+    expect restock(2) == 409
+    pack(1)
+    expect restock(2) == 409
+    expect deliver(1) == 204 and restock(2) == 409
+    restock_boots()
+    expect restock(2) == 409 and received(1) == [1, 2, 3, 4]
+
+    expect oyun.delete("/requests/1").status() == 204
+    expect oyun.post("/donations/2/restocked", "").status() == 403
+    saraa = join("saraa", :volunteer)
+    for _ in 0..2 {
+      reply = saraa.post("/donations/2/restocked", "")
+      expect reply.status() == 200
+      expect reply.body == `{"id":2,"kind":"coat","size":140,"warmth":5,"is_delivered":false}`
+    }
+
+    expect restock(99) == 404 and in_stock() == [2, 5]
+    for at in [0, 2, 3] {
+      expect saraa.get("/donations").json_at("items.{at}.is_delivered") == "true"
+    }
+
+    dorj = submit(oyun, Wearer { ..bat, owns: [clothes[0], clothes[2], clothes[3]] })
+    expect run_round().int_at("assembled") == 1 and to_pack(dorj) == [2, 5]
+  })
+}
+
+test "boots that are restocked after someone else's withdrawal don't go to whoever returned them" {
+  with_delivered_outfit(oyun => {
+    restock_boots()
+    dorj = submit(oyun, Wearer { ..bat, owns: clothes[..3] })
+    donate([clothes[3]])
+    expect run_round().int_at("assembled") == 1 and to_pack(dorj) == [5, 6]
+    pack(2)
+    expect deliver(dorj) == 204 and send_back(`{"discard":[6]}`, dorj).status() == 200
+    expect oyun.delete("/requests/{dorj}").status() == 204
+
+    expect join("saraa", :volunteer).post("/donations/5/restocked", "").status() == 200
+    expect run_round().int_at("assembled") == 0 and status_of(1) == "waiting" and in_stock() == [5]
+  })
+}
+
+test "a garment that's restocked while its request is being withdrawn comes back only after that" {
+  with_delivered_outfit(_ => {
+    restock_boots()
+    statuses = simulate(only: [], () => {
+      tasks.all(() => restock(2), () => admin().delete("/requests/1").status())
+    })
+
+    expect (statuses == (200, 204) and in_stock() == [2, 5])
+      or (statuses == (409, 204) and in_stock() == [5])
+  })
+}
+
 // ## An older copy that's still serving
 
 test "an old copy can't give away the garments that someone has kept" {

@@ -4,12 +4,14 @@
 That save takes seconds. A scene can't show what happens meanwhile, since its statements take no time.
 """
 import time
+from collections import deque
 from concurrent.futures import ThreadPoolExecutor
 
 from service import call, list_all, post_all, running_server
 
 PEOPLE = 10_000
 SPARES = 2000
+LEAVERS = 200
 SIZES = {"head": 54, "torso": 140, "legs": 134, "hands": 5, "feet": 34}
 OUTERWEAR = {"hat": 54, "coat": 140, "trousers": 134, "mittens": 5, "boots": 34}
 BASE_LAYERS = {"balaclava": 54, "sweater": 140, "leggings": 134, "liners": 5, "socks": 34}
@@ -21,6 +23,7 @@ LACKS_A_LARGE_HAT = {
     "owns": [{"kind": kind, "size": size, "warmth": 5} for kind, size in OUTERWEAR.items()],
 }
 LACKS_A_HUGE_HAT = {**LACKS_A_LARGE_HAT, "sizes": {**SIZES, "head": 70}}
+LACKS_A_HAT_AND_BOOTS = {**LACKS_A_LARGE_HAT, "sizes": {**SIZES, "head": 40, "feet": 20}}
 CANT_BE_DRESSED = {"name": "Oyun", "sizes": {**SIZES, "feet": 50}}
 
 
@@ -51,6 +54,27 @@ def deliver_and_return(fate):
     call("POST", f"/outfits/{outfit['id']}/packed")
     call("POST", f"/requests/{outfit['request_id']}/delivered")
     call("POST", f"/requests/{outfit['request_id']}/returns", {fate: [outfit["items"][0]["donation_id"]]})
+
+
+def deliver_and_undo():
+    outfit = unpacked.pop()
+    call("POST", f"/outfits/{outfit['id']}/packed")
+    call("POST", f"/requests/{outfit['request_id']}/delivered")
+    call("POST", f"/requests/{outfit['request_id']}/undelivered")
+
+
+def deliver_and_leave(outfit):
+    hat, boots = (item["donation_id"] for item in outfit["items"])
+    call("POST", f"/outfits/{outfit['id']}/packed")
+    call("POST", f"/requests/{outfit['request_id']}/delivered")
+    call("POST", f"/requests/{outfit['request_id']}/returns", {"discard": [hat]})
+    call("DELETE", f"/requests/{outfit['request_id']}")
+    return boots
+
+
+def restock():
+    left_behind.rotate()
+    call("POST", f"/donations/{left_behind[0]}/restocked")
 
 
 def submit():
@@ -116,6 +140,14 @@ with running_server():
     call("POST", "/rounds")
     unpacked = list(list_all("/outfits"))
 
+    # These people each discard their hat and are withdrawn, which leaves their boots to restock.
+    post_all("/requests", [LACKS_A_HAT_AND_BOOTS] * LEAVERS)
+    for kind, size in [("hat", 40), ("boots", 20)]:
+        call("POST", "/donations", {"kind": kind, "size": size, "warmth": 5, "quantity": LEAVERS})
+    call("POST", "/rounds")
+    with ThreadPoolExecutor(4) as pool:
+        left_behind = deque(pool.map(deliver_and_leave, list(list_all("/outfits"))[len(unpacked) :]))
+
     waiting = {request["id"] for request in post_all("/requests", [LACKS_TEN_ITEMS] * PEOPLE)}
     for kind, size in {**OUTERWEAR, **BASE_LAYERS}.items():
         post_all("/donations", [{"kind": kind, "size": size, "warmth": 3, "quantity": 1000}] * (PEOPLE // 1000))
@@ -131,6 +163,7 @@ with running_server():
         + [correct_waiting, withdraw_waiting, remove_from_stock]
         + [relabel_in_stock, lambda: relabel(62, outlasts=True), lambda: relabel(30, outlasts=False)]
         + [pack_and_unpack, lambda: deliver_and_return("restock"), lambda: deliver_and_return("discard")]
+        + [deliver_and_undo, restock]
     )
     dressed = {request["id"]: request for request in list_all("/requests") if request["status"] == "assembled"}
     assert waiting <= dressed.keys()
