@@ -190,5 +190,6 @@ def check_lists(outfits, requests, donations):
     assert {each["id"] for each in list_all("/donations") if "outfit_id" not in each} == set(donations)
 
 
-with running_server():
-    run_drive()
+if __name__ == "__main__":
+    with running_server():
+        run_drive()
