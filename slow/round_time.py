@@ -1,6 +1,7 @@
 """Times one round for 10,000 people and 60,000 donations, and checks its packing lists.
 
-The argument names the drive. Sizes and garments are drawn as in test/drive.py.
+The argument names the drive, or is a number from which to draw what its people ask for. Sizes and
+garments are drawn as in test/drive.py.
 """
 import sys
 import time
@@ -25,8 +26,27 @@ DRIVES = {
 }
 
 
+# A drive has its own ranges of warmth and room, from all that's allowed, and each person draws from
+# those. So some drives are mixed, and in others everyone asks for much the same.
+def drawn_requests(seed):
+    rng.seed(seed)
+    warmths = sorted(rng.randint(1, 10) for _ in range(2))
+    least_room = rng.random()
+    return [
+        {
+            **random_request(number),
+            "warmth": {part: rng.randint(*warmths) for part in PARTS},
+            "extra_room": {part: round(most * rng.uniform(least_room, 1)) for part, most in MOST_ROOM.items()},
+        }
+        for number in range(PEOPLE)
+    ]
+
+
 def time_round(name):
-    bodies = [{**random_request(number), **DRIVES[name]} for number in range(PEOPLE)]
+    if name.isdigit():
+        bodies = drawn_requests(int(name))
+    else:
+        bodies = [{**random_request(number), **DRIVES[name]} for number in range(PEOPLE)]
     alike = Counter(tuple(random_garment(rng.random()).items()) for _ in range(6 * PEOPLE))
     requests = {reply["id"]: body for body, reply in zip(bodies, post_all("/requests", bodies))}
     donations = {}
