@@ -7,7 +7,7 @@
 import random
 import ./draft { Draft }
 import ./layering { Choice }
-import ./rack { Lot, waste }
+import ./rack { Lot, Rack, waste }
 
 // This is far more than a garment's `waste`, which then only breaks near ties.
 const outfit_worth = 1_000_000
@@ -50,17 +50,27 @@ fn price_with(lot: Lot, half_buyers: Int, steepness: Int) -> Int {
 
 fn total_cost(choices: [Choice]) -> Int { choices.sum(choice => choice.cost()) }
 
+// Returns a choice from each rack, or none as soon as they cost as much as an outfit is worth.
+fn Auction.worth_buying(self, from_rack: fn(Rack) -> Choice?) -> List<Choice>? {
+  var spent = 0
+  @bids.choose(each => {
+    choice = try from_rack(each)
+    spent += choice.cost()
+    if spent < outfit_worth { choice } else { none }
+  })
+}
+
 // Everyone chooses again, in turn, and then the prices move.
 fn Auction.take_bids(edit self) {
   var order = List.filled_by(@bids.people, person => person)
   @rng.shuffle(edit order)
   for person in order {
     @bids.release(person)
-    bid = @bids.choose(each => each.cheapest(person, (need, lot) => {
+    bid = @worth_buying(each => each.cheapest(person, (need, lot) => {
       price_with(lot, half_buyers: 1, steepness: @steepness) + waste(need, lot.label.garment)
     }))
 
-    if bid is some(choices) and total_cost(choices) < outfit_worth { @bids.give(person, choices) }
+    if bid is some(choices) { @bids.give(person, choices) }
   }
 
   @move_prices()
@@ -93,8 +103,8 @@ fn Auction.draft(self) -> Draft {
 fn Auction.most_possible(self) -> Int {
   var worth = @bids.racks.sum(each => each.lots.sum(lot => lot.price * lot.ids.size))
   for person in 0..@bids.people {
-    if @bids.choose(each => each.cheapest(person, (_, lot) => lot.price)) is some(choices) {
-      worth += max(0, outfit_worth - total_cost(choices))
+    if @worth_buying(each => each.cheapest(person, (_, lot) => lot.price)) is some(choices) {
+      worth += outfit_worth - total_cost(choices)
     }
   }
 

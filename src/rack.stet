@@ -26,6 +26,7 @@ data Demand {
   gifts: Gifts = 0,     // Only the appeal counts on gifts.
 }
 
+// The lots are in order of size.
 pub type Rack { pub readonly lots: List<Lot>, demands: List<Demand>, choices: List<Choice?> }
 
 pub fn Rack.new(part: Part, requests: [Request], sorted: Map<Label, List<Int>>) -> Rack {
@@ -62,15 +63,21 @@ pub fn waste(need: Need, garment: Garment) -> Int {
   24 + 12 * (garment.size - need.size) / need.part.step + 6 * garment.warmth
 }
 
+fn Rack.lots_that_fit(self, need: Need) -> [Lot] {
+  start = @lots.partition_point(lot => lot.label.garment.size < need.size)
+  end = @lots.partition_point(lot => lot.label.garment.size <= need.largest)
+  @lots[start..end]
+}
+
 // Returns what the person owns and the lots that fit them and are open to them, apart from those
 // that have no cost.
 pub fn Rack.offers(self, person: Size, cost_of: fn(Need, Lot) -> Int?) -> List<Offer> {
   Demand { need, owned, returned, .. } = @demands[person]
   var offers = owned.map(garment => Offer { garment, lot: none, cost: 0 })
-  for lot in @lots {
-    if need.fits(lot.label.garment)
-        and lot.label.is_open_to(returned)
-        and cost_of(need, lot) is some(cost) {
+  fitting = @lots_that_fit(need)
+  offers.reserve(fitting.size)
+  for lot in fitting {
+    if lot.label.is_open_to(returned) and cost_of(need, lot) is some(cost) {
       offers.push(Offer { garment: lot.label.garment, lot: lot.position, cost })
     }
   }
