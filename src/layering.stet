@@ -12,42 +12,68 @@ pub fn Choice.cost(self) -> Int { @outer.cost + (@under?.cost else 0) }
 pub fn Choice.lots(self) -> List<Size> { [@outer.lot, @under?.lot].filter_map(lot => lot) }
 
 // Trying every pair would be too slow for a full storeroom. So this goes through the outerwear from
-// small to large, and remembers the cheapest garment of each warmth that fits underneath so far.
+// small to large, and remembers the cheapest garment so far that adds each amount of warmth.
 pub fn cheapest(need: Need, offers: [Offer]) -> Choice? {
-  var outers = List<(Int, Size)>(), unders = List<(Int, Size)>()
-  for at, offer in offers {
-    if not need.fits(offer.garment) { continue }
-    if offer.garment.kind.is_outerwear { outers.push((offer.garment.size, at)) }
-    if smallest_size_over(offer.garment) is some(size) { unders.push((size, at)) }
-  }
-
-  outers.sort_by_int(((size, _)) => size)
-  unders.sort_by_int(((size, _)) => size)
-
+  unders = worth_wearing_under(need, offers)
   var best: Choice? = none, passed = 0
-  var cheapest_under: [Offer?; max_warmth] = [none; max_warmth]
-  for (size, at) in outers {
+  var cheapest_adding: [Offer?; max_warmth] = [none; max_warmth]
+  for (size, at) in outerwear_by_size(offers) {
     while passed < unders.size and unders[passed].0 <= size {
       under = offers[unders[passed].1]
-      edit kept = cheapest_under[under.garment.warmth - 1]
-      if not (kept is some(rival) and rival.cost <= under.cost) { kept = under }
+      for edit kept in cheapest_adding[..under.garment.warmth] {
+        if not (kept is some(rival) and rival.rank() <= under.rank()) { kept = under }
+      }
+
       passed += 1
     }
 
     outer = offers[at]
-    if outer.garment.warmth >= need.warmth {
+    if not need.fits(outer.garment) { continue }
+    missing = need.warmth - outer.garment.warmth
+    if missing <= 0 {
       keep_cheaper(edit best, Choice { outer, under: none })
-      continue
-    }
-
-    for under in cheapest_under {
-      if under is some(layer) and outer.garment.warmth + layer.garment.warmth >= need.warmth {
-        keep_cheaper(edit best, Choice { outer, under })
-      }
+    } else if missing <= max_warmth and cheapest_adding[missing - 1] is some(under) {
+      keep_cheaper(edit best, Choice { outer, under })
     }
   }
 
   best
+}
+
+// Of two garments that cost the same, the lighter comes first.
+fn Offer.rank(self) -> (Int, Int) { (@cost, @garment.warmth) }
+
+// Returns each one's size and position.
+fn outerwear_by_size(offers: [Offer]) -> List<(Int, Size)> {
+  var outers = List<(Int, Size)>()
+  outers.reserve(offers.size)
+  for at, offer in offers {
+    if offer.garment.kind.is_outerwear { outers.push((offer.garment.size, at)) }
+  }
+
+  outers.sort_by_int(((size, _)) => size)
+  outers
+}
+
+// Returns the smallest size that goes over each, and its position, in that order. It leaves out a
+// garment if the last of the same warmth costs no more and is as easy to layer. Offers mostly come
+// from small to large, so few are left.
+fn worth_wearing_under(need: Need, offers: [Offer]) -> List<(Int, Size)> {
+  var unders = List<(Int, Size)>(), last_of_warmth: [(Int, Int)?; max_warmth] = [none; max_warmth]
+  for at, offer in offers {
+    size = smallest_size_over(offer.garment) else continue
+    edit last = last_of_warmth[offer.garment.warmth - 1]
+    if last is some((its_size, its_cost)) and its_size <= size and its_cost <= offer.cost {
+      continue
+    }
+
+    if not need.fits(offer.garment) { continue }
+    last = (size, offer.cost)
+    unders.push((size, at))
+  }
+
+  unders.sort_by_int(((size, _)) => size)
+  unders
 }
 
 fn keep_cheaper(edit best: Choice?, choice: Choice) {
