@@ -7,7 +7,7 @@
 import random
 import ./draft { Draft }
 import ./layering { Choice }
-import ./rack { Lot, Rack, waste }
+import ./rack { Lot, Rack, Sample, waste }
 
 // This is far more than a garment's `waste`, which then only breaks near ties.
 const outfit_worth = 1_000_000
@@ -19,8 +19,13 @@ const turns_per_cycle = 130
 const settling_turns = 80
 const turns_per_attempt = 10
 
+// How many of a rack's lots a bid looks at, in a drive of this many people. With the most extra
+// room, 1,870 kinds of garment can fit one person, and with the default, 190.
+pub fn sample_size_for(people: Size) -> Int { max(200, 2_000_000 / (people + 1)) }
+
 type Auction {
   bids: Draft,
+  sample_size: Int,
   turn: Size = 0,
   steepness: Int = outfit_worth,    // How much prices react to demand.
   rng: random.Rng = random.new(0),  // It's seeded, so that a drive always gets the same plan.
@@ -28,8 +33,8 @@ type Auction {
 
 // Takes an empty draft. Returns the fullest that it sees, and how many outfits are possible at
 // most.
-pub fn run(take bids: Draft, cycles: Int) -> (Draft, Int) {
-  var sale = Auction { bids }
+pub fn run(take bids: Draft, cycles: Int, sample_size: Int) -> (Draft, Int) {
+  var sale = Auction { bids, sample_size }
   var best = sale.draft(), most_possible = sale.most_possible()
   for _ in 0..cycles * turns_per_cycle / turns_per_attempt {
     if best.outfit_count() == most_possible { break }
@@ -65,10 +70,15 @@ fn Auction.take_bids(edit self) {
   var order = List.filled_by(@bids.people, person => person)
   @rng.shuffle(edit order)
   for person in order {
+    last = @bids.racks.map(each => each.choice(person))
     @bids.release(person)
-    bid = @worth_buying(each => each.cheapest(person, (need, lot) => {
-      price_with(lot, half_buyers: 1, steepness: @steepness) + waste(need, lot.label.garment)
-    }))
+    bid = @worth_buying(each => {
+      part = each.need(person).part
+      sample = Sample { size: @sample_size, offset: @turn + person, last: last[Int(part)] }
+      each.cheapest_in(sample, person, (need, lot) => {
+        price_with(lot, half_buyers: 1, steepness: @steepness) + waste(need, lot.label.garment)
+      })
+    })
 
     if bid is some(choices) { @bids.give(person, choices) }
   }
@@ -99,7 +109,8 @@ fn Auction.draft(self) -> Draft {
 
 // Any plan's worth is what its garments cost, plus what its people have left over. The first is at
 // most the price of the whole stock, and the second is at most what they'd have left from their
-// cheapest outfits. That's so for any prices from 0 up, however poorly they've settled.
+// cheapest outfits. That's so for any prices from 0 up, however poorly they've settled. It
+// wouldn't be for the cheapest of a sample.
 fn Auction.most_possible(self) -> Int {
   var worth = @bids.racks.sum(each => each.lots.sum(lot => lot.price * lot.ids.size))
   for person in 0..@bids.people {

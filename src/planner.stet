@@ -18,7 +18,8 @@ pub fn assemble(requests: [Request], stock: Stock, promises: [Promise] = []) -> 
 
   // Each cycle of the auction is another chance, and a small drive has the time for more of them.
   cycles = (5_000 / (requests.size + 1)).clamp(1, 15)
-  (sold, most_possible) = auction.run(Draft(requests, stock), cycles)
+  sample_size = auction.sample_size_for(requests.size)
+  (sold, most_possible) = auction.run(Draft(requests, stock), cycles, sample_size)
 
   var best = sold
   if best.outfit_count() < most_possible {

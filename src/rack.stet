@@ -1,6 +1,6 @@
 // The donations for one part of the body, and who is to get which. A person is known here by their
 // position in the list of requests.
-import ./clothing { Garment, Part }
+import ./clothing { Garment, Part, max_warmth }
 import ./layering { Choice, Gifts, Offer }
 import ./plan { Layers, Piece, Request }
 import ./sorting { Label }
@@ -69,19 +69,26 @@ fn Rack.lots_that_fit(self, need: Need) -> [Lot] {
   @lots[start..end]
 }
 
-// Returns what the person owns and the lots that fit them and are open to them, apart from those
-// that have no cost.
-pub fn Rack.offers(self, person: Size, cost_of: fn(Need, Lot) -> Int?) -> List<Offer> {
-  Demand { need, owned, returned, .. } = @demands[person]
-  var offers = owned.map(garment => Offer { garment, lot: none, cost: 0 })
-  fitting = @lots_that_fit(need)
-  offers.reserve(fitting.size)
-  for lot in fitting {
-    if lot.label.is_open_to(returned) and cost_of(need, lot) is some(cost) {
+fn Demand.own_offers(self) -> List<Offer> {
+  @owned.map(garment => Offer { garment, lot: none, cost: 0 })
+}
+
+// The lots have to fit.
+fn Demand.add_offers(self, edit offers: List<Offer>, lots: [Lot], cost_of: fn(Need, Lot) -> Int?) {
+  offers.reserve(lots.size)
+  for lot in lots {
+    if lot.label.is_open_to(@returned) and cost_of(@need, lot) is some(cost) {
       offers.push(Offer { garment: lot.label.garment, lot: lot.position, cost })
     }
   }
+}
 
+// Returns what the person owns and the lots that fit them and are open to them, apart from those
+// that have no cost.
+pub fn Rack.offers(self, person: Size, cost_of: fn(Need, Lot) -> Int?) -> List<Offer> {
+  demand = @demands[person]
+  var offers = demand.own_offers()
+  demand.add_offers(edit offers, @lots_that_fit(demand.need), cost_of)
   offers
 }
 
@@ -95,6 +102,38 @@ pub fn Rack.offers_with(self, person: Size, giver: Size) -> List<Offer> {
 
 pub fn Rack.cheapest(self, person: Size, cost_of: fn(Need, Lot) -> Int?) -> Choice? {
   layering.cheapest_with(@gifts(person), @need(person), @offers(person, cost_of))
+}
+
+// About `size` of the lots that fit someone, along with those of their `last` choice. They're
+// spread over all of the sizes, and as `offset` counts up, each lot gets its turn.
+pub data Sample { size: Int, offset: Int, last: Choice? }
+
+// A sample takes this many neighbors at a time. Single lots at even steps could all be of one kind
+// or warmth.
+const lots_per_run = 2 * max_warmth
+
+// Like `cheapest`, but takes no longer however many lots fit the person.
+pub fn Rack.cheapest_in(
+  self,
+  sample: Sample,
+  person: Size,
+  cost_of: fn(Need, Lot) -> Int?,
+) -> Choice? {
+  demand = @demands[person]
+  fitting = @lots_that_fit(demand.need)
+  if fitting.size <= sample.size { return @cheapest(person, cost_of) }
+
+  var offers = demand.own_offers()
+  stride = fitting.size.ceil_div(sample.size) * lots_per_run
+  for start in sample.offset * lots_per_run % stride..fitting.size by stride {
+    demand.add_offers(edit offers, fitting[start..].first_items(lots_per_run), cost_of)
+  }
+
+  for at in sample.last.map(choice => choice.lots()) else [] {
+    demand.add_offers(edit offers, @lots[at..at + 1], cost_of)
+  }
+
+  layering.cheapest_with(demand.gifts, demand.need, offers)
 }
 
 // One attempt to dress a person, which may move others to different garments.
