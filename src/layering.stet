@@ -59,16 +59,14 @@ fn outerwear_by_size(offers: [Offer]) -> List<(Int, Size)> {
 // garment if the last of the same warmth costs no more and is as easy to layer. Offers mostly come
 // from small to large, so few are left.
 fn worth_wearing_under(need: Need, offers: [Offer]) -> List<(Int, Size)> {
-  var unders = List<(Int, Size)>(), last_of_warmth: [(Int, Int)?; max_warmth] = [none; max_warmth]
+  var unders = List<(Int, Size)>()
+  var last_sizes = [Int.max_value(); max_warmth], last_costs = [0; max_warmth]
   for at, offer in offers {
-    size = smallest_size_over(offer.garment) else continue
-    edit last = last_of_warmth[offer.garment.warmth - 1]
-    if last is some((its_size, its_cost)) and its_size <= size and its_cost <= offer.cost {
-      continue
-    }
-
+    slot = offer.garment.warmth - 1
+    if last_costs[slot] <= offer.cost and last_sizes[slot] <= offer.garment.size { continue }
     if not need.fits(offer.garment) { continue }
-    last = (size, offer.cost)
+    size = smallest_size_over(offer.garment) else continue
+    (last_sizes[slot], last_costs[slot]) = (size, offer.cost)
     unders.push((size, at))
   }
 

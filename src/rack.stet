@@ -77,6 +77,7 @@ fn Demand.own_offers(self) -> List<Offer> {
 fn Demand.add_offers(self, edit offers: List<Offer>, lots: [Lot], cost_of: fn(Need, Lot) -> Int?) {
   offers.reserve(lots.size)
   for lot in lots {
+    if lot.label.garment.warmth + max_warmth < @need.warmth { continue }
     if lot.label.is_open_to(@returned) and cost_of(@need, lot) is some(cost) {
       offers.push(Offer { garment: lot.label.garment, lot: lot.position, cost })
     }
@@ -84,7 +85,7 @@ fn Demand.add_offers(self, edit offers: List<Offer>, lots: [Lot], cost_of: fn(Ne
 }
 
 // Returns what the person owns and the lots that fit them and are open to them, apart from those
-// that have no cost.
+// that have no cost, or are too light even with the warmest layer.
 pub fn Rack.offers(self, person: Size, cost_of: fn(Need, Lot) -> Int?) -> List<Offer> {
   demand = @demands[person]
   var offers = demand.own_offers()

@@ -5,10 +5,10 @@ type Height = Int where 44 <= it <= 230
 type SampleSize = Int where 1 <= it <= 400
 
 // There's a coat and a sweater of every size and warmth, and one person who may have any that's
-// large enough.
+// large enough. They need two layers, and none is too light to be one of those.
 fn full_rack(height: Height) -> Rack {
   var wearer = child(), garments = List<Garment>()
-  (wearer.sizes.torso, wearer.warmth.torso, wearer.extra_room.torso) = (height, 8, 200)
+  (wearer.sizes.torso, wearer.warmth.torso, wearer.extra_room.torso) = (height, 6, 200)
   for kind in [Kind.coat, Kind.sweater] {
     for warmth in 1..=5 {
       for size in 44..=230 { garments.push(garment(kind, size, warmth)) }
