@@ -80,11 +80,21 @@ A build without deliveries won't start once the database has been upgraded. A co
 | | `GET /accounts` | Lists every account's `id`, `name`, `role` and `is_closed` |
 | | `POST /accounts/:id/closed` | Closes an account for good, even their own. Its token then gets 401, and issuing it another gets 409 |
 
+A request's or an account's name has 1 to 100 characters, and can't be only white space.
+
 A coordinator may use every route. Account 1 signs in by `ADMIN_TOKEN` alone, so closing it or issuing it a token gets 409. A list comes in pages, so pass its `next` as `?after=`.
 
 Work can go on during a round. It leaves out an outfit whose request or donations have changed meanwhile, as by a return, and saves the rest. In its reply, `assembled` counts the outfits that were saved, and `still_waiting` the requests that it began with which still exist and have no outfit.
 
-A round can fall short of the best possible plan, so its reply has `most_possible`, which no plan could have beaten when the round began. The search can miss an outfit even when the stock is enough for everyone: from just enough, it has dressed 99 people of 100, and 996 of 1,000. Generated drives of 1,000 people came within 1% of that, and larger ones within 2.5% (the worst was 2.1%, and 10,000 people got 1.1%). A larger drive gets a shorter search, which also makes that bound looser. A round for 10,000 people and 60,000 donations takes about half a minute and under 100 MB, or up to four times as long if everyone is allowed the most extra room. One that takes over five minutes is stopped, and saves nothing.
+A round can fall short of the best possible plan, so its reply has `most_possible`, which no plan could have beaten when the round began. The search can miss an outfit even when the stock is enough for everyone: from just enough, it has dressed 99 people of 100, and 996 of 1,000. Generated drives of 1,000 people came within 1% of that, and larger ones within 2.5% (the worst was 2.1%, and 10,000 people got 1.1%). A larger drive gets a shorter search, which also makes that bound looser. A round that takes over five minutes is stopped, and saves nothing.
+
+These rounds had 10,000 people and 60,000 donations, with sizes spread over each whole scale, and each took under 100 MB. They were timed by slow/round-times.sh on a shared machine of four cores, where a time can vary by half.
+
+| Everyone asks for | Time | `assembled` | `most_possible` |
+|-|-|-|-|
+| The defaults | 38 s | 7,253 | 7,303 |
+| A warmth of head 6, torso 8, legs 6, hands 6 and feet 7 | 51 s | 2,785 | 2,799 |
+| That warmth, and the most extra room | 74 s | 2,785 | 2,802 |
 
 The largest stock that a round is known to cope with is 300,000 garments. With a million it runs out of memory, and nothing limits how many an account records.
 
@@ -111,7 +121,7 @@ When a round saves, it loads the requests and the stock again, and the outfits t
 
 **Kept by the database.** Across rounds, a donation is in at most one outfit, and a request has at most one. An outfit can't lose or swap an item, or move to another request, and its person's measurements can't change while it lasts. Once it's packed, nor can its donations' values or how they're worn. A packed one can't be added to or simply deleted, and its packing can't be undone without ending it. A delivery is forgotten only if it's undone as a whole and leaves its outfit packed, and a return never is. A delivered garment can't be changed, removed, put in another outfit or recorded as delivered to anyone else, until it has come back or its delivery is undone. It's never again put in an outfit for whoever returned it, or delivered to them. The database doesn't check sizes or warmth, and would let any other donation in stock be added to an outfit that isn't packed, that outfit's values and layers be changed to anything, or a delivery's request be cleared, as a withdrawal does.
 
-**Only tested.** Delivering, undoing a delivery, unpacking, returning and restocking, and the statements that load a drive, save it and read packing lists. Those are what keep delivered garments out of a round's stock, and tell it what each person still has and has returned. src/drive.tests sends generated actions to the whole server, and judges every list against the request, the donations and the returns that it sent. That a round succeeds despite changes is also only tested, by making such actions in mid-round and comparing it with the same round left alone.
+**Only tested.** Delivering, undoing a delivery and leaving things as they were, unpacking, returning and restocking, and the statements that load a drive, save it and read packing lists. Those are what keep delivered garments out of a round's stock and its appeal, and tell it what each person still has and has returned. src/drive.tests sends generated actions to the whole server, and judges every list against the request, the donations and the returns that it sent. It also offers the database each donation for each waiting request, as an old copy might. That a round succeeds despite changes is also only tested, by making such actions in mid-round and comparing it with the same round left alone.
 
 The rest of a correction is also only tested: that the check is given the new values, that the outfit is saved if its items can be worn and taken apart if they can't, that every list shows the new values, and that a refusal changes nothing.
 
@@ -140,6 +150,6 @@ All of that is about the drive as it was when the round began. Someone who loses
 **Only tested.** That a closed account gets just what the public does, on every route, and that closing a coordinator stops their round or a call that's still arriving (src/accounts.tests).
 
 ### The rest
-**Only tested.** How many outfits a round finds and its `most_possible`, which are compared with trying every combination on small drives, with and without returns. Also who comes first, the defaults, older rows, what each role may do, races and crashes.
+**Only tested.** How many outfits a round finds and its `most_possible`, which are compared with trying every combination on small drives, with and without returns. Also who comes first, the defaults, blank names, older rows, what each role may do, races and crashes.
 
-test/drive.py runs a drive of 1,000 people through the built program, until everyone is dressed from what the appeal asks for. It checks each packing list again, that the main round is within 1% of `most_possible`, and that raising 250 garments' warmth takes no outfit apart. slow/large-drive.sh does the same for 10,000 people, within 1.5%, and then has everyone return a garment and be dressed again. It's run by hand. test/busy.py saves a round of 10,000 outfits while every other kind of write goes on.
+test/drive.py runs a drive of 1,000 people through the built program, until everyone is dressed from what the appeal asks for. It checks each packing list again, that the main round is within 1% of `most_possible`, and that raising 250 garments' warmth takes no outfit apart. slow/large-drive.sh does the same for 10,000 people, within 1.5%, and then has everyone return a garment and be dressed again. slow/round-times.sh checks that the three timed rounds, and four whose warmth and room are drawn, each take at most 150 s and are within 1.5%. Those two are run by hand. test/busy.py saves a round of 10,000 outfits while every other kind of write goes on.
