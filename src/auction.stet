@@ -70,11 +70,12 @@ fn Auction.take_bids(edit self) {
   var order = List.filled_by(@bids.people, person => person)
   @rng.shuffle(edit order)
   for person in order {
+    seed = u64(@turn * @bids.people + person)
     last = @bids.racks.map(each => each.choice(person))
     @bids.release(person)
     bid = @worth_buying(each => {
       part = each.need(person).part
-      sample = Sample { size: @sample_size, offset: @turn + person, last: last[Int(part)] }
+      sample = Sample { size: @sample_size, seed, last: last[Int(part)] }
       each.cheapest_in(sample, person, (need, lot) => {
         price_with(lot, half_buyers: 1, steepness: @steepness) + waste(need, lot.label.garment)
       })

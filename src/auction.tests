@@ -1,4 +1,4 @@
-import ./samples
+import ./samples { garment, lacking, requests_of, stock_of }
 
 test "bids on small samples dress as many as bids on everything, to within one" {
   set_time_limit(120s)
@@ -9,4 +9,27 @@ test "bids on small samples dress as many as bids on everything, to within one" 
   (sampled, most_possible) = run(Draft(requests, stock), cycles: 1, sample_size: 20)
   expect sampled.outfit_count() >= whole.outfit_count() - 1
   expect most_possible >= max(sampled.outfit_count(), whole.outfit_count())
+}
+
+// Everyone needs a warmth of 8, which only the two piles give. Half of them also need the only
+// hats, so the queue alone would dress too few.
+test "bids on samples find the one pair of lots that's warm enough" {
+  set_time_limit(120s)
+  var wearers = List.filled(20, lacking([:torso, :head]))
+    + List.filled(20, lacking([:torso]))
+    + List.filled(20, lacking([:head]))
+  for edit wearer in wearers[..40] { (wearer.warmth.torso, wearer.extra_room.torso) = (8, 200) }
+
+  var garments = List.filled_by(90, at => garment(:coat, 140 + at, 3))
+  for pile in [
+    garment(:coat, 228, 4),
+    garment(:sweater, each(160, 170, 180), 4),
+    garment(:hat, 54, 3),
+  ] {
+    garments += List.filled(20, pile)
+  }
+
+  (sold, most_possible) =
+    run(Draft(requests_of(wearers), stock_of(garments)), cycles: 1, sample_size: 30)
+  expect sold.outfit_count() == 40 and most_possible == 40
 }

@@ -1,5 +1,6 @@
 // The donations for one part of the body, and who is to get which. A person is known here by their
 // position in the list of requests.
+import random
 import ./clothing { Garment, Part, max_warmth }
 import ./layering { Choice, Gifts, Offer }
 import ./plan { Layers, Piece, Request }
@@ -105,15 +106,14 @@ pub fn Rack.cheapest(self, person: Size, cost_of: fn(Need, Lot) -> Int?) -> Choi
   layering.cheapest_with(@gifts(person), @need(person), @offers(person, cost_of))
 }
 
-// About `size` of the lots that fit someone, along with those of their `last` choice. They're
-// spread over all of the sizes, and as `offset` counts up, each lot gets its turn.
-pub data Sample { size: Int, offset: Int, last: Choice? }
+// About `size` of the lots that fit someone, along with those of their `last` choice. They're drawn
+// at random, since at even steps, two lots that make a good pair might never be seen together.
+pub data Sample { size: Int, seed: u64, last: Choice? }
 
-// A sample takes this many neighbors at a time. Single lots at even steps could all be of one kind
-// or warmth.
-const lots_per_run = 2 * max_warmth
+// It's quicker to draw neighbors together.
+const lots_per_run = 10
 
-// Like `cheapest`, but takes no longer however many lots fit the person.
+// Like `cheapest`, but only asks the cost of the lots in the sample.
 pub fn Rack.cheapest_in(
   self,
   sample: Sample,
@@ -124,10 +124,9 @@ pub fn Rack.cheapest_in(
   fitting = @lots_that_fit(demand.need)
   if fitting.size <= sample.size { return @cheapest(person, cost_of) }
 
-  var offers = demand.own_offers()
-  stride = fitting.size.ceil_div(sample.size) * lots_per_run
-  for start in sample.offset * lots_per_run % stride..fitting.size by stride {
-    demand.add_offers(edit offers, fitting[start..].first_items(lots_per_run), cost_of)
+  var offers = demand.own_offers(), rng = random.new(sample.seed)
+  for run in fitting.chunks(lots_per_run) {
+    if rng.below(fitting.size) < sample.size { demand.add_offers(edit offers, run, cost_of) }
   }
 
   for at in sample.last.map(choice => choice.lots()) else [] {

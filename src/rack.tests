@@ -2,7 +2,6 @@ import ./clothing { Kind }
 import ./samples { child, garment, requests_of, stock_of }
 
 type Height = Int where 44 <= it <= 230
-type SampleSize = Int where 1 <= it <= 400
 
 // There's a coat and a sweater of every size and warmth, and one person who may have any that's
 // large enough. They need two layers, and none is too light to be one of those.
@@ -19,32 +18,27 @@ fn full_rack(height: Height) -> Rack {
   Rack(:torso, requests, sorting.lots(requests, stock_of(garments)))
 }
 
-test "a sample stays small, and each lot that fits gets its turn" (
-  height: Height,
-  size: SampleSize,
-  first: u8,
-) {
+test "samples are about their size, and each lot that fits gets its turn" {
+  set_time_limit(120s)
+  (height, size) = (each(44, 140, 229), each(100, 200))
   rack = full_rack(height)
   fitting = rack.lots.filter(lot => lot.label.garment.size >= height).map(lot => lot.position)
-  var seen = Set<Size>()
-  for turn in 0..fitting.size.ceil_div(size) {
-    var priced = 0
-    _ = rack.cheapest_in(Sample { size, offset: first + turn, last: none }, 0, (_, lot) => {
+  var seen = Set<Size>(), priced = 0
+  for seed in 0..300 {
+    _ = rack.cheapest_in(Sample { size, seed: u64(seed), last: none }, 0, (_, lot) => {
       priced += 1
       seen.add(lot.position)
       0
     })
-
-    expect priced < size + 10
   }
 
-  expect seen == Set.of(fitting)
+  expect seen == Set.of(fitting) and priced / 300 < size + 10
 }
 
-test "whatever is in a sample, a person can keep their last choice" (height: Height, offset: u8) {
+test "whatever is in a sample, a person can keep their last choice" (height: Height, seed: u64) {
   rack = full_rack(height)
   last = rack.cheapest(0, (need, lot) => waste(need, lot.label.garment))
-  sample = Sample { size: 20, offset, last }
+  sample = Sample { size: 20, seed, last }
   found = rack.cheapest_in(sample, 0, (need, lot) => waste(need, lot.label.garment))
   expect last is not none and found?.cost() == last?.cost()
 }
