@@ -92,9 +92,9 @@ These rounds had 10,000 people and 60,000 donations, with sizes spread over each
 
 | Everyone asks for | Time | `assembled` | `most_possible` |
 |-|-|-|-|
-| The defaults | 38 s | 7,253 | 7,303 |
-| A warmth of head 6, torso 8, legs 6, hands 6 and feet 7 | 51 s | 2,785 | 2,799 |
-| That warmth, and the most extra room | 74 s | 2,785 | 2,802 |
+| The defaults | 35 s | 7,254 | 7,302 |
+| A warmth of head 6, torso 8, legs 6, hands 6 and feet 7 | 46 s | 2,785 | 2,801 |
+| That warmth, and the most extra room | 66 s | 2,785 | 2,802 |
 
 The largest stock that a round is known to cope with is 300,000 garments. With a million it runs out of memory, and nothing limits how many an account records.
 
@@ -121,7 +121,7 @@ When a round saves, it loads the requests and the stock again, and the outfits t
 
 **Kept by the database.** Across rounds, a donation is in at most one outfit, and a request has at most one. An outfit can't lose or swap an item, or move to another request, and its person's measurements can't change while it lasts. Once it's packed, nor can its donations' values or how they're worn. A packed one can't be added to or simply deleted, and its packing can't be undone without ending it. A delivery is forgotten only if it's undone as a whole and leaves its outfit packed, and a return never is. A delivered garment can't be changed, removed, put in another outfit or recorded as delivered to anyone else, until it has come back or its delivery is undone. It's never again put in an outfit for whoever returned it, or delivered to them. The database doesn't check sizes or warmth, and would let any other donation in stock be added to an outfit that isn't packed, that outfit's values and layers be changed to anything, or a delivery's request be cleared, as a withdrawal does.
 
-**Only tested.** Delivering, undoing a delivery and leaving things as they were, unpacking, returning and restocking, and the statements that load a drive, save it and read packing lists. Those are what keep delivered garments out of a round's stock and its appeal, and tell it what each person still has and has returned. src/drive.tests sends generated actions to the whole server, and judges every list against the request, the donations and the returns that it sent. It also offers the database each donation for each waiting request, as an old copy might. That a round succeeds despite changes is also only tested, by making such actions in mid-round and comparing it with the same round left alone.
+**Only tested.** Delivering, undoing a delivery, unpacking, returning and restocking, and the statements that load a drive, save it and read packing lists. Those are what keep delivered garments out of a round's stock and its appeal, and tell it what each person still has and has returned. src/drive.tests sends generated actions to the whole server, and judges every list against the request, the donations and the returns that it sent. It also offers the database each donation for each waiting request, as an old copy might. That a round succeeds despite changes is also only tested, by making such actions in mid-round and comparing it with the same round left alone.
 
 The rest of a correction is also only tested: that the check is given the new values, that the outfit is saved if its items can be worn and taken apart if they can't, that every list shows the new values, and that a refusal changes nothing.
 
