@@ -1,172 +1,269 @@
-// Changes that are made after a round has read the drive, and before it saves.
+// Correcting a donation that was wrongly sorted.
+import json
 import keys
 import tasks
-import server/scenarios { Reply, TestClient, anonymous, set_peer, wait }
+import server/scenarios { Reply, anonymous, kill, start }
 import ./clothing { Garment }
-import ./samples { garment }
-import ./scenes {
-  admin, donate, request_body, run_round, run_round_during, submit, test_keys, with_server,
-}
+import ./samples { garment, lacking }
+import ./scenes { admin, donate, join, run_round, run_round_during, submit, test_keys, with_server }
 import ./wearer { Sizes, Wearer }
 
 with scenarios
 with Keys, keys.KeyChecks = test_keys()
 
+const clothes: List<Garment> = [
+  garment(:hat, 54, 5),
+  garment(:coat, 140, 5),
+  garment(:trousers, 140, 5),
+  garment(:mittens, 5, 5),
+  garment(:boots, 34, 5),
+]
+
 const bat = Wearer { sizes: Sizes { head: 54, torso: 140, legs: 140, hands: 5, feet: 34 } }
-const saraa = Wearer { sizes: Sizes { head: 48, torso: 92, legs: 92, hands: 1, feet: 24 } }
+const dorj = Wearer { ..bat, owns: clothes[..4] }
 
-fn outerwear_for(wearer: Wearer) -> List<Garment> {
-  [
-    garment(:hat, wearer.sizes.head, 5),
-    garment(:coat, wearer.sizes.torso, 5),
-    garment(:trousers, wearer.sizes.legs, 5),
-    garment(:mittens, wearer.sizes.hands, 5),
-    garment(:boots, wearer.sizes.feet, 5),
-  ]
-}
-
-// Bat's request is 1, and fits donations 1 to 5. Saraa's is 2, and fits 6 to 10.
-fn with_bat_and_saraa(scene: fn()) {
+// Bat's request is 1, and its outfit 1 has donations 1 to 5.
+fn with_outfit(scene: fn()) {
   with_server(() => {
-    for (wearer, name) in [(bat, "Bat"), (saraa, "Saraa")] {
-      expect admin().post("/requests", request_body(wearer, name)).status() == 201
-      donate(outerwear_for(wearer))
-    }
-
+    _ = submit(admin(), bat)
+    donate(clothes)
+    expect run_round().int_at("assembled") == 1
     scene()
   })
 }
 
-fn counts(round: Reply) -> (Int, Int, Int) {
-  expect round.status() == 201
-  (round.int_at("assembled"), round.int_at("most_possible"), round.int_at("still_waiting"))
+fn correct(id: Int, to: Garment) -> Reply { admin().put("/donations/{id}", json.encode(to)) }
+fn pack() { expect admin().post("/outfits/1/packed", "").status() == 204 }
+
+fn deliver() {
+  expect admin().post("/requests/1/delivered", "").status() == 204
 }
 
-fn remove(path: Str) { expect admin().delete(path).status() == 204 }
-
-fn correct(id: Int, wearer: Wearer, name: Str) {
-  expect admin().put("/requests/{id}", request_body(wearer, name)).status() == 200
+fn all_lists() -> List<Text> {
+  ["/donations", "/outfits", "/requests", "/appeal"].map(path => admin().get(path).body)
 }
 
-fn status_of(id: Int) -> Text { admin().get("/requests/{id}").text_at("status") }
-fn stock_size() -> Int { admin().get("/donations?in_stock=true").int_at("items.size") }
-fn outfit_count() -> Int { admin().get("/outfits").int_at("items.size") }
+test "a volunteer corrects one garment of a pile, and it keeps its id" {
+  with_outfit(() => {
+    saraa = join("saraa", :volunteer)
+    pile = `{"kind":"boots","size":40,"warmth":2,"quantity":2}`
+    expect saraa.post("/donations", pile).json_at("ids") == "[6,7]"
 
-test "removing socks that fit nobody during a round costs no outfit" {
-  with_bat_and_saraa(() => {
-    donate([garment(:socks, 54, 5)])
-    expect counts(run_round_during(() => remove("/donations/11"))) == (2, 2, 0)
+    socks = `{"kind":"socks","size":38,"warmth":1}`
+    reply = saraa.put("/donations/6", socks)
+    expect reply.status() == 200
+    expect reply.body == `{"id":6,"kind":"socks","size":38,"warmth":1,"is_delivered":false}`
+
+    kill()
+    start([])
+    expect saraa.get("/donations?kind=socks").json_at("items") == "[{reply.body}]"
+    expect saraa.get("/donations").json_at("items.6")
+      == `{"id":7,"kind":"boots","size":40,"warmth":2,"is_delivered":false}`
+    expect join("oyun", :caseworker).put("/donations/6", socks).status() == 403
+    expect anonymous().put("/donations/6", socks).status() == 401
+    expect saraa.put("/donations/99", socks).status() == 404
   })
 }
 
-test "removing boots during a round costs only their outfit, and the next appeal asks for them" {
-  with_bat_and_saraa(() => {
-    expect counts(run_round_during(() => remove("/donations/5"))) == (1, 2, 1)
-    expect status_of(1) == "waiting" and status_of(2) == "assembled" and stock_size() == 4
-    expect anonymous().get("/appeal").json_at("wanted") == "[]"
+test "a correction with a bad body, or with the same values, changes nothing" {
+  with_outfit(() => {
+    before = all_lists()
+    for body in [
+      `{"kind":"boots","size":55,"warmth":5}`,
+      `{"kind":"boots","size":35,"warmth":6}`,
+      `{"kind":"boots","size":35}`,
+      `{"kind":"boots","size":35,"warmth":5,"quantity":1}`,
+      `{"kind":"boots","size":35,"warmth":5,"id":6}`,
+      `{"kind":"coat","size":34,"warmth":5}`,
+    ] {
+      expect admin().put("/donations/5", body).status() == 400
+    }
 
-    expect counts(run_round()) == (0, 0, 1)
+    expect correct(5, clothes[4]).status() == 200
+    expect all_lists() == before
+  })
+}
+
+fn expect_boots_are_final() {
+  before = all_lists()
+  for size in [33, 35] { expect correct(5, garment(:boots, size, 5)).status() == 409 }
+  same = correct(5, clothes[4])
+  expect same.status() == 200 and same.body == admin().get("/donations").json_at("items.4")
+  expect all_lists() == before
+}
+
+test "a packed or delivered garment can't be corrected until it's back in stock" {
+  with_outfit(() => {
+    pack()
+    expect_boots_are_final()
+    deliver()
+    expect_boots_are_final()
+    expect admin().post("/requests/1/returns", `{"restock":[1]}`).status() == 200
+    expect admin().delete("/requests/1").status() == 204
+    expect_boots_are_final()
+    expect correct(1, garment(:hat, 56, 3)).status() == 200
+  })
+}
+
+test "a corrected garment is still kept from whoever returned it" {
+  with_outfit(() => {
+    pack()
+    deliver()
+    expect admin().post("/requests/1/returns", `{"restock":[5]}`).status() == 200
+    expect correct(5, garment(:boots, 35, 5)).status() == 200
+    expect run_round().int_at("assembled") == 0
+  })
+}
+
+test "the next round uses the corrected values, and the appeal stays as it is until then" {
+  with_outfit(() => {
+    _ = submit(admin(), dorj)
+    donate([garment(:boots, 43, 4)])
+    expect run_round().int_at("assembled") == 0
     asked = anonymous().get("/appeal")
-    expect asked.int_at("wanted.size") == 1
     expect asked.json_at("wanted.0.items")
       == `[{"quantity":1,"kind":"boots","min_size":34,"max_size":36,`
         + `"size_unit":"EU shoe size","min_warmth":4}]`
+
+    expect correct(6, garment(:boots, 34, 4)).status() == 200
+    expect anonymous().get("/appeal").body == asked.body
+    expect run_round().int_at("assembled") == 1
+    expect admin().get("/requests/2/outfit").json_at("items")
+      == `[{"donation_id":6,"kind":"boots","size":34,"warmth":4,"is_worn_under":false}]`
+    expect anonymous().get("/appeal").json_at("wanted") == "[]"
   })
 }
 
-test "a new size during a round costs that outfit, and a new name doesn't" {
-  with_bat_and_saraa(() => {
-    round = run_round_during(() => {
-      correct(1, Wearer { sizes: Sizes { ..bat.sizes, feet: 35 } }, "Bat")
-      correct(2, saraa, "Sarangerel")
-    })
+test "correcting a donation during a round costs the outfit that was planned with it" {
+  with_outfit(() => {
+    _ = submit(admin(), dorj)
+    donate([garment(:boots, 34, 4)])
+    round = run_round_during(() => expect correct(6, garment(:boots, 35, 4)).status() == 200)
+    expect round.status() == 201
+    expect round.int_at("assembled") == 0 and round.int_at("still_waiting") == 1
 
-    expect counts(round) == (1, 2, 1)
-    expect status_of(1) == "waiting" and status_of(2) == "assembled" and stock_size() == 5
-    expect admin().get("/requests/2").text_at("name") == "Sarangerel"
+    expect run_round().int_at("assembled") == 1
+    expect admin().get("/requests/2/outfit").json_at("items")
+      == `[{"donation_id":6,"kind":"boots","size":35,"warmth":4,"is_worn_under":false}]`
   })
 }
 
-test "a round succeeds even if changes leave it no outfit" {
-  with_bat_and_saraa(() => {
-    round = run_round_during(() => {
-      remove("/requests/1")
-      remove("/donations/7")
-    })
+// ## In an assembled outfit
 
-    expect counts(round) == (0, 2, 1)
-    expect outfit_count() == 0 and stock_size() == 9
-  })
-}
+fn status() -> Text { admin().get("/requests/1").text_at("status") }
+fn stock_size() -> Int { admin().get("/donations?in_stock=true").int_at("items.size") }
 
-test "a round is stale if another ends first" {
-  with_bat_and_saraa(() => {
-    first = run_round_during(() => { expect counts(run_round()) == (2, 2, 0) })
-    expect first.status() == 409 and first.text_at("code") == "stale_round"
-    expect outfit_count() == 2
-  })
-}
-
-fn with_key(key: Str) -> TestClient { admin().with_timeout(5m).with_header("idempotency-key", key) }
-
-// Six people make changes, numbered from 0 to 179, from before a round starts until after it ends.
-// The database is slow, so that each try at saving takes seconds, as it does for a large drive.
-fn run_round_amid(change: concurrent fn(TestClient, Int) -> Reply) -> Reply {
-  set_peer("sql", :slow(500ms))
-  (round, _) = tasks.all(
-    () => {
-      wait(5s)
-      with_key("round").post("/rounds", "")
-    },
-    () => tasks.map_index(
-      6,
-      person => for number in person..180 by 6 {
-        wait(170ms * person)
-        expect change(with_key("change-{number}"), number).status() is 200 | 204
-      },
-    ),
-  )
-  round
-}
-
-// A save that has waited for a change conflicts with it and starts again, and by then there's
-// another to wait for.
-test "a round is saved even if corrections never let up" {
-  set_time_limit(120s)
-  with_bat_and_saraa(() => {
-    for _ in 0..6 { _ = submit(admin(), bat) }
-    round = run_round_amid((client, number) => {
-      wearer = Wearer { sizes: Sizes { ..bat.sizes, torso: 180 + number / 6 } }
-      client.put("/requests/{3 + number % 6}", request_body(wearer))
-    })
-
-    expect counts(round) == (2, 2, 6)
-  })
-}
-
-type Work = removals | relabelings | withdrawals | renames
-
-test "no other steady work stops a round from being saved" {
-  set_time_limit(120s)
-  work = each(Work.all)
-  with_bat_and_saraa(() => {
-    adult = Wearer { sizes: Sizes { ..bat.sizes, torso: 180 } }
-    for _ in 0..180 {
-      if work is :removals | :relabelings {
-        donate([garment(:socks, 54, 1)])
-      } else {
-        _ = submit(admin(), adult)
-      }
+test "an outfit keeps its id and its items, and every list shows the new values" {
+  with_outfit(() => {
+    list = admin().get("/outfits/1").body
+    reply = join("saraa", :volunteer).put("/donations/5", `{"kind":"boots","size":35,"warmth":4}`)
+    expect reply.status() == 200 and status() == "assembled"
+    expect reply.body
+      == `{"id":5,"kind":"boots","size":35,"warmth":4,"outfit_id":1,"is_delivered":false}`
+    expect admin().get("/donations").json_at("items.4") == reply.body
+    for path in ["/outfits/1", "/requests/1/outfit"] {
+      expect admin().get(path).int_at("items.4.size") == 35
+      expect admin().get(path).body == list.replace(`34,"warmth":5`, `35,"warmth":4`)
     }
 
-    round = run_round_amid((client, number) => match work {
-      :removals => client.delete("/donations/{11 + number}")
-      :relabelings =>
-        client.put("/donations/{11 + number}", `{"kind":"socks","size":53,"warmth":1}`)
-      :withdrawals => client.delete("/requests/{3 + number}")
-      :renames => client.put("/requests/{3 + number}", request_body(adult, "Bold"))
-    })
+    pack()
+    deliver()
+    expect admin().get("/requests/1").json_at("received.4")
+      == `{"donation_id":5,"kind":"boots","size":35,"warmth":4}`
+  })
+}
 
-    expect counts(round).0 == 2
+test "a correction that leaves someone cold or badly fitted takes their outfit apart" {
+  (id, corrected) = each(
+    (5, garment(:boots, 33, 5)),
+    (5, garment(:boots, 37, 5)),
+    (5, garment(:boots, 34, 3)),
+    (5, garment(:socks, 34, 5)),
+    (5, garment(:coat, 146, 5)),
+    (2, garment(:coat, 159, 5)),
+  )
+  with_outfit(() => {
+    _ = submit(admin(), bat)
+    reply = correct(id, corrected)
+    expect reply.status() == 200 and json.decode<Garment>(reply.body) == corrected
+    expect admin().get("/donations?in_stock=true").json_at("items.{id - 1}") == reply.body
+    expect status() == "waiting" and stock_size() == 5
+    expect admin().post("/outfits/1/packed", "").status() == 404
+
+    // Bat is still ahead of the later request.
+    donate([clothes[id - 1]])
+    expect run_round().int_at("assembled") == 1 and status() == "assembled"
+  })
+}
+
+// Request 1 has outfit 1, of just these donations for the torso.
+fn with_tops(donated: [Garment], owns: [Garment], scene: fn()) {
+  with_server(() => {
+    _ = submit(admin(), lacking([:torso], owns))
+    donate(donated)
+    expect run_round().int_at("assembled") == 1 and stock_size() == 0
+    scene()
+  })
+}
+
+test "two coats change places if only that fits, and count for nothing if neither way does" {
+  with_tops([garment(:coat, 146, 3), garment(:coat, 140, 2)], [], () => {
+    expect correct(2, garment(:coat, 152, 2)).int_at("outfit_id") == 1
+    list = admin().get("/outfits/1")
+    expect list.json_at("items.0.is_worn_under") == "true"
+    expect list.json_at("items.1.is_worn_under") == "false"
+    expect correct(2, garment(:coat, 151, 2)).status() == 200 and status() == "waiting"
+  })
+}
+
+test "a coat that turns out lighter is worn with the person's own sweater, if that fits under it" {
+  sweater = garment(:sweater, 146, 2)
+  with_tops([garment(:coat, 146, 5)], [sweater], () => {
+    expect not admin().get("/outfits/1").contains("sweater")
+    expect correct(1, garment(:coat, 146, 3)).int_at("outfit_id") == 1
+    expect admin().get("/outfits/1").json_at("worn_with.1") == json.encode(sweater)
+    expect correct(1, garment(:coat, 140, 3)).status() == 200 and status() == "waiting"
+  })
+}
+
+test "after a return, an outfit can count on a garment that was kept, but not one that wasn't" {
+  is_sweater_kept = each(true, false)
+  with_tops([garment(:coat, 140, 3), garment(:sweater, 140, 2)], [], () => {
+    pack()
+    deliver()
+    returned = if is_sweater_kept { `{"restock":[1]}` } else { `{"restock":[1,2]}` }
+    expect admin().post("/requests/1/returns", returned).status() == 200
+    donate([garment(:coat, 140, 5)])
+    expect run_round().int_at("assembled") == 1
+    expect correct(3, garment(:coat, 140, 3)).status() == 200
+    expect status() == if is_sweater_kept { "assembled" } else { "waiting" }
+  })
+}
+
+test "an outfit that's packed while its boots are corrected never has boots that don't fit" {
+  size = each(33, 35)
+  with_outfit(() => {
+    statuses = simulate(
+      only: [],
+      () => tasks.all(
+        () => admin().post("/outfits/1/packed", "").status(),
+        () => correct(5, garment(:boots, size, 5)).status(),
+      ),
+    )
+    outcome = (statuses, admin().get("/donations").int_at("items.4.size"))
+    expect outcome is ((204, 409), 34) | ((204, 200), 35) | ((404, 200), 33)
+  })
+}
+
+test "two corrections at once take an outfit apart if it could only outlast one of them" {
+  with_tops([garment(:coat, 140, 3), garment(:sweater, 140, 3)], [], () => {
+    statuses = simulate(
+      only: [],
+      () => tasks.all(
+        () => correct(1, garment(:coat, 140, 2)).status(),
+        () => correct(2, garment(:sweater, 140, 2)).status(),
+      ),
+    )
+    expect statuses == (200, 200) and status() == "waiting"
   })
 }

@@ -24,10 +24,10 @@ data Person { age: Age, owns_sweater: Bool }
 
 type Action =
   | submit(Person)
-  | correct(u8, Person)
+  | correct_request(u8, Person)
   | withdraw(u8)
   | donate(Age, Torso)
-  | relabel(u8, Mistake)
+  | correct_donation(u8, Mistake)
   | remove(u8)
   | pack(u8)
   | unpack(u8)
@@ -124,7 +124,7 @@ fn Model.take_back(edit self, id: Int, fate: Fate) {
   if fate == :discard { _ = @donations.swap_remove(id) }
 }
 
-fn Model.relabel(edit self, id: Int, mistake: Mistake) {
+fn Model.correct_donation(edit self, id: Int, mistake: Mistake) {
   was = @donations[id]
   (kind, size, warmth) = match mistake {
     :warmth(really) => (was.kind, was.size, really)
@@ -161,7 +161,7 @@ fn Model.act(edit self, action: Action) {
     :submit(person) => @wearers[
       admin().post("/requests", request_body(person.wearer())).int_at("id")
     ] = person.wearer()
-    :correct(drawn, person) => {
+    :correct_request(drawn, person) => {
       id = pick(@wearers.keys(), drawn) else return
       is_allowed = @wearers[id] == person.wearer() or @take_apart(outfit => outfit.request_id == id)
       expect admin().put("/requests/{id}", request_body(person.wearer())).status()
@@ -177,7 +177,8 @@ fn Model.act(edit self, action: Action) {
     :donate(age, torso) => for given in clothes_for(age, torso) {
       @donations[admin().post("/donations", json.encode(given)).int_at("ids.0")] = given
     }
-    :relabel(drawn, mistake) => @relabel(pick(@donations.keys(), drawn) else return, mistake)
+    :correct_donation(drawn, mistake) =>
+      @correct_donation(pick(@donations.keys(), drawn) else return, mistake)
     :remove(drawn) => {
       id = pick(@donations.keys(), drawn) else return
       is_allowed = not @keepers.has(id)
@@ -408,7 +409,7 @@ test "an outfit outlasts corrections to its donations for just as long as it can
     for action in arrivals([person], [(person.age, torso)]) { model.act(action) }
     for (drawn, mistake) in mistakes {
       model.act(:round)
-      model.act(:relabel(drawn, mistake))
+      model.act(:correct_donation(drawn, mistake))
       model.expect_matches_server()
     }
   })

@@ -12,7 +12,7 @@ pub fn settle(edit draft: Draft) {
     var has_changed = false
     for person in 0..draft.people {
       improved = if draft.is_dressed(person) {
-        refit(edit draft, person)
+        reduce_waste(edit draft, person)
       } else {
         serve(edit draft, person)
       }
@@ -29,7 +29,7 @@ fn choose_with(rack: Rack, person: Size, giver: Size) -> Choice? {
 }
 
 // Swaps a person's garments for spare ones that waste less.
-fn refit(edit draft: Draft, person: Size) -> Bool {
+fn reduce_waste(edit draft: Draft, person: Size) -> Bool {
   var has_changed = false
   for edit each in draft.racks {
     worn = each.choice(person) else panic("someone who's dressed has a choice in every rack")

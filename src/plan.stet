@@ -9,7 +9,7 @@ pub data Request {
   returned: List<Int> = [],  // The donations that they've sent back, which they never get again.
 }
 
-// The donations that aren't in an outfit yet, by id.
+// The donations that a round may give out, by id. They're in no outfit, and nobody has kept them.
 pub type Stock = Map<Int, Garment>
 
 // A piece with no donation is one that the person already has.

@@ -1,11 +1,15 @@
 // Works out how an outfit's items can be worn, after one of them has been corrected.
 import ./clothing { Garment, Part }
-import ./plan { Layers, Outfit, Piece, Plan, Request, Stock }
+import ./plan { Layers, Outfit, Piece, Plan, Request }
 import ./wearer { Need, Wearer }
+
+// An outfit's own donations, by id. They're all that it may be made from, so the check in plan.stet
+// is given them in place of the stock.
+pub type Items = Map<Int, Garment>
 
 // Returns an outfit of all the items, with any of the person's own garments, or none if there's no
 // such outfit. A part keeps those that it was `worn_with`, if they'll still do.
-pub fn outfit_of(request: Request, items: Stock, worn_with: [Garment]) -> Outfit? {
+pub fn outfit_of(request: Request, items: Items, worn_with: [Garment]) -> Outfit? {
   // It's whole, fitted and warm, by the same rules as a round's.
   claim if result is some(outfit) { plan.is_valid([outfit], [request], items) }
 

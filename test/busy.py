@@ -85,7 +85,7 @@ def rename():
     call("PUT", f"/requests/{unpacked.pop()['request_id']}", {**LACKS_A_LARGE_HAT, "name": "Dorj"})
 
 
-def correct():
+def correct_request():
     call("PUT", f"/requests/{unpacked.pop()['request_id']}", CANT_BE_DRESSED)
 
 
@@ -93,7 +93,7 @@ def remove():
     call("DELETE", f"/donations/{unpacked.pop()['items'][0]['donation_id']}")
 
 
-def relabel(size, outlasts):
+def correct_donation(size, outlasts):
     outfit = unpacked.pop()
     reply = call("PUT", f"/donations/{outfit['items'][0]['donation_id']}", {"kind": "hat", "size": size, "warmth": 4})
     assert reply.get("outfit_id") == (outfit["id"] if outlasts else None)
@@ -115,7 +115,7 @@ def remove_from_stock():
     call("DELETE", f"/donations/{spare_hats.pop()}")
 
 
-def relabel_in_stock():
+def correct_in_stock():
     call("PUT", f"/donations/{spare_hats.pop()}", {"kind": "hat", "size": 30, "warmth": 3})
 
 
@@ -159,9 +159,9 @@ with running_server():
 
     # These make every other kind of write.
     run_round_during(
-        [pack, pack, pack, submit, rename, correct, remove, withdraw, donate, open_and_close, read]
+        [pack, pack, pack, submit, rename, correct_request, remove, withdraw, donate, open_and_close, read]
         + [correct_waiting, withdraw_waiting, remove_from_stock]
-        + [relabel_in_stock, lambda: relabel(62, outlasts=True), lambda: relabel(30, outlasts=False)]
+        + [correct_in_stock, lambda: correct_donation(62, outlasts=True), lambda: correct_donation(30, outlasts=False)]
         + [pack_and_unpack, lambda: deliver_and_return("restock"), lambda: deliver_and_return("discard")]
         + [deliver_and_undo, restock]
     )
