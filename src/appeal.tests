@@ -2,15 +2,12 @@ import random
 import ./clothing { Garment, Part }
 import ./exhaustive { can_dress_all, ways_to_dress }
 import ./planner
-import ./samples { garment, lacking, requests_of, stock_of }
+import ./samples { describe, garment, lacking, requests_of, stock_of }
 import ./wearer { Wearer }
 
 fn asks(wearers: [Wearer], garments: [Garment] = []) -> List<Text> {
   wanted(requests_of(wearers), stock_of(garments)).groups.map(group => {
-    items = group.items.map(
-      line => "{line.quantity} {line.kind.name} {line.min_size}-{line.max_size} warmth {line.min_warmth}"
-    )
-    "{group.outfits} from {items.join(", ")}"
+    "{group.outfits} from {group.items.map(describe).join(", ")}"
   })
 }
 

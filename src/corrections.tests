@@ -2,49 +2,22 @@
 import json
 import keys
 import tasks
-import server/scenarios { Reply, anonymous, kill, start }
+import server/scenarios { anonymous, kill, start }
 import ./clothing { Garment }
-import ./samples { garment, lacking }
-import ./scenes { admin, donate, join, run_round, run_round_during, submit, test_keys, with_server }
-import ./wearer { Sizes, Wearer }
+import ./samples { bat, bats_clothes, garment, lacking }
+import ./scenes {
+  admin, correct_donation, deliver, donate, every_list, in_stock, join, pack, run_round,
+  run_round_during, send_back, status_of, submit, test_keys, with_outfit, with_server,
+}
+import ./wearer { Wearer }
 
 with scenarios
 with Keys, keys.KeyChecks = test_keys()
 
-const clothes: List<Garment> = [
-  garment(:hat, 54, 5),
-  garment(:coat, 140, 5),
-  garment(:trousers, 140, 5),
-  garment(:mittens, 5, 5),
-  garment(:boots, 34, 5),
-]
-
-const bat = Wearer { sizes: Sizes { head: 54, torso: 140, legs: 140, hands: 5, feet: 34 } }
-const dorj = Wearer { ..bat, owns: clothes[..4] }
-
-// Bat's request is 1, and its outfit 1 has donations 1 to 5.
-fn with_outfit(scene: fn()) {
-  with_server(() => {
-    _ = submit(admin(), bat)
-    donate(clothes)
-    expect run_round().int_at("assembled") == 1
-    scene()
-  })
-}
-
-fn correct(id: Int, to: Garment) -> Reply { admin().put("/donations/{id}", json.encode(to)) }
-fn pack() { expect admin().post("/outfits/1/packed", "").status() == 204 }
-
-fn deliver() {
-  expect admin().post("/requests/1/delivered", "").status() == 204
-}
-
-fn all_lists() -> List<Text> {
-  ["/donations", "/outfits", "/requests", "/appeal"].map(path => admin().get(path).body)
-}
+const dorj = Wearer { ..bat, owns: bats_clothes[..4] }
 
 test "a volunteer corrects one garment of a pile, and it keeps its id" {
-  with_outfit(() => {
+  with_outfit(oyun => {
     saraa = join("saraa", :volunteer)
     pile = `{"kind":"boots","size":40,"warmth":2,"quantity":2}`
     expect saraa.post("/donations", pile).json_at("ids") == "[6,7]"
@@ -59,15 +32,15 @@ test "a volunteer corrects one garment of a pile, and it keeps its id" {
     expect saraa.get("/donations?kind=socks").json_at("items") == "[{reply.body}]"
     expect saraa.get("/donations").json_at("items.6")
       == `{"id":7,"kind":"boots","size":40,"warmth":2,"is_delivered":false}`
-    expect join("oyun", :caseworker).put("/donations/6", socks).status() == 403
+    expect oyun.put("/donations/6", socks).status() == 403
     expect anonymous().put("/donations/6", socks).status() == 401
     expect saraa.put("/donations/99", socks).status() == 404
   })
 }
 
 test "a correction with a bad body, or with the same values, changes nothing" {
-  with_outfit(() => {
-    before = all_lists()
+  with_outfit(_ => {
+    before = every_list()
     for body in [
       `{"kind":"boots","size":55,"warmth":5}`,
       `{"kind":"boots","size":35,"warmth":6}`,
@@ -79,44 +52,47 @@ test "a correction with a bad body, or with the same values, changes nothing" {
       expect admin().put("/donations/5", body).status() == 400
     }
 
-    expect correct(5, clothes[4]).status() == 200
-    expect all_lists() == before
+    expect correct_donation(5, bats_clothes[4]).status() == 200
+    expect every_list() == before
   })
 }
 
 fn expect_boots_are_final() {
-  before = all_lists()
-  for size in [33, 35] { expect correct(5, garment(:boots, size, 5)).status() == 409 }
-  same = correct(5, clothes[4])
+  before = every_list()
+  for size in [33, 35] {
+    expect correct_donation(5, garment(:boots, size, 5)).status() == 409
+  }
+
+  same = correct_donation(5, bats_clothes[4])
   expect same.status() == 200 and same.body == admin().get("/donations").json_at("items.4")
-  expect all_lists() == before
+  expect every_list() == before
 }
 
 test "a packed or delivered garment can't be corrected until it's back in stock" {
-  with_outfit(() => {
-    pack()
+  with_outfit(_ => {
+    expect pack(1) == 204
     expect_boots_are_final()
-    deliver()
+    expect deliver(1) == 204
     expect_boots_are_final()
-    expect admin().post("/requests/1/returns", `{"restock":[1]}`).status() == 200
+    expect send_back(1, `{"restock":[1]}`).status() == 200
     expect admin().delete("/requests/1").status() == 204
     expect_boots_are_final()
-    expect correct(1, garment(:hat, 56, 3)).status() == 200
+    expect correct_donation(1, garment(:hat, 56, 3)).status() == 200
   })
 }
 
 test "a corrected garment is still kept from whoever returned it" {
-  with_outfit(() => {
-    pack()
-    deliver()
-    expect admin().post("/requests/1/returns", `{"restock":[5]}`).status() == 200
-    expect correct(5, garment(:boots, 35, 5)).status() == 200
+  with_outfit(_ => {
+    expect pack(1) == 204
+    expect deliver(1) == 204
+    expect send_back(1, `{"restock":[5]}`).status() == 200
+    expect correct_donation(5, garment(:boots, 35, 5)).status() == 200
     expect run_round().int_at("assembled") == 0
   })
 }
 
 test "the next round uses the corrected values, and the appeal stays as it is until then" {
-  with_outfit(() => {
+  with_outfit(_ => {
     _ = submit(admin(), dorj)
     donate([garment(:boots, 43, 4)])
     expect run_round().int_at("assembled") == 0
@@ -125,7 +101,7 @@ test "the next round uses the corrected values, and the appeal stays as it is un
       == `[{"quantity":1,"kind":"boots","min_size":34,"max_size":36,`
         + `"size_unit":"EU shoe size","min_warmth":4}]`
 
-    expect correct(6, garment(:boots, 34, 4)).status() == 200
+    expect correct_donation(6, garment(:boots, 34, 4)).status() == 200
     expect anonymous().get("/appeal").body == asked.body
     expect run_round().int_at("assembled") == 1
     expect admin().get("/requests/2/outfit").json_at("items")
@@ -135,10 +111,11 @@ test "the next round uses the corrected values, and the appeal stays as it is un
 }
 
 test "correcting a donation during a round costs the outfit that was planned with it" {
-  with_outfit(() => {
+  with_outfit(_ => {
     _ = submit(admin(), dorj)
     donate([garment(:boots, 34, 4)])
-    round = run_round_during(() => expect correct(6, garment(:boots, 35, 4)).status() == 200)
+    round =
+      run_round_during(() => expect correct_donation(6, garment(:boots, 35, 4)).status() == 200)
     expect round.status() == 201
     expect round.int_at("assembled") == 0 and round.int_at("still_waiting") == 1
 
@@ -150,14 +127,11 @@ test "correcting a donation during a round costs the outfit that was planned wit
 
 // ## In an assembled outfit
 
-fn status() -> Text { admin().get("/requests/1").text_at("status") }
-fn stock_size() -> Int { admin().get("/donations?in_stock=true").int_at("items.size") }
-
 test "an outfit keeps its id and its items, and every list shows the new values" {
-  with_outfit(() => {
+  with_outfit(_ => {
     list = admin().get("/outfits/1").body
     reply = join("saraa", :volunteer).put("/donations/5", `{"kind":"boots","size":35,"warmth":4}`)
-    expect reply.status() == 200 and status() == "assembled"
+    expect reply.status() == 200 and status_of(1) == "assembled"
     expect reply.body
       == `{"id":5,"kind":"boots","size":35,"warmth":4,"outfit_id":1,"is_delivered":false}`
     expect admin().get("/donations").json_at("items.4") == reply.body
@@ -166,8 +140,8 @@ test "an outfit keeps its id and its items, and every list shows the new values"
       expect admin().get(path).body == list.replace(`34,"warmth":5`, `35,"warmth":4`)
     }
 
-    pack()
-    deliver()
+    expect pack(1) == 204
+    expect deliver(1) == 204
     expect admin().get("/requests/1").json_at("received.4")
       == `{"donation_id":5,"kind":"boots","size":35,"warmth":4}`
   })
@@ -182,17 +156,17 @@ test "a correction that leaves someone cold or badly fitted takes their outfit a
     (5, garment(:coat, 146, 5)),
     (2, garment(:coat, 159, 5)),
   )
-  with_outfit(() => {
+  with_outfit(_ => {
     _ = submit(admin(), bat)
-    reply = correct(id, corrected)
+    reply = correct_donation(id, corrected)
     expect reply.status() == 200 and json.decode<Garment>(reply.body) == corrected
     expect admin().get("/donations?in_stock=true").json_at("items.{id - 1}") == reply.body
-    expect status() == "waiting" and stock_size() == 5
-    expect admin().post("/outfits/1/packed", "").status() == 404
+    expect status_of(1) == "waiting" and in_stock().size == 5
+    expect pack(1) == 404
 
     // Bat is still ahead of the later request.
-    donate([clothes[id - 1]])
-    expect run_round().int_at("assembled") == 1 and status() == "assembled"
+    donate([bats_clothes[id - 1]])
+    expect run_round().int_at("assembled") == 1 and status_of(1) == "assembled"
   })
 }
 
@@ -201,18 +175,18 @@ fn with_tops(donated: [Garment], owns: [Garment], scene: fn()) {
   with_server(() => {
     _ = submit(admin(), lacking([:torso], owns))
     donate(donated)
-    expect run_round().int_at("assembled") == 1 and stock_size() == 0
+    expect run_round().int_at("assembled") == 1 and in_stock().size == 0
     scene()
   })
 }
 
 test "two coats change places if only that fits, and count for nothing if neither way does" {
   with_tops([garment(:coat, 146, 3), garment(:coat, 140, 2)], [], () => {
-    expect correct(2, garment(:coat, 152, 2)).int_at("outfit_id") == 1
+    expect correct_donation(2, garment(:coat, 152, 2)).int_at("outfit_id") == 1
     list = admin().get("/outfits/1")
     expect list.json_at("items.0.is_worn_under") == "true"
     expect list.json_at("items.1.is_worn_under") == "false"
-    expect correct(2, garment(:coat, 151, 2)).status() == 200 and status() == "waiting"
+    expect correct_donation(2, garment(:coat, 151, 2)).status() == 200 and status_of(1) == "waiting"
   })
 }
 
@@ -220,35 +194,32 @@ test "a coat that turns out lighter is worn with the person's own sweater, if th
   sweater = garment(:sweater, 146, 2)
   with_tops([garment(:coat, 146, 5)], [sweater], () => {
     expect not admin().get("/outfits/1").contains("sweater")
-    expect correct(1, garment(:coat, 146, 3)).int_at("outfit_id") == 1
+    expect correct_donation(1, garment(:coat, 146, 3)).int_at("outfit_id") == 1
     expect admin().get("/outfits/1").json_at("worn_with.1") == json.encode(sweater)
-    expect correct(1, garment(:coat, 140, 3)).status() == 200 and status() == "waiting"
+    expect correct_donation(1, garment(:coat, 140, 3)).status() == 200 and status_of(1) == "waiting"
   })
 }
 
 test "after a return, an outfit can count on a garment that was kept, but not one that wasn't" {
   is_sweater_kept = each(true, false)
   with_tops([garment(:coat, 140, 3), garment(:sweater, 140, 2)], [], () => {
-    pack()
-    deliver()
+    expect pack(1) == 204
+    expect deliver(1) == 204
     returned = if is_sweater_kept { `{"restock":[1]}` } else { `{"restock":[1,2]}` }
-    expect admin().post("/requests/1/returns", returned).status() == 200
+    expect send_back(1, returned).status() == 200
     donate([garment(:coat, 140, 5)])
     expect run_round().int_at("assembled") == 1
-    expect correct(3, garment(:coat, 140, 3)).status() == 200
-    expect status() == if is_sweater_kept { "assembled" } else { "waiting" }
+    expect correct_donation(3, garment(:coat, 140, 3)).status() == 200
+    expect status_of(1) == if is_sweater_kept { "assembled" } else { "waiting" }
   })
 }
 
 test "an outfit that's packed while its boots are corrected never has boots that don't fit" {
   size = each(33, 35)
-  with_outfit(() => {
+  with_outfit(_ => {
     statuses = simulate(
       only: [],
-      () => tasks.all(
-        () => admin().post("/outfits/1/packed", "").status(),
-        () => correct(5, garment(:boots, size, 5)).status(),
-      ),
+      () => tasks.all(() => pack(1), () => correct_donation(5, garment(:boots, size, 5)).status()),
     )
     outcome = (statuses, admin().get("/donations").int_at("items.4.size"))
     expect outcome is ((204, 409), 34) | ((204, 200), 35) | ((404, 200), 33)
@@ -260,10 +231,10 @@ test "two corrections at once take an outfit apart if it could only outlast one 
     statuses = simulate(
       only: [],
       () => tasks.all(
-        () => correct(1, garment(:coat, 140, 2)).status(),
-        () => correct(2, garment(:sweater, 140, 2)).status(),
+        () => correct_donation(1, garment(:coat, 140, 2)).status(),
+        () => correct_donation(2, garment(:sweater, 140, 2)).status(),
       ),
     )
-    expect statuses == (200, 200) and status() == "waiting"
+    expect statuses == (200, 200) and status_of(1) == "waiting"
   })
 }

@@ -6,7 +6,9 @@ import server/scenarios
 import server/test_db
 import ./main
 import ./samples { child, full_set }
-import ./scenes { admin, donate, join, refusal_of, run_round, submit, test_keys, with_server }
+import ./scenes {
+  admin, deliver, donate, join, pack, refusal_of, run_round, submit, test_keys, with_server,
+}
 
 with scenarios
 with Keys, keys.KeyChecks = test_keys()
@@ -23,7 +25,7 @@ fn with_two_outfits(scene: fn()) {
 
     donate(full_set()[..1])
     _ = submit(admin(), child())
-    expect admin().post("/outfits/1/packed", "").status() == 204
+    expect pack(1) == 204
     scene()
   })
 }
@@ -63,7 +65,7 @@ test "the database refuses to unpack an outfit and keep it, or to add to one tha
 
 test "the database refuses to deliver an outfit that isn't packed, or to undo half a delivery" {
   with_two_outfits(() => {
-    expect admin().post("/requests/1/delivered", "").status() == 204
+    expect deliver(1) == 204
     expect refusal_of(["update outfit set is_delivered = true where id = 2"]) == 400
     expect refusal_of(["update outfit set is_delivered = false where id = 1"]) == 500
     expect refusal_of(["delete from delivery where donation_id = 5"]) == 500
@@ -78,7 +80,7 @@ test "the database refuses to deliver an outfit that isn't packed, or to undo ha
 test "the database refuses to forget a return or another delivery, along with one that's undone" {
   with_two_outfits(() => {
     expect refusal_of(["insert into delivery values (11, 1, false), (5, 3, true)"]) is none
-    expect admin().post("/requests/1/delivered", "").status() == 204
+    expect deliver(1) == 204
     for (kept, returned, refusal) in [(11, 0, some(500)), (0, 5, some(500)), (0, 0, none)] {
       expect refusal_of([
         "update outfit set is_delivered = false where id = 1",
@@ -124,7 +126,7 @@ test "the database allows the changes that leave each outfit as it was checked" 
     expect refusal_of(["update request set wearer = '1' where id = 3"]) is none
     expect refusal_of(["update donation set size = 56 where id = 11"]) is none
     expect refusal_of(["delete from outfit where id = 2"]) is none
-    expect admin().post("/outfits/1/packed", "").status() == 204
+    expect pack(1) == 204
   })
 }
 

@@ -1,12 +1,13 @@
 // The limit on extra room, from a request through to its packing list and the appeal.
-import json
 import keys
 import sql { Sql }
 import server/scenarios { anonymous }
 import ./clothing { Garment }
 import ./samples { garment }
-import ./scenes { admin, donate, run_round, test_keys, with_saved_rows, with_server }
-import ./appeal
+import ./scenes {
+  admin, appeal_groups, asked_for, donate, pack, run_round, status_of, test_keys, with_saved_rows,
+  with_server,
+}
 
 with scenarios
 with Keys, keys.KeyChecks = test_keys()
@@ -59,11 +60,8 @@ fn expect_round_gives_all_five() {
 
 fn expect_round_asks_for(lines: [Text]) {
   expect run_round().body == `{"assembled":0,"most_possible":0,"still_waiting":1}`
-  groups = json.decode<List<appeal.Group>>(anonymous().get("/appeal").json_at("wanted"))
-  expect groups.map(group => (group.outfits, group.items_per_outfit)) == [(1, lines.size)]
-  expect lines == groups[0].items.map(
-    line => "{line.quantity} {line.kind.name} {line.min_size}-{line.max_size} warmth {line.min_warmth}"
-  )
+  expect appeal_groups().map(group => (group.outfits, group.items_per_outfit)) == [(1, lines.size)]
+  expect asked_for() == lines
 }
 
 test "a toddler waits, and isn't given a grown man's clothes" {
@@ -164,7 +162,7 @@ test "a request that was saved without limits keeps its place" {
 
 test "an outfit that was assembled without limits outlasts a round and a new name" {
   with_saved_rows(saved_drive + saved_outfit, () => {
-    if each(false, true) { expect admin().post("/outfits/1/packed", "").status() == 204 }
+    if each(false, true) { expect pack(1) == 204 }
     list = admin().get("/outfits/1")
     expect list.int_at("items.size") == 5 and list.int_at("items.1.size") == 182
 
@@ -189,6 +187,6 @@ test "an outfit that was assembled without limits outlasts a correction that goe
     }
 
     expect admin().put("/donations/2", `{"kind":"coat","size":177,"warmth":5}`).status() == 200
-    expect admin().get("/requests/1").text_at("status") == "waiting"
+    expect status_of(1) == "waiting"
   })
 }

@@ -1,5 +1,5 @@
 import ./clothing { Kind, Warmth }
-import ./samples { child, full_set, garment, lacking, requests_of, stock_of }
+import ./samples { full_set, garment, lacking, requests_of, stock_of }
 
 fn held(worn: Garment, donation_id: Int? = none) -> Slot {
   :held(Piece { garment: worn, donation_id })

@@ -4,76 +4,29 @@ import keys
 import sql { Sql }
 import tasks
 import server/db { Schema }
-import server/scenarios { Reply, TestClient, anonymous, kill, start }
+import server/scenarios { anonymous, kill, start }
 import server/test_db
-import ./appeal { Group }
-import ./clothing { Garment }
 import ./database { Migrations }
 import ./main
-import ./samples { garment }
+import ./samples { bat, bats_clothes }
 import ./scenes {
-  admin, donate, join, old_copy_saves, request_body, run_round, run_round_during, submit, test_keys,
-  with_server,
+  admin, asked_for, deliver, donate, every_list, in_stock, join, old_copy_saves, pack, received,
+  request_body, restock, run_round, run_round_during, send_back, status_of, submit, test_keys,
+  to_pack, undo_delivery, unpack, with_delivered_outfit, with_outfit,
 }
 import ./wearer { Sizes, Wearer }
 
 with scenarios
 with Keys, keys.KeyChecks = test_keys()
 
-const bat = Wearer { sizes: Sizes { head: 54, torso: 140, legs: 140, hands: 5, feet: 34 } }
 const bat_with_larger_feet = Wearer { sizes: Sizes { ..bat.sizes, feet: 35 } }
-
-const clothes: List<Garment> = [
-  garment(:hat, 54, 5),
-  garment(:coat, 140, 5),
-  garment(:trousers, 140, 5),
-  garment(:mittens, 5, 5),
-  garment(:boots, 34, 5),
-]
-
-// Bat's request is 1, and its outfit 1 has donations 1 to 5. The scene gets Bat's caseworker.
-fn with_outfit(scene: fn(TestClient)) {
-  with_server(() => {
-    oyun = join("oyun", :caseworker)
-    _ = submit(oyun, bat)
-    donate(clothes)
-    expect run_round().int_at("assembled") == 1
-    scene(oyun)
-  })
-}
-
-fn pack(outfit_id: Int) {
-  expect admin().post("/outfits/{outfit_id}/packed", "").status() == 204
-}
-
-fn unpack(outfit_id: Int) -> Int { admin().post("/outfits/{outfit_id}/unpacked", "").status() }
-fn deliver(id: Int) -> Int { admin().post("/requests/{id}/delivered", "").status() }
-fn status_of(id: Int) -> Text { admin().get("/requests/{id}").text_at("status") }
-
-fn in_stock() -> List<Int> {
-  page = admin().get("/donations?in_stock=true")
-  List.filled_by(page.int_at("items.size"), at => page.int_at("items.{at}.id"))
-}
-
-fn received(id: Int) -> List<Int> {
-  request = admin().get("/requests/{id}")
-  List.filled_by(request.int_at("received.size"), at => request.int_at("received.{at}.donation_id"))
-}
-
-fn with_delivered_outfit(scene: fn(TestClient)) {
-  with_outfit(oyun => {
-    pack(1)
-    expect deliver(1) == 204
-    scene(oyun)
-  })
-}
 
 // ## Unpacking
 
 test "a volunteer unpacks an outfit only if it's packed, and its request can then be corrected" {
   with_outfit(oyun => {
     expect unpack(1) == 409 and status_of(1) == "assembled"
-    pack(1)
+    expect pack(1) == 204
     expect oyun.post("/outfits/1/unpacked", "").status() == 403
     expect join("saraa", :volunteer).post("/outfits/1/unpacked", "").status() == 204
     expect unpack(1) == 404 and status_of(1) == "waiting"
@@ -106,7 +59,7 @@ test "an outfit that was packed before the upgrade is unpacked, and its request 
 
     expect run_round().int_at("assembled") == 1
     expect admin().get("/requests/1").int_at("outfit_id") == 2 and status_of(dorj) == "waiting"
-    pack(2)
+    expect pack(2) == 204
     expect unpack(2) == 204 and admin().delete("/requests/1").status() == 204
     expect run_round().int_at("assembled") == 1 and status_of(dorj) == "assembled"
   })
@@ -123,7 +76,7 @@ test "a caseworker sees what's in the bag, and records its delivery once it's pa
     expect deliver(1) == 409 and unpack(1) == 409
     expect deliver(submit(oyun, bat)) == 409 and deliver(3) == 404
 
-    pack(1)
+    expect pack(1) == 204
     expect other.post("/requests/1/delivered", "").status() == 404
     expect saraa.post("/requests/1/delivered", "").status() == 403
     expect saraa.get("/outfits?is_delivered=false").int_at("items.size") == 1
@@ -155,7 +108,7 @@ test "a delivered request can only be renamed" {
     clearing = request_body(bat).replace(`"name"`, `"received":[],"name"`)
     expect oyun.put("/requests/1", clearing).status() == 400
 
-    pack(1)
+    expect pack(1) == 204
     renamed = oyun.put("/requests/1", request_body(bat, "Bold"))
     expect renamed.status() == 200 and renamed.int_at("received.size") == 5
     expect status_of(1) == "delivered" and received(1) == [1, 2, 3, 4, 5]
@@ -168,7 +121,7 @@ test "an outfit that was packed before the upgrade is delivered" {
 
 test "of delivering an outfit and unpacking it at once, only one happens" {
   with_outfit(_ => {
-    pack(1)
+    expect pack(1) == 204
     statuses = simulate(only: [], () => tasks.all(() => deliver(1), () => unpack(1)))
     outcome = (statuses, received(1).size, in_stock().size)
     expect outcome == ((204, 409), 5, 0) or outcome == ((409, 204), 0, 5)
@@ -177,23 +130,9 @@ test "of delivering an outfit and unpacking it at once, only one happens" {
 
 // ## Returns
 
-const boots = clothes[4]
+const boots = bats_clothes[4]
 
-fn send_back(body: Str, id: Int = 1) -> Reply { admin().post("/requests/{id}/returns", body) }
-fn restock_boots() { expect send_back(`{"restock":[5]}`).status() == 200 }
-
-fn to_pack(id: Int) -> List<Int> {
-  list = admin().get("/requests/{id}/outfit")
-  List.filled_by(list.int_at("items.size"), at => list.int_at("items.{at}.donation_id"))
-}
-
-fn asked_for() -> List<Text> {
-  json.decode<List<Group>>(anonymous().get("/appeal").json_at("wanted"))
-    .flat_map(group => group.items)
-    .map(
-      line => "{line.quantity} {line.kind.name} {line.min_size}-{line.max_size} warmth {line.min_warmth}"
-    )
-}
+fn restock_boots() { expect send_back(1, `{"restock":[5]}`).status() == 200 }
 
 test "someone who returns their boots gets another pair, and nothing else" {
   with_delivered_outfit(oyun => {
@@ -208,8 +147,8 @@ test "someone who returns their boots gets another pair, and nothing else" {
 
     donate([boots])
     expect run_round().int_at("assembled") == 1 and to_pack(1) == [6]
-    expect oyun.get("/requests/1/outfit").json_at("worn_with") == json.encode(clothes[..4])
-    pack(2)
+    expect oyun.get("/requests/1/outfit").json_at("worn_with") == json.encode(bats_clothes[..4])
+    expect pack(2) == 204
     expect deliver(1) == 204 and received(1) == [1, 2, 3, 4, 6]
   })
 }
@@ -217,20 +156,20 @@ test "someone who returns their boots gets another pair, and nothing else" {
 test "someone else gets the returned boots, and their first owner gets a pair just like them" {
   with_delivered_outfit(_ => {
     restock_boots()
-    dorj = submit(admin(), Wearer { ..bat, owns: clothes[..4] })
+    dorj = submit(admin(), Wearer { ..bat, owns: bats_clothes[..4] })
     donate([boots])
     expect run_round().int_at("assembled") == 2 and to_pack(1) == [6] and to_pack(dorj) == [5]
 
     // They can be delivered and discarded again.
-    pack(3)
-    expect deliver(dorj) == 204 and send_back(`{"restock":[5]}`).status() == 409
-    expect send_back(`{"discard":[5]}`, dorj).status() == 200 and to_pack(1) == [6]
+    expect pack(3) == 204
+    expect deliver(dorj) == 204 and send_back(1, `{"restock":[5]}`).status() == 409
+    expect send_back(dorj, `{"discard":[5]}`).status() == 200 and to_pack(1) == [6]
   })
 }
 
 test "kept garments count only while they fit, and stay delivered after a withdrawal" {
   with_delivered_outfit(oyun => {
-    expect send_back(`{"restock":[5],"discard":[2]}`).status() == 200
+    expect send_back(1, `{"restock":[5],"discard":[2]}`).status() == 200
     grown = Wearer { sizes: Sizes { ..bat.sizes, head: 55, feet: 35 } }
     expect oyun.put("/requests/1", request_body(grown)).status() == 200
     expect received(1) == [1, 3, 4] and run_round().int_at("assembled") == 0
@@ -245,7 +184,7 @@ test "kept garments count only while they fit, and stay delivered after a withdr
         + `{"id":4,"kind":"mittens","size":5,"warmth":5,"outfit_id":null,"is_delivered":true},`
         + `{"id":5,"kind":"boots","size":34,"warmth":5,"is_delivered":false}]`
 
-    _ = submit(oyun, Wearer { ..bat, owns: [clothes[1]] })
+    _ = submit(oyun, Wearer { ..bat, owns: [bats_clothes[1]] })
     expect run_round().int_at("assembled") == 0
   })
 }
@@ -264,10 +203,10 @@ test "a correction doesn't bring back what was returned" {
 test "a return that's refused changes nothing" {
   with_delivered_outfit(_ => {
     for body in [`{}`, `{"restock":[5],"discard":[5]}`, `{"restock":[]}`, `{"discard":[99,99]}`] {
-      expect send_back(body).status() == 400
+      expect send_back(1, body).status() == 400
     }
 
-    expect send_back(`{"restock":[5,99]}`).status() == 409
+    expect send_back(1, `{"restock":[5,99]}`).status() == 409
     for (client, status) in [(join("other", :caseworker), 404), (join("saraa", :volunteer), 403)] {
       expect client.post("/requests/1/returns", `{"restock":[5]}`).status() == status
     }
@@ -275,12 +214,12 @@ test "a return that's refused changes nothing" {
     expect status_of(1) == "delivered" and received(1) == [1, 2, 3, 4, 5]
 
     restock_boots()
-    expect send_back(`{"discard":[5]}`).status() == 409
+    expect send_back(1, `{"discard":[5]}`).status() == 409
     donate([boots])
     expect run_round().int_at("assembled") == 1
-    pack(2)
-    expect send_back(`{"discard":[1]}`).status() == 409 and status_of(1) == "packed"
-    expect unpack(2) == 204 and send_back(`{"discard":[1]}`).status() == 200
+    expect pack(2) == 204
+    expect send_back(1, `{"discard":[1]}`).status() == 409 and status_of(1) == "packed"
+    expect unpack(2) == 204 and send_back(1, `{"discard":[1]}`).status() == 200
     expect received(1) == [2, 3, 4] and in_stock() == [5, 6]
   })
 }
@@ -292,11 +231,11 @@ test "a return ends an outfit that's only assembled, or that was delivered later
     expect run_round().int_at("assembled") == 1
     is_delivered = each(false, true)
     if is_delivered {
-      pack(2)
+      expect pack(2) == 204
       expect deliver(1) == 204
     }
 
-    expect send_back(`{"restock":[1]}`).text_at("status") == "waiting"
+    expect send_back(1, `{"restock":[1]}`).text_at("status") == "waiting"
     expect admin().get("/outfits").int_at("items.size") == 0
     if is_delivered {
       expect received(1) == [2, 3, 4, 6] and in_stock() == [1, 5]
@@ -310,7 +249,7 @@ test "a return during a round costs that request its outfit" {
   with_delivered_outfit(_ => {
     restock_boots()
     donate([boots])
-    round = run_round_during(() => expect send_back(`{"discard":[2]}`).status() == 200)
+    round = run_round_during(() => expect send_back(1, `{"discard":[2]}`).status() == 200)
     expect round.status() == 201
     expect round.int_at("assembled") == 0 and round.int_at("still_waiting") == 1
     expect in_stock() == [5, 6]
@@ -334,10 +273,7 @@ test "of packing an outfit and returning the coat that it relies on at once, onl
     expect run_round().int_at("assembled") == 1
     statuses = simulate(
       only: [],
-      () => tasks.all(
-        () => admin().post("/outfits/2/packed", "").status(),
-        () => send_back(`{"discard":[2]}`).status(),
-      ),
+      () => tasks.all(() => pack(2), () => send_back(1, `{"discard":[2]}`).status()),
     )
 
     expect statuses == (204, 409) or statuses == (404, 200)
@@ -346,18 +282,12 @@ test "of packing an outfit and returning the coat that it relies on at once, onl
 
 // ## Undoing a delivery
 
-fn undo(id: Int) -> Int { admin().post("/requests/{id}/undelivered", "").status() }
-
-fn every_list() -> List<Text> {
-  ["/requests", "/outfits", "/donations"].map(path => admin().get(path).body)
-}
-
 test "whoever may record a delivery may undo it, and the outfit is then just as it was packed" {
   with_outfit(oyun => {
-    expect undo(1) == 409 and undo(2) == 404
-    pack(1)
+    expect undo_delivery(1) == 409 and undo_delivery(2) == 404
+    expect pack(1) == 204
     packed = every_list()
-    expect undo(1) == 204 and every_list() == packed
+    expect undo_delivery(1) == 204 and every_list() == packed
 
     expect deliver(1) == 204
     (other, saraa) = (join("other", :caseworker), join("saraa", :volunteer))
@@ -376,7 +306,7 @@ test "whoever may record a delivery may undo it, and the outfit is then just as 
     expect status_of(1) == "packed" and received(1).is_empty() and in_stock().is_empty()
     expect deliver(1) == 204 and received(1) == [1, 2, 3, 4, 5]
 
-    expect undo(1) == 204 and unpack(1) == 204
+    expect undo_delivery(1) == 204 and unpack(1) == 204
     expect run_round().int_at("assembled") == 1 and to_pack(1) == [1, 2, 3, 4, 5]
     expect asked_for().is_empty()
   })
@@ -385,13 +315,13 @@ test "whoever may record a delivery may undo it, and the outfit is then just as 
 test "undoing a delivery leaves earlier deliveries and returns, and a new name" {
   with_delivered_outfit(oyun => {
     restock_boots()
-    expect undo(1) == 409
+    expect undo_delivery(1) == 409
     donate([boots])
     expect run_round().int_at("assembled") == 1 and to_pack(1) == [6]
-    pack(2)
+    expect pack(2) == 204
     expect deliver(1) == 204 and oyun.put("/requests/1", request_body(bat, "Bold")).status() == 200
 
-    expect undo(1) == 204 and undo(1) == 204
+    expect undo_delivery(1) == 204 and undo_delivery(1) == 204
     expect status_of(1) == "packed" and received(1) == [1, 2, 3, 4]
     expect oyun.get("/requests/1").text_at("name") == "Bold"
     expect unpack(2) == 204 and admin().delete("/donations/6").status() == 204
@@ -402,10 +332,10 @@ test "undoing a delivery leaves earlier deliveries and returns, and a new name" 
 
 test "a delivery with nothing to pack can be undone, and its request then withdrawn" {
   with_outfit(_ => {
-    dorj = submit(admin(), Wearer { ..bat, owns: clothes })
+    dorj = submit(admin(), Wearer { ..bat, owns: bats_clothes })
     expect run_round().int_at("assembled") == 1 and to_pack(dorj).is_empty()
-    pack(2)
-    expect deliver(dorj) == 204 and undo(dorj) == 204 and status_of(dorj) == "packed"
+    expect pack(2) == 204
+    expect deliver(dorj) == 204 and undo_delivery(dorj) == 204 and status_of(dorj) == "packed"
     expect unpack(2) == 204 and admin().delete("/requests/{dorj}").status() == 204
   })
 }
@@ -413,7 +343,7 @@ test "a delivery with nothing to pack can be undone, and its request then withdr
 test "of undoing a delivery and returning its boots at once, only one happens" {
   with_delivered_outfit(_ => {
     statuses = simulate(only: [], () => {
-      tasks.all(() => undo(1), () => send_back(`{"restock":[5]}`).status())
+      tasks.all(() => undo_delivery(1), () => send_back(1, `{"restock":[5]}`).status())
     })
 
     outcome = (statuses, received(1).size, in_stock().size)
@@ -423,12 +353,10 @@ test "of undoing a delivery and returning its boots at once, only one happens" {
 
 // ## Restocking after a withdrawal
 
-fn restock(id: Int) -> Int { admin().post("/donations/{id}/restocked", "").status() }
-
 test "a volunteer restocks a delivered garment, but only once its request is withdrawn" {
   with_outfit(oyun => {
     expect restock(2) == 409
-    pack(1)
+    expect pack(1) == 204
     expect restock(2) == 409
     expect deliver(1) == 204 and restock(2) == 409
     restock_boots()
@@ -448,7 +376,7 @@ test "a volunteer restocks a delivered garment, but only once its request is wit
       expect saraa.get("/donations").json_at("items.{at}.is_delivered") == "true"
     }
 
-    dorj = submit(oyun, Wearer { ..bat, owns: [clothes[0], clothes[2], clothes[3]] })
+    dorj = submit(oyun, Wearer { ..bat, owns: [bats_clothes[0], bats_clothes[2], bats_clothes[3]] })
     expect run_round().int_at("assembled") == 1 and to_pack(dorj) == [2, 5]
   })
 }
@@ -456,11 +384,11 @@ test "a volunteer restocks a delivered garment, but only once its request is wit
 test "boots that are restocked after someone else's withdrawal don't go to whoever returned them" {
   with_delivered_outfit(oyun => {
     restock_boots()
-    dorj = submit(oyun, Wearer { ..bat, owns: clothes[..3] })
-    donate([clothes[3]])
+    dorj = submit(oyun, Wearer { ..bat, owns: bats_clothes[..3] })
+    donate([bats_clothes[3]])
     expect run_round().int_at("assembled") == 1 and to_pack(dorj) == [5, 6]
-    pack(2)
-    expect deliver(dorj) == 204 and send_back(`{"discard":[6]}`, dorj).status() == 200
+    expect pack(2) == 204
+    expect deliver(dorj) == 204 and send_back(dorj, `{"discard":[6]}`).status() == 200
     expect oyun.delete("/requests/{dorj}").status() == 204
 
     expect join("saraa", :volunteer).post("/donations/5/restocked", "").status() == 200
@@ -484,7 +412,7 @@ test "a garment that's restocked while its request is being withdrawn comes back
 
 test "an old copy can't give away the garments that someone has kept" {
   with_outfit_packed_earlier(() => {
-    expect deliver(1) == 204 and send_back(`{"discard":[5]}`).status() == 200
+    expect deliver(1) == 204 and send_back(1, `{"discard":[5]}`).status() == 200
     dorj = submit(admin(), Wearer { ..bat, owns: [boots] })
     expect not old_copy_saves(dorj, [1, 2, 3, 4])
     expect admin().get("/outfits").int_at("items.size") == 0 and received(1) == [1, 2, 3, 4]
@@ -496,7 +424,7 @@ test "an old copy can't give away the garments that someone has kept" {
 
 test "an old copy can't give someone the garments that they returned" {
   with_outfit_packed_earlier(() => {
-    expect deliver(1) == 204 and send_back(`{"restock":[1,2,3,4,5]}`).status() == 200
+    expect deliver(1) == 204 and send_back(1, `{"restock":[1,2,3,4,5]}`).status() == 200
     expect not old_copy_saves(1, [1, 2, 3, 4, 5])
     expect admin().get("/outfits").int_at("items.size") == 0 and in_stock() == [1, 2, 3, 4, 5]
 
@@ -514,7 +442,7 @@ test "an outfit that an old copy has already saved with a kept garment can only 
     "insert into outfit_item values (1, 1, false)",
   ]
   test_db.run(main.main, Migrations.steps[..35], inserts: saved, () => {
-    pack(1)
+    expect pack(1) == 204
     expect deliver(2) == 409 and unpack(1) == 204 and status_of(2) == "waiting"
     expect received(1) == [1] and in_stock().is_empty()
   })

@@ -2,28 +2,17 @@
 import keys
 import tasks
 import server/scenarios { Reply, TestClient, anonymous, set_peer, wait }
-import ./clothing { Garment }
-import ./samples { garment }
+import ./samples { bat, garment, outerwear_for }
 import ./scenes {
-  admin, donate, request_body, run_round, run_round_during, submit, test_keys, with_server,
+  admin, donate, in_stock, request_body, run_round, run_round_during, status_of, submit, test_keys,
+  with_server,
 }
 import ./wearer { Sizes, Wearer }
 
 with scenarios
 with Keys, keys.KeyChecks = test_keys()
 
-const bat = Wearer { sizes: Sizes { head: 54, torso: 140, legs: 140, hands: 5, feet: 34 } }
 const saraa = Wearer { sizes: Sizes { head: 48, torso: 92, legs: 92, hands: 1, feet: 24 } }
-
-fn outerwear_for(wearer: Wearer) -> List<Garment> {
-  [
-    garment(:hat, wearer.sizes.head, 5),
-    garment(:coat, wearer.sizes.torso, 5),
-    garment(:trousers, wearer.sizes.legs, 5),
-    garment(:mittens, wearer.sizes.hands, 5),
-    garment(:boots, wearer.sizes.feet, 5),
-  ]
-}
 
 // Bat's request is 1, and fits donations 1 to 5. Saraa's is 2, and fits 6 to 10.
 fn with_bat_and_saraa(scene: fn()) {
@@ -48,8 +37,6 @@ fn correct_request(id: Int, wearer: Wearer, name: Str) {
   expect admin().put("/requests/{id}", request_body(wearer, name)).status() == 200
 }
 
-fn status_of(id: Int) -> Text { admin().get("/requests/{id}").text_at("status") }
-fn stock_size() -> Int { admin().get("/donations?in_stock=true").int_at("items.size") }
 fn outfit_count() -> Int { admin().get("/outfits").int_at("items.size") }
 
 test "removing socks that fit nobody during a round costs no outfit" {
@@ -62,7 +49,7 @@ test "removing socks that fit nobody during a round costs no outfit" {
 test "removing boots during a round costs only their outfit, and the next appeal asks for them" {
   with_bat_and_saraa(() => {
     expect counts(run_round_during(() => remove("/donations/5"))) == (1, 2, 1)
-    expect status_of(1) == "waiting" and status_of(2) == "assembled" and stock_size() == 4
+    expect status_of(1) == "waiting" and status_of(2) == "assembled" and in_stock().size == 4
     expect anonymous().get("/appeal").json_at("wanted") == "[]"
 
     expect counts(run_round()) == (0, 0, 1)
@@ -82,7 +69,7 @@ test "a new size during a round costs that outfit, and a new name doesn't" {
     })
 
     expect counts(round) == (1, 2, 1)
-    expect status_of(1) == "waiting" and status_of(2) == "assembled" and stock_size() == 5
+    expect status_of(1) == "waiting" and status_of(2) == "assembled" and in_stock().size == 5
     expect admin().get("/requests/2").text_at("name") == "Sarangerel"
   })
 }
@@ -95,7 +82,7 @@ test "a round succeeds even if changes leave it no outfit" {
     })
 
     expect counts(round) == (0, 2, 1)
-    expect outfit_count() == 0 and stock_size() == 9
+    expect outfit_count() == 0 and in_stock().size == 9
   })
 }
 

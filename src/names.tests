@@ -2,7 +2,7 @@ import keys
 import server/scenarios { Reply, TestClient, anonymous }
 import server/two_worlds
 import ./samples { child, full_set, lacking }
-import ./scenes { admin, donate, join, request_body, run_round, submit, test_keys, with_server }
+import ./scenes { donate, join, request_body, run_round, test_keys, with_server }
 
 with scenarios
 with Keys, keys.KeyChecks = test_keys()

@@ -1,18 +1,17 @@
 import keys
 import tasks
 import server/scenarios { kill, start }
-import ./samples { child, full_set, garment, lacking }
-import ./scenes { admin, donate, join, request_body, run_round, submit, test_keys, with_server }
+import ./samples { bat, bats_clothes, child, full_set, garment, lacking }
+import ./scenes {
+  admin, donate, in_stock, join, pack, request_body, run_round, status_of, submit, test_keys,
+  with_outfit, with_server,
+}
+import ./wearer { Wearer }
 
 with scenarios
 with Keys, keys.KeyChecks = test_keys()
 
-// Request 1 gets outfit 1, which has donations 1 to 5.
-fn assemble_one_outfit() {
-  donate(full_set())
-  _ = submit(admin(), child())
-  expect run_round().int_at("assembled") == 1
-}
+const bat_lacking_boots = Wearer { ..bat, owns: bats_clothes[..4] }
 
 test "a packing list says what to pack and how it's worn, even after a restart" {
   with_server(() => {
@@ -33,71 +32,61 @@ test "a packing list says what to pack and how it's worn, even after a restart" 
 }
 
 test "a packed outfit leaves the list of those to pack" {
-  with_server(() => {
-    assemble_one_outfit()
+  with_outfit(_ => {
     expect admin().get("/outfits?is_packed=false").int_at("items.0.items.size") == 5
-    expect admin().post("/outfits/1/packed", "").status() == 204
-    expect admin().post("/outfits/2/packed", "").status() == 404
+    expect pack(1) == 204
+    expect pack(2) == 404
     expect admin().get("/outfits?is_packed=false").int_at("items.size") == 0
     expect admin().get("/outfits").json_at("items.0.is_packed") == "true"
   })
 }
 
 test "removing a donation takes its outfit apart, until there's a replacement" {
-  with_server(() => {
-    assemble_one_outfit()
-    expect admin().get("/requests/1").text_at("status") == "assembled"
-    expect admin().get("/donations?in_stock=true").int_at("items.size") == 0
+  with_outfit(_ => {
+    expect status_of(1) == "assembled"
+    expect in_stock().size == 0
     expect admin().delete("/donations/5").status() == 204
-    expect admin().get("/requests/1").text_at("status") == "waiting"
-    expect admin().get("/donations?in_stock=true").int_at("items.size") == 4
+    expect status_of(1) == "waiting"
+    expect in_stock().size == 4
 
     // The new outfit has a new id, so a list that was printed earlier can't be marked packed.
-    donate(full_set()[4..])
+    donate(bats_clothes[4..])
     _ = run_round()
     expect admin().get("/requests/1").int_at("outfit_id") == 2
-    expect admin().post("/outfits/1/packed", "").status() == 404
+    expect pack(1) == 404
   })
 }
 
 test "new measurements or a withdrawal take an outfit apart, but a new name doesn't" {
-  with_server(() => {
-    assemble_one_outfit()
+  with_outfit(_ => {
     expect join("dorj", :caseworker).delete("/requests/1").status() == 404
-    expect admin().put("/requests/1", request_body(child(), "Bold")).text_at("status")
-      == "assembled"
+    expect admin().put("/requests/1", request_body(bat, "Bold")).text_at("status") == "assembled"
     if each(true, false) {
-      expect admin().put("/requests/1", request_body(lacking([:feet]))).text_at("status")
+      expect admin().put("/requests/1", request_body(bat_lacking_boots)).text_at("status")
         == "waiting"
     } else {
       expect admin().delete("/requests/1").status() == 204
     }
 
-    expect admin().get("/donations?in_stock=true").int_at("items.size") == 5
+    expect in_stock().size == 5
   })
 }
 
 test "no removal, withdrawal or correction takes a packed outfit apart" {
-  with_server(() => {
-    assemble_one_outfit()
-    _ = admin().post("/outfits/1/packed", "")
+  with_outfit(_ => {
+    expect pack(1) == 204
     expect admin().delete("/donations/5").status() == 409
     expect admin().delete("/requests/1").status() == 409
-    expect admin().put("/requests/1", request_body(lacking([:feet]))).status() == 409
-    expect admin().get("/requests/1").text_at("status") == "packed"
+    expect admin().put("/requests/1", request_body(bat_lacking_boots)).status() == 409
+    expect status_of(1) == "packed"
     expect admin().get("/outfits/1").int_at("items.size") == 5
   })
 }
 
 test "of packing an outfit and removing its boots at once, only one happens" {
-  with_server(() => {
-    assemble_one_outfit()
+  with_outfit(_ => {
     statuses = tasks.map_index(2, at => {
-      if at == 0 {
-        admin().post("/outfits/1/packed", "").status()
-      } else {
-        admin().delete("/donations/5").status()
-      }
+      if at == 0 { pack(1) } else { admin().delete("/donations/5").status() }
     })
 
     expect statuses == [204, 409] or statuses == [404, 204]

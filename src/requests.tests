@@ -6,7 +6,7 @@ import server/test_db
 import ./database { Migrations }
 import ./main
 import ./samples { full_set }
-import ./scenes { admin, donate, join, run_round, test_keys, with_server, with_token }
+import ./scenes { admin, donate, every_list, join, run_round, test_keys, with_server, with_token }
 
 with scenarios
 with Keys, keys.KeyChecks = test_keys()
@@ -79,14 +79,14 @@ test "a blank name is refused, and changes nothing" {
   with_server(() => {
     donate(full_set())
     expect admin().post("/requests", bat).status() == 201 and run_round().int_at("assembled") == 1
-    before = ["/requests", "/outfits", "/accounts"].map(path => admin().get(path).body)
+    (drive, accounts) = (every_list(), admin().get("/accounts").body)
     for name in ["", "   ", "\t", "\u{a0}"] {
       expect admin().post("/requests", named(name)).status() == 400
       expect admin().put("/requests/1", named(name).replace("54", "55")).status() == 400
       expect admin().post("/accounts", account_named(name)).status() == 400
     }
 
-    expect ["/requests", "/outfits", "/accounts"].map(path => admin().get(path).body) == before
+    expect every_list() == drive and admin().get("/accounts").body == accounts
     expect admin().post("/requests", named(" Bat ")).text_at("name") == " Bat "
   })
 }

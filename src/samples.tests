@@ -1,5 +1,6 @@
 // People and clothes for the tests.
 import random
+import ./appeal { Line }
 import ./clothing { Garment, Kind, Part, Warmth }
 import ./plan { Request, Stock }
 import ./wearer { Sizes, Wearer }
@@ -19,6 +20,25 @@ pub fn full_set() -> List<Garment> {
     garment(:mittens, 5, 3),
     garment(:boots, 34, 4),
   ]
+}
+
+// One garment for each part, of just the person's size and as warm as can be.
+pub fn outerwear_for(wearer: Wearer) -> List<Garment> {
+  [
+    garment(:hat, wearer.sizes.head, 5),
+    garment(:coat, wearer.sizes.torso, 5),
+    garment(:trousers, wearer.sizes.legs, 5),
+    garment(:mittens, wearer.sizes.hands, 5),
+    garment(:boots, wearer.sizes.feet, 5),
+  ]
+}
+
+pub const bat = Wearer { sizes: Sizes { head: 54, torso: 140, legs: 140, hands: 5, feet: 34 } }
+pub const bats_clothes = outerwear_for(bat)
+
+// Returns a line of an appeal as "2 boots 34-36 warmth 4".
+pub fn describe(line: Line) -> Text {
+  "{line.quantity} {line.kind.name} {line.min_size}-{line.max_size} warmth {line.min_warmth}"
 }
 
 // The ids count from 1.
