@@ -73,6 +73,18 @@ test "a coordinator may close their own account, and one that they added stays o
   })
 }
 
+test "a token that a closed coordinator issued works until it's issued again" {
+  with_server(() => {
+    dorj = join("dorj", :coordinator)
+    expect dorj.post("/accounts", `{"name":"saraa","role":"volunteer"}`).int_at("id") == 3
+    first = with_token("first", dorj.post("/accounts/3/token", "").text_at("token"))
+    expect close(2) == 204 and first.get("/donations").status() == 200
+
+    second = with_token("second", admin().post("/accounts/3/token", "").text_at("token"))
+    expect first.get("/donations").status() == 401 and second.get("/donations").status() == 200
+  })
+}
+
 test "on every route, a closed account gets just what the public does" {
   role = each(Role.all)
   with_server(() => {

@@ -6,10 +6,10 @@ import server/scenarios { anonymous, kill, start }
 import ./clothing { Garment }
 import ./samples { bat, bats_clothes, garment, lacking }
 import ./scenes {
-  admin, correct_donation, deliver, donate, every_list, in_stock, join, pack, run_round,
-  run_round_during, send_back, status_of, submit, test_keys, with_outfit, with_server,
+  admin, asked_for, correct_donation, deliver, donate, every_list, in_stock, join, pack, run_round,
+  run_round_during, send_back, status_of, submit, test_keys, to_pack, with_outfit, with_server,
 }
-import ./wearer { Wearer }
+import ./wearer { Sizes, Wearer }
 
 with scenarios
 with Keys, keys.KeyChecks = test_keys()
@@ -167,6 +167,32 @@ test "a correction that leaves someone cold or badly fitted takes their outfit a
     // Bat is still ahead of the later request.
     donate([bats_clothes[id - 1]])
     expect run_round().int_at("assembled") == 1 and status_of(1) == "assembled"
+  })
+}
+
+test "putting two swapped tags right costs the outfit, and the next round makes it again" {
+  with_outfit(_ => {
+    reply = correct_donation(2, garment(:trousers, 140, 5))
+    expect reply.status() == 200
+    expect reply.body == `{"id":2,"kind":"trousers","size":140,"warmth":5,"is_delivered":false}`
+    expect correct_donation(3, garment(:coat, 140, 5)).status() == 200 and status_of(1) == "waiting"
+
+    expect run_round().int_at("assembled") == 1 and to_pack(1) == [1, 2, 3, 4, 5]
+    list = admin().get("/requests/1/outfit")
+    expect list.int_at("id") == 2
+    expect list.text_at("items.1.kind") == "trousers" and list.text_at("items.2.kind") == "coat"
+  })
+}
+
+test "a round leaves corrected boots in their outfit, even if a swap would dress someone else" {
+  with_outfit(_ => {
+    expect correct_donation(5, garment(:boots, 36, 5)).int_at("outfit_id") == 1
+    list = admin().get("/outfits/1").body
+    _ = submit(admin(), Wearer { ..dorj, sizes: Sizes { ..bat.sizes, feet: 36 } })
+    donate([garment(:boots, 34, 5)])
+
+    expect run_round().body == `{"assembled":0,"most_possible":0,"still_waiting":1}`
+    expect admin().get("/outfits/1").body == list and asked_for() == ["1 boots 36-38 warmth 4"]
   })
 }
 

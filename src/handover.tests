@@ -8,11 +8,11 @@ import server/scenarios { anonymous, kill, start }
 import server/test_db
 import ./database { Migrations }
 import ./main
-import ./samples { bat, bats_clothes }
+import ./samples { bat, bats_clothes, garment }
 import ./scenes {
-  admin, asked_for, deliver, donate, every_list, in_stock, join, old_copy_saves, pack, received,
-  request_body, restock, run_round, run_round_during, send_back, status_of, submit, test_keys,
-  to_pack, undo_delivery, unpack, with_delivered_outfit, with_outfit,
+  admin, asked_for, correct_donation, deliver, donate, donations_where, every_list, in_stock, join,
+  old_copy_saves, pack, received, request_body, restock, run_round, run_round_during, send_back,
+  status_of, submit, test_keys, to_pack, undo_delivery, unpack, with_delivered_outfit, with_outfit,
 }
 import ./wearer { Sizes, Wearer }
 
@@ -200,6 +200,15 @@ test "a correction doesn't bring back what was returned" {
   })
 }
 
+test "someone who's submitted again may get what their earlier request returned" {
+  with_delivered_outfit(oyun => {
+    expect send_back(1, `{"restock":[1,2,3,4,5]}`).status() == 200
+    expect run_round().int_at("assembled") == 0
+    expect oyun.delete("/requests/1").status() == 204 and submit(oyun, bat) == 2
+    expect run_round().int_at("assembled") == 1 and to_pack(2) == [1, 2, 3, 4, 5]
+  })
+}
+
 test "a return that's refused changes nothing" {
   with_delivered_outfit(_ => {
     for body in [`{}`, `{"restock":[5],"discard":[5]}`, `{"restock":[]}`, `{"discard":[99,99]}`] {
@@ -330,6 +339,22 @@ test "undoing a delivery leaves earlier deliveries and returns, and a new name" 
   })
 }
 
+test "an outfit whose delivery is undone is as final as any that's packed" {
+  with_delivered_outfit(oyun => {
+    larger_boots = garment(:boots, 35, 5)
+    expect undo_delivery(1) == 204
+    expect correct_donation(5, larger_boots).status() == 409
+    expect admin().delete("/donations/5").status() == 409
+    expect send_back(1, `{"restock":[5]}`).status() == 409
+    expect oyun.delete("/requests/1").status() == 409
+
+    expect unpack(1) == 204
+    reply = correct_donation(5, larger_boots)
+    expect reply.status() == 200
+    expect reply.body == `{"id":5,"kind":"boots","size":35,"warmth":5,"is_delivered":false}`
+  })
+}
+
 test "a delivery with nothing to pack can be undone, and its request then withdrawn" {
   with_outfit(_ => {
     dorj = submit(admin(), Wearer { ..bat, owns: bats_clothes })
@@ -393,6 +418,22 @@ test "boots that are restocked after someone else's withdrawal don't go to whoev
 
     expect join("saraa", :volunteer).post("/donations/5/restocked", "").status() == 200
     expect run_round().int_at("assembled") == 0 and status_of(1) == "waiting" and in_stock() == [5]
+  })
+}
+
+test "a restocked garment can be corrected and removed, and a discarded one can't be restocked" {
+  with_delivered_outfit(oyun => {
+    expect send_back(1, `{"restock":[4],"discard":[5]}`).status() == 200
+    expect oyun.delete("/requests/1").status() == 204 and restock(5) == 404
+    expect donations_where("in_stock=false&kind=coat") == [2]
+    expect donations_where("in_stock=true&kind=coat").is_empty()
+
+    expect restock(2) == 200
+    expect donations_where("in_stock=false&kind=coat").is_empty()
+    expect donations_where("in_stock=true&kind=coat") == [2]
+
+    expect correct_donation(2, garment(:coat, 146, 5)).status() == 200
+    expect admin().delete("/donations/2").status() == 204 and in_stock() == [4]
   })
 }
 

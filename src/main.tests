@@ -1,6 +1,6 @@
 import json
 import server/access_test { Customer }
-import server/scenarios { TestClient, anonymous }
+import server/scenarios { TestClient, anonymous, run_command }
 import ./clothing { Kind }
 import ./samples { child, full_set, garment, lacking }
 import ./scenes { admin, donate, join, request_body, run_round, test_keys, with_server }
@@ -18,6 +18,15 @@ test "only coordinators hand out tokens, and a new token ends the last one" {
     expect saraa.post("/accounts/2/token", "").status() == 403
     expect admin().post("/accounts/2/token", "").status() == 201
     expect saraa.post("/donations", coat).status() == 401
+  })
+}
+
+test "the program doesn't start with an ADMIN_TOKEN of 15 bytes" {
+  with_server(() => {
+    Keys.put("ADMIN_TOKEN", "x".repeat(15).bytes)
+    refused = run_command("PORT=9000")
+    expect refused.exit_code == 2
+    expect refused.stderr.contains("ADMIN_TOKEN") and refused.stderr.contains("under 16 bytes")
   })
 }
 

@@ -5,7 +5,7 @@ import server/scenarios
 import server/test_db
 import ./database { Migrations }
 import ./main
-import ./samples { full_set }
+import ./samples { full_set, garment }
 import ./scenes { admin, donate, every_list, join, run_round, test_keys, with_server, with_token }
 
 with scenarios
@@ -55,6 +55,14 @@ test "a request can't leave a part of the body out, or lift the limit on boots" 
   })
 }
 
+test "a person may own 50 garments, and no more" {
+  (count, status) = each((50, 201), (51, 400))
+  with_server(() => {
+    hats = json.encode(List.filled(count, garment(:hat, 54, 5)))
+    expect admin().post("/requests", bat_with("\"owns\":{hats}")).status() == status
+  })
+}
+
 test "only its caseworker and the coordinators reach a request" {
   with_server(() => {
     (oyun, dorj) = (join("oyun", :caseworker), join("dorj", :caseworker))
@@ -74,6 +82,15 @@ test "only its caseworker and the coordinators reach a request" {
 
 fn named(name: Str) -> Text { bat.replace(`"Бат"`, json.quote(name)) }
 fn account_named(name: Str) -> Text { "\{\"name\":{json.quote(name)},\"role\":\"volunteer\"}" }
+
+test "a name may have 100 letters, and no more" {
+  (count, status) = each((100, 201), (101, 400))
+  with_server(() => {
+    name = "Б".repeat(count)
+    expect admin().post("/requests", named(name)).status() == status
+    expect admin().post("/accounts", account_named(name)).status() == status
+  })
+}
 
 test "a blank name is refused, and changes nothing" {
   with_server(() => {
