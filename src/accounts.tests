@@ -1,15 +1,11 @@
 import keys
 import sql { Sql }
 import tasks
-import server/db { Schema }
 import server/scenarios { Reply, TestClient, anonymous, kill, served_routes, start, wait }
-import server/test_db
-import ./database { Migrations }
-import ./main
 import ./samples { child, full_set }
 import ./scenes {
   admin, donate, join, request_body, run_round, run_round_during, submit, test_keys, with_server,
-  with_token,
+  with_token, with_upgrade_from,
 }
 
 with scenarios
@@ -129,7 +125,7 @@ test "an upgrade ends account 1's token and no other, and it can't be closed or 
       values ('oyun', 'caseworker', sha256('an old token of account 2'))
       """,
   ]
-  test_db.run(main.main, Migrations.steps[..16], inserts: saved, () => {
+  with_upgrade_from(:promises, saved, () => {
     expect with_token("old", "an old token of account 1").get("/requests").status() == 401
     expect with_token("oyun", "an old token of account 2").get("/requests").status() == 200
     expect admin().post("/accounts/1/token", "").status() == 409

@@ -3,11 +3,10 @@
 import keys
 import sql { Sql }
 import server/scenarios
-import server/test_db
-import ./main
 import ./samples { child, full_set }
 import ./scenes {
   admin, deliver, donate, join, pack, refusal_of, run_round, submit, test_keys, with_server,
+  with_upgrade_from,
 }
 
 with scenarios
@@ -137,7 +136,7 @@ test "an outfit that was packed before these rules were added stays packed" {
     "insert into donation (kind, size, warmth) values ('hat', 54, 3)",
     "insert into outfit_item values (1, 1, false)",
   ]
-  test_db.run(main.main, Migrations.steps[..10], inserts: saved, () => {
+  with_upgrade_from(:first, saved, () => {
     expect admin().get("/outfits/1").int_at("items.size") == 1
     expect refusal_of(["update outfit set is_packed = false"]) == 500
   })

@@ -3,16 +3,13 @@ import json
 import keys
 import sql { Sql }
 import tasks
-import server/db { Schema }
 import server/scenarios { anonymous, kill, start }
-import server/test_db
-import ./database { Migrations }
-import ./main
 import ./samples { bat, bats_clothes, garment }
 import ./scenes {
   admin, asked_for, correct_donation, deliver, donate, donations_where, every_list, in_stock, join,
   old_copy_saves, pack, received, request_body, restock, run_round, run_round_during, send_back,
   status_of, submit, test_keys, to_pack, undo_delivery, unpack, with_delivered_outfit, with_outfit,
+  with_upgrade_from,
 }
 import ./wearer { Sizes, Wearer }
 
@@ -47,7 +44,7 @@ fn with_outfit_packed_earlier(scene: fn()) {
     "insert into outfit_item select id, 1, false from donation",
     "update outfit set is_packed = true",
   ]
-  test_db.run(main.main, Migrations.steps[..22], inserts: saved, scene)
+  with_upgrade_from(:closed_accounts, saved, scene)
 }
 
 test "an outfit that was packed before the upgrade is unpacked, and its request keeps its place" {
@@ -482,7 +479,7 @@ test "an outfit that an old copy has already saved with a kept garment can only 
     "insert into outfit (request_id, worn_with) values (2, '[]')",
     "insert into outfit_item values (1, 1, false)",
   ]
-  test_db.run(main.main, Migrations.steps[..35], inserts: saved, () => {
+  with_upgrade_from(:corrections, saved, () => {
     expect pack(1) == 204
     expect deliver(2) == 409 and unpack(1) == 204 and status_of(2) == "waiting"
     expect received(1) == [1] and in_stock().is_empty()

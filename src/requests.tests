@@ -1,12 +1,10 @@
 import keys
 import sql { Sql }
-import server/db { Schema }
 import server/scenarios
-import server/test_db
-import ./database { Migrations }
-import ./main
 import ./samples { full_set, garment }
-import ./scenes { admin, donate, every_list, join, run_round, test_keys, with_server, with_token }
+import ./scenes {
+  admin, donate, every_list, join, run_round, test_keys, with_server, with_token, with_upgrade_from,
+}
 
 with scenarios
 with Keys, keys.KeyChecks = test_keys()
@@ -113,7 +111,7 @@ test "a blank name that's already saved goes on working, and its request can be 
     "insert into account (name, role) values ('   ', 'caseworker')",
     `insert into request (caseworker_id, name, wearer) values (2, '   ', '{"sizes":{"head":54,"torso":140,"legs":134,"hands":5,"feet":34}}')`,
   ]
-  test_db.run(main.main, Migrations.steps[..35], inserts: saved, () => {
+  with_upgrade_from(:corrections, saved, () => {
     expect admin().get("/accounts").text_at("items.1.name") == "   "
     owner = with_token("blank", admin().post("/accounts/2/token", "").text_at("token"))
     donate(full_set())

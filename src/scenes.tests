@@ -9,7 +9,7 @@ import server/test_db
 import ./access { Role }
 import ./appeal { Group }
 import ./clothing { Garment }
-import ./database
+import ./database { Migrations, Release }
 import ./main
 import ./samples { bat, bats_clothes, describe }
 import ./wearer { Wearer }
@@ -23,11 +23,17 @@ pub fn test_keys() -> FakeKeys {
   FakeKeys.with_keys([("DATABASE_URL", "".bytes), ("ADMIN_TOKEN", admin_token.bytes)])
 }
 
-pub fn with_server(scene: fn()) { test_db.run(main.main, database.Migrations.steps, scene) }
+pub fn with_server(scene: fn()) { test_db.run(main.main, Migrations.steps, scene) }
 
 // The server starts on these rows, as if an earlier release had saved them.
 pub fn with_saved_rows(inserts: [Sql], scene: fn()) {
-  test_db.run(main.main, database.Migrations.steps, inserts: inserts, scene)
+  test_db.run(main.main, Migrations.steps, inserts: inserts, scene)
+}
+
+// The server upgrades a database that this release made, and in which it saved these rows.
+pub fn with_upgrade_from(release: Release, inserts: [Sql], scene: fn()) {
+  steps = Release.all[..Int(release) + 1].flat_map(each => each.steps())
+  test_db.run(main.main, steps, inserts: inserts, scene)
 }
 
 pub fn with_token(name: Str, token: Str) -> TestClient {
