@@ -121,7 +121,30 @@ Donations is tables.Shared {
 }
 
 pub fn Volunteer.donations(self) -> sql.Writable<Donations, sql.Everyone> { Donations.rows() }
-pub fn Coordinator.donations(self) -> sql.Rows<Donations> { Donations.rows().read_only() }
+
+// A donation, and where it is.
+pub data PlacedDonation is Row {
+  id: Int,
+  garment: Garment,
+  outfit_id: Int?,
+  is_delivered: Bool,
+  is_in_stock: Bool,
+}
+
+// A donation is in stock unless it's in an outfit or someone has kept it. This tests the columns
+// that are joined, so that Postgres can plan a round's stock as an anti-join.
+fn placed() -> sql.Rows<PlacedDonation> {
+  """
+    select id, kind, size, warmth, outfit_id, delivery.donation_id is not null as is_delivered,
+      outfit_item.donation_id is null and delivery.donation_id is null as is_in_stock
+    from {Donations.rows()}
+      left join {OutfitItems.rows()} on outfit_item.donation_id = donation.id
+      left join {kept()} on delivery.donation_id = donation.id
+    """
+}
+
+pub fn Volunteer.placed_donations(self) -> sql.Rows<PlacedDonation> { placed() }
+pub fn Coordinator.stock(self) -> sql.Rows<PlacedDonation> { placed().where("is_in_stock") }
 
 pub fn Caseworker.donations_in_outfits(self) -> sql.Rows<Donations> {
   Donations.rows()
@@ -221,7 +244,6 @@ pub fn Volunteer.items_to_layer(self) -> sql.Writable<OutfitItems, sql.Everyone>
   OutfitItems.rows()
 }
 
-pub fn Coordinator.outfit_items(self) -> sql.Rows<OutfitItems> { OutfitItems.rows().read_only() }
 pub fn Volunteer.outfit_items(self) -> sql.Rows<OutfitItems> { OutfitItems.rows().read_only() }
 
 pub fn Caseworker.outfit_items(self) -> sql.Rows<OutfitItems> {
@@ -237,9 +259,6 @@ Deliveries is tables.Shared {
 
 // The garments that people still have.
 fn kept() -> sql.Rows<Deliveries> { Deliveries.rows().where("not is_returned").read_only() }
-
-pub fn Coordinator.kept_deliveries(self) -> sql.Rows<Deliveries> { kept() }
-pub fn Volunteer.kept_deliveries(self) -> sql.Rows<Deliveries> { kept() }
 
 // The garments that people still had when their requests were withdrawn.
 pub fn Volunteer.withdrawn_deliveries(self) -> sql.Writable<Deliveries, sql.Everyone> {

@@ -2,12 +2,11 @@
 import error
 import format { Flat }
 import json { Json }
-import sql { Row }
 import server/db { Page, Tx }
 import server/http { Created }
 import server/owned
 import server/verbs { Verbs }
-import ./access { Volunteer }
+import ./access { PlacedDonation, Volunteer }
 import ./clothing { Garment, Kind }
 import ./packing
 
@@ -35,58 +34,47 @@ fn add_donations(volunteer: Volunteer, edit tx: Tx, pile: Pile) -> Created<Added
   Created(Added { ids })
 }
 
-data Saved is Row { id: Int, garment: Garment, outfit_id: Int?, is_delivered: Bool }
 data Listed is Json { id: Int, garment: Flat<Garment>, outfit_id: Int??, is_delivered: Bool }
 
-fn Saved.is_in_stock(self) -> Bool { @outfit_id is none and not @is_delivered }
-
 // A garment in stock has no `outfit_id`. A delivered one's is null once its outfit has ended.
-fn Saved.listed(self) -> Listed {
+fn listed(donation: PlacedDonation) -> Listed {
   Listed {
-    id: @id,
-    garment: Flat { value: @garment },
-    outfit_id: if @is_in_stock() { none } else { some(@outfit_id) },
-    is_delivered: @is_delivered,
+    id: donation.id,
+    garment: Flat { value: donation.garment },
+    outfit_id: if donation.is_in_stock { none } else { some(donation.outfit_id) },
+    is_delivered: donation.is_delivered,
   }
 }
 
-fn saved_donations(volunteer: Volunteer) -> sql.Rows<Saved> {
-  """
-    select id, kind, size, warmth, outfit_id, delivery.donation_id is not null as is_delivered
-    from {volunteer.donations()}
-      left join {volunteer.outfit_items()} on outfit_item.donation_id = donation.id
-      left join {volunteer.kept_deliveries()} on delivery.donation_id = donation.id
-    """
+fn find(volunteer: Volunteer, edit tx: Tx, id: Int) -> PlacedDonation {
+  error.found(tx.find<PlacedDonation>(volunteer.placed_donations(), id))
 }
 
 data Filter is http.Query { kind: Kind? = none, in_stock: Bool? = none }
 
 fn list_donations(volunteer: Volunteer, filter: Filter, paging: owned.Wanted<500>) -> Page<Listed> {
-  var rows = saved_donations(volunteer)
-  if filter.in_stock is some(in_stock) {
-    rows = rows.where("(outfit_id is null and not is_delivered) = {in_stock}")
-  }
-
+  var rows = volunteer.placed_donations()
+  if filter.in_stock is some(in_stock) { rows = rows.where("is_in_stock = {in_stock}") }
   if filter.kind is some(kind) { rows = rows.where("kind = {kind}") }
-  page = db.page<Saved>(rows, "id", paging.page())
-  Page { items: page.items.map(saved => saved.listed()), next: page.next }
+  page = db.page<PlacedDonation>(rows, "id", paging.page())
+  Page { items: page.items.map(listed), next: page.next }
 }
 
 // This is for a garment that was wrongly sorted. It keeps its id, and so its tag.
 fn correct_donation(volunteer: Volunteer, edit tx: Tx, id: Int, garment: Garment) -> Listed {
-  var saved = error.found(tx.find<Saved>(saved_donations(volunteer), id))
-  if saved.garment == garment { return saved.listed() }
+  var saved = find(volunteer, edit tx, id)
+  if saved.garment == garment { return listed(saved) }
   if saved.is_delivered { fail error.conflict("That garment has been delivered.") }
   if saved.outfit_id is some(outfit_id) {
     is_kept = packing.refit_outfit(volunteer, edit tx, outfit_id, id, garment)
-    if not is_kept { saved.outfit_id = none }
+    if not is_kept { (saved.outfit_id, saved.is_in_stock) = (none, true) }
   }
 
   tx.must_change("""
     update {volunteer.donations()}
     set kind = {garment.kind}, size = {garment.size}, warmth = {garment.warmth} where id = {id}
     """)
-  Saved { ..saved, garment }.listed()
+  listed(PlacedDonation { ..saved, garment })
 }
 
 // This is for a garment that's damaged or lost. If it's in an outfit, the rest of that goes back
@@ -106,10 +94,10 @@ fn restock_donation(volunteer: Volunteer, edit tx: Tx, id: Int) -> Listed {
   tx.execute(
     "update {volunteer.withdrawn_deliveries()} set is_returned = true where donation_id = {id}"
   )
-  saved = error.found(tx.find<Saved>(saved_donations(volunteer), id))
-  if not saved.is_in_stock() {
+  saved = find(volunteer, edit tx, id)
+  if not saved.is_in_stock {
     fail error.conflict("That garment is in an outfit, or its request hasn't been withdrawn.")
   }
 
-  saved.listed()
+  listed(saved)
 }

@@ -29,14 +29,7 @@ data StockRow is Row { id: Int, garment: Garment }
 
 fn load(coordinator: Coordinator, edit tx: Tx) -> Drive {
   waiting = tx.all<NamelessRequest>("select * from {coordinator.waiting_requests()} order by id")
-  stock = tx.all<StockRow>("""
-    select * from {coordinator.donations()}
-    where not exists (
-      select 1 from {coordinator.outfit_items()} where outfit_item.donation_id = donation.id)
-      and not exists (
-        select 1 from {coordinator.kept_deliveries()} where delivery.donation_id = donation.id)
-    order by id
-    """)
+  stock = tx.all<StockRow>("select id, kind, size, warmth from {coordinator.stock()} order by id")
   Drive {
     waiting: waiting.map(found => found.request()),
     stock: Map.of(stock, found => (found.id, found.garment)),
