@@ -15,7 +15,6 @@ pub fn add_routes(edit router: http.Router<Text>) {
   router.read("GET /donations", list_donations)
   router.change("PUT /donations/:id", correct_donation)
   router.change("DELETE /donations/:id", remove_donation)
-  router.change("POST /donations/:id/restocked", restock_donation)
 }
 
 type Quantity = Int where 1 <= it <= 1_000
@@ -34,10 +33,10 @@ fn add_donations(volunteer: Volunteer, edit tx: Tx, pile: Pile) -> Created<Added
   Created(Added { ids })
 }
 
-data Listed is Json { id: Int, garment: Flat<Garment>, outfit_id: Int??, is_delivered: Bool }
+pub data Listed is Json { id: Int, garment: Flat<Garment>, outfit_id: Int??, is_delivered: Bool }
 
 // A garment in stock has no `outfit_id`. A delivered one's is null once its outfit has ended.
-fn listed(donation: PlacedDonation) -> Listed {
+pub fn listed(donation: PlacedDonation) -> Listed {
   Listed {
     id: donation.id,
     garment: Flat { value: donation.garment },
@@ -46,7 +45,7 @@ fn listed(donation: PlacedDonation) -> Listed {
   }
 }
 
-fn find(volunteer: Volunteer, edit tx: Tx, id: Int) -> PlacedDonation {
+pub fn find(volunteer: Volunteer, edit tx: Tx, id: Int) -> PlacedDonation {
   error.found(tx.find<PlacedDonation>(volunteer.placed_donations(), id))
 }
 
@@ -86,18 +85,4 @@ fn remove_donation(volunteer: Volunteer, edit tx: Tx, id: Int) {
       select outfit_item.outfit_id from {volunteer.outfit_items()} where donation_id = {id})
     """)
   tx.must_change("delete from {volunteer.donations()} where id = {id}")
-}
-
-// This is for a delivered garment that comes back after its request was withdrawn. Until then, its
-// caseworker takes it back by a return.
-fn restock_donation(volunteer: Volunteer, edit tx: Tx, id: Int) -> Listed {
-  tx.execute(
-    "update {volunteer.withdrawn_deliveries()} set is_returned = true where donation_id = {id}"
-  )
-  saved = find(volunteer, edit tx, id)
-  if not saved.is_in_stock {
-    fail error.conflict("That garment is in an outfit, or its request hasn't been withdrawn.")
-  }
-
-  listed(saved)
 }

@@ -1,4 +1,3 @@
-// What becomes of an outfit once it's packed.
 import json
 import keys
 import sql { Sql }

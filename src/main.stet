@@ -13,6 +13,7 @@ import ./access { Role }
 import ./accounts
 import ./database
 import ./donations
+import ./handover
 import ./packing
 import ./requests
 import ./rounds
@@ -23,6 +24,7 @@ fn add_routes(edit router: http.Router<Text>) {
   requests.add_routes(edit router)
   rounds.add_routes(edit router)
   packing.add_routes(edit router)
+  handover.add_routes(edit router)
   router.health("/healthz", () => true)
 }
 

@@ -15,8 +15,6 @@ pub fn add_routes(edit router: http.Router<Text>) {
   router.query("GET /outfits", list_outfits)
   router.query("GET /outfits/:id", show_outfit)
   router.query("GET /requests/:id/outfit", show_outfit_of_request)
-  router.change("POST /outfits/:id/packed", mark_packed)
-  router.change("POST /outfits/:id/unpacked", unpack)
 }
 
 data Item is Json, Row {
@@ -38,7 +36,7 @@ data PackingList is Json {
   worn_with: List<Garment>,  // The person's own garments that the outfit's warmth depends on.
 }
 
-data OutfitRow is Row {
+pub data OutfitRow is Row {
   id: Int,
   request_id: Int,
   is_packed: Bool,
@@ -115,8 +113,12 @@ fn list_outfits(
   Page { items, next: page.next }
 }
 
+pub fn find(volunteer: Volunteer, edit tx: Tx, id: Int) -> OutfitRow {
+  error.found(tx.find<OutfitRow>(volunteer.outfits(), id))
+}
+
 fn show_outfit(volunteer: Volunteer, edit tx: Tx, id: Int) -> PackingList {
-  outfit = error.found(tx.find<OutfitRow>(volunteer.outfits(), id))
+  outfit = find(volunteer, edit tx, id)
   packing_lists(edit tx, [outfit], volunteer.outfit_items(), volunteer.donations().read_only())[0]
 }
 
@@ -124,19 +126,6 @@ fn show_outfit_of_request(caseworker: Caseworker, edit tx: Tx, id: Int) -> Packi
   outfit =
     error.found(tx.one<OutfitRow>("select * from {caseworker.outfits()} where request_id = {id}"))
   packing_lists(edit tx, [outfit], caseworker.outfit_items(), caseworker.donations_in_outfits())[0]
-}
-
-fn mark_packed(volunteer: Volunteer, edit tx: Tx, id: Int) {
-  tx.must_change("update {volunteer.outfits()} set is_packed = true where id = {id}")
-}
-
-// The items go back into stock, and the request waits again.
-fn unpack(volunteer: Volunteer, edit tx: Tx, id: Int) {
-  outfit = error.found(tx.find<OutfitRow>(volunteer.outfits(), id))
-  if not outfit.is_packed { fail error.conflict("That outfit isn't packed.") }
-  if outfit.is_delivered { fail error.conflict("That outfit has been delivered.") }
-  tx.must_change("update {volunteer.outfits()} set is_packed = false where id = {id}")
-  tx.must_change("delete from {volunteer.outfits()} where id = {id}")
 }
 
 // Readies an outfit for one of its donations to be corrected. It keeps its id and its items, unless

@@ -21,17 +21,14 @@ pub fn add_routes(edit router: http.Router<Text>) {
   router.query("GET /requests/:id", show_request)
   router.change("PUT /requests/:id", correct_request)
   router.change("DELETE /requests/:id", withdraw_request)
-  router.change("POST /requests/:id/delivered", mark_delivered)
-  router.change("POST /requests/:id/undelivered", undo_delivery)
-  router.change("POST /requests/:id/returns", take_back)
 }
 
 data Submitted is Json { name: Name, wearer: Flat<Wearer> }
 
-type Status = waiting | assembled | packed | delivered
+pub type Status = waiting | assembled | packed | delivered
 
 // A donation that was delivered to the person, and that they haven't returned.
-data Received is Json { donation_id: Int, kind: Kind, size: Int, warmth: Warmth }
+pub data Received is Json { donation_id: Int, kind: Kind, size: Int, warmth: Warmth }
 
 data Saved is Row {
   id: Id<Requests>,
@@ -43,7 +40,7 @@ data Saved is Row {
   received: AsText<List<Received>>,
 }
 
-data View is Json {
+pub data View is Json {
   id: Id<Requests>,
   name: Text,
   status: Status,
@@ -94,7 +91,7 @@ fn list_requests(caseworker: Caseworker, paging: owned.Wanted<500>) -> Page<View
   Page { items: page.items.map(saved => saved.view(caseworker)), next: page.next }
 }
 
-fn show_request(caseworker: Caseworker, edit tx: Tx, id: Int) -> View {
+pub fn show_request(caseworker: Caseworker, edit tx: Tx, id: Int) -> View {
   error.found(tx.find<Saved>(saved_requests(caseworker), id)).view(caseworker)
 }
 
@@ -117,73 +114,6 @@ fn correct_request(caseworker: Caseworker, edit tx: Tx, id: Int, new: Submitted)
 fn withdraw_request(caseworker: Caseworker, edit tx: Tx, id: Int) {
   take_outfit_apart(caseworker, edit tx, id)
   tx.must_change("delete from {caseworker.requests()} where id = {id}")
-}
-
-fn mark_delivered(caseworker: Caseworker, edit tx: Tx, id: Int) {
-  match show_request(caseworker, edit tx, id).status {
-    :waiting | :assembled => fail error.conflict("That request has no packed outfit.")
-    :delivered => {}
-    :packed => {
-      tx.must_change(
-        "update {caseworker.outfits()} set is_delivered = true where request_id = {id}"
-      )
-      tx.execute("""
-        insert into {caseworker.deliveries()} (donation_id, request_id)
-        select donation_id, request_id
-        from {caseworker.outfit_items()} join {caseworker.outfits()} on outfit.id = outfit_id
-        where request_id = {id}
-        """)
-    }
-  }
-}
-
-// This is for a delivery that was recorded by mistake. The outfit is packed again, and its items
-// were never the person's, so they don't count as returned.
-fn undo_delivery(caseworker: Caseworker, edit tx: Tx, id: Int) {
-  match show_request(caseworker, edit tx, id).status {
-    :waiting | :assembled => fail error.conflict("That request has no delivered outfit.")
-    :packed => {}
-    :delivered => {
-      tx.must_change(
-        "update {caseworker.outfits()} set is_delivered = false where request_id = {id}"
-      )
-      tx.execute("""
-        delete from {caseworker.deliveries()}
-        where request_id = {id} and donation_id in (
-          select outfit_item.donation_id
-          from {caseworker.outfit_items()} join {caseworker.outfits()} on outfit.id = outfit_item.outfit_id
-          where outfit.request_id = {id})
-        """)
-    }
-  }
-}
-
-data Return is Json { restock: List<Int> = [], discard: List<Int> = [] }
-
-// Any outfit that the request has may rely on these garments, so it ends, and the request waits.
-fn take_back(caseworker: Caseworker, edit tx: Tx, id: Int, sent: Return) -> View {
-  request = show_request(caseworker, edit tx, id)
-  ids = sent.restock + sent.discard
-  if ids.is_empty() or plan.has_repeats(ids) {
-    fail error.bad_request("A return needs at least one donation's id, and none twice.")
-  }
-
-  if request.status == :packed { fail error.conflict("Deliver or unpack that outfit first.") }
-  if not ids.all(given => request.received.any(kept => kept.donation_id == given)) {
-    fail error.conflict("Only a garment in `received` can be returned.")
-  }
-
-  tx.execute("""
-    update {caseworker.outfits()} set is_delivered = false, is_packed = false
-    where request_id = {id} and is_delivered
-    """)
-  take_outfit_apart(caseworker, edit tx, id)
-  tx.must_change("""
-    update {caseworker.deliveries()} set is_returned = true
-    where request_id = {id} and donation_id = any({ids})
-    """)
-  tx.execute("delete from {caseworker.delivered_donations()} where id = any({sent.discard})")
-  show_request(caseworker, edit tx, id)
 }
 
 // If the outfit has been packed, a rule in database.stet fails the transaction with 409.
