@@ -17,4 +17,4 @@ limits src/main.stet
   nobody may use db.unchecked
 
   // Correcting a donation can change which of an outfit's items are worn underneath.
-  only src/packing may use src/access.Volunteer.items_to_layer
+  only src/corrections may use src/access.Volunteer.items_to_layer

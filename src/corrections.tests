@@ -1,4 +1,3 @@
-// Correcting a donation that was wrongly sorted.
 import json
 import keys
 import tasks

@@ -13,7 +13,6 @@ import ./packing
 pub fn add_routes(edit router: http.Router<Text>) {
   router.change("POST /donations", add_donations)
   router.read("GET /donations", list_donations)
-  router.change("PUT /donations/:id", correct_donation)
   router.change("DELETE /donations/:id", remove_donation)
 }
 
@@ -57,23 +56,6 @@ fn list_donations(volunteer: Volunteer, filter: Filter, paging: owned.Wanted<500
   if filter.kind is some(kind) { rows = rows.where("kind = {kind}") }
   page = db.page<PlacedDonation>(rows, "id", paging.page())
   Page { items: page.items.map(listed), next: page.next }
-}
-
-// This is for a garment that was wrongly sorted. It keeps its id, and so its tag.
-fn correct_donation(volunteer: Volunteer, edit tx: Tx, id: Int, garment: Garment) -> Listed {
-  var saved = find(volunteer, edit tx, id)
-  if saved.garment == garment { return listed(saved) }
-  if saved.is_delivered { fail error.conflict("That garment has been delivered.") }
-  if saved.outfit_id is some(outfit_id) {
-    is_kept = packing.refit_outfit(volunteer, edit tx, outfit_id, id, garment)
-    if not is_kept { (saved.outfit_id, saved.is_in_stock) = (none, true) }
-  }
-
-  tx.must_change("""
-    update {volunteer.donations()}
-    set kind = {garment.kind}, size = {garment.size}, warmth = {garment.warmth} where id = {id}
-    """)
-  listed(PlacedDonation { ..saved, garment })
 }
 
 // This is for a garment that's damaged or lost. If it's in an outfit, the rest of that goes back

@@ -11,6 +11,7 @@ import server/db { Db }
 import server/http
 import ./access { Role }
 import ./accounts
+import ./corrections
 import ./database
 import ./donations
 import ./handover
@@ -21,6 +22,7 @@ import ./rounds
 fn add_routes(edit router: http.Router<Text>) {
   accounts.add_routes(edit router)
   donations.add_routes(edit router)
+  corrections.add_routes(edit router)
   requests.add_routes(edit router)
   rounds.add_routes(edit router)
   packing.add_routes(edit router)

@@ -5,9 +5,8 @@ import sql { Row }
 import server/db { Page, Tx }
 import server/http
 import server/owned
-import server/row
 import server/verbs { Verbs }
-import ./access { Caseworker, Donations, NamelessRequest, OutfitItems, Volunteer }
+import ./access { Caseworker, Donations, OutfitItems, Volunteer }
 import ./clothing { Garment, Kind, Warmth }
 import ./refit
 
@@ -17,7 +16,7 @@ pub fn add_routes(edit router: http.Router<Text>) {
   router.query("GET /requests/:id/outfit", show_outfit_of_request)
 }
 
-data Item is Json, Row {
+pub data Item is Json, Row {
   donation_id: Int,
   kind: Kind,
   size: Int,
@@ -25,9 +24,9 @@ data Item is Json, Row {
   is_worn_under: Bool,
 }
 
-fn Item.garment(self) -> Garment { Garment { kind: @kind, size: @size, warmth: @warmth } }
+pub fn Item.garment(self) -> Garment { Garment { kind: @kind, size: @size, warmth: @warmth } }
 
-data PackingList is Json {
+pub data PackingList is Json {
   id: Int,
   request_id: Int,
   is_packed: Bool,
@@ -117,7 +116,7 @@ pub fn find(volunteer: Volunteer, edit tx: Tx, id: Int) -> OutfitRow {
   error.found(tx.find<OutfitRow>(volunteer.outfits(), id))
 }
 
-fn show_outfit(volunteer: Volunteer, edit tx: Tx, id: Int) -> PackingList {
+pub fn show_outfit(volunteer: Volunteer, edit tx: Tx, id: Int) -> PackingList {
   outfit = find(volunteer, edit tx, id)
   packing_lists(edit tx, [outfit], volunteer.outfit_items(), volunteer.donations().read_only())[0]
 }
@@ -126,38 +125,4 @@ fn show_outfit_of_request(caseworker: Caseworker, edit tx: Tx, id: Int) -> Packi
   outfit =
     error.found(tx.one<OutfitRow>("select * from {caseworker.outfits()} where request_id = {id}"))
   packing_lists(edit tx, [outfit], caseworker.outfit_items(), caseworker.donations_in_outfits())[0]
-}
-
-// Readies an outfit for one of its donations to be corrected. It keeps its id and its items, unless
-// they'd no longer fit the person and keep them warm. Then they go back into stock, the request
-// waits again, and this returns false.
-pub fn refit_outfit(
-  volunteer: Volunteer,
-  edit tx: Tx,
-  id: Int,
-  donation_id: Int,
-  corrected: Garment,
-) -> Bool {
-  list = show_outfit(volunteer, edit tx, id)
-  if list.is_packed { fail error.conflict("That outfit has already been packed.") }
-
-  var items = Map.of(list.items, item => (item.donation_id, item.garment()))
-  var request =
-    row.required(tx.find<NamelessRequest>(volunteer.nameless_requests(), list.request_id)).request()
-  request.wearer = refit.with_room_for(request.wearer, items.values() + list.worn_with)
-  items[donation_id] = corrected
-  outfit = refit.outfit_of(request, items, list.worn_with) else {
-    tx.must_change("delete from {volunteer.outfits()} where id = {id}")
-    return false
-  }
-
-  worn_under = outfit.layers.filter_map(layers => layers.under?.donation_id)
-  tx.must_change(
-    "update {volunteer.outfits()} set worn_with = {AsText(outfit.own_garments())} where id = {id}"
-  )
-  tx.must_change("""
-    update {volunteer.items_to_layer()} set is_worn_under = (donation_id = any({worn_under}))
-    where outfit_id = {id}
-    """)
-  true
 }

@@ -7,9 +7,23 @@ import ./wearer { Need, Wearer }
 // is given them in place of the stock.
 pub type Items = Map<Int, Garment>
 
+// Returns how an outfit is worn once one of its items has other values, or none if it can't be.
+pub fn after_correction(
+  take request: Request,
+  take items: Items,
+  worn_with: [Garment],
+  donation_id: Int,
+  corrected: Garment,
+) -> Outfit? {
+  // The room has to come from the old values, or a correction could widen it.
+  request.wearer = with_room_for(request.wearer, items.values() + worn_with)
+  items[donation_id] = corrected
+  outfit_of(request, items, worn_with)
+}
+
 // Returns an outfit of all the items, with any of the person's own garments, or none if there's no
 // such outfit. A part keeps those that it was `worn_with`, if they'll still do.
-pub fn outfit_of(request: Request, items: Items, worn_with: [Garment]) -> Outfit? {
+fn outfit_of(request: Request, items: Items, worn_with: [Garment]) -> Outfit? {
   // It's whole, fitted and warm, by the same rules as a round's.
   claim if result is some(outfit) { plan.is_valid([outfit], [request], items) }
 
@@ -56,7 +70,7 @@ fn layers_of(need: Need, required: [Piece], spares: [Piece]) -> Layers? {
 
 // An outfit from when only the feet had a limit may exceed the others, and isn't taken apart for
 // that. Returns the person with just enough room for what their outfit had.
-pub fn with_room_for(take wearer: Wearer, worn: [Garment]) -> Wearer {
+fn with_room_for(take wearer: Wearer, worn: [Garment]) -> Wearer {
   claim result == Wearer { ..old wearer, extra_room: result.extra_room }
   claim result.extra_room.feet == (old wearer).extra_room.feet
   claim if every garment in worn { (old wearer).need(garment.kind.part).fits(garment) } {
