@@ -8,6 +8,7 @@ import json { Json }
 import ./auction
 import ./clothing { Kind, Warmth }
 import ./draft { Draft }
+import ./dressing
 import ./forecast { Prospect, Sketch, Slot }
 import ./layering { Offer }
 import ./plan { Request, Stock }
@@ -48,7 +49,7 @@ fn set_aside(waiting: [Request], stock: Stock) -> Draft {
     // The rest may yet manage, if others move to different garments.
     for person in rivals {
       if paper.is_dressed(person) { continue }
-      for edit each in paper.racks { each.dress_with_gifts(person) }
+      for edit each in paper.racks { dressing.dress_with_gifts(edit each, person) }
       if paper.gifts(person) > count { paper.release(person) }
     }
   }

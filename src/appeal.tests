@@ -196,7 +196,7 @@ test "if no donation needs a second layer, nothing is asked for that the stock c
   }
 }
 
-// A rack's search can miss a way to share out layers (see `Rack.find_choice`).
+// A rack's search can miss a way to share out layers (see `find_choice` in dressing.stet).
 test "with layers, few appeals ask for something that the stock could stand in for" {
   set_time_limit(8m)
   drives = List.filled_by(1_000, seed => short_drive(seed))

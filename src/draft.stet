@@ -1,6 +1,7 @@
 // A plan in progress, with a rack for each part of the body. A person holds garments from every
 // rack or from none, so that nothing is tied up in an outfit that can't be finished.
 import ./clothing { Part }
+import ./dressing
 import ./layering { Choice }
 import ./plan { Outfit, Request, Stock }
 import ./rack { Rack, waste }
@@ -53,9 +54,9 @@ pub fn Draft.dress_from(edit self, person: Size, given: [Label]) {
 }
 
 fn Draft.dress(edit self, person: Size) {
-  if not @racks.all(each => each.may_dress(person)) { return }
+  if not @racks.all(each => dressing.may_dress(each, person)) { return }
   for at in 0..@racks.size {
-    if not @racks[at].dress(person) { return @release(person) }
+    if not dressing.dress(edit @racks[at], person) { return @release(person) }
   }
 }
 

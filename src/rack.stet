@@ -13,14 +13,15 @@ pub type Lot {
   pub readonly ids: List<Int>,
   pub readonly price: Int = 0,
   pub readonly position: Size,
-  holders: Set<Size> = Set(),
-  is_stuck: Bool = false,  // A search has found that none of its holders can wear something else.
+  pub readonly holders: Set<Size> = Set(),
+  pub readonly is_stuck: Bool = false,  // None of its holders could be moved to something else.
 }
 
 // It's negative while the lot is oversold.
 pub fn Lot.spare(self) -> Int { @ids.size - @holders.size }
 
-data Demand {
+// What one person asks of a rack.
+pub data Demand {
   need: Need,
   owned: List<Garment>,
   returned: List<Int>,  // Only those that have a lot to themselves.
@@ -28,7 +29,11 @@ data Demand {
 }
 
 // The lots are in order of size.
-pub type Rack { pub readonly lots: List<Lot>, demands: List<Demand>, choices: List<Choice?> }
+pub type Rack {
+  pub readonly lots: List<Lot>,
+  pub readonly demands: List<Demand>,
+  choices: List<Choice?>,
+}
 
 pub fn Rack.new(part: Part, requests: [Request], sorted: Map<Label, List<Int>>) -> Rack {
   by_size = sorted.keys()
@@ -136,24 +141,6 @@ pub fn Rack.cheapest_in(
   layering.cheapest_with(demand.gifts, demand.need, offers)
 }
 
-// One attempt to dress a person, which may move others to different garments.
-type Search {
-  tried_lots: Set<Size> = Set(),
-  tried_people: Set<Size> = Set(),
-  undo: List<(Size, Choice?)> = [],
-}
-
-// This is more than any two spare garments cost, so nobody is moved unless they have to be.
-const cost_of_moving = 1 << 40
-
-fn Rack.best_choice(self, person: Size, search: Search) -> Choice? {
-  @cheapest(person, (need, lot) => {
-    if lot.spare() > 0 { return waste(need, lot.label.garment) }
-    if lot.is_stuck or search.tried_lots.has(lot.position) { return none }
-    cost_of_moving + waste(need, lot.label.garment)
-  })
-}
-
 pub fn Rack.set_choice(edit self, person: Size, choice: Choice?) {
   if replace(edit @choices[person], choice) is some(last) {
     for lot in last.lots() { @lots[lot].holders.swap_remove(person) }
@@ -164,64 +151,9 @@ pub fn Rack.set_choice(edit self, person: Size, choice: Choice?) {
   }
 }
 
-fn Rack.try_choice(edit self, person: Size, choice: Choice?, edit search: Search) {
-  search.undo.push((person, @choices[person]))
-  @set_choice(person, choice)
-}
+pub fn Rack.mark_stuck(edit self, lot: Size) { @lots[lot].is_stuck = true }
 
-fn Rack.undo_to(edit self, mark: Size, edit search: Search) {
-  for (person, choice) in reverse search.undo.split_off(mark) { @set_choice(person, choice) }
-}
-
-// This is a matching's search for an augmenting path, except that a choice of two layers makes it
-// branch. Each lot is tried once, which keeps it quick but can miss a way.
-fn Rack.find_choice(edit self, person: Size, edit search: Search) -> Bool {
-  search.tried_people.add(person)
-  mark = search.undo.size
-  loop {
-    @try_choice(person, none, edit search)
-    choice = @best_choice(person, search) else break
-    @try_choice(person, choice, edit search)
-
-    // allow(may-not-terminate): each level takes a person who hasn't been tried yet.
-    if choice.lots().all(lot => @lots[lot].spare() >= 0 or @move_a_holder(lot, edit search)) {
-      return true
-    }
-
-    @undo_to(mark, edit search)
-  }
-
-  @undo_to(mark, edit search)
-  false
-}
-
-fn Rack.move_a_holder(edit self, lot: Size, edit search: Search) -> Bool {
-  search.tried_lots.add(lot)
-  var tried = Set<(Demand, List<Size>)>()
-  for holder in @lots[lot].holders.keys() {
-    if search.tried_people.has(holder) { continue }
-    held = (@choices[holder] else panic("a holder has a choice")).lots()
-    if tried.add((@demands[holder], held)) and @find_choice(holder, edit search) { return true }
-  }
-
-  false
-}
-
-// A quick test, which is false only if `dress` would be.
-pub fn Rack.may_dress(self, person: Size) -> Bool { @best_choice(person, Search {}) is not none }
-
-// Returns false if it finds nothing to keep the person warm. Everyone who was dressed still is.
-pub fn Rack.dress(edit self, person: Size) -> Bool {
-  var search = Search {}
-  if @find_choice(person, edit search) { return true }
-  for lot in search.tried_lots { @lots[lot].is_stuck = true }
-  false
-}
-
-// Counts on more gifts for the person, until they can be dressed.
-pub fn Rack.dress_with_gifts(edit self, person: Size) {
-  while not @dress(person) { @demands[person].gifts += 1 }
-}
+pub fn Rack.add_gift(edit self, person: Size) { @demands[person].gifts += 1 }
 
 pub fn Rack.gifts(self, person: Size) -> Gifts { @demands[person].gifts }
 
