@@ -11,9 +11,11 @@ import ./draft { Draft }
 import ./dressing
 import ./forecast { Prospect, Sketch, Slot }
 import ./layering { Offer }
+import ./offering
 import ./plan { Request, Stock }
 import ./promise { Promise }
 import ./rack { Rack }
+import ./sampling
 import ./wearer { Need }
 import ./wish { Wish }
 
@@ -38,7 +40,7 @@ fn set_aside(waiting: [Request], stock: Stock) -> Draft {
 
   // There's an auction for each count, so they get fewer cycles than the planner's.
   cycles = (200 / (waiting.size + 1)).clamp(1, 15)
-  sample_size = auction.sample_size_for(waiting.size)
+  sample_size = sampling.size_for(waiting.size)
   for count in 0..=2 * paper.racks.size {
     rivals = everyone.filter(person => paper.gifts(person) == count)
     (sold, _) = auction.run(paper.spare_for(rivals), cycles, sample_size)
@@ -75,7 +77,7 @@ fn easiest_wish(need: Need, partners: [Offer]) -> (Wish, Offer?) {
 fn ease(edit rack: Rack, person: Size) {
   if rack.gifts(person) != 1 { return }
   need = rack.need(person)
-  if easiest_wish(need, rack.offers_with(person, giver: person)) is (_, some(partner)) {
+  if easiest_wish(need, offering.spare_or_held(rack, person, giver: person)) is (_, some(partner)) {
     rack.set_choice(person, layering.with_gift(need, partner))
   }
 }
@@ -92,7 +94,8 @@ fn sketch_of(rack: Rack, person: Size) -> Sketch {
   }
 
   held = rack.held_by(person)
-  at_hand = rack.offers(person, (_, lot) => if held.has(lot.position) { 0 } else { none })
+  at_hand =
+    offering.all_offers(rack, person, (_, lot) => if held.has(lot.position) { 0 } else { none })
   (wanted, partner) = easiest_wish(rack.need(person), at_hand)
   offer = partner else return Sketch { outer: :wished(wanted), under: none }
   if wanted.kind.is_outerwear {

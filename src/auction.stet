@@ -7,7 +7,9 @@
 import random
 import ./draft { Draft }
 import ./layering { Choice }
-import ./rack { Lot, Rack, Sample, waste }
+import ./offering { cheapest_of_all, waste }
+import ./rack { Lot, Rack }
+import ./sampling { Sample, cheapest_of_sample }
 
 // This is far more than a garment's `waste`, which then only breaks near ties.
 const outfit_worth = 1_000_000
@@ -18,10 +20,6 @@ const outfit_worth = 1_000_000
 const turns_per_cycle = 130
 const settling_turns = 80
 const turns_per_attempt = 10
-
-// How many of a rack's lots a bid looks at, in a drive of this many people. With the most extra
-// room, 1,870 kinds of garment can fit one person, and with the default, 190.
-pub fn sample_size_for(people: Size) -> Int { max(200, 2_000_000 / (people + 1)) }
 
 type Auction {
   bids: Draft,
@@ -76,7 +74,7 @@ fn Auction.take_bids(edit self) {
     bid = @worth_buying(each => {
       part = each.need(person).part
       sample = Sample { size: @sample_size, seed, last: last[Int(part)] }
-      each.cheapest_in(sample, person, (need, lot) => {
+      cheapest_of_sample(each, person, sample, (need, lot) => {
         price_with(lot, half_buyers: 1, steepness: @steepness) + waste(need, lot.label.garment)
       })
     })
@@ -115,7 +113,8 @@ fn Auction.draft(self) -> Draft {
 fn Auction.most_possible(self) -> Int {
   var worth = @bids.racks.sum(each => each.lots.sum(lot => lot.price * lot.ids.size))
   for person in 0..@bids.people {
-    if @worth_buying(each => each.cheapest(person, (_, lot) => lot.price)) is some(choices) {
+    if @worth_buying(each => cheapest_of_all(each, person, (_, lot) => lot.price))
+        is some(choices) {
       worth += outfit_worth - total_cost(choices)
     }
   }

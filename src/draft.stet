@@ -3,8 +3,9 @@
 import ./clothing { Part }
 import ./dressing
 import ./layering { Choice }
+import ./offering { cheapest_of_all, waste }
 import ./plan { Outfit, Request, Stock }
-import ./rack { Rack, waste }
+import ./rack { Rack }
 import ./sorting { Label }
 
 pub data Draft { racks: List<Rack>, people: Size }
@@ -46,7 +47,7 @@ pub fn Draft.release(edit self, person: Size) {
 
 // Dresses a person in their own clothes and these donations, if that's enough.
 pub fn Draft.dress_from(edit self, person: Size, given: [Label]) {
-  choices = @choose(each => each.cheapest(person, (need, lot) => {
+  choices = @choose(each => cheapest_of_all(each, person, (need, lot) => {
     if given.has(lot.label) { waste(need, lot.label.garment) } else { none }
   }))
 

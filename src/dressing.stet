@@ -1,6 +1,7 @@
 // Dresses one more person from a rack, by moving its holders to other garments if need be.
 import ./layering { Choice }
-import ./rack { Demand, Rack, waste }
+import ./offering { cheapest_of_all, waste }
+import ./rack { Demand, Rack }
 
 // A quick test, which is false only if `dress` would be.
 pub fn may_dress(rack: Rack, person: Size) -> Bool {
@@ -31,7 +32,7 @@ type Search {
 const cost_of_moving = 1 << 40
 
 fn Search.best_choice(self, rack: Rack, person: Size) -> Choice? {
-  rack.cheapest(person, (need, lot) => {
+  cheapest_of_all(rack, person, (need, lot) => {
     if lot.spare() > 0 { return waste(need, lot.label.garment) }
     if lot.is_stuck or @tried_lots.has(lot.position) { return none }
     cost_of_moving + waste(need, lot.label.garment)

@@ -3,6 +3,7 @@
 import ./clothing { Garment }
 import ./draft { Draft }
 import ./layering { Choice, Offer }
+import ./offering
 import ./rack { Rack }
 import ./wearer { Need }
 
@@ -25,7 +26,7 @@ pub fn settle(edit draft: Draft) {
 }
 
 fn choose_with(rack: Rack, person: Size, giver: Size) -> Choice? {
-  layering.cheapest(rack.need(person), rack.offers_with(person, giver))
+  layering.cheapest(rack.need(person), offering.spare_or_held(rack, person, giver))
 }
 
 // Swaps a person's garments for spare ones that waste less.
@@ -61,7 +62,7 @@ data Shortfall { rack: Size, need: Need, partners: List<Garment>, closed_lots: L
 fn find_giver(draft: Draft, person: Size) -> Size? {
   var shortfalls = List<Shortfall>()
   for at, each in draft.racks {
-    (need, spare) = (each.need(person), each.offers_with(person, giver: person))
+    (need, spare) = (each.need(person), offering.spare_or_held(each, person, giver: person))
     if layering.cheapest(need, spare) is none {
       partners = layering.best_partners(spare)
       shortfalls.push(Shortfall { rack: at, need, partners, closed_lots: each.closed_to(person) })

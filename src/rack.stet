@@ -1,7 +1,6 @@
 // The donations for one part of the body, and who is to get which. A person is known here by their
 // position in the list of requests.
-import random
-import ./clothing { Garment, Part, max_warmth }
+import ./clothing { Garment, Part }
 import ./layering { Choice, Gifts, Offer }
 import ./plan { Layers, Piece, Request }
 import ./sorting { Label }
@@ -64,81 +63,10 @@ pub fn Rack.spare_for(self, people: [Size]) -> Rack {
   Rack { lots, demands, choices: List.filled(people.size, none) }
 }
 
-// What it costs to give a garment away. Fewer, closer and lighter garments leave more for others.
-pub fn waste(need: Need, garment: Garment) -> Int {
-  24 + 12 * (garment.size - need.size) / need.part.step + 6 * garment.warmth
-}
-
-fn Rack.lots_that_fit(self, need: Need) -> [Lot] {
+pub fn Rack.lots_that_fit(self, need: Need) -> [Lot] {
   start = @lots.partition_point(lot => lot.label.garment.size < need.size)
   end = @lots.partition_point(lot => lot.label.garment.size <= need.largest)
   @lots[start..end]
-}
-
-fn Demand.own_offers(self) -> List<Offer> {
-  @owned.map(garment => Offer { garment, lot: none, cost: 0 })
-}
-
-// The lots have to fit.
-fn Demand.add_offers(self, edit offers: List<Offer>, lots: [Lot], cost_of: fn(Need, Lot) -> Int?) {
-  offers.reserve(lots.size)
-  for lot in lots {
-    if lot.label.garment.warmth + max_warmth < @need.warmth { continue }
-    if lot.label.is_open_to(@returned) and cost_of(@need, lot) is some(cost) {
-      offers.push(Offer { garment: lot.label.garment, lot: lot.position, cost })
-    }
-  }
-}
-
-// Returns what the person owns and the lots that fit them and are open to them, apart from those
-// that have no cost, or are too light even with the warmest layer.
-pub fn Rack.offers(self, person: Size, cost_of: fn(Need, Lot) -> Int?) -> List<Offer> {
-  demand = @demands[person]
-  var offers = demand.own_offers()
-  demand.add_offers(edit offers, @lots_that_fit(demand.need), cost_of)
-  offers
-}
-
-// Returns what the person owns, the garments that are spare, and those that `giver` holds.
-pub fn Rack.offers_with(self, person: Size, giver: Size) -> List<Offer> {
-  held = @held_by(giver)
-  @offers(person, (need, lot) => {
-    if lot.spare() > 0 or held.has(lot.position) { waste(need, lot.label.garment) } else { none }
-  })
-}
-
-pub fn Rack.cheapest(self, person: Size, cost_of: fn(Need, Lot) -> Int?) -> Choice? {
-  layering.cheapest_with(@gifts(person), @need(person), @offers(person, cost_of))
-}
-
-// About `size` of the lots that fit someone, along with those of their `last` choice. They're drawn
-// at random, since at even steps, two lots that make a good pair might never be seen together.
-pub data Sample { size: Int, seed: u64, last: Choice? }
-
-// It's quicker to draw neighbors together.
-const lots_per_run = 10
-
-// Like `cheapest`, but only asks the cost of the lots in the sample.
-pub fn Rack.cheapest_in(
-  self,
-  sample: Sample,
-  person: Size,
-  cost_of: fn(Need, Lot) -> Int?,
-) -> Choice? {
-  demand = @demands[person]
-  fitting = @lots_that_fit(demand.need)
-  if fitting.size <= sample.size { return @cheapest(person, cost_of) }
-
-  var offers = demand.own_offers(), rng = random.new(sample.seed)
-  for run in fitting.chunks(lots_per_run) {
-    if rng.below(fitting.size) < sample.size { demand.add_offers(edit offers, run, cost_of) }
-  }
-
-  for at in sample.last.map(choice => choice.lots()) else [] {
-    demand.add_offers(edit offers, @lots[at..at + 1], cost_of)
-  }
-
-  layering.cheapest_with(demand.gifts, demand.need, offers)
 }
 
 pub fn Rack.set_choice(edit self, person: Size, choice: Choice?) {

@@ -1,5 +1,7 @@
-import ./clothing { Kind }
+import ./clothing { Garment, Kind }
+import ./offering { cheapest_of_all, waste }
 import ./samples { child, garment, requests_of, stock_of }
+import ./sorting
 
 type Height = Int where 44 <= it <= 230
 
@@ -25,7 +27,7 @@ test "samples are about their size, and each lot that fits gets its turn" {
   fitting = rack.lots.filter(lot => lot.label.garment.size >= height).map(lot => lot.position)
   var seen = Set<Size>(), priced = 0
   for seed in 0..300 {
-    _ = rack.cheapest_in(Sample { size, seed: u64(seed), last: none }, 0, (_, lot) => {
+    _ = cheapest_of_sample(rack, 0, Sample { size, seed: u64(seed), last: none }, (_, lot) => {
       priced += 1
       seen.add(lot.position)
       0
@@ -37,8 +39,8 @@ test "samples are about their size, and each lot that fits gets its turn" {
 
 test "whatever is in a sample, a person can keep their last choice" (height: Height, seed: u64) {
   rack = full_rack(height)
-  last = rack.cheapest(0, (need, lot) => waste(need, lot.label.garment))
+  last = cheapest_of_all(rack, 0, (need, lot) => waste(need, lot.label.garment))
   sample = Sample { size: 20, seed, last }
-  found = rack.cheapest_in(sample, 0, (need, lot) => waste(need, lot.label.garment))
+  found = cheapest_of_sample(rack, 0, sample, (need, lot) => waste(need, lot.label.garment))
   expect last is not none and found?.cost() == last?.cost()
 }
