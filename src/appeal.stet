@@ -40,10 +40,9 @@ fn set_aside(waiting: [Request], stock: Stock) -> Draft {
 
   // There's an auction for each count, so they get fewer cycles than the planner's.
   cycles = (200 / (waiting.size + 1)).clamp(1, 15)
-  sample_size = sampling.size_for(waiting.size)
   for count in 0..=2 * paper.racks.size {
     rivals = everyone.filter(person => paper.gifts(person) == count)
-    (sold, _) = auction.run(paper.spare_for(rivals), cycles, sample_size)
+    (sold, _) = auction.run(paper.spare_for(rivals), cycles)
     for at, person in rivals {
       if sold.is_dressed(at) { paper.dress_from(person, sold.donations(at)) }
     }

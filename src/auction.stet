@@ -23,7 +23,6 @@ const turns_per_attempt = 10
 
 type Auction {
   bids: Draft,
-  sample_size: Int,
   turn: Size = 0,
   steepness: Int = outfit_worth,    // How much prices react to demand.
   rng: random.Rng = random.new(0),  // It's seeded, so that a drive always gets the same plan.
@@ -31,8 +30,8 @@ type Auction {
 
 // Takes an empty draft. Returns the fullest that it sees, and how many outfits are possible at
 // most.
-pub fn run(take bids: Draft, cycles: Int, sample_size: Int) -> (Draft, Int) {
-  var sale = Auction { bids, sample_size }
+pub fn run(take bids: Draft, cycles: Int) -> (Draft, Int) {
+  var sale = Auction { bids }
   var best = sale.draft(), most_possible = sale.most_possible()
   for _ in 0..cycles * turns_per_cycle / turns_per_attempt {
     if best.outfit_count() == most_possible { break }
@@ -54,35 +53,37 @@ fn price_with(lot: Lot, half_buyers: Int, steepness: Int) -> Int {
 fn total_cost(choices: [Choice]) -> Int { choices.sum(choice => choice.cost()) }
 
 // Returns a choice from each rack, or none as soon as they cost as much as an outfit is worth.
-fn Auction.worth_buying(self, from_rack: fn(Rack) -> Choice?) -> List<Choice>? {
-  var spent = 0
-  @bids.choose(each => {
-    choice = try from_rack(each)
-    spent += choice.cost()
-    if spent < outfit_worth { choice } else { none }
-  })
+// `from_rack` is also given the rack's position.
+fn Auction.worth_buying(self, from_rack: fn(Size, Rack) -> Choice?) -> List<Choice>? {
+  var choices = List<Choice>()
+  for at, each in @bids.racks {
+    choices.push(try from_rack(at, each))
+    if total_cost(choices) >= outfit_worth { return none }
+  }
+
+  choices
 }
 
 // Everyone chooses again, in turn, and then the prices move.
 fn Auction.take_bids(edit self) {
   var order = List.filled_by(@bids.people, person => person)
   @rng.shuffle(edit order)
-  for person in order {
-    seed = u64(@turn * @bids.people + person)
-    last = @bids.racks.map(each => each.choice(person))
-    @bids.release(person)
-    bid = @worth_buying(each => {
-      part = each.need(person).part
-      sample = Sample { size: @sample_size, seed, last: last[Int(part)] }
-      cheapest_of_sample(each, person, sample, (need, lot) => {
-        price_with(lot, half_buyers: 1, steepness: @steepness) + waste(need, lot.label.garment)
-      })
-    })
-
-    if bid is some(choices) { @bids.give(person, choices) }
-  }
-
+  for person in order { @take_bid(person) }
   @move_prices()
+}
+
+fn Auction.take_bid(edit self, person: Size) {
+  seed = u64(@turn * @bids.people + person)
+  last = @bids.racks.map(each => each.choice(person))
+  @bids.release(person)
+  bid = @worth_buying((at, each) => {
+    sample = Sample { size: @bids.sample_size, seed, last: last[at] }
+    cheapest_of_sample(each, person, sample, (need, lot) => {
+      price_with(lot, half_buyers: 1, steepness: @steepness) + waste(need, lot.label.garment)
+    })
+  })
+
+  if bid is some(choices) { @bids.give(person, choices) }
 }
 
 fn Auction.move_prices(edit self) {
@@ -113,7 +114,7 @@ fn Auction.draft(self) -> Draft {
 fn Auction.most_possible(self) -> Int {
   var worth = @bids.racks.sum(each => each.lots.sum(lot => lot.price * lot.ids.size))
   for person in 0..@bids.people {
-    if @worth_buying(each => cheapest_of_all(each, person, (_, lot) => lot.price))
+    if @worth_buying((_, each) => cheapest_of_all(each, person, (_, lot) => lot.price))
         is some(choices) {
       worth += outfit_worth - total_cost(choices)
     }

@@ -6,18 +6,32 @@ import ./layering { Choice }
 import ./offering { cheapest_of_all, waste }
 import ./plan { Outfit, Request, Stock }
 import ./rack { Rack }
+import ./sampling
 import ./sorting { Label }
 
-pub data Draft { racks: List<Rack>, people: Size }
+pub data Draft {
+  racks: List<Rack>,
+  people: Size,
+  sample_size: Int,  // How many of a rack's lots a bid looks at.
+}
 
 pub fn Draft.new(requests: [Request], stock: Stock) -> Draft {
   lots = sorting.lots(requests, stock)
-  Draft { racks: Part.all.map(part => Rack(part, requests, lots)), people: requests.size }
+  Draft {
+    racks: Part.all.map(part => Rack(part, requests, lots)),
+    people: requests.size,
+    sample_size: sampling.size_for(requests.size),
+  }
 }
 
-// Returns an empty draft for some of the people, with the donations that are spare in this one.
+// Returns an empty draft for some of the people, with the donations that are spare in this one. It
+// keeps the sample size, since a drive's auctions all have to fit in one round's time.
 pub fn Draft.spare_for(self, people: [Size]) -> Draft {
-  Draft { racks: @racks.map(each => each.spare_for(people)), people: people.size }
+  Draft {
+    racks: @racks.map(each => each.spare_for(people)),
+    people: people.size,
+    sample_size: @sample_size,
+  }
 }
 
 pub fn Draft.gifts(self, person: Size) -> Int { @racks.sum(each => each.gifts(person)) }

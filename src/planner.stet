@@ -19,8 +19,7 @@ pub fn assemble(requests: [Request], stock: Stock, promises: [Promise] = []) -> 
 
   // Each cycle of the auction is another chance, and a small drive has the time for more of them.
   cycles = (5_000 / (requests.size + 1)).clamp(1, 15)
-  sample_size = sampling.size_for(requests.size)
-  (sold, most_possible) = auction.run(Draft(requests, stock), cycles, sample_size)
+  (sold, most_possible) = auction.run(Draft(requests, stock), cycles)
 
   var best = sold
   if best.outfit_count() < most_possible {
