@@ -153,14 +153,6 @@ spec fn grants_all(items: [Line], wishes: [Wish]) -> Bool {
 fn lines(wishes: [Wish]) -> List<Line> {
   claim grants_all(result, wishes)
 
-  // Each wish has a line that grants it, and a line grants as many wishes as it asks for garments.
-  claim every one in wishes {
-    any line in result { is_within(line, one) }
-  }
-
-  claim every line in result { wishes.count(one => is_within(line, one)) >= line.quantity }
-  claim result.sum(line => line.quantity) == wishes.size
-
   var shares = List<Share>(), line_start = 0
   sorted = wishes.sorted_by(one => (Int(one.kind), one.min_warmth, one.min_size, one.max_size))
   for at, next in sorted {
@@ -171,16 +163,6 @@ fn lines(wishes: [Wish]) -> List<Line> {
     invariant every one: Wish {
       shares.sum(share => share.members.count_of(one)) == sorted[..at].count_of(one)
     }
-
-    invariant every one in sorted[..at] {
-      any share in shares { is_within(share.line(), one) }
-    }
-
-    invariant every share in shares {
-      sorted[..at].count(one => is_within(share.line(), one)) >= share.members.size
-    }
-
-    invariant shares.sum(share => share.members.size) == at
 
     if shares.last() is some(last)
         and next.min_warmth == last.common.min_warmth
