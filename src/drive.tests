@@ -6,8 +6,8 @@ import server/scenarios { anonymous }
 import ./clothing { Garment, Kind, Part, Warmth, kind_for }
 import ./samples { child, garment }
 import ./scenes {
-  admin, old_copy_saves, refusal_of, request_body, run_round, run_round_during, test_keys,
-  with_server,
+  admin, deliver, old_copy_saves, pack, refusal_of, request_body, restock, run_round,
+  run_round_during, send_back, submit, test_keys, undo_delivery, unpack, with_server,
 }
 import ./wearer { Sizes, Wearer }
 
@@ -77,6 +77,10 @@ data Listed is Json {
   worn_with: List<Garment>,
 }
 
+fn Listed.has(self, donation_id: Int) -> Bool {
+  @items.any(item => item.donation_id == donation_id)
+}
+
 data Donation is Json { id: Int, kind: Kind, size: Int, warmth: Warmth }
 data Kept is Json { donation_id: Int }
 data ListedRequest is Json { id: Int, received: List<Kept> }
@@ -109,19 +113,51 @@ fn Model.take_apart(edit self, is_affected: fn(Listed) -> Bool) -> Bool {
   true
 }
 
-fn Model.take_back(edit self, id: Int, fate: Fate) {
-  keeper = @keepers[id]
-  is_packed = @outfits.any(
-    outfit => outfit.request_id == keeper and outfit.is_packed and not outfit.is_delivered
-  )
-  status = admin().post("/requests/{keeper}/returns", "\{\"{fate.name}\":[{id}]}").status()
-  expect status == if not @wearers.has(keeper) { 404 } else if is_packed { 409 } else { 200 }
-  if status != 200 { return }
+// ## Actions
+// Each makes its call, checks the answer, and brings the model up to date.
 
-  @outfits.retain(outfit => outfit.request_id != keeper)
-  @returns.push((keeper, id))
-  _ = @keepers.swap_remove(id)
-  if fate == :discard { _ = @donations.swap_remove(id) }
+// An action does nothing if there's no request, donation or outfit to pick for it.
+fn Model.act(edit self, action: Action) {
+  (requests, donations) = (@wearers.keys(), @donations.keys())
+  positions = List.filled_by(@outfits.size, at => at)
+  match action {
+    :submit(person) => @submit(person.wearer())
+    :correct_request(drawn, person) =>
+      @correct_request(pick(requests, drawn) else return, person.wearer())
+    :withdraw(drawn) => @withdraw(pick(requests, drawn) else return)
+    :donate(age, torso) => @donate(clothes_for(age, torso))
+    :correct_donation(drawn, mistake) =>
+      @correct_donation(pick(donations, drawn) else return, mistake)
+    :remove(drawn) => @remove(pick(donations, drawn) else return)
+    :pack(drawn) => @pack(pick(positions, drawn) else return)
+    :unpack(drawn) => @unpack(pick(positions, drawn) else return)
+    :deliver(drawn) => @deliver(pick(positions, drawn) else return)
+    :undo_delivery(drawn) => @undo_delivery(pick(positions, drawn) else return)
+    :take_back(drawn, fate) => @take_back(pick(@keepers.keys(), drawn) else return, fate)
+    :restock(drawn) => @restock(pick(donations, drawn) else return)
+    :round => @round()
+  }
+}
+
+fn Model.submit(edit self, wearer: Wearer) { @wearers[submit(admin(), wearer)] = wearer }
+
+fn Model.correct_request(edit self, id: Int, wearer: Wearer) {
+  is_allowed = @wearers[id] == wearer or @take_apart(outfit => outfit.request_id == id)
+  expect admin().put("/requests/{id}", request_body(wearer)).status()
+    == if is_allowed { 200 } else { 409 }
+  if is_allowed { @wearers[id] = wearer }
+}
+
+fn Model.withdraw(edit self, id: Int) {
+  is_allowed = @take_apart(outfit => outfit.request_id == id)
+  expect admin().delete("/requests/{id}").status() == if is_allowed { 204 } else { 409 }
+  if is_allowed { _ = @wearers.swap_remove(id) }
+}
+
+fn Model.donate(edit self, garments: [Garment]) {
+  for given in garments {
+    @donations[admin().post("/donations", json.encode(given)).int_at("ids.0")] = given
+  }
 }
 
 fn Model.correct_donation(edit self, id: Int, mistake: Mistake) {
@@ -134,7 +170,7 @@ fn Model.correct_donation(edit self, id: Int, mistake: Mistake) {
 
   body = json.object().put("kind", kind).put("size", size).put("warmth", warmth).finish()
   status = admin().put("/donations/{id}", body).status()
-  holder = @outfits.find_where(outfit => outfit.items.any(item => item.donation_id == id))
+  holder = @outfits.find_where(outfit => outfit.has(id))
   is_final = @keepers.has(id) or (holder is some(found) and @outfits[found].is_packed)
   is_same = (kind, size, warmth) == (was.kind, was.size, was.warmth)
   expect status
@@ -156,82 +192,71 @@ fn Model.correct_donation(edit self, id: Int, mistake: Mistake) {
   @outfits[at] = Listed { ..before, items: after.items, worn_with: after.worn_with }
 }
 
-fn Model.act(edit self, action: Action) {
-  match action {
-    :submit(person) => @wearers[
-      admin().post("/requests", request_body(person.wearer())).int_at("id")
-    ] = person.wearer()
-    :correct_request(drawn, person) => {
-      id = pick(@wearers.keys(), drawn) else return
-      is_allowed = @wearers[id] == person.wearer() or @take_apart(outfit => outfit.request_id == id)
-      expect admin().put("/requests/{id}", request_body(person.wearer())).status()
-        == if is_allowed { 200 } else { 409 }
-      if is_allowed { @wearers[id] = person.wearer() }
-    }
-    :withdraw(drawn) => {
-      id = pick(@wearers.keys(), drawn) else return
-      is_allowed = @take_apart(outfit => outfit.request_id == id)
-      expect admin().delete("/requests/{id}").status() == if is_allowed { 204 } else { 409 }
-      if is_allowed { _ = @wearers.swap_remove(id) }
-    }
-    :donate(age, torso) => for given in clothes_for(age, torso) {
-      @donations[admin().post("/donations", json.encode(given)).int_at("ids.0")] = given
-    }
-    :correct_donation(drawn, mistake) =>
-      @correct_donation(pick(@donations.keys(), drawn) else return, mistake)
-    :remove(drawn) => {
-      id = pick(@donations.keys(), drawn) else return
-      is_allowed = not @keepers.has(id)
-        and @take_apart(outfit => outfit.items.any(item => item.donation_id == id))
-      expect admin().delete("/donations/{id}").status() == if is_allowed { 204 } else { 409 }
-      if is_allowed { _ = @donations.swap_remove(id) }
-    }
-    :pack(drawn) => if not @outfits.is_empty() {
-      edit outfit = @outfits[drawn % @outfits.size]
-      expect admin().post("/outfits/{outfit.id}/packed", "").status() == 204
-      outfit.is_packed = true
-    }
-    :unpack(drawn) => if not @outfits.is_empty() {
-      outfit = @outfits[drawn % @outfits.size]
-      is_allowed = outfit.is_packed and not outfit.is_delivered
-      expect admin().post("/outfits/{outfit.id}/unpacked", "").status()
-        == if is_allowed { 204 } else { 409 }
-      if is_allowed { _ = @outfits.remove(drawn % @outfits.size) }
-    }
-    :deliver(drawn) => if not @outfits.is_empty() {
-      edit outfit = @outfits[drawn % @outfits.size]
-      expect admin().post("/requests/{outfit.request_id}/delivered", "").status()
-        == if outfit.is_packed { 204 } else { 409 }
-      if not outfit.is_packed { return }
-      outfit.is_delivered = true
-      for item in outfit.items { @keepers[item.donation_id] = outfit.request_id }
-    }
-    :undo_delivery(drawn) => if not @outfits.is_empty() {
-      edit outfit = @outfits[drawn % @outfits.size]
-      expect admin().post("/requests/{outfit.request_id}/undelivered", "").status()
-        == if outfit.is_packed { 204 } else { 409 }
-      outfit.is_delivered = false
-      for item in outfit.items { _ = @keepers.swap_remove(item.donation_id) }
-    }
-    :take_back(drawn, fate) => @take_back(pick(@keepers.keys(), drawn) else return, fate)
-    :restock(drawn) => {
-      id = pick(@donations.keys(), drawn) else return
-      is_allowed = not (@keepers.get(id) is some(keeper) and @wearers.has(keeper))
-        and not @outfits.any(outfit => outfit.items.any(item => item.donation_id == id))
-      expect admin().post("/donations/{id}/restocked", "").status()
-        == if is_allowed { 200 } else { 409 }
-      if is_allowed { _ = @keepers.swap_remove(id) }
-    }
-    :round => {
-      reply = run_round()
-      added = copy listed()[@outfits.size..]
-      expect added.size == reply.int_at("assembled") and added.all(outfit => not outfit.is_packed)
-      @outfits += added
-      expect reply.int_at("still_waiting") == @wearers.size - @outfits.size
-      expect anonymous().get("/appeal").int_at("waiting") == @wearers.size - @outfits.size
-    }
-  }
+fn Model.remove(edit self, id: Int) {
+  is_allowed = not @keepers.has(id) and @take_apart(outfit => outfit.has(id))
+  expect admin().delete("/donations/{id}").status() == if is_allowed { 204 } else { 409 }
+  if is_allowed { _ = @donations.swap_remove(id) }
 }
+
+fn Model.pack(edit self, at: Int) {
+  expect pack(@outfits[at].id) == 204
+  @outfits[at].is_packed = true
+}
+
+fn Model.unpack(edit self, at: Int) {
+  outfit = @outfits[at]
+  is_allowed = outfit.is_packed and not outfit.is_delivered
+  expect unpack(outfit.id) == if is_allowed { 204 } else { 409 }
+  if is_allowed { _ = @outfits.remove(at) }
+}
+
+fn Model.deliver(edit self, at: Int) {
+  edit outfit = @outfits[at]
+  expect deliver(outfit.request_id) == if outfit.is_packed { 204 } else { 409 }
+  if not outfit.is_packed { return }
+  outfit.is_delivered = true
+  for item in outfit.items { @keepers[item.donation_id] = outfit.request_id }
+}
+
+fn Model.undo_delivery(edit self, at: Int) {
+  edit outfit = @outfits[at]
+  expect undo_delivery(outfit.request_id) == if outfit.is_packed { 204 } else { 409 }
+  outfit.is_delivered = false
+  for item in outfit.items { _ = @keepers.swap_remove(item.donation_id) }
+}
+
+fn Model.take_back(edit self, id: Int, fate: Fate) {
+  keeper = @keepers[id]
+  is_packed = @outfits.any(
+    outfit => outfit.request_id == keeper and outfit.is_packed and not outfit.is_delivered
+  )
+  status = send_back(keeper, "\{\"{fate.name}\":[{id}]}").status()
+  expect status == if not @wearers.has(keeper) { 404 } else if is_packed { 409 } else { 200 }
+  if status != 200 { return }
+
+  @outfits.retain(outfit => outfit.request_id != keeper)
+  @returns.push((keeper, id))
+  _ = @keepers.swap_remove(id)
+  if fate == :discard { _ = @donations.swap_remove(id) }
+}
+
+fn Model.restock(edit self, id: Int) {
+  is_allowed = not (@keepers.get(id) is some(keeper) and @wearers.has(keeper))
+    and not @outfits.any(outfit => outfit.has(id))
+  expect restock(id) == if is_allowed { 200 } else { 409 }
+  if is_allowed { _ = @keepers.swap_remove(id) }
+}
+
+fn Model.round(edit self) {
+  reply = run_round()
+  added = copy listed()[@outfits.size..]
+  expect added.size == reply.int_at("assembled") and added.all(outfit => not outfit.is_packed)
+  @outfits += added
+  expect reply.int_at("still_waiting") == @wearers.size - @outfits.size
+  expect anonymous().get("/appeal").int_at("waiting") == @wearers.size - @outfits.size
+}
+
+// ## Judging the lists
 
 fn from_the_skin_out(worn: [Garment]) -> List<Garment> {
   worn.sorted_by(layer => (layer.kind.is_outerwear, layer.size))
@@ -310,6 +335,8 @@ fn Model.expect_matches_server(self) {
     expect shown.received.map(kept => kept.donation_id) == @received(shown.id)
   }
 }
+
+// ## Tests
 
 // The first outfit is delivered, and one of its garments comes back.
 fn a_return(drawn: u8) -> List<Action> { [:pack(0), :deliver(0), :take_back(drawn, :restock)] }
