@@ -15,7 +15,6 @@ import ./offering
 import ./plan { Request, Stock }
 import ./promise { Promise }
 import ./rack { Rack }
-import ./sampling
 import ./wearer { Need }
 import ./wish { Wish }
 

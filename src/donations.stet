@@ -8,7 +8,6 @@ import server/owned
 import server/verbs { Verbs }
 import ./access { PlacedDonation, Volunteer }
 import ./clothing { Garment, Kind }
-import ./packing
 
 pub fn add_routes(edit router: http.Router<Text>) {
   router.change("POST /donations", add_donations)

@@ -8,7 +8,6 @@ import server/owned
 import server/verbs { Verbs }
 import ./access { Caseworker, Donations, OutfitItems, Volunteer }
 import ./clothing { Garment, Kind, Warmth }
-import ./refit
 
 pub fn add_routes(edit router: http.Router<Text>) {
   router.query("GET /outfits", list_outfits)

@@ -6,7 +6,6 @@ import ./draft { Draft }
 import ./fairness
 import ./plan { Plan, Request, Stock }
 import ./promise { Promise }
-import ./sampling
 
 pub data Assembled {
   plan: Plan,

@@ -12,7 +12,6 @@ import server/verbs { Verbs }
 import ./access { Caseworker, Requests }
 import ./clothing { Kind, Warmth }
 import ./names { Name, PrivateName }
-import ./plan
 import ./wearer { Wearer }
 
 pub fn add_routes(edit router: http.Router<Text>) {
