@@ -178,7 +178,7 @@ fn lines(wishes: [Wish]) -> List<Line> {
 
   shares.sort_by(share => -share.members.size)
   items = shares.map(share => share.line())
-  prove is_shared_out(items, wishes, shares)
+  prove is_shared_out(items, wishes, shares)  // These are the shares that `grants_all` asks for.
   items
 }
 
